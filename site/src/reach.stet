@@ -1,0 +1,88 @@
+// What it means for a shelf or a dock to be reachable, and the lemmas that tie the search in
+// routes.stet to that meaning. Nothing in this file runs.
+import ./floor { Floor }
+import ./square { Square }
+
+spec data Moves { count: Int }
+
+// A robot on `from` can get to `goal` in some number of moves that obey the arrows.
+pub spec fn can_reach(floor: Floor, from: Square, goal: Square) -> Bool {
+  any moves: Moves { can_reach_within(floor, from, goal, moves) }
+}
+
+spec fn can_reach_within(floor: Floor, from: Square, goal: Square, moves: Moves) -> Bool {
+  decreases max(moves.count, 0)
+
+  if floor.is_stop(from, goal) { return true }
+  moves.count > 0 and any next: Square {
+    floor.can_drive(from, next)
+      and can_reach_within(floor, next, goal, Moves { count: moves.count - 1 })
+  }
+}
+
+// A search has found every square from which a robot can drive straight onto `to`.
+pub spec fn has_ways_into(floor: Floor, found: Map<Square, Int>, to: Square) -> Bool {
+  every from: Square {
+    if floor.can_drive(from, to) { found.has(from) }
+  }
+}
+
+pub proof fn stops_reach(floor: Floor, goal: Square) {
+  claim every stop: Square {
+    if floor.is_stop(stop, goal) { can_reach(floor, stop, goal) }
+  } by {
+    prove can_reach_within(floor, stop, goal, Moves { count: 0 })
+  }
+}
+
+pub proof fn neighbors_reach(floor: Floor, next: Square, goal: Square) {
+  require can_reach(floor, next, goal)
+  claim every from: Square {
+    if floor.can_drive(from, next) { can_reach(floor, from, goal) }
+  } by {
+    prove every moves: Moves {
+      if can_reach_within(floor, next, goal, moves) { can_reach(floor, from, goal) }
+    } by {
+      prove can_reach_within(floor, from, goal, Moves { count: max(moves.count, 0) + 1 })
+    }
+  }
+}
+
+// A search that has found the stops, and can spread no further, has found all that reach the goal.
+pub proof fn misses_nothing(floor: Floor, found: Map<Square, Int>, goal: Square) {
+  require is_finished(floor, found, goal)
+  claim every from: Square {
+    if can_reach(floor, from, goal) { found.has(from) }
+  }
+
+  prove every moves: Moves {
+    every from: Square {
+      if can_reach_within(floor, from, goal, moves) { found.has(from) }
+    }
+  } by {
+    misses_nothing_within(floor, found, goal, moves)
+  }
+}
+
+spec fn is_finished(floor: Floor, found: Map<Square, Int>, goal: Square) -> Bool {
+  every square: Square {
+    if found.has(square) {
+      has_ways_into(floor, found, square)
+    } else {
+      not floor.is_stop(square, goal)
+    }
+  }
+}
+
+proof fn misses_nothing_within(floor: Floor, found: Map<Square, Int>, goal: Square, moves: Moves) {
+  require is_finished(floor, found, goal)
+  claim every from: Square {
+    if can_reach_within(floor, from, goal, moves) { found.has(from) }
+  }
+
+  decreases max(moves.count, 0)
+
+  if moves.count > 0 {
+    misses_nothing_within(floor, found, goal, Moves { count: moves.count - 1 })
+  }
+}
