@@ -1,0 +1,111 @@
+// A floor on which nothing is out of reach, and the changes that a child can make to it.
+import ./floor { Floor, Tile }
+import ./reach { can_reach }
+import ./routes
+import ./square { Direction, Square }
+
+pub type Change = paint(Direction) | add_passing_place | rub_out
+
+// A robot on any of the `stranded` squares could never get to the shelf or the dock at `goal`.
+pub data CutOff { goal: Square, stranded: List<Square> }
+
+pub type Refusal =
+  | cuts_off(CutOff)
+  | not_an_aisle
+  | points_nowhere
+  | not_crates
+  | nothing_to_rub_out
+
+// Only this file can make a Storeroom, so no handler can put a shelf out of reach.
+pub type Storeroom { pub readonly floor: Floor }
+  claim is_all_reachable(@floor)
+
+// From every square that a robot can stand on, it can get to every shelf and every dock.
+spec fn is_all_reachable(floor: Floor) -> Bool {
+  every goal: Square {
+    every from: Square { not is_stranded(floor, from, goal) }
+  }
+}
+
+spec fn is_stranded(floor: Floor, from: Square, goal: Square) -> Bool {
+  floor.tile(goal).is_goal() and floor.tile(from).is_open() and not can_reach(floor, from, goal)
+}
+
+spec fn is_true_of(cut_off: CutOff, floor: Floor) -> Bool {
+  cut_off.stranded.size > 0
+    and every from in cut_off.stranded { is_stranded(floor, from, cut_off.goal) }
+}
+
+pub fn Storeroom.of(floor: Floor) -> Storeroom fails Refusal {
+  claim succeeds == is_all_reachable(floor)
+  claim if succeeds { identical(result.floor, floor) }
+
+  if find_cut_off(floor) is some(cut_off) { fail Refusal.cuts_off(cut_off) }
+  Storeroom { floor }
+}
+
+pub fn Storeroom.changed(self, square: Square, change: Change) -> Storeroom fails Refusal {
+  // An arrow along an aisle is refused exactly when it would put something out of reach.
+  claim if change is :paint(direction)
+      and @floor.tile(square).is_aisle()
+      and points_somewhere(@floor, square, direction) {
+    succeeds == is_all_reachable(@floor.with_tile(square, :arrow(direction)))
+  }
+
+  claim if succeeds {
+    every other: Square {
+      other == square or result.floor.tile(other) == @floor.tile(other)
+    }
+  }
+
+  Storeroom.of(@floor.with_tile(square, new_tile(@floor, square, change)))
+}
+
+fn new_tile(floor: Floor, square: Square, change: Change) -> Tile fails Refusal {
+  match (change, floor.tile(square)) {
+    (:paint(direction), :aisle | :arrow(_)) => {
+      if not points_somewhere(floor, square, direction) { fail Refusal.points_nowhere }
+      :arrow(direction)
+    }
+    (:paint(_), _) => fail Refusal.not_an_aisle
+    (:add_passing_place, :crates | :passing_place) => :passing_place
+    (:add_passing_place, _) => fail Refusal.not_crates
+    (:rub_out, :arrow(_)) => :aisle
+    (:rub_out, :passing_place) => :crates
+    (:rub_out, _) => fail Refusal.nothing_to_rub_out
+  }
+}
+
+fn points_somewhere(floor: Floor, square: Square, direction: Direction) -> Bool {
+  ahead = square.next(direction) else return false
+  floor.tile(ahead) is :aisle | :arrow(_) | :dock(_)
+}
+
+fn find_cut_off(floor: Floor) -> CutOff? {
+  claim if result is some(cut_off) { is_true_of(cut_off, floor) } else { is_all_reachable(floor) }
+
+  // A shelf makes a clearer reason than a dock does, so shelves are tried first.
+  squares = floor.tiles.keys()
+  shelves = squares.filter(square => floor.tile(square) is :shelf(_))
+  docks = squares.filter(square => floor.tile(square) is :dock(_))
+  goals = shelves + docks
+  prove every goal: Square { goals.has(goal) == floor.tile(goal).is_goal() }
+  for tried, goal in goals {
+    invariant every earlier in 0..tried {
+      every from: Square { not is_stranded(floor, from, goals[earlier]) }
+    }
+
+    stranded = stranded_from(floor, goal)
+    if not stranded.is_empty() { return CutOff { goal, stranded } }
+  }
+
+  none
+}
+
+fn stranded_from(floor: Floor, goal: Square) -> List<Square> {
+  require floor.tile(goal).is_goal()
+  claim every from: Square { result.has(from) == is_stranded(floor, from, goal) }
+
+  distances = routes.distances_to(floor, goal)
+  floor.tiles.keys().filter(from => floor.tile(from).is_open() and not distances.has(from))
+}
