@@ -1,6 +1,9 @@
-import ./floor { Floor }
+import ./floor { Floor, Toy }
+import ./rings
+import ./shift { Shift }
 import ./sketch
 import ./square { Square }
+import ./storeroom { Storeroom }
 import ./traffic { Traffic }
 
 // The square with a name such as "C4".
@@ -22,4 +25,18 @@ pub fn traffic_of(robots: [(Str, Str)]) -> Traffic {
   }
 
   traffic
+}
+
+pub fn shift_of(lines: [Str], orders: [List<Toy>]) -> Shift {
+  Shift(Storeroom.of(floor_of(lines)) catch _ { panic("something is out of reach") }, orders)
+}
+
+pub fn places(traffic: Traffic) -> Text { names(traffic.spots.map(spot => spot.square)) }
+
+// Plays until the shift jams or finishes.
+pub fn play_out(edit shift: Shift) {
+  while not shift.is_finished() and rings.find(shift.traffic).is_empty() {
+    if shift.steps > 1000 { panic("the shift neither jams nor finishes") }
+    shift.step()
+  }
 }

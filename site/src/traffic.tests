@@ -1,6 +1,4 @@
-import ./helpers { at, names, traffic_of }
-
-fn places(traffic: Traffic) -> Text { names(traffic.spots.map(spot => spot.square)) }
+import ./helpers { at, places, traffic_of }
 
 test "two robots can't start on one square" {
   expect Traffic.starting_at([at("A1"), at("B1"), at("A1")]) is none

@@ -1,0 +1,52 @@
+// One robot's errands. It drives to a shelf, picks up a box, takes it home to its dock, and starts
+// on its next order. Where it stands is kept in traffic.stet.
+import ./floor { Floor, Tile, Toy }
+import ./routes
+import ./square { Square }
+
+pub type Activity = driving | loading | unloading | finished
+
+pub data Robot {
+  key number: Int,
+  orders: List<Toy>,
+  delivered: Int = 0,
+  has_box: Bool = false,
+  activity: Activity = :driving,
+  route: List<Square> = [],
+}
+
+// The toy that it's fetching or carrying.
+pub fn Robot.order(self) -> Toy? { @orders.get(@delivered) }
+
+// Plans the next trip, or finishes if there are no more orders.
+pub fn Robot.set_off(edit self, floor: Floor, here: Square) {
+  toy = @order() else {
+    @activity = :finished
+    return
+  }
+
+  wanted: Tile = if @has_box { :dock(@number) } else { :shelf(toy) }
+  goal = floor.find(wanted) else panic("the floor lacks a shelf or a dock")
+  @route = routes.shortest(floor, here, goal) else panic("a storeroom's goals are all in reach")
+  @activity = :driving
+}
+
+// Does one step's work, now that the robot is on `here`.
+pub fn Robot.carry_on(edit self, floor: Floor, here: Square) {
+  if @route.first() == here { _ = @route.remove(0) }
+  if not @route.is_empty() { return }
+
+  match @activity {
+    :driving => @activity = if @has_box { :unloading } else { :loading }
+    :loading => {
+      @has_box = true
+      @set_off(floor, here)
+    }
+    :unloading => {
+      @has_box = false
+      @delivered += 1
+      @set_off(floor, here)
+    }
+    :finished => {}
+  }
+}

@@ -1,0 +1,80 @@
+// A shift is one run through the orders, a step at a time. Nothing in it is random, so the same
+// storeroom and the same orders always play out in the same way.
+import ./floor { Floor, Toy }
+import ./rings { Ring, is_ring }
+import ./robot { Robot }
+import ./storeroom { Storeroom }
+import ./traffic { Traffic, is_safe_move }
+
+pub type Shift {
+  pub readonly storeroom: Storeroom,
+  pub readonly robots: List<Robot>,
+  pub readonly traffic: Traffic,
+  pub readonly steps: Int = 0,
+}
+
+// `orders` has a list for each robot.
+pub fn Shift.new(storeroom: Storeroom, orders: [List<Toy>]) -> Shift {
+  floor = storeroom.floor
+  docks = List.filled_by(
+    orders.size,
+    number => floor.find(:dock(number)) else panic("a robot has no dock"),
+  )
+  traffic = Traffic.starting_at(docks) else panic("two robots share a dock")
+  var robots = List.filled_by(orders.size, number => Robot { number, orders: orders[number] })
+  for edit robot in robots { robot.set_off(floor, docks[robot.number]) }
+  Shift { storeroom, robots, traffic }
+}
+
+pub fn Shift.boxes_ordered(self) -> Int { @robots.sum(robot => robot.orders.size) }
+
+pub fn Shift.boxes_delivered(self) -> Int { @robots.sum(robot => robot.delivered) }
+
+pub fn Shift.is_finished(self) -> Bool { @robots.all(robot => robot.activity == :finished) }
+
+// The robots drive onto the squares that they claimed last time, and then ask for their next ones.
+pub fn Shift.step(edit self) {
+  claim is_safe_move(old @traffic, @traffic)
+  claim every number, before in old @traffic.spots {
+    @traffic.spots[number].square
+      == if before.ahead is :claimed(next) { next } else { before.square }
+  }
+
+  // A jam never clears by itself, so it's true to say that its robots would wait forever.
+  claim every ring: Ring {
+    if is_ring(old @traffic, ring) { is_ring(@traffic, ring) }
+  }
+
+  turns = turn_order(@traffic).filter(number => not is_held_up(@traffic, number))
+  @traffic.drive()
+  for edit robot in @robots {
+    robot.carry_on(@storeroom.floor, @traffic.spots[robot.number].square)
+  }
+
+  ask_for_squares(edit @traffic, @robots, turns)
+  @steps += 1
+}
+
+// Robots that are already waiting go first, so that nobody pushes in.
+fn turn_order(traffic: Traffic) -> List<Int> {
+  List
+    .filled_by(traffic.spots.size, number => number)
+    .sorted_by(number => not traffic.spots[number].is_waiting())
+}
+
+// A robot behind one that's waiting too has nothing new to decide, and misses its turn.
+fn is_held_up(traffic: Traffic, number: Int) -> Bool {
+  traffic.blocker(number) is some(other) and traffic.spots[other].is_waiting()
+}
+
+fn ask_for_squares(edit traffic: Traffic, robots: [Robot], turns: [Int]) {
+  claim traffic.spots.size == old traffic.spots.size
+  claim every number, before in old traffic.spots {
+    traffic.spots[number].square == before.square
+      and (turns.has(number) or traffic.spots[number] == before)
+  }
+
+  for number in turns {
+    if robots[number].route.first() is some(next) { traffic.ask(number, next) }
+  }
+}

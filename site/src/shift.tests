@@ -1,0 +1,36 @@
+import ./helpers { at, places, play_out, shift_of }
+
+test "a robot claims, drives, loads, comes home and unloads" {
+  var shift = shift_of(["1..T"], [[:teddy]])
+  var story = List<Text>()
+  while not shift.is_finished() {
+    shift.step()
+    story.push("{places(shift.traffic)}{if shift.robots[0].has_box { "+" } else { "" }}")
+  }
+
+  expect story.join(" ") == "A1 B1 C1 C1+ B1+ A1+ A1"
+  expect shift.steps == 7 and shift.boxes_delivered() == 1
+}
+
+test "a robot fetches its orders one after another" {
+  var shift = shift_of(["1..T", "#B##"], [[:ball, :teddy]])
+  for _ in 0..5 { shift.step() }
+  expect shift.boxes_delivered() == 1 and shift.robots[0].order() == :teddy
+  play_out(edit shift)
+  expect (shift.steps, shift.boxes_delivered(), shift.boxes_ordered()) == (11, 2, 2)
+}
+
+test "robots take turns at a crossing, which isn't a jam" {
+  var shift = shift_of(["#2##", "1..T", "#.##", "#B##"], [[:teddy], [:ball]])
+  shift.step()
+  expect shift.traffic.spots.map(spot => spot.ahead) == [:claimed(at("B2")), :waiting_for(at("B2"))]
+  expect rings.find(shift.traffic).is_empty()
+}
+
+test "robots that meet in a narrow aisle stay jammed" {
+  var shift = shift_of(["#B##T#", "1....2"], [[:teddy], [:ball]])
+  play_out(edit shift)
+  expect shift.steps == 3
+  for _ in 0..20 { shift.step() }
+  expect places(shift.traffic) == "C2 D2" and rings.find(shift.traffic) == [[0, 1]]
+}
