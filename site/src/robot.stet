@@ -4,7 +4,7 @@ import ./floor { Floor, Tile, Toy }
 import ./routes
 import ./square { Square }
 
-pub type Activity = driving | loading | unloading | finished
+pub type Activity = driving | loading | unloading | pulling_in | giving_way(to: Int) | finished
 
 pub data Robot {
   key number: Int,
@@ -18,17 +18,21 @@ pub data Robot {
 // The toy that it's fetching or carrying.
 pub fn Robot.order(self) -> Toy? { @orders.get(@delivered) }
 
+pub fn Robot.wanted_square(self) -> Square? {
+  if @activity is :giving_way(_) { none } else { @route.first() }
+}
+
 // Plans the next trip, or finishes if there are no more orders.
 pub fn Robot.set_off(edit self, floor: Floor, here: Square) {
-  toy = @order() else {
-    @activity = :finished
-    return
-  }
+  @route = @route_from(floor, here)
+  @activity = if @order() is none { :finished } else { :driving }
+}
 
+fn Robot.route_from(self, floor: Floor, here: Square) -> List<Square> {
+  toy = @order() else return []
   wanted: Tile = if @has_box { :dock(@number) } else { :shelf(toy) }
   goal = floor.find(wanted) else panic("the floor lacks a shelf or a dock")
-  @route = routes.shortest(floor, here, goal) else panic("a storeroom's goals are all in reach")
-  @activity = :driving
+  routes.shortest(floor, here, goal) else panic("a storeroom's goals are all in reach")
 }
 
 // Does one step's work, now that the robot is on `here`.
@@ -47,6 +51,12 @@ pub fn Robot.carry_on(edit self, floor: Floor, here: Square) {
       @delivered += 1
       @set_off(floor, here)
     }
+    :pulling_in | :giving_way(_) => @set_off(floor, here)
     :finished => {}
   }
+}
+
+// Finds a new route after the floor has changed, and goes on with whatever it was doing.
+pub fn Robot.replan(edit self, floor: Floor, here: Square) {
+  if @activity is :driving | :giving_way(_) { @route = @route_from(floor, here) }
 }

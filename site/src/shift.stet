@@ -1,6 +1,7 @@
 // A shift is one run through the orders, a step at a time. Nothing in it is random, so the same
 // storeroom and the same orders always play out in the same way.
 import ./floor { Floor, Toy }
+import ./giving_way
 import ./rings { Ring, is_ring }
 import ./robot { Robot }
 import ./storeroom { Storeroom }
@@ -51,8 +52,35 @@ pub fn Shift.step(edit self) {
     robot.carry_on(@storeroom.floor, @traffic.spots[robot.number].square)
   }
 
-  ask_for_squares(edit @traffic, @robots, turns)
+  take_turns(@storeroom.floor, edit @traffic, edit @robots, turns)
   @steps += 1
+}
+
+// Goes on in a changed storeroom. This returns false, and does nothing, if the change would put
+// crates on a square that a robot is using.
+pub fn Shift.move_to(edit self, storeroom: Storeroom) -> Bool {
+  claim nobody_moved(old @traffic, @traffic)
+  claim result or identical(self, old self)
+
+  floor = storeroom.floor
+  if floor.tiles.any(
+    (square, tile) => not tile.is_open() and giving_way.is_in_use(@traffic, @robots, square)
+  ) {
+    return false
+  }
+
+  @storeroom = storeroom
+  for edit robot in @robots { robot.replan(floor, @traffic.spots[robot.number].square) }
+  if @steps > 0 {
+    take_turns(floor, edit @traffic, edit @robots, turn_order(@traffic))
+  }
+
+  true
+}
+
+spec fn nobody_moved(before: Traffic, after: Traffic) -> Bool {
+  after.spots.size == before.spots.size
+    and every number, spot in before.spots { after.spots[number].square == spot.square }
 }
 
 // Robots that are already waiting go first, so that nobody pushes in.
@@ -67,14 +95,22 @@ fn is_held_up(traffic: Traffic, number: Int) -> Bool {
   traffic.blocker(number) is some(other) and traffic.spots[other].is_waiting()
 }
 
-fn ask_for_squares(edit traffic: Traffic, robots: [Robot], turns: [Int]) {
-  claim traffic.spots.size == old traffic.spots.size
+// In its turn, a robot decides which square it wants, and asks for it.
+fn take_turns(floor: Floor, edit traffic: Traffic, edit robots: List<Robot>, turns: [Int]) {
+  claim nobody_moved(old traffic, traffic)
   claim every number, before in old traffic.spots {
-    traffic.spots[number].square == before.square
-      and (turns.has(number) or traffic.spots[number] == before)
+    turns.has(number) or traffic.spots[number] == before
+  }
+
+  // Claims that are no longer wanted go first, so that nobody is left waiting for an empty square.
+  for number in turns {
+    giving_way.look_ahead(floor, traffic, edit robots, number)
+    if traffic.spots[number].square_ahead() != robots[number].wanted_square() {
+      traffic.let_go(number)
+    }
   }
 
   for number in turns {
-    if robots[number].route.first() is some(next) { traffic.ask(number, next) }
+    if robots[number].wanted_square() is some(next) { traffic.ask(number, next) }
   }
 }

@@ -11,6 +11,10 @@ pub fn Spot.holds(self, square: Square) -> Bool { @square == square or @ahead ==
 
 pub fn Spot.is_waiting(self) -> Bool { @ahead is :waiting_for(_) }
 
+pub fn Spot.square_ahead(self) -> Square? {
+  if @ahead is :claimed(next) | :waiting_for(next) { next } else { none }
+}
+
 // Where the robot will be after the next move.
 pub fn Spot.destination(self) -> Square {
   if @ahead is :claimed(next) { next } else { @square }

@@ -1,0 +1,53 @@
+// How robots use passing places. One that's beside a free passing place pulls in if it sees another
+// coming toward it, and stays there until the way is clear.
+import ./floor { Floor }
+import ./robot { Robot }
+import ./square { Square }
+import ./traffic { Traffic }
+
+// Has a robot look along its route, and decide whether to get out of the way or to drive on.
+pub fn look_ahead(floor: Floor, traffic: Traffic, edit robots: List<Robot>, number: Int) {
+  if robots[number].activity is not :driving | :giving_way(_) { return }
+
+  here = traffic.spots[number].square
+  oncoming = first_oncoming(traffic, robots, number)
+  if robots[number].activity is :giving_way(_) or floor.tile(here) == :passing_place {
+    // A robot that stayed put while it blocked another could stop them all without making a ring.
+    is_in_the_way = traffic.spots.any(spot => spot.ahead == :waiting_for(here))
+    robots[number].activity = if oncoming is some(other) and not is_in_the_way {
+      :giving_way(other)
+    } else {
+      :driving
+    }
+  } else if oncoming is not none
+      and free_passing_place(floor, traffic, robots, here) is some(place) {
+    robots[number].activity = :pulling_in
+    robots[number].route = [place]
+  }
+}
+
+// The nearest robot that's on this one's route, and is driving along it the other way.
+fn first_oncoming(traffic: Traffic, robots: [Robot], number: Int) -> Int? {
+  var nearer = traffic.spots[number].square
+  for square in robots[number].route {
+    if traffic.spots.find_where(spot => spot.square == square) is some(other)
+        and robots[other].wanted_square() == nearer {
+      return other
+    }
+
+    nearer = square
+  }
+
+  none
+}
+
+fn free_passing_place(floor: Floor, traffic: Traffic, robots: [Robot], here: Square) -> Square? {
+  here.neighbors().first_where(
+    square => floor.tile(square) == :passing_place and not is_in_use(traffic, robots, square)
+  )
+}
+
+// Whether a robot holds this square, or is on its way there.
+pub fn is_in_use(traffic: Traffic, robots: [Robot], square: Square) -> Bool {
+  traffic.holder(square) is not none or robots.any(robot => robot.route.has(square))
+}

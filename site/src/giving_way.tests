@@ -1,0 +1,56 @@
+import ./helpers { at, places, play_out, shift_of }
+import ./rings
+import ./shift { Shift }
+
+// Two robots each need the shelf at the far end of one aisle. `below` is the row under that aisle.
+fn narrow_aisle(below: Str) -> Shift {
+  shift_of(["#B####T#", "1......2", below], [[:teddy], [:ball]])
+}
+
+test "a robot pulls in, waits for the other to go by, and drives on" {
+  var shift = narrow_aisle("##o#####")
+  var story = List<Text>()
+  for _ in 0..9 {
+    shift.step()
+    story.push(places(shift.traffic))
+  }
+
+  expect story == ["A2 H2", "B2 G2", "C2 F2", "C3 E2", "C3 D2", "C3 C2", "C3 B2", "C2 B2", "D2 B2"]
+}
+
+test "a robot drives past a passing place when nobody is coming" {
+  var shift = shift_of(["1...T", "##o##"], [[:teddy]])
+  play_out(edit shift)
+  expect shift.steps == 9
+}
+
+test "when both robots could pull in, only one does" {
+  var shift = narrow_aisle("##o##o##")
+  for _ in 0..4 { shift.step() }
+  expect shift.robots.map(robot => robot.activity) == [:giving_way(1), :driving]
+}
+
+test "a passing place that's added beside a jam clears it" {
+  var shift = narrow_aisle("#xxxxxx#")
+  play_out(edit shift)
+  expect shift.move_to(shift.storeroom.changed(at("B3"), :add_passing_place))
+  expect rings.find(shift.traffic) == [[0, 1]]
+  expect shift.move_to(shift.storeroom.changed(at("E3"), :add_passing_place))
+  expect rings.find(shift.traffic).is_empty()
+  shift.step()
+  expect places(shift.traffic) == "D2 E3"
+}
+
+test "crates can't be put back while a robot is in the passing place, or on its way in" {
+  var shift = narrow_aisle("##o#####")
+  for _ in 0..each(3, 4) { shift.step() }
+  expect not shift.move_to(shift.storeroom.changed(at("C3"), :rub_out))
+}
+
+test "a robot gives up a claim that a new arrow points against" {
+  var shift = shift_of(["1....T", "#.##.#", "#....#"], [[:teddy]])
+  for _ in 0..2 { shift.step() }
+  expect shift.traffic.spots[0].ahead == :claimed(at("C1"))
+  expect shift.move_to(shift.storeroom.changed(at("C1"), :paint(:left)))
+  expect shift.traffic.spots[0].ahead == :claimed(at("B2"))
+}
