@@ -1,5 +1,5 @@
 // How robots use passing places. One that's beside a free passing place pulls in if it sees another
-// coming toward it, and stays there until the way is clear.
+// coming toward it, and stays there until the way is clear. So does one that has backed up.
 import ./floor { Floor }
 import ./robot { Robot }
 import ./square { Square }
@@ -7,22 +7,34 @@ import ./traffic { Traffic }
 
 // Has a robot look along its route, and decide whether to get out of the way or to drive on.
 pub fn look_ahead(floor: Floor, traffic: Traffic, edit robots: List<Robot>, number: Int) {
-  if robots[number].activity is not :driving | :giving_way(_) { return }
-
   here = traffic.spots[number].square
-  oncoming = first_oncoming(traffic, robots, number)
-  if robots[number].activity is :giving_way(_) or floor.tile(here) == :passing_place {
-    // A robot that stayed put while it blocked another could stop them all without making a ring.
-    is_in_the_way = traffic.spots.any(spot => spot.ahead == :waiting_for(here))
-    robots[number].activity = if oncoming is some(other) and not is_in_the_way {
-      :giving_way(other)
-    } else {
-      :driving
+  match robots[number].activity {
+    :driving if floor.tile(here) != :passing_place =>
+      pull_in_if_needed(floor, traffic, edit robots, number)
+    :driving | :giving_way(_) => stay_aside_if_needed(traffic, edit robots, number)
+    :pulling_in | :backing_up if robots[number].route.is_empty() => {
+      robots[number].set_off(floor, here)
+      stay_aside_if_needed(traffic, edit robots, number)
     }
-  } else if oncoming is not none
-      and free_passing_place(floor, traffic, robots, here) is some(place) {
-    robots[number].activity = :pulling_in
-    robots[number].route = [place]
+    else => {}
+  }
+}
+
+fn pull_in_if_needed(floor: Floor, traffic: Traffic, edit robots: List<Robot>, number: Int) {
+  if first_oncoming(traffic, robots, number) is none { return }
+
+  place = free_passing_place(floor, traffic, robots, traffic.spots[number].square) else return
+  robots[number].activity = :pulling_in
+  robots[number].route = [place]
+}
+
+fn stay_aside_if_needed(traffic: Traffic, edit robots: List<Robot>, number: Int) {
+  // A robot that stayed put while it blocked another could stop them all without making a ring.
+  is_in_the_way =
+    traffic.spots.any(spot => spot.ahead == :waiting_for(traffic.spots[number].square))
+  robots[number].activity = match first_oncoming(traffic, robots, number) {
+    some(other) if not is_in_the_way => :giving_way(other)
+    else => :driving
   }
 }
 

@@ -4,7 +4,14 @@ import ./floor { Floor, Tile, Toy }
 import ./routes
 import ./square { Square }
 
-pub type Activity = driving | loading | unloading | pulling_in | giving_way(to: Int) | finished
+pub type Activity =
+  | driving
+  | loading
+  | unloading
+  | pulling_in
+  | backing_up
+  | giving_way(to: Int)
+  | finished
 
 pub data Robot {
   key number: Int,
@@ -51,12 +58,14 @@ pub fn Robot.carry_on(edit self, floor: Floor, here: Square) {
       @delivered += 1
       @set_off(floor, here)
     }
-    :pulling_in | :giving_way(_) => @set_off(floor, here)
-    :finished => {}
+    :pulling_in | :backing_up | :giving_way(_) | :finished => {}
   }
 }
 
-// Finds a new route after the floor has changed, and goes on with whatever it was doing.
+// After the floor has changed, a robot keeps its route unless that's now forbidden or too long.
 pub fn Robot.replan(edit self, floor: Floor, here: Square) {
-  if @activity is :driving | :giving_way(_) { @route = @route_from(floor, here) }
+  if @activity is not :driving | :giving_way(_) { return }
+
+  best = @route_from(floor, here)
+  if best.size < @route.size or not routes.is_allowed(floor, here, @route) { @route = best }
 }

@@ -76,3 +76,13 @@ pub fn shortest(floor: Floor, from: Square, goal: Square) -> List<Square>? {
 
   route
 }
+
+pub fn is_allowed(floor: Floor, from: Square, route: [Square]) -> Bool {
+  var here = from
+  for next in route {
+    if not floor.can_drive(here, next) { return false }
+    here = next
+  }
+
+  true
+}

@@ -1,5 +1,6 @@
 // A shift is one run through the orders, a step at a time. Nothing in it is random, so the same
 // storeroom and the same orders always play out in the same way.
+import ./backing_up
 import ./floor { Floor, Toy }
 import ./giving_way
 import ./rings { Ring, is_ring }
@@ -75,6 +76,19 @@ pub fn Shift.move_to(edit self, storeroom: Storeroom) -> Bool {
     take_turns(floor, edit @traffic, edit @robots, turn_order(@traffic))
   }
 
+  true
+}
+
+// Returns false, and does nothing, if the robot has finished or has no room to back up.
+pub fn Shift.back_up(edit self, number: Int) -> Bool {
+  claim nobody_moved(old @traffic, @traffic)
+  claim result or identical(self, old self)
+
+  if @robots[number].activity == :finished { return false }
+  way = backing_up.way_out(@storeroom.floor, @traffic, @robots, number) else return false
+  @robots[number].route = way
+  @robots[number].activity = :backing_up
+  take_turns(@storeroom.floor, edit @traffic, edit @robots, turn_order(@traffic))
   true
 }
 

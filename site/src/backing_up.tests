@@ -1,0 +1,42 @@
+import ./helpers { names, places, play_out, shift_of }
+import ./rings
+
+test "a robot backs into the nearest side aisle, lets the other pass, and carries on" {
+  var shift = shift_of(["#B####T#", "1......2", "##.#####"], [[:teddy], [:ball]])
+  play_out(edit shift)
+  expect shift.back_up(0)
+  expect names(shift.robots[0].route) == "C2 C3" and rings.find(shift.traffic).is_empty()
+  for _ in 0..2 { shift.step() }
+  expect places(shift.traffic) == "C3 D2" and shift.robots[0].activity == :giving_way(1)
+  for _ in 0..3 { shift.step() }
+  expect places(shift.traffic) == "C2 B2"
+}
+
+test "a robot in a dead end has no room, so the other has to back up" {
+  var shift = shift_of(["#2###", "1...T"], [[:teddy], [:teddy]])
+  play_out(edit shift)
+  expect places(shift.traffic) == "D2 C2"
+  expect not shift.back_up(0)
+  expect shift.back_up(1) and names(shift.robots[1].route) == "B2 B1"
+  play_out(edit shift)
+  expect shift.boxes_delivered() == 2
+}
+
+test "a robot can't back up through the one behind it" {
+  var shift = shift_of(["#2B###T#", "1......3"], [[:teddy], [:teddy], [:ball]])
+  for _ in 0..9 { shift.step() }
+  expect places(shift.traffic) == "D2 C2 E2"
+  expect not shift.back_up(0)
+}
+
+test "a robot may reverse against an arrow" {
+  var shift = shift_of(["1.>..T", "#.##.#", "#....#"], [[:teddy]])
+  for _ in 0..3 { shift.step() }
+  expect shift.back_up(0) and names(shift.robots[0].route) == "B1"
+}
+
+test "a robot that has finished stays in its dock" {
+  var shift = shift_of(["1.T"], [[:teddy]])
+  play_out(edit shift)
+  expect not shift.back_up(0)
+}
