@@ -56,6 +56,11 @@ pub fn Floor.can_drive(self, from: Square, to: Square) -> Bool {
     and @tile(to) != :arrow(backward)
 }
 
+// No route cuts through a dock, so a robot that has finished is never in anyone's way.
+pub fn Floor.can_drive_toward(self, goal: Square, from: Square, to: Square) -> Bool {
+  @can_drive(from, to) and (to == goal or @tile(to) is not :dock(_))
+}
+
 // Whether a trip to `goal` ends on this square. A robot stops beside a shelf, but drives into a
 // dock.
 pub fn Floor.is_stop(self, square: Square, goal: Square) -> Bool {

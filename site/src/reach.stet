@@ -15,15 +15,15 @@ spec fn can_reach_within(floor: Floor, from: Square, goal: Square, moves: Moves)
 
   if floor.is_stop(from, goal) { return true }
   moves.count > 0 and any next: Square {
-    floor.can_drive(from, next)
+    floor.can_drive_toward(goal, from, next)
       and can_reach_within(floor, next, goal, Moves { count: moves.count - 1 })
   }
 }
 
 // A search has found every square from which a robot can drive straight onto `to`.
-pub spec fn has_ways_into(floor: Floor, found: Map<Square, Int>, to: Square) -> Bool {
+pub spec fn has_ways_into(floor: Floor, goal: Square, found: Map<Square, Int>, to: Square) -> Bool {
   every from: Square {
-    if floor.can_drive(from, to) { found.has(from) }
+    if floor.can_drive_toward(goal, from, to) { found.has(from) }
   }
 }
 
@@ -38,7 +38,7 @@ pub proof fn stops_reach(floor: Floor, goal: Square) {
 pub proof fn neighbors_reach(floor: Floor, next: Square, goal: Square) {
   require can_reach(floor, next, goal)
   claim every from: Square {
-    if floor.can_drive(from, next) { can_reach(floor, from, goal) }
+    if floor.can_drive_toward(goal, from, next) { can_reach(floor, from, goal) }
   } by {
     prove every moves: Moves {
       if can_reach_within(floor, next, goal, moves) { can_reach(floor, from, goal) }
@@ -67,7 +67,7 @@ pub proof fn misses_nothing(floor: Floor, found: Map<Square, Int>, goal: Square)
 spec fn is_finished(floor: Floor, found: Map<Square, Int>, goal: Square) -> Bool {
   every square: Square {
     if found.has(square) {
-      has_ways_into(floor, found, square)
+      has_ways_into(floor, goal, found, square)
     } else {
       not floor.is_stop(square, goal)
     }

@@ -23,11 +23,13 @@ pub fn distances_to(floor: Floor, goal: Square) -> Map<Square, Int> {
     }
 
     invariant every square: Square {
-      if distances.has(square) { queue.has(square) or has_ways_into(floor, distances, square) }
+      if distances.has(square) {
+        queue.has(square) or has_ways_into(floor, goal, distances, square)
+      }
     }
 
     nearer = queue.remove(0)
-    queue.append(spread(floor, edit distances, nearer))
+    queue.append(spread(floor, goal, edit distances, nearer))
     proof reach.neighbors_reach(floor, nearer, goal)
   }
 
@@ -42,9 +44,15 @@ fn stops_for(floor: Floor, goal: Square) -> List<Square> {
 }
 
 // Gives a distance to each new square that leads to `nearer`, and returns those squares.
-fn spread(floor: Floor, edit distances: Map<Square, Int>, nearer: Square) -> List<Square> {
+fn spread(
+  floor: Floor,
+  goal: Square,
+  edit distances: Map<Square, Int>,
+  nearer: Square,
+) -> List<Square> {
   claim every square: Square {
-    distances.has(square) == ((old distances).has(square) or floor.can_drive(square, nearer))
+    distances.has(square)
+      == ((old distances).has(square) or floor.can_drive_toward(goal, square, nearer))
   }
 
   claim every square: Square {
@@ -52,8 +60,8 @@ fn spread(floor: Floor, edit distances: Map<Square, Int>, nearer: Square) -> Lis
   }
 
   distance = distances[nearer] + 1
-  found =
-    nearer.neighbors().filter(from => floor.can_drive(from, nearer) and not distances.has(from))
+  found = nearer.neighbors()
+    .filter(from => floor.can_drive_toward(goal, from, nearer) and not distances.has(from))
   for square in found { distances[square] = distance }
   found
 }
@@ -66,8 +74,9 @@ pub fn shortest(floor: Floor, from: Square, goal: Square) -> List<Square>? {
   var route = List<Square>(), here = from
   var heading: Direction? = none
   for moves_left in reverse 0..length {
-    choices = here.neighbors()
-      .filter(next => floor.can_drive(here, next) and distances.get(next) == moves_left)
+    choices = here.neighbors().filter(
+      next => floor.can_drive_toward(goal, here, next) and distances.get(next) == moves_left
+    )
     chosen = choices.first_where(next => here.direction_to(next) == heading) else choices[0]
     heading = here.direction_to(chosen)
     route.push(chosen)

@@ -26,3 +26,5 @@ test "a box isn't picked up from a passing place" {
 test "a route keeps straight on when turning wouldn't be shorter" {
   expect route([".#", "..", "..", ".1"], "A1", "B4") == "A2 A3 A4 B4"
 }
+
+test "a dock isn't a shortcut" { expect route([".1.T", "...#"], "A1", "D1") == "A2 B2 C2 C1" }
