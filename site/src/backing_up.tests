@@ -40,3 +40,8 @@ test "a robot that has finished stays in its dock" {
   play_out(edit shift)
   expect not shift.back_up(0)
 }
+
+test "a robot can't back up before the shift has begun" {
+  var shift = shift_of([".1.T", "...#"], [[:teddy]])
+  expect not shift.back_up(0)
+}

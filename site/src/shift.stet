@@ -79,12 +79,12 @@ pub fn Shift.move_to(edit self, storeroom: Storeroom) -> Bool {
   true
 }
 
-// Returns false, and does nothing, if the robot has finished or has no room to back up.
+// Returns false, and does nothing, if the robot isn't at work or has no room to back up.
 pub fn Shift.back_up(edit self, number: Int) -> Bool {
   claim nobody_moved(old @traffic, @traffic)
   claim result or identical(self, old self)
 
-  if @robots[number].activity == :finished { return false }
+  if @steps == 0 or @robots[number].activity == :finished { return false }
   way = backing_up.way_out(@storeroom.floor, @traffic, @robots, number) else return false
   @robots[number].route = way
   @robots[number].activity = :backing_up
