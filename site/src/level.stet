@@ -1,0 +1,25 @@
+// A level is a storeroom and a set of orders that jam in it.
+import ./floor { Toy }
+import ./sketch
+import ./storeroom { Storeroom }
+
+pub data Level {
+  key id: Text,
+  title: Text,
+  story: Text,
+  hint: Text,
+  sketch: Text,
+  orders: List<List<Toy>>,
+  // The third star is for a fix with no more changes than this.
+  par: Int,
+}
+
+pub fn Level.storeroom(self) -> Storeroom {
+  floor = sketch.read(@sketch) else panic("a level's sketch can't be read")
+  Storeroom.of(floor) catch _ { panic("a level has something out of reach") }
+}
+
+// How many squares are different from how the level began.
+pub fn Level.changes_in(self, storeroom: Storeroom) -> Int {
+  @storeroom().floor.tiles.count((square, tile) => storeroom.floor.tile(square) != tile)
+}

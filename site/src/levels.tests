@@ -1,0 +1,43 @@
+import ./helpers { at, play_out }
+import ./rings
+import ./shift { Shift }
+import ./storeroom { Change }
+
+// For each level, a fix that does what its hint says.
+const fixes: List<List<(Text, Change)>> = [
+  [("F2", :add_passing_place)],
+  [("F3", :paint(:left)), ("F5", :paint(:right))],
+  [("C5", :paint(:left))],
+  [("G3", :add_passing_place), ("E6", :paint(:right))],
+  [("D5", :add_passing_place), ("F5", :add_passing_place), ("H5", :add_passing_place)],
+  [("D5", :paint(:left))],
+  [
+    ("F2", :paint(:right)), ("C6", :paint(:right)), ("D4", :paint(:left)),
+    ("E5", :add_passing_place),
+  ],
+]
+
+fn played(level: Level, changes: [(Text, Change)]) -> Shift {
+  var storeroom = level.storeroom()
+  for (square, change) in changes { storeroom = storeroom.changed(at(square), change) }
+  var shift = Shift(storeroom, level.orders)
+  play_out(edit shift)
+  shift
+}
+
+test "every level jams if it's left alone, in rings of the sizes that it's meant to show" {
+  sizes = all.map(level => rings.find(played(level, []).traffic).map(ring => ring.size))
+  expect sizes == [[2], [2], [4], [2], [2], [8], [2, 2]]
+}
+
+test "every level's hint leads to a fix within its par" {
+  number = each(0..all.size)
+  shift = played(all[number], fixes[number])
+  expect shift.boxes_delivered() == shift.boxes_ordered()
+  expect all[number].changes_in(shift.storeroom) == all[number].par
+}
+
+test "any of the first level's crates will do, as its hint says" {
+  square = "{each("D", "E", "F", "G", "H")}{each(2, 4)}"
+  expect played(all[0], [(square, :add_passing_place)]).is_finished()
+}

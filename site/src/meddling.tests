@@ -1,0 +1,56 @@
+// Plays the levels as a child who tries everything would, and checks the rules that aren't proved.
+import random
+import ./helpers { play_out }
+import ./levels
+import ./rings
+import ./shift { Shift }
+import ./square { Direction }
+import ./storeroom { Change }
+
+fn meddle(edit shift: Shift, edit rng: random.Rng) {
+  squares = shift.storeroom.floor.tiles.keys()
+  changes: List<Change> = [:add_passing_place, :rub_out, :paint(Direction.all[rng.below(4)])]
+  if rng.below(12) == 0 { _ = shift.back_up(rng.below(shift.robots.size)) }
+  changed = shift.storeroom.changed(
+    squares[rng.below(squares.size)],
+    changes[rng.below(3)],
+  ) catch _ {
+    return
+  }
+
+  _ = shift.move_to(changed)
+}
+
+fn expect_good_driving(shift: Shift) {
+  floor = shift.storeroom.floor
+  for number, spot in shift.traffic.spots {
+    activity = shift.robots[number].activity
+    expect floor.tile(spot.square).is_open() and floor.tile(spot.destination()).is_open()
+    expect spot.is_waiting() == (shift.traffic.blocker(number) is not none)
+    if activity == :finished { expect floor.tile(spot.square) == :dock(number) }
+    if spot.destination().direction_to(spot.square) is some(backward) and activity != :backing_up {
+      expect floor.tile(spot.square) != :arrow(backward)
+      expect floor.tile(spot.destination()) != :arrow(backward)
+    }
+  }
+}
+
+test "robots keep to the floor and obey the arrows, and never get stuck without a jam" {
+  set_time_limit(120s)
+  level = levels.all[each(0..levels.all.size)]
+  var rng = random.new(each(0..60))
+  var shift = Shift(level.storeroom(), level.orders)
+  for _ in 0..rng.below(40) {
+    for _ in 0..6 {
+      meddle(edit shift, edit rng)
+      expect_good_driving(shift)
+    }
+
+    shift.step()
+    expect_good_driving(shift)
+  }
+
+  play_out(edit shift)
+  expect shift.boxes_delivered() == shift.boxes_ordered()
+    or not rings.find(shift.traffic).is_empty()
+}
