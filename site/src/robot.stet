@@ -4,6 +4,10 @@ import ./floor { Floor, Tile, Toy }
 import ./routes
 import ./square { Square }
 
+const names: List<Text> = ["Pip", "Bolt", "Moss", "Zizi", "Dot", "Kiki", "Tock", "Rusty"]
+
+pub fn name_of(number: Int) -> Text { names[number] }
+
 pub type Activity =
   | driving
   | loading

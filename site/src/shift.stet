@@ -34,6 +34,13 @@ pub fn Shift.boxes_delivered(self) -> Int { @robots.sum(robot => robot.delivered
 
 pub fn Shift.is_finished(self) -> Bool { @robots.all(robot => robot.activity == :finished) }
 
+// Whether every robot has finished or is stuck, so that a step would change nothing.
+pub fn Shift.is_at_standstill(self) -> Bool {
+  var next = copy self
+  next.step()
+  next.robots == @robots and next.traffic == @traffic
+}
+
 // The robots drive onto the squares that they claimed last time, and then ask for their next ones.
 pub fn Shift.step(edit self) {
   claim is_safe_move(old @traffic, @traffic)

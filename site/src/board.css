@@ -1,0 +1,17 @@
+.board { position: relative; border-radius: 20px; background: var(--wall); box-shadow: 0 5px 0 var(--ink); user-select: none; }
+.board > svg { display: block; width: 100%; }
+
+.route { fill: none; stroke: var(--robot); stroke-width: 7; stroke-linecap: round; stroke-dasharray: 0 12.5; }
+.claim rect { fill: color-mix(in srgb, var(--robot) 35%, white); fill-opacity: .85; stroke: var(--robot); stroke-width: 5; }
+.claim path { fill: var(--robot); stroke: var(--ink); stroke-width: 4; stroke-linecap: round; stroke-linejoin: round; }
+
+.moving { transition-property: none; }
+
+@media (prefers-reduced-motion: no-preference) {
+  .moving { transition-property: transform; transition-timing-function: linear; }
+  .claim { animation: appear .15s; }
+}
+
+@keyframes appear {
+  from { opacity: 0; }
+}

@@ -1,0 +1,63 @@
+// The picture of the storeroom, with its robots, their routes and their claims.
+import ./game
+import ./geometry { center_x, center_y, onto }
+import ./robot { Robot }
+import ./robot_picture { Mood, RobotPicture }
+import ./scenery { Scenery }
+import ./traffic { Spot }
+
+pub view Board() {
+  live robots = game.shift.robots
+  live spots = game.shift.traffic.spots
+
+  <div class="board">
+    <svg viewBox="-40 -40 1160 760" aria-hidden="true">
+      <Scenery floor={game.shift.storeroom.floor}/>
+      <g key={game.shifts_begun}>
+        for robot in @robots { <Plans robot={robot} spot={@spots[robot.number]}/> }
+        for robot in @robots { <MovingRobot robot={robot} spot={@spots[robot.number]}/> }
+      </g>
+    </svg>
+  </div>
+}
+
+view Plans(robot: Robot, spot: Spot) {
+  <g class="robot-{robot.number}">
+    <polyline class="route" points={route_points(robot, spot)}/>
+    if spot.ahead is :claimed(square) {
+      <g class="claim" key={square.name()} transform={onto(square)}>
+        <rect x="-42" y="-42" width="84" height="84" rx="12"/>
+        <path d="M -12 24 V -24 L 20 -11 L -12 2"/>
+      </g>
+    }
+  </g>
+}
+
+// Each robot's line is a little off center, so that routes along one aisle don't hide each other.
+fn route_points(robot: Robot, spot: Spot) -> Text {
+  offset = [-6, 6, -17, 17, -28, 28, -38, 38][robot.number]
+  ([spot.square] + robot.route)
+    .map(square => "{center_x(square) + offset},{center_y(square) + offset}")
+    .join(" ")
+}
+
+view MovingRobot(robot: Robot, spot: Spot) {
+  <g
+    class="moving"
+    data-robot={robot.number}
+    style.transform="translate({center_x(spot.square)}px, {center_y(spot.square)}px)"
+    style.transition-duration="{game.speed.step_ms}ms"
+  >
+    <RobotPicture
+      number={robot.number}
+      mood={mood_of(robot, spot)}
+      looking={spot.square.direction_to(robot.route.first() else spot.square)}
+      box={if robot.has_box { robot.order() } else { none }}
+    />
+  </g>
+}
+
+fn mood_of(robot: Robot, spot: Spot) -> Mood {
+  if game.jams.any(ring => ring.has(robot.number)) { return :worried }
+  if spot.is_waiting() or robot.activity is :giving_way(_) { :patient } else { :happy }
+}

@@ -1,0 +1,39 @@
+// Ways for the page tests to work the page, and to read back what it draws.
+import test_tabs { BrowserTab, becomes_true, css, open_tab }
+
+pub fn open_level(number: Int) -> BrowserTab {
+  tab = open_tab("/")
+  choose_level(tab, number)
+  tab
+}
+
+pub fn choose_level(tab: BrowserTab, number: Int) {
+  tab.click(css("[role=tab]:nth-child({number})"))
+}
+
+// Presses a button that sets the robots going, and waits until they stop.
+pub fn play(tab: BrowserTab, button: Str = "Play") {
+  tab.click(button)
+  expect tab.is_visible("Pause")
+  expect becomes_true(2m, () => tab.is_visible("Play"))
+}
+
+pub fn counters(tab: BrowserTab) -> Text { tab.texts(css(".counters span")).join(", ") }
+
+// The name of the square that an element is drawn on, worked out from its `translate`.
+pub fn drawn_on(tab: BrowserTab, selector: Str, attribute: Str = "transform") -> Text {
+  text = tab.attribute(css(selector), attribute) else panic("it has no such attribute")
+  (_, some(rest)) = text.cut_text("translate(") else panic("it isn't translated")
+  numbers = rest.cut(')').0.replace("px", "").replace(",", "")
+  place = numbers.split(' ').map(word => (word.to_int() else panic("that isn't a number")) / 100)
+  "{Char("ABCDEFGHIJK"[place[0]])}{place[1] + 1}"
+}
+
+pub fn robot_squares(tab: BrowserTab) -> Text {
+  List
+    .filled_by(
+      tab.count(css("[data-robot]")),
+      number => drawn_on(tab, "[data-robot='{number}']", attribute: "style"),
+    )
+    .join(" ")
+}
