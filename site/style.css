@@ -47,3 +47,7 @@ svg text { text-anchor: middle; dominant-baseline: central; font-weight: 700; }
   .level { grid-template-columns: minmax(0, 48rem); padding: .75rem .5rem; }
   .storeroom { position: static; }
 }
+
+.panel { display: grid; gap: .6rem; padding: 1rem; border-radius: 20px; background: white; box-shadow: 0 4px 0 #1b23481f; }
+.panel :is(h2, p) { margin: 0; }
+.panel h2 { font-size: 1.1rem; font-weight: 800; }

@@ -3,8 +3,10 @@ import widgets/tabs
 import widgets/tooltips
 import ./board { Board }
 import ./controls { Controls }
+import ./crew { Crew }
 import ./game
 import ./levels
+import ./report { Report }
 import ./robot_picture { RobotPicture }
 
 view Page() {
@@ -23,7 +25,8 @@ view Page() {
           <Controls/>
         </section>
         <div class="panels">
-          <h2>{game.level.title}</h2>
+          <Report/>
+          <Crew/>
         </div>
       </tabs.Panel>
     </main>

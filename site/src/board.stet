@@ -5,6 +5,7 @@ import ./robot { Robot }
 import ./robot_picture { Mood, RobotPicture }
 import ./scenery { Scenery }
 import ./traffic { Spot }
+import ./waiting_arrows { JammedSquares, WaitingArrows }
 
 pub view Board() {
   live robots = game.shift.robots
@@ -13,10 +14,12 @@ pub view Board() {
   <div class="board">
     <svg viewBox="-40 -40 1160 760" aria-hidden="true">
       <Scenery floor={game.shift.storeroom.floor}/>
+      <JammedSquares traffic={game.shift.traffic} jams={game.jams}/>
       <g key={game.shifts_begun}>
         for robot in @robots { <Plans robot={robot} spot={@spots[robot.number]}/> }
         for robot in @robots { <MovingRobot robot={robot} spot={@spots[robot.number]}/> }
       </g>
+      <WaitingArrows traffic={game.shift.traffic} jams={game.jams}/>
     </svg>
   </div>
 }

@@ -1,0 +1,65 @@
+import test_tabs { css }
+import ./page_helpers { open_level, play, robot_squares }
+
+with test_tabs
+
+test "a jam isn't announced while a robot can still move, and is as soon as the ring closes" {
+  tab = open_level(1)
+  expect tab.texts(css(".doing")) == ["Fetching the teddy", "Fetching the ball"]
+  for _ in 0..6 { tab.click("One step") }
+  expect tab.texts(css(".doing")) == ["Fetching the teddy", "Waiting for Pip"]
+  expect tab.count(css(".waiting")) == 1 and tab.count(css(".in-ring, .jammed")) == 0
+  expect not tab.is_visible("Traffic jam!")
+
+  tab.click("One step")
+  expect tab.is_visible("Traffic jam!")
+  expect tab.texts(css(".members span"))
+    == ["Pip is waiting for Bolt to leave G3.", "Bolt is waiting for Pip to leave F3."]
+  expect tab.is_visible("Neither can go first, so they would wait forever.")
+}
+
+test "each arrow of a ring starts at a member, points at the next and bulges outward" {
+  tab = open_level(3)
+  play(tab)
+  expect robot_squares(tab) == "E4 F4 F5 E5"
+  arrows = [0, 1, 2, 3].map(
+    number => tab.attribute(css(".in-ring[data-waiting='{number}']"), "transform") else ""
+  )
+  expect arrows == [
+    "translate(450 350) rotate(90) scale(1 -1)",
+    "translate(550 350) rotate(180) scale(1 -1)",
+    "translate(550 450) rotate(270) scale(1 -1)",
+    "translate(450 450) rotate(0) scale(1 -1)",
+  ]
+  expect tab.texts(css(".ring-diagram .name")) == ["Pip", "Zizi", "Moss", "Bolt"]
+}
+
+test "every member of a ring of eight is on the board, in the diagram and in a sentence" {
+  tab = open_level(6)
+  play(tab)
+  members: List<Text> = ["Pip", "Dot", "Bolt", "Kiki", "Moss", "Tock", "Zizi", "Rusty"]
+  expect tab.count(css(".in-ring")) == 8 and tab.count(css(".jammed")) == 8
+  expect tab.texts(css(".ring-diagram .name")) == members
+  expect tab.texts(css(".members span")).map(sentence => "{sentence.cut(' ').0}") == members
+  expect tab.is_visible("Rusty is waiting for Pip to leave E3.")
+  expect tab.has_text(css(".why"), "a ring of 8 robots.")
+}
+
+test "robots that queue behind a ring are told apart from its members" {
+  tab = open_level(5)
+  play(tab)
+  play(tab)
+  expect tab.count(css(".waiting")) == 4 and tab.count(css(".in-ring")) == 2
+  expect tab.count(css(".jammed")) == 2
+  expect tab.texts(css(".bystander")) == [
+    "Moss is waiting for Pip, but isn't in a ring.",
+    "Zizi is waiting for Bolt, but isn't in a ring.",
+  ]
+}
+
+test "two jams at once are both shown" {
+  tab = open_level(7)
+  play(tab)
+  expect tab.is_visible("2 traffic jams!")
+  expect tab.texts(css(".ring-diagram .name")) == ["Pip", "Bolt", "Dot", "Kiki"]
+}

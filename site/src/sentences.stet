@@ -1,0 +1,43 @@
+// What the page says about the robots, in words that a child can read.
+import ./rings { Ring }
+import ./robot { Robot, name_of }
+import ./traffic { Traffic }
+
+// What's said of a robot that's waiting, such as "Pip is waiting for Bolt to leave G3."
+pub fn waiting(traffic: Traffic, number: Int) -> Text? {
+  blocker = try traffic.blocker(number)
+  square = try traffic.spots[number].square_ahead()
+  "{name_of(number)} is waiting for {name_of(blocker)} to leave {square.name()}."
+}
+
+pub fn why_stuck(ring: Ring) -> Text {
+  if ring.size == 2 { return "Neither can go first, so they would wait forever." }
+  "That makes a ring of {ring.size} robots. Nobody can go first, so they would wait forever."
+}
+
+// A sentence for each robot that's waiting but isn't in any ring.
+pub fn bystanders(traffic: Traffic, jams: [Ring]) -> List<Text> {
+  var found = List<Text>()
+  for number in 0..traffic.spots.size {
+    if traffic.blocker(number) is some(blocker) and not jams.any(ring => ring.has(number)) {
+      found.push("{name_of(number)} is waiting for {name_of(blocker)}, but isn't in a ring.")
+    }
+  }
+
+  found
+}
+
+pub fn activity(traffic: Traffic, robot: Robot) -> Text {
+  toy = robot.order()?.name else ""
+  if traffic.blocker(robot.number) is some(blocker) { return "Waiting for {name_of(blocker)}" }
+
+  match robot.activity {
+    :driving => if robot.has_box { "Taking the {toy} home" } else { "Fetching the {toy}" }
+    :loading => "Picking up the {toy}"
+    :unloading => "Putting down the {toy}"
+    :pulling_in => "Pulling in"
+    :backing_up => "Backing up"
+    :giving_way(other) => "Letting {name_of(other)} go by"
+    :finished => "All done!"
+  }
+}
