@@ -41,7 +41,9 @@ svg text { text-anchor: middle; dominant-baseline: central; font-weight: 700; }
 .level { display: grid; grid-template-columns: minmax(0, max(40rem, (100dvh - 15.5rem) * 1.526)) minmax(20rem, 25rem); justify-content: center; align-items: start; gap: 1.25rem; margin: 0; padding: 1rem 1.25rem; }
 .storeroom, .panels { display: grid; grid-template-columns: minmax(0, 1fr); gap: .75rem; }
 .storeroom { position: sticky; top: 1rem; }
-.storeroom button { min-height: 2.6rem; }
+:is(.toolbar, .controls) button { min-height: 2.6rem; }
+:where(.toolbar button, .controls > button:not(.primary)) { background: white; color: var(--ink); }
+:where(.toolbar button, .controls > button:not(.primary)):enabled:hover { background: #fff3c9; }
 
 @media (max-width: 62rem) {
   .level { grid-template-columns: minmax(0, 48rem); padding: .75rem .5rem; }

@@ -8,6 +8,7 @@ import ./game
 import ./levels
 import ./report { Report }
 import ./robot_picture { RobotPicture }
+import ./tools { Toolbar }
 
 view Page() {
   <div class="control-room light">
@@ -21,6 +22,7 @@ view Page() {
     <main>
       <tabs.Panel id="levels" class="level">
         <section class="storeroom" aria-label="Storeroom">
+          <Toolbar/>
           <Board/>
           <Controls/>
         </section>

@@ -5,6 +5,10 @@
 .claim rect { fill: color-mix(in srgb, var(--robot) 35%, white); fill-opacity: .85; stroke: var(--robot); stroke-width: 5; }
 .claim path { fill: var(--robot); stroke: var(--ink); stroke-width: 4; stroke-linecap: round; stroke-linejoin: round; }
 
+.stranded { stroke: var(--jam); stroke-width: 9; stroke-opacity: .4; }
+.lost-goal { fill: none; stroke: #ff5a6c; stroke-width: 10; }
+.arrow-badge { fill: var(--paint); stroke: white; stroke-width: 3; stroke-linecap: round; stroke-linejoin: round; }
+
 .moving { transition-property: none; }
 
 @media (prefers-reduced-motion: no-preference) {

@@ -1,9 +1,11 @@
 // The picture of the storeroom, with its robots, their routes and their claims.
 import ./game
 import ./geometry { center_x, center_y, onto }
+import ./pad { Pad }
 import ./robot { Robot }
 import ./robot_picture { Mood, RobotPicture }
 import ./scenery { Scenery }
+import ./storeroom { CutOff }
 import ./traffic { Spot }
 import ./waiting_arrows { JammedSquares, WaitingArrows }
 
@@ -20,7 +22,9 @@ pub view Board() {
         for robot in @robots { <MovingRobot robot={robot} spot={@spots[robot.number]}/> }
       </g>
       <WaitingArrows traffic={game.shift.traffic} jams={game.jams}/>
+      if game.refusal?.cut_off is some(cut_off) { <CutOffSquares cut_off={cut_off}/> }
     </svg>
+    <Pad/>
   </div>
 }
 
@@ -44,6 +48,17 @@ fn route_points(robot: Robot, spot: Spot) -> Text {
     .join(" ")
 }
 
+view CutOffSquares(cut_off: CutOff) {
+  for square in cut_off.stranded key square.name() {
+    <path
+      class="stranded"
+      transform={onto(square)}
+      d="M -48 -2 L -2 -48 M -48 48 L 48 -48 M 2 48 L 48 2"
+    />
+  }
+  <circle class="lost-goal" transform={onto(cut_off.goal)} r="56"/>
+}
+
 view MovingRobot(robot: Robot, spot: Spot) {
   <g
     class="moving"
@@ -57,6 +72,13 @@ view MovingRobot(robot: Robot, spot: Spot) {
       looking={spot.square.direction_to(robot.route.first() else spot.square)}
       box={if robot.has_box { robot.order() } else { none }}
     />
+    // The robot hides the floor, so an arrow that's under it is shown on a badge.
+    if game.shift.storeroom.floor.tile(spot.square) is :arrow(direction) {
+      <g class="arrow-badge" transform="translate(-33 -33) rotate({direction.degrees})">
+        <circle r="14"/>
+        <path d="M -7 0 H 7 M 1 -6 L 7 0 L 1 6"/>
+      </g>
+    }
   </g>
 }
 

@@ -1,7 +1,11 @@
 // The state of the control room: which level is open, and how its shift is going.
+import extra/undo
 import ./levels
+import ./notice { Notice }
 import ./rings
 import ./shift { Shift }
+import ./square { Square }
+import ./storeroom { Change, Storeroom }
 
 pub table Speed | label: Str | picture: Str | step_ms: Int {
   slow          | "Slow"     | "🐢"         | 900
@@ -13,12 +17,15 @@ pub var level_number = 0
 pub var shift = Shift(levels.all[0].storeroom(), levels.all[0].orders)
 pub var is_playing = false
 pub var speed = Speed.medium
+pub var history = undo.History<Storeroom>.new()
+pub var refusal: Notice? = none
 
 // The robots are drawn afresh for each shift, so that they don't slide home through the walls.
 pub var shifts_begun = 0
 
 pub live level = levels.all[@level_number]
 pub live jams = rings.find(@shift.traffic)
+pub live changes = @level.changes_in(@shift.storeroom)
 pub live can_step = not @shift.is_at_standstill()
 
 task keep_playing {
@@ -37,6 +44,7 @@ task keep_playing {
 fn step() {
   if not @can_step { return }
 
+  clear_refusal()
   known = copy @jams
   @shift.step()
   if @jams.any(ring => not known.has(ring)) or not @can_step { pause() }
@@ -64,11 +72,69 @@ pub fn open_level(number: Int) {
   if number == @level_number { return }
 
   @level_number = number
+  @history.clear()
   begin(Shift(@level.storeroom(), @level.orders))
 }
 
 fn begin(fresh: Shift) {
   pause()
+  clear_refusal()
   @shift = fresh
   @shifts_begun += 1
+}
+
+pub fn clear_refusal() { @refusal = none }
+
+// The robots stop, so that there's time to read the reason.
+fn refuse(reason: Notice) {
+  pause()
+  @refusal = reason
+}
+
+pub fn build(square: Square, change: Change) {
+  changed = @shift.storeroom.changed(square, change) catch reason {
+    return refuse(notice.for_refusal(@shift.storeroom.floor, square, reason))
+  }
+
+  rebuild(changed)
+}
+
+pub fn clear_changes() { rebuild(@level.storeroom()) }
+
+fn rebuild(changed: Storeroom) {
+  before = copy @shift.storeroom
+  clear_refusal()
+  if changed != before and move_to(changed) { @history.record(before) }
+}
+
+pub fn undo_change() {
+  var earlier = copy @shift.storeroom
+  if @history.undo(edit earlier) and not move_to(earlier) { @history.redo(edit earlier) }
+}
+
+fn move_to(changed: Storeroom) -> Bool {
+  if not @shift.move_to(changed) {
+    refuse(notice.passing_place_in_use)
+    return false
+  }
+
+  pause()
+  clear_refusal()
+  true
+}
+
+// A moving robot is hard to hit, so a tap on the square that it has claimed counts too.
+pub fn back_up_from(square: Square) {
+  if @shift.traffic.holder(square) is some(number) {
+    back_up(number)
+  } else {
+    refuse(notice.no_robot)
+  }
+}
+
+pub fn back_up(number: Int) {
+  if not @shift.back_up(number) { return refuse(notice.cannot_back_up(@shift, number)) }
+
+  clear_refusal()
+  @is_playing = @can_step
 }

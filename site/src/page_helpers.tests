@@ -37,3 +37,14 @@ pub fn robot_squares(tab: BrowserTab) -> Text {
     )
     .join(" ")
 }
+
+pub fn use_tool(tab: BrowserTab, tool: Str, square: Str) {
+  tab.click(tool)
+  tab.click(css("#square-{square}"))
+}
+
+pub fn label_of(tab: BrowserTab, square: Str) -> Text? {
+  tab.attribute(css("#square-{square}"), "aria-label")
+}
+
+pub fn refusal(tab: BrowserTab) -> Text { tab.texts(css(".advice[role=alert]")).join("") }

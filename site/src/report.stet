@@ -2,6 +2,7 @@
 import ./game
 import ./ring_diagram { RingDiagram }
 import ./rings { Ring }
+import ./robot { name_of }
 import ./sentences
 import ./traffic { Traffic }
 
@@ -39,7 +40,16 @@ view Jam(ring: Ring, traffic: Traffic) {
   <RingDiagram ring={ring}/>
   <ol class="members">
     for member in ring {
-      <li class="robot-{member}"><span>{sentences.waiting(traffic, member) else ""}</span></li>
+      <li class="robot-{member}">
+        <span>{sentences.waiting(traffic, member) else ""}</span>
+        <button
+          class="small"
+          aria-label="Back up {name_of(member)}"
+          on.click={game.back_up(member)}
+        >
+          "Back up"
+        </button>
+      </li>
     }
   </ol>
   <p class="why">{sentences.why_stuck(ring)}</p>

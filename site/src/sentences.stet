@@ -1,6 +1,8 @@
 // What the page says about the robots, in words that a child can read.
+import ./floor { Floor }
 import ./rings { Ring }
 import ./robot { Robot, name_of }
+import ./square { Square }
 import ./traffic { Traffic }
 
 // What's said of a robot that's waiting, such as "Pip is waiting for Bolt to leave G3."
@@ -40,4 +42,21 @@ pub fn activity(traffic: Traffic, robot: Robot) -> Text {
     :giving_way(other) => "Letting {name_of(other)} go by"
     :finished => "All done!"
   }
+}
+
+// What a screen reader says for a square of the board.
+pub fn square_label(floor: Floor, traffic: Traffic, square: Square) -> Text {
+  tile = match floor.tile(square) {
+    :wall => "wall"
+    :crates => "crates"
+    :aisle => "aisle"
+    :passing_place => "passing place"
+    :shelf(toy) => "{toy.name} shelf"
+    :arrow(direction) => "arrow {direction.name}"
+    :dock(owner) => "{name_of(owner)}'s home"
+  }
+
+  holder = traffic.holder(square) else return "{square.name()}: {tile}"
+  how = if traffic.spots[holder].square == square { "with" } else { "claimed by" }
+  "{square.name()}: {tile}, {how} {name_of(holder)}"
 }

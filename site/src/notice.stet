@@ -1,0 +1,51 @@
+// The reason that's given when something a child tried can't be done.
+import ./floor { Floor }
+import ./robot { name_of }
+import ./shift { Shift }
+import ./square { Square }
+import ./storeroom { CutOff, Refusal }
+
+// The board shows `cut_off` by striping the stranded squares and circling the goal.
+pub data Notice { text: Text, cut_off: CutOff? = none }
+
+pub const passing_place_in_use = Notice {
+  text: "A robot is using that passing place. Let it drive out, or press Rewind first.",
+}
+
+pub const no_robot = Notice { text: "There's no robot there. Tap the robot that should back up." }
+
+pub fn for_refusal(floor: Floor, square: Square, refusal: Refusal) -> Notice {
+  text = match refusal {
+    :cuts_off(cut_off) => return Notice { text: explain_cut_off(floor, square, cut_off), cut_off }
+    :not_an_aisle => "Arrows can only go on the aisles."
+    :points_nowhere => "That arrow wouldn't lead anywhere. Pick one that points along the aisle."
+    :not_crates => "There's no room there. Tap some crates to clear them away."
+    :nothing_to_rub_out => "There's no arrow or passing place there to rub out."
+  }
+
+  Notice { text }
+}
+
+fn explain_cut_off(floor: Floor, arrow: Square, cut_off: CutOff) -> Text {
+  from = cut_off.stranded.min_by(
+    square => (square.column - arrow.column).abs() + (square.row - arrow.row).abs()
+  ) else panic("nobody is stranded")
+  match floor.tile(cut_off.goal) {
+    :shelf(toy) =>
+      "Not that arrow! A robot on {from.name()} could never get to the {toy.name} shelf."
+    :dock(robot) => "Not that arrow! {name_of(robot)} could never get home from {from.name()}."
+    else => panic("a goal is a shelf or a dock")
+  }
+}
+
+pub fn cannot_back_up(shift: Shift, number: Int) -> Notice {
+  reason = if shift.steps == 0 {
+    "hasn't set off yet. Press Play first."
+  } else if shift.robots[number].activity == :finished {
+    "has finished, and isn't in anyone's way."
+  } else {
+    "has no room to back up. Try another robot."
+  }
+
+  Notice { text: "{name_of(number)} {reason}" }
+}

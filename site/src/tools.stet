@@ -1,0 +1,79 @@
+// The tool that's in the child's hand, and the bar that it's chosen from.
+import icons { Icon }
+import ./game
+import ./square { Direction, Square }
+import ./storeroom { Change }
+
+pub type Tool = build(Change) | back_up
+
+pub var chosen: Tool = :build(:add_passing_place)
+
+pub fn choose(tool: Tool) {
+  @chosen = tool
+  game.clear_refusal()
+}
+
+pub fn use_on(square: Square) {
+  match @chosen {
+    :build(change) => game.build(square, change)
+    :back_up => game.back_up_from(square)
+  }
+}
+
+table advice(tool: Tool) -> Str {
+  :build(:paint(_))          => "Tap an aisle to make it one-way. Robots won't drive against the arrow."
+  :build(:add_passing_place) => "Tap some crates to make a place where one robot can wait while another goes by."
+  :build(:rub_out)           => "Tap an arrow or a passing place to take it away."
+  :back_up                   => "Tap a robot, and it will reverse until it's out of the way."
+}
+
+pub view Toolbar() {
+  <div class="toolbar" role="group" aria-label="Tools">
+    <div class="arrows">
+      <span>"One-way"</span>
+      for direction in [Direction.left, Direction.up, Direction.down, Direction.right] {
+        <ToolButton
+          tool={:build(:paint(direction))}
+          class="icon"
+          aria-label="Arrow {direction.name}"
+        >
+          <span style.rotate="{direction.degrees}deg"><Icon name={icons.arrow_big_right}/></span>
+        </ToolButton>
+      }
+    </div>
+    <ToolButton tool={:build(:add_passing_place)}>
+      <Icon name={icons.square_parking}/>"Passing place"
+    </ToolButton>
+    <ToolButton tool={:back_up}><Icon name={icons.bot}/>"Back up"</ToolButton>
+    <ToolButton tool={:build(:rub_out)}><Icon name={icons.eraser}/>"Rub out"</ToolButton>
+    <div class="history">
+      <button
+        class="icon"
+        aria-label="Undo"
+        data-tip="Undo"
+        disabled={not game.history.can_undo()}
+        on.click={game.undo_change()}
+      >
+        <Icon name={icons.undo_2}/>
+      </button>
+      <button
+        class="icon"
+        aria-label="Clear my changes"
+        data-tip="Clear my changes"
+        disabled={game.changes == 0}
+        on.click={game.clear_changes()}
+      >
+        <Icon name={icons.trash_2}/>
+      </button>
+    </div>
+  </div>
+  if game.refusal is some(notice) {
+    <p class="advice refused" role="alert">{notice.text}</p>
+  } else {
+    <p class="advice">{advice(@chosen)}</p>
+  }
+}
+
+view ToolButton(tool: Tool, children: view(), ...button) {
+  <button aria-pressed={tool == @chosen} on.click={choose(tool)} ...>children()</button>
+}
