@@ -1,17 +1,99 @@
-// A grid of clear buttons that lies over the board, so that any square can be tapped.
+// A grid of clear buttons that lies over the board, so that any square can be tapped, dragged from
+// or reached with the arrow keys.
 import ./game
 import ./sentences
+import ./square { Direction, Square }
 import ./tools
 
+// A drag that paints arrows. It's followed only for the pointer that began it.
+data Stroke { pointer: Int, last: Square }
+
+var stroke: Stroke? = none
+
+// A drag ends with a click on its first square, which mustn't paint over the arrow there.
+var has_dragged = false
+
+// The one square that the Tab key stops on.
+var cursor = Square { column: 5, row: 3 }
+
+live floor = game.shift.storeroom.floor
+live is_painting = tools.chosen is :build(:paint(_))
+
 pub view Pad() {
-  <div class="pad" role="group" aria-label="Floor">
-    for square in game.shift.storeroom.floor.tiles.keys() key square.name() {
+  <div
+    class="pad"
+    class.painting={@is_painting}
+    role="group"
+    aria-label="Floor"
+    on.keydown={move_cursor(event)}
+  >
+    for square in @floor.tiles.keys() key square.name() {
       <button
         class="plain"
         id="square-{square.name()}"
-        aria-label={sentences.square_label(game.shift.storeroom.floor, game.shift.traffic, square)}
-        on.click={tools.use_on(square)}
+        tabindex={if square == @cursor { 0 } else { -1 }}
+        aria-label={sentences.square_label(@floor, game.shift.traffic, square)}
+        on.focus={@cursor = square}
+        on.pointerdown={begin_stroke(square, event)}
+        on.pointermove={follow_stroke(square, event)}
+        on.pointerup={end_stroke(event)}
+        on.pointercancel={end_stroke(event)}
+        on.click={tap(square, event)}
       ></button>
     }
   </div>
+}
+
+fn tap(square: Square, event: PointerEvent) {
+  is_from_keyboard = event.click_count == 0
+  if is_from_keyboard or not @has_dragged { tools.use_on(square) }
+}
+
+fn begin_stroke(square: Square, event: PointerEvent) {
+  @has_dragged = false
+  @stroke = if @is_painting and event.button == 0 {
+    Stroke { pointer: event.id, last: square }
+  } else {
+    none
+  }
+}
+
+fn end_stroke(event: PointerEvent) {
+  if @stroke?.pointer == event.id { @stroke = none }
+}
+
+// The button where a drag began hears all of it, so the pointer's place is measured from `origin`.
+fn follow_stroke(origin: Square, event: PointerEvent) {
+  begun = copy @stroke else return
+  if begun.pointer != event.id { return }
+
+  across = (event.x / event.width).floor().to_int() else return
+  down = (event.y / event.height).floor().to_int() else return
+  target = Square.at(origin.column + across, origin.row + down) else return
+  @stroke = Stroke { ..begun, last: target }
+  paint_line(begun.last, target)
+}
+
+// Each square that the pointer leaves gets an arrow to the next. A wobble into a wall paints
+// nothing, and a refusal ends the stroke, so that its reason stays on show.
+fn paint_line(from: Square, to: Square) {
+  line = from.straight_line_to(to)
+  for place in 1..line.size {
+    (here, next) = (line[place - 1], line[place])
+    if not @floor.tile(here).is_aisle() or not @floor.tile(next).is_aisle() { continue }
+
+    @has_dragged = true
+    game.build(here, :paint(here.direction_to(next) else panic("a line has no gaps")))
+    if game.refusal is not none {
+      @stroke = none
+      return
+    }
+  }
+}
+
+fn move_cursor(event: KeyEvent) {
+  word = event.key.strip_prefix("Arrow") else return
+  direction = Direction.from_name(word.lower_ascii()) else return
+  event.prevent_default()
+  if @cursor.next(direction) is some(next) { Window.focus("square-{next.name()}") }
 }

@@ -21,7 +21,7 @@ pub fn use_on(square: Square) {
 }
 
 table advice(tool: Tool) -> Str {
-  :build(:paint(_))          => "Tap an aisle to make it one-way. Robots won't drive against the arrow."
+  :build(:paint(_))          => "Tap an aisle, or drag along it, to make it one-way. No route goes against an arrow."
   :build(:add_passing_place) => "Tap some crates to make a place where one robot can wait while another goes by."
   :build(:rub_out)           => "Tap an arrow or a passing place to take it away."
   :back_up                   => "Tap a robot, and it will reverse until it's out of the way."

@@ -1,0 +1,74 @@
+import test_tabs { BrowserTab, css, open_blank_tab }
+import ./helpers { at }
+import ./page_helpers { choose_level, label_of, open_level, refusal }
+
+with test_tabs
+
+// The middle of a square as it's drawn, in pixels from the corner of the board.
+fn middle_of(tab: BrowserTab, name: Str) -> (F64, F64) {
+  scale = tab.bounding_box(css(".board")).width / 1160.0
+  (F64(at(name).column * 100 + 90) * scale, F64(at(name).row * 100 + 90) * scale)
+}
+
+fn move_over(tab: BrowserTab, name: Str) {
+  (x, y) = middle_of(tab, name)
+  tab.point_at(css(".board"), x, y)
+}
+
+fn drag_through(tab: BrowserTab, names: [Str]) {
+  move_over(tab, names[0])
+  tab.pointer_down()
+  for name in names[1..] { move_over(tab, name) }
+  tab.pointer_up()
+}
+
+fn arrow_count(tab: BrowserTab) -> Int { tab.count(css(".board .arrow")) }
+
+test "a drag paints the way that it goes, round a corner too, and stops when it's let go" {
+  tab = open_level(7)
+  tab.click("Arrow left")
+  drag_through(tab, ["G2", "J2", "J4"])
+  move_over(tab, "F4")
+  expect ["G2", "H2", "I2", "J2", "J3"].map(name => label_of(tab, name) else "")
+    == ["G2: arrow right", "H2: arrow right", "I2: arrow right", "J2: arrow down", "J3: arrow down"]
+  expect arrow_count(tab) == 5
+
+  drag_through(tab, ["F4"])
+  expect label_of(tab, "F4") == "F4: arrow left"
+}
+
+test "a drag stops at the first arrow that's refused" {
+  tab = open_level(2)
+  tab.click("Arrow left")
+  drag_through(tab, ["B2", "B3", "F3"])
+  expect refusal(tab) == "Not that arrow! A robot on B3 could never get to the duck shelf."
+  expect arrow_count(tab) == 0
+}
+
+test "a drag with another tool paints nothing" {
+  tab = open_level(2)
+  drag_through(tab, ["C3", "F3"])
+  expect arrow_count(tab) == 0
+}
+
+test "a finger can drag, and then tap" {
+  tab = open_blank_tab()
+  tab.add_touch_screen()
+  tab.visit("/")
+  choose_level(tab, 2)
+  tab.tap("Arrow left")
+  (from, to) = (middle_of(tab, "D3"), middle_of(tab, "F3"))
+  tab.finger_down(css(".board"), from.0, from.1)
+  tab.finger_move(css(".board"), to.0, to.1)
+  tab.finger_up()
+  tab.tap(css("#square-F5"))
+  expect label_of(tab, "D3") == "D3: arrow right" and label_of(tab, "F5") == "F5: arrow left"
+  expect arrow_count(tab) == 3
+}
+
+test "the arrow keys move over the floor and stop at its edge, and Enter uses the tool" {
+  tab = open_level(1)
+  tab.focus(css("#square-F2"))
+  for key in ["up", "up", "left", "down", "enter"] { tab.press(key) }
+  expect tab.is_focused("E2: passing place") and tab.count(css(".pad [tabindex='0']")) == 1
+}
