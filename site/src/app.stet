@@ -6,6 +6,7 @@ import ./controls { Controls }
 import ./crew { Crew }
 import ./game
 import ./levels
+import ./notebook { Notebook }
 import ./report { Report }
 import ./robot_picture { RobotPicture }
 import ./tools { Toolbar }
@@ -29,6 +30,7 @@ view Page() {
         <div class="panels">
           <Report/>
           <Crew/>
+          <Notebook/>
         </div>
       </tabs.Panel>
     </main>

@@ -1,4 +1,5 @@
 // The picture of the storeroom, with its robots, their routes and their claims.
+import ./confetti { Confetti }
 import ./game
 import ./geometry { center_x, center_y, onto }
 import ./pad { Pad }
@@ -23,6 +24,7 @@ pub view Board() {
       </g>
       <WaitingArrows traffic={game.shift.traffic} jams={game.jams}/>
       if game.refusal?.cut_off is some(cut_off) { <CutOffSquares cut_off={cut_off}/> }
+      if game.shift.is_finished() { <Confetti/> }
     </svg>
     <Pad/>
   </div>

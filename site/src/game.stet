@@ -1,5 +1,6 @@
 // The state of the control room: which level is open, and how its shift is going.
 import extra/undo
+import ./attempt { Attempt }
 import ./levels
 import ./notice { Notice }
 import ./rings
@@ -18,6 +19,7 @@ pub var shift = Shift(levels.all[0].storeroom(), levels.all[0].orders)
 pub var is_playing = false
 pub var speed = Speed.medium
 pub var history = undo.History<Storeroom>.new()
+pub var attempts: List<Attempt> = []
 pub var refusal: Notice? = none
 
 // The robots are drawn afresh for each shift, so that they don't slide home through the walls.
@@ -48,6 +50,9 @@ fn step() {
   known = copy @jams
   @shift.step()
   if @jams.any(ring => not known.has(ring)) or not @can_step { pause() }
+
+  is_first_jam = known.is_empty() and not @jams.is_empty() and not @shift.was_helped
+  if is_first_jam or @shift.is_finished() { @attempts.push(Attempt.of(@level, @shift)) }
 }
 
 pub fn step_once() {
@@ -73,6 +78,7 @@ pub fn open_level(number: Int) {
 
   @level_number = number
   @history.clear()
+  @attempts.clear()
   begin(Shift(@level.storeroom(), @level.orders))
 }
 
@@ -120,6 +126,9 @@ fn move_to(changed: Storeroom) -> Bool {
 
   pause()
   clear_refusal()
+
+  // The last result was for another floor, so it mustn't stay on show.
+  if @shift.is_finished() { rewind() }
   true
 }
 

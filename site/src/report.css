@@ -2,6 +2,13 @@
 .report h2 { font-size: 1.4rem; }
 .jam { border-color: var(--jam); background: #fff6f5; }
 .jam h2 { color: var(--jam); }
+.finished { --star-size: 3rem; border-color: var(--good); background: #f3fcf5; text-align: center; }
+.finished h2 { color: var(--good); }
+
+.report > button { justify-self: stretch; min-height: 2.6rem; }
+.finished > button:not(.primary) { background: white; box-shadow: inset 0 0 0 2px #c5d0ee; }
+.next { padding: .6rem .75rem; border-radius: 12px; background: #fff3c9; }
+.target { --star-size: 1rem; display: flex; align-items: center; gap: .5rem; font-size: .95rem; }
 
 .members { display: grid; gap: .35rem; margin: 0; padding: 0; list-style: none; }
 .members li { display: flex; align-items: center; gap: .5rem; margin: 0; }

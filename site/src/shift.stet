@@ -13,6 +13,8 @@ pub type Shift {
   pub readonly robots: List<Robot>,
   pub readonly traffic: Traffic,
   pub readonly steps: Int = 0,
+  // Whether someone stepped in after the start, so that this isn't a fair test of the storeroom.
+  pub readonly was_helped: Bool = false,
 }
 
 // `orders` has a list for each robot.
@@ -78,6 +80,7 @@ pub fn Shift.move_to(edit self, storeroom: Storeroom) -> Bool {
   }
 
   @storeroom = storeroom
+  @was_helped = @steps > 0
   for edit robot in @robots { robot.replan(floor, @traffic.spots[robot.number].square) }
   if @steps > 0 {
     take_turns(floor, edit @traffic, edit @robots, turn_order(@traffic))
@@ -93,6 +96,7 @@ pub fn Shift.back_up(edit self, number: Int) -> Bool {
 
   if @steps == 0 or @robots[number].activity == :finished { return false }
   way = backing_up.way_out(@storeroom.floor, @traffic, @robots, number) else return false
+  @was_helped = true
   @robots[number].route = way
   @robots[number].activity = :backing_up
   take_turns(@storeroom.floor, edit @traffic, edit @robots, turn_order(@traffic))

@@ -1,0 +1,28 @@
+// How one run through the orders went, and the stars that it earns.
+import ./level { Level }
+import ./shift { Shift }
+
+pub type Stars = Int where 0 <= it <= 3
+
+// An attempt that isn't finished ended in a jam.
+pub data Attempt { is_finished: Bool, was_helped: Bool, steps: Int, changes: Int }
+
+pub fn Attempt.of(level: Level, shift: Shift) -> Attempt {
+  Attempt {
+    is_finished: shift.is_finished(),
+    was_helped: shift.was_helped,
+    steps: shift.steps,
+    changes: level.changes_in(shift.storeroom),
+  }
+}
+
+pub fn Attempt.stars(self, par: Int) -> Stars {
+  if not @is_finished { return 0 }
+  if @was_helped { return 1 }
+  if @changes > par { 2 } else { 3 }
+}
+
+pub fn Attempt.summary(self) -> Text {
+  if not @is_finished { return "Jammed at step {@steps}" }
+  "Done in {@steps} steps{if @was_helped { ", with help" } else { "" }}"
+}

@@ -1,0 +1,23 @@
+// A list of the tries at this level, so that a child can see whether a fix did any better.
+import ./game
+import ./stars { StarRow }
+
+pub view Notebook() {
+  if game.attempts.is_empty() { return }
+
+  <section class="panel">
+    <h2>"Your tries"</h2>
+    <ol class="tries">
+      for place, attempt in game.attempts key place {
+        <li>
+          <b>"{place + 1}"</b>
+          <span class={if attempt.is_finished { "done" } else { "stuck" }}>
+            {attempt.summary()}
+          </span>
+          <small>{attempt.changes.with_noun("change", "changes")}</small>
+          <StarRow earned={attempt.stars(game.level.par)}/>
+        </li>
+      }
+    </ol>
+  </section>
+}
