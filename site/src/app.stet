@@ -7,8 +7,10 @@ import ./crew { Crew }
 import ./game
 import ./levels
 import ./notebook { Notebook }
+import ./progress
 import ./report { Report }
 import ./robot_picture { RobotPicture }
+import ./stars { StarRow }
 import ./tools { Toolbar }
 
 view Page() {
@@ -47,7 +49,8 @@ view LevelTabs() {
     on.select={game.open_level(value)}
   >
     view label(number) {
-      <span class="sr-only">"Level "</span>"{number + 1}"
+      <span class="sr-only">"Level "</span>"{number + 1} "
+      <StarRow earned={progress.stars(levels.all[number])}/>
     }
   </tabs.Tabs>
 }

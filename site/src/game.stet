@@ -1,8 +1,10 @@
 // The state of the control room: which level is open, and how its shift is going.
 import extra/undo
 import ./attempt { Attempt }
+import ./level { Level }
 import ./levels
 import ./notice { Notice }
+import ./progress
 import ./rings
 import ./shift { Shift }
 import ./square { Square }
@@ -14,8 +16,8 @@ pub table Speed | label: Str | picture: Str | step_ms: Int {
   fast          | "Fast"     | "🐆"         | 140
 }
 
-pub var level_number = 0
-pub var shift = Shift(levels.all[0].storeroom(), levels.all[0].orders)
+pub var level_number = progress.last_level()
+pub var shift = saved_shift(levels.all[progress.last_level()])
 pub var is_playing = false
 pub var speed = Speed.medium
 pub var history = undo.History<Storeroom>.new()
@@ -52,7 +54,12 @@ fn step() {
   if @jams.any(ring => not known.has(ring)) or not @can_step { pause() }
 
   is_first_jam = known.is_empty() and not @jams.is_empty() and not @shift.was_helped
-  if is_first_jam or @shift.is_finished() { @attempts.push(Attempt.of(@level, @shift)) }
+  if is_first_jam or @shift.is_finished() { record(Attempt.of(@level, @shift)) }
+}
+
+fn record(attempt: Attempt) {
+  @attempts.push(attempt)
+  progress.save_stars(@level, attempt.stars(@level.par))
 }
 
 pub fn step_once() {
@@ -79,8 +86,11 @@ pub fn open_level(number: Int) {
   @level_number = number
   @history.clear()
   @attempts.clear()
-  begin(Shift(@level.storeroom(), @level.orders))
+  begin(saved_shift(@level))
+  progress.save_last_level(@level)
 }
+
+fn saved_shift(opened: Level) -> Shift { Shift(progress.storeroom(opened), opened.orders) }
 
 fn begin(fresh: Shift) {
   pause()
@@ -126,6 +136,7 @@ fn move_to(changed: Storeroom) -> Bool {
 
   pause()
   clear_refusal()
+  progress.save_storeroom(@level, changed)
 
   // The last result was for another floor, so it mustn't stay on show.
   if @shift.is_finished() { rewind() }

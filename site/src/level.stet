@@ -1,5 +1,5 @@
 // A level is a storeroom and a set of orders that jam in it.
-import ./floor { Toy }
+import ./floor { Tile, Toy }
 import ./sketch
 import ./storeroom { Storeroom }
 
@@ -22,4 +22,20 @@ pub fn Level.storeroom(self) -> Storeroom {
 // How many squares are different from how the level began.
 pub fn Level.changes_in(self, storeroom: Storeroom) -> Int {
   @storeroom().floor.tiles.count((square, tile) => storeroom.floor.tile(square) != tile)
+}
+
+// Reads a saved floor. It's none unless the tools could have made it from this level's own, since
+// it may have been saved by another version of the page, or edited by hand.
+pub fn Level.restore(self, saved: Str) -> Storeroom? {
+  floor = try sketch.read(saved)
+  if floor.tiles.values().map(bare) != @storeroom().floor.tiles.values().map(bare) { return none }
+  Storeroom.of(floor) catch _ { return none }
+}
+
+fn bare(tile: Tile) -> Tile {
+  match tile {
+    :arrow(_) => :aisle
+    :passing_place => :crates
+    else => tile
+  }
 }

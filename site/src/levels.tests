@@ -1,6 +1,7 @@
 import ./helpers { at, play_out }
 import ./rings
 import ./shift { Shift }
+import ./sketch
 import ./storeroom { Change }
 
 // For each level, a fix that does what its hint says.
@@ -40,4 +41,11 @@ test "every level's hint leads to a fix within its par" {
 test "any of the first level's crates will do, as its hint says" {
   square = "{each("D", "E", "F", "G", "H")}{each(2, 4)}"
   expect played(all[0], [(square, :add_passing_place)]).is_finished()
+}
+
+test "every level fills the room, and is restored from its own saved floor but from no other" {
+  (level, other) = (all[each(0..all.size)], all[each(0..all.size)])
+  saved = sketch.write(other.storeroom().floor)
+  expect saved == other.sketch
+  expect level.restore(saved) == if level.id == other.id { some(level.storeroom()) } else { none }
 }

@@ -3,7 +3,7 @@
 //     #  wall       .  aisle            > v < ^  arrows     1 to 8  the robots' docks
 //     x  crates     o  passing place    T B R …  shelves
 import ./floor { Floor, Tile, Toy }
-import ./square { Direction, Square }
+import ./square { Direction, Square, columns, rows }
 
 // This is none if the sketch has an unknown character, or is larger than the room.
 pub fn read(sketch: Str) -> Floor? {
@@ -26,5 +26,29 @@ fn read_tile(symbol: Char) -> Tile? {
     '1'..='8' => :dock(Int(try symbol.to_digit(10)) - 1)
     'A'..='Z' => :shelf(try Toy.all.first_where(toy => toy.symbol == symbol))
     else => :arrow(try Direction.all.first_where(direction => direction.symbol == symbol))
+  }
+}
+
+pub fn write(floor: Floor) -> Text {
+  var sketch = ""
+  for row in 0..rows {
+    if row > 0 { sketch.push('\n') }
+    for column in 0..columns {
+      sketch.push_char(symbol_of(floor.tile(Square { column, row })))
+    }
+  }
+
+  sketch
+}
+
+fn symbol_of(tile: Tile) -> Char {
+  match tile {
+    :wall => '#'
+    :crates => 'x'
+    :aisle => '.'
+    :passing_place => 'o'
+    :dock(robot) => Char("12345678"[robot])
+    :shelf(toy) => toy.symbol
+    :arrow(direction) => direction.symbol
   }
 }

@@ -1,0 +1,62 @@
+import test_tabs { BrowserTab, css }
+import ./page_helpers { choose_level, label_of, open_level, play, use_tool }
+
+with test_tabs
+
+fn stars_on_tab(tab: BrowserTab, number: Int) -> Int {
+  tab.count(css("[role=tab]:nth-child({number}) .earned"))
+}
+
+test "each level's floor, and which level was open, outlast a reload" {
+  tab = open_level(1)
+  use_tool(tab, "Passing place", "F2")
+  use_tool(tab, "Passing place", "F4")
+  tab.click("Undo")
+  choose_level(tab, 2)
+  use_tool(tab, "Arrow left", "F5")
+  tab.reload()
+  expect label_of(tab, "F5") == "F5: arrow left"
+  choose_level(tab, 1)
+  expect label_of(tab, "F2") == "F2: passing place" and label_of(tab, "F4") == "F4: crates"
+}
+
+test "a level keeps its best stars" {
+  tab = open_level(1)
+  tab.click("Fast")
+  use_tool(tab, "Passing place", "F2")
+  play(tab)
+  use_tool(tab, "Passing place", "F4")
+  play(tab)
+  tab.reload()
+  expect stars_on_tab(tab, 1) == 3 and stars_on_tab(tab, 2) == 0
+}
+
+test "two tabs that work on different levels both keep their work" {
+  (first, second) = (open_level(1), open_level(2))
+  use_tool(first, "Passing place", "F2")
+  use_tool(second, "Arrow left", "F5")
+  choose_level(first, 2)
+  choose_level(second, 1)
+  expect label_of(first, "F5") == "F5: arrow left" and label_of(second, "F2") == "F2: passing place"
+}
+
+test "a saved floor is used only if it keeps every shelf in reach" {
+  (row, shown) = each(("#....<....#", "F3: aisle"), ("#....>....#", "F3: arrow right"))
+  level = levels.all[1]
+  var lines = level.sketch.lines()
+  (lines[2], lines[4]) = (row, "#....<....#")
+  var edited = Progress { open_level: level.id }
+  edited.sketches[level.id] = lines.join("\n")
+
+  tab = open_level(1)
+  tab.store(:local, "robot-traffic-jam", json.encode(edited))
+  tab.reload()
+  expect tab.is_visible("Level 2: The long way round") and label_of(tab, "F3") == shown
+}
+
+test "the page starts afresh if what's saved is nonsense" {
+  tab = open_level(2)
+  tab.store(:local, "robot-traffic-jam", each("[", `{"open_level":"gone"}`))
+  tab.reload()
+  expect tab.is_visible("Level 1: Nose to nose")
+}
