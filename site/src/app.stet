@@ -5,6 +5,7 @@ import ./board { Board }
 import ./controls { Controls }
 import ./crew { Crew }
 import ./game
+import ./help { HelpButton, HelpDialog }
 import ./levels
 import ./notebook { Notebook }
 import ./progress
@@ -14,12 +15,13 @@ import ./stars { StarRow }
 import ./tools { Toolbar }
 
 view Page() {
-  <div class="control-room light">
+  <div class="control-room light" on.keydown={help.press_shortcut(event)}>
     <header class="top">
       <h1>
         <svg viewBox="-50 -50 100 100" aria-hidden="true"><RobotPicture number={0}/></svg>
         "Robot Traffic Jam"
       </h1>
+      <HelpButton class="help-button"/>
       <LevelTabs/>
     </header>
     <main>
@@ -36,6 +38,7 @@ view Page() {
         </div>
       </tabs.Panel>
     </main>
+    <HelpDialog/>
     <tooltips.Tooltips/>
   </div>
 }

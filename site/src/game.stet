@@ -81,8 +81,15 @@ pub fn replay() {
 }
 
 pub fn open_level(number: Int) {
-  if number == @level_number { return }
+  if number != @level_number { load_level(number) }
+}
 
+pub fn start_over() {
+  progress.forget_all()
+  load_level(0)
+}
+
+fn load_level(number: Int) {
   @level_number = number
   @history.clear()
   @attempts.clear()

@@ -37,3 +37,5 @@ pub fn save_stars(level: Level, earned: Stars) {
 pub fn save_storeroom(level: Level, built: Storeroom) {
   @saved.change(it => it.sketches[level.id] = sketch.write(built.floor))
 }
+
+pub fn forget_all() { @saved.set(Progress {}) }

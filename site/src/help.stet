@@ -1,0 +1,93 @@
+// How to play, and the keyboard's shortcuts.
+import icons { Icon }
+import widgets/dialog
+import widgets/shortcuts { Command }
+import ./game
+import ./ring_diagram { RingDiagram }
+
+type Shortcut = play | step | replay | undo | help
+
+live commands = [
+  Command { id: Shortcut.play, label: "Play or pause", keys: "p" },
+  Command { id: Shortcut.step, label: "Take one step", keys: "s" },
+  Command { id: Shortcut.replay, label: "Replay from the start", keys: "r" },
+  Command { id: Shortcut.undo, label: "Undo a change", keys: "mod+z" },
+  Command { id: Shortcut.help, label: "Show this help", keys: "?" },
+]
+
+var listener = shortcuts.Listener()
+var is_open = false
+
+pub fn press_shortcut(event: KeyEvent) {
+  match @listener.press(event, @commands) else return {
+    :play => game.play_or_pause()
+    :step => game.step_once()
+    :replay => game.replay()
+    :undo => game.undo_change()
+    :help => open()
+  }
+}
+
+fn open() {
+  game.pause()
+  @is_open = true
+}
+
+// A club's computers are shared, so the next child can start from nothing.
+action start_over() {
+  skip if running
+
+  if await dialog.confirm(
+    "Start over for a new player?",
+    detail: "The stars and the changes on every level will be lost.",
+    accept: "Start over",
+    is_destructive: true,
+  ) {
+    game.start_over()
+    @is_open = false
+  }
+}
+
+pub view HelpButton(...button) {
+  <button aria-label="How to play" on.click={open()} ...>
+    <Icon name={icons.book_open}/><span class="wide-only">"How to play"</span>
+  </button>
+}
+
+pub view HelpDialog() {
+  if @is_open {
+    <dialog.Dialog class="help" aria-label="How the robots work" on.close={@is_open = false}>
+      <header>
+        <h2>"How the robots work"</h2>
+        <button class="primary" on.click={@is_open = false}>"Got it"</button>
+      </header>
+      <Rules/>
+      <h3>"Keys"</h3>
+      <p>"On the floor, the arrow keys choose a square, and Enter uses your tool."</p>
+      <shortcuts.Sheet commands={@commands}/>
+      <button on.click={start_over()}>"New player…"</button>
+    </dialog.Dialog>
+  }
+  <dialog.ConfirmDialog/>
+}
+
+view Rules() {
+  <ol>
+    <li>"A robot takes the shortest way to a shelf, and brings the box home."</li>
+    <li>"Before each move, it claims the square ahead with a flag."</li>
+    <li>"If another robot is on that square, or has claimed it, the robot waits."</li>
+  </ol>
+  <div class="example">
+    <RingDiagram ring={[0, 1]}/>
+    <p>
+      "So robots never crash. But when a ring of them all wait for each other, nobody can ever move. Programmers call that a "
+      <b>"deadlock"</b> "."
+    </p>
+  </div>
+  <h3>"Stars"</h3>
+  <ol>
+    <li>"Get every box delivered. You can pause and help as much as you like."</li>
+    <li>"Fix the floor, so that the robots get from start to finish with no help."</li>
+    <li>"Do that with no more changes than the level asks for."</li>
+  </ol>
+}
