@@ -40,16 +40,25 @@ svg text { text-anchor: middle; dominant-baseline: central; font-weight: 700; }
 .top :focus-visible { outline: 3px solid #ffd34e; outline-offset: 1px; }
 
 /* The board is as wide as it can be while its tools and controls still fit in the window. */
-.level { display: grid; grid-template-columns: minmax(0, max(40rem, (100dvh - 15.5rem) * 1.526)) minmax(20rem, 25rem); justify-content: center; align-items: start; gap: 1.25rem; margin: 0; padding: 1rem 1.25rem; }
+.level { --board-width: max(34rem, (100dvh - 15.5rem) * 1.526); display: grid; grid-template-columns: minmax(0, max(49rem, var(--board-width))) minmax(20rem, 25rem); justify-content: center; align-items: start; gap: 1.25rem; margin: 0; padding: 1rem 1.25rem; }
 .storeroom, .panels { display: grid; grid-template-columns: minmax(0, 1fr); gap: .75rem; }
-.storeroom { position: sticky; top: 1rem; }
 :is(.toolbar, .controls) button { min-height: 2.6rem; }
 :where(.toolbar button, .controls > button:not(.primary)) { background: white; color: var(--ink); }
 :where(.toolbar button, .controls > button:not(.primary)):enabled:hover { background: #fff3c9; }
 
 @media (max-width: 62rem) {
-  .level { grid-template-columns: minmax(0, 48rem); padding: .75rem .5rem; }
-  .storeroom { position: static; }
+  .level { grid-template-columns: minmax(0, 50rem); padding: .75rem .5rem; }
+}
+
+/* The board stays in view while a long explanation scrolls beside it. */
+@media (min-width: 62.01rem) and (min-height: 38rem) {
+  .storeroom { position: sticky; top: 1rem; }
+}
+
+@media (max-width: 52rem) {
+  .top { padding-inline: .5rem; column-gap: .5rem; }
+  .top [role=tablist] { flex: 1 1 100%; min-width: 0; gap: .25rem; }
+  .top [role=tab] { flex: 1; width: auto; min-width: 0; }
 }
 
 .panel { display: grid; gap: .6rem; padding: 1rem; border-radius: 20px; background: white; box-shadow: 0 4px 0 #1b23481f; }

@@ -53,3 +53,13 @@ test "the speed sets how soon the next step comes" {
   wait(720ms)
   expect counters(tab) == "Step {steps}, 0 of 2 boxes"
 }
+
+test "the page fits a phone, a tablet and a laptop, and Play is on the first screen" {
+  (width, height) = each((360, 740), (768, 1024), (1024, 768), (1366, 650))
+  tab = open_level(6)
+  tab.resize(width, height)
+  button = tab.bounding_box("Play")
+  expect button.y + button.height <= F64(height)
+  play(tab)
+  expect not tab.overflows_horizontally(css("html"))
+}

@@ -70,7 +70,7 @@ view MovingRobot(robot: Robot, spot: Spot) {
   >
     <RobotPicture
       number={robot.number}
-      mood={mood_of(robot, spot)}
+      mood={Mood.of(robot, spot, game.jams)}
       looking={spot.square.direction_to(robot.route.first() else spot.square)}
       box={if robot.has_box { robot.order() } else { none }}
     />
@@ -82,9 +82,4 @@ view MovingRobot(robot: Robot, spot: Spot) {
       </g>
     }
   </g>
-}
-
-fn mood_of(robot: Robot, spot: Spot) -> Mood {
-  if game.jams.any(ring => ring.has(robot.number)) { return :worried }
-  if spot.is_waiting() or robot.activity is :giving_way(_) { :patient } else { :happy }
 }

@@ -17,6 +17,9 @@ pub view Controls() {
     <button disabled={game.shift.steps == 0} on.click={game.rewind()}>
       <Icon name={icons.skip_back}/>"Rewind"
     </button>
+    <button disabled={game.shift.steps == 0} on.click={game.replay()}>
+      <Icon name={icons.rotate_ccw}/>"Replay"
+    </button>
     <div class="segmented" role="group" aria-label="Speed">
       for speed in Speed.all {
         <button

@@ -1,7 +1,7 @@
 // The list of robots, with what each is doing and the orders that it has.
 import ./game
 import ./robot { Robot, name_of }
-import ./robot_picture { RobotPicture }
+import ./robot_picture { Mood, RobotPicture }
 import ./sentences
 
 pub view Crew() {
@@ -9,9 +9,10 @@ pub view Crew() {
     <h2>"Robots and their orders"</h2>
     <ul class="crew">
       for robot in game.shift.robots {
+        mood = Mood.of(robot, game.shift.traffic.spots[robot.number], game.jams)
         <li>
           <svg viewBox="-50 -50 100 100" aria-hidden="true">
-            <RobotPicture number={robot.number}/>
+            <RobotPicture number={robot.number} mood={mood}/>
           </svg>
           <p>
             <b>{name_of(robot.number)}</b> <span class="doing">

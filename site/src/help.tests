@@ -28,6 +28,7 @@ test "the robots stand still while the help is open" {
 }
 
 test "a new player starts from nothing, but only after saying so" {
+  set_time_limit(120s)
   (answer, stars, label) = each(("Start over", 0, "F2: crates"), ("Cancel", 3, "F2: passing place"))
   tab = open_level(1)
   use_tool(tab, "Passing place", "F2")

@@ -15,7 +15,7 @@ const nose_to_nose = Level {
   id: "nose_to_nose",
   title: "Nose to nose",
   story: "Pip and Bolt each need a toy from the far end of one narrow aisle. What could go wrong?",
-  hint: "Choose Passing place, and tap any of the crates. One robot will wait there while the other goes by.",
+  hint: "Choose Passing place, and tap any of the crates. Then press Replay, and one robot will wait there for the other.",
   sketch: """
     #1#######2#
     #.#xxxxx#.#
@@ -69,7 +69,7 @@ const dead_end = Level {
   id: "dead_end",
   title: "Dead end",
   story: "Two robots want a teddy, and the only way out from that shelf is the way in.",
-  hint: "An arrow can't help in a dead end, but a passing place can. Then make one of the long aisles one-way.",
+  hint: "An arrow can't help in a dead end, but a passing place can. Then make the bottom aisle one-way.",
   sketch: """
     #####T#####
     ####x.x####
@@ -123,7 +123,7 @@ const rush_hour = Level {
   id: "rush_hour",
   title: "Rush hour",
   story: "Six robots have twelve boxes to fetch. Use everything that you've learned!",
-  hint: "Make the top and bottom aisles go right, and the middle one go left. Then add a passing place where it still jams.",
+  hint: "Try arrows that point right on F2 and C6, and left on D4. Then find the spot for a passing place.",
   sketch: """
     ##B#J#G#T##
     1.........2

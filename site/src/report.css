@@ -13,7 +13,8 @@
 .members { display: grid; gap: .35rem; margin: 0; padding: 0; list-style: none; }
 .members li { display: flex; align-items: center; gap: .5rem; margin: 0; }
 .members li::before { content: ""; flex: none; width: .9rem; height: .9rem; border: 2px solid var(--ink); border-radius: 50%; background: var(--robot); }
-.members span { flex: 1; font-size: .95rem; }
+.members span { flex: 1; font-size: .95rem; line-height: 1.25; text-wrap: pretty; }
+.members button { min-height: 2rem; background: white; box-shadow: inset 0 0 0 2px var(--robot); }
 .why { font-weight: 700; }
 .bystander { color: #8a5200; font-size: .95rem; }
 

@@ -87,7 +87,13 @@ view Jams() {
   for sentence in sentences.bystanders(game.shift.traffic, game.jams) {
     <p class="bystander">{sentence}</p>
   }
-  <p class="next">"Paint an arrow, add a passing place or tell a robot to back up."</p>
+  <p class="next">
+    if game.shift.was_helped and game.changes > 0 {
+      "Still stuck? Some fixes only work from the start, so replay to test yours."
+    } else {
+      "Paint an arrow, add a passing place or tell a robot to back up."
+    }
+  </p>
 }
 
 view Jam(ring: Ring, traffic: Traffic) {

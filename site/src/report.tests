@@ -1,5 +1,5 @@
 import test_tabs { css }
-import ./page_helpers { open_level, play, robot_squares }
+import ./page_helpers { open_level, play, robot_squares, use_tool }
 
 with test_tabs
 
@@ -62,4 +62,13 @@ test "two jams at once are both shown" {
   play(tab)
   expect tab.is_visible("2 traffic jams!")
   expect tab.texts(css(".ring-diagram .name")) == ["Pip", "Bolt", "Dot", "Kiki"]
+}
+
+test "a fix that comes too late for this jam works on a replay, as the page suggests" {
+  tab = open_level(1)
+  play(tab)
+  use_tool(tab, "Passing place", "D2")
+  expect tab.is_visible("Traffic jam!") and tab.has_text(css(".next"), "replay to test yours")
+  play(tab, button: "Replay")
+  expect tab.is_visible("Every box is delivered!")
 }

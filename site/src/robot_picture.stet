@@ -1,12 +1,19 @@
 // Draws a robot, for the board and for the panels beside it.
 import ./floor { Toy }
-import ./robot { name_of }
+import ./rings { Ring }
+import ./robot { Robot, name_of }
 import ./square { Direction }
+import ./traffic { Spot }
 
 pub table Mood | mouth: Str {
   happy        | "M -7 -3 Q 0 4 7 -3"
   patient      | "M -6 -1 H 6"
   worried      | "M -7 1 Q 0 -6 7 1"
+}
+
+pub fn Mood.of(robot: Robot, spot: Spot, jams: [Ring]) -> Mood {
+  if jams.any(ring => ring.has(robot.number)) { return :worried }
+  if spot.is_waiting() or robot.activity is :giving_way(_) { :patient } else { :happy }
 }
 
 pub view RobotPicture(

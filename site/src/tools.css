@@ -16,4 +16,5 @@
 
 @media (max-width: 42rem) {
   .advice { min-height: 2.9rem; font-size: .9rem; }
+  .toolbar > button { flex: 1 1 auto; order: 1; padding-inline: .4rem; font-size: .9rem; }
 }
