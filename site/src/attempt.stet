@@ -5,19 +5,27 @@ import ./shift { Shift }
 pub type Stars = Int where 0 <= it <= 3
 
 // An attempt that isn't finished ended in a jam.
-pub data Attempt { is_finished: Bool, was_helped: Bool, steps: Int, changes: Int }
+pub data Attempt {
+  is_finished: Bool,
+  was_helped: Bool,
+  is_surprise: Bool,
+  steps: Int,
+  changes: Int,
+}
 
 pub fn Attempt.of(level: Level, shift: Shift) -> Attempt {
   Attempt {
     is_finished: shift.is_finished(),
     was_helped: shift.was_helped,
+    is_surprise: shift.orders() != level.orders,
     steps: shift.steps,
     changes: level.changes_in(shift.storeroom),
   }
 }
 
+// Surprise orders earn nothing, since they may be so easy that they need no fix.
 pub fn Attempt.stars(self, par: Int) -> Stars {
-  if not @is_finished { return 0 }
+  if not @is_finished or @is_surprise { return 0 }
   if @was_helped { return 1 }
   if @changes > par { 2 } else { 3 }
 }

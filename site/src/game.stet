@@ -1,4 +1,5 @@
 // The state of the control room: which level is open, and how its shift is going.
+import random
 import extra/undo
 import ./attempt { Attempt }
 import ./level { Level }
@@ -30,6 +31,7 @@ pub var shifts_begun = 0
 pub live level = levels.all[@level_number]
 pub live jams = rings.find(@shift.traffic)
 pub live changes = @level.changes_in(@shift.storeroom)
+pub live has_surprise_orders = @shift.orders() != @level.orders
 pub live can_step = not @shift.is_at_standstill()
 
 task keep_playing {
@@ -73,12 +75,24 @@ pub fn play_or_pause() { @is_playing = @can_step and not @is_playing }
 
 pub fn set_speed(chosen: Speed) { @speed = chosen }
 
-pub fn rewind() { begin(Shift(@shift.storeroom, @level.orders)) }
+pub fn rewind() { begin(Shift(@shift.storeroom, @shift.orders())) }
 
 pub fn replay() {
   rewind()
   @is_playing = true
 }
+
+pub fn deal_surprise_orders() {
+  var rng = random.new(u64(Random.below(1_000_000_000)))
+  var orders = @shift.orders()
+  while orders == @shift.orders() or orders == @level.orders {
+    orders = @level.surprise_orders(edit rng)
+  }
+
+  begin(Shift(@shift.storeroom, orders))
+}
+
+pub fn use_usual_orders() { begin(Shift(@shift.storeroom, @level.orders)) }
 
 pub fn open_level(number: Int) {
   if number != @level_number { load_level(number) }

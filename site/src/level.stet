@@ -1,4 +1,5 @@
 // A level is a storeroom and a set of orders that jam in it.
+import random
 import ./floor { Tile, Toy }
 import ./sketch
 import ./storeroom { Storeroom }
@@ -22,6 +23,18 @@ pub fn Level.storeroom(self) -> Storeroom {
 // How many squares are different from how the level began.
 pub fn Level.changes_in(self, storeroom: Storeroom) -> Int {
   @storeroom().floor.tiles.count((square, tile) => storeroom.floor.tile(square) != tile)
+}
+
+// As many orders for each robot as usual, but from any of the level's shelves.
+pub fn Level.surprise_orders(self, edit rng: random.Rng) -> List<List<Toy>> {
+  floor = @storeroom().floor
+  stocked = Toy.all.filter(toy => floor.find(:shelf(toy)) is not none)
+  var orders = @orders
+  for edit toys in orders {
+    for edit toy in toys { toy = stocked[rng.below(stocked.size)] }
+  }
+
+  orders
 }
 
 // Reads a saved floor. It's none unless the tools could have made it from this level's own, since

@@ -38,8 +38,9 @@ fn expect_good_driving(shift: Shift) {
 test "robots keep to the floor and obey the arrows, and never get stuck without a jam" {
   set_time_limit(120s)
   level = levels.all[each(0..levels.all.size)]
-  var rng = random.new(each(0..60))
-  var shift = Shift(level.storeroom(), level.orders)
+  var rng = random.new(each(0..120))
+  orders = if rng.below(2) == 0 { level.orders } else { level.surprise_orders(edit rng) }
+  var shift = Shift(level.storeroom(), orders)
   for _ in 0..rng.below(40) {
     for _ in 0..6 {
       meddle(edit shift, edit rng)

@@ -4,3 +4,4 @@
 .tries small { margin-inline-start: auto; white-space: nowrap; }
 .done { color: var(--good); }
 .stuck { color: var(--jam); }
+.surprise { width: 2.4rem; text-align: center; }

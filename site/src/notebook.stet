@@ -15,7 +15,11 @@ pub view Notebook() {
             {attempt.summary()}
           </span>
           <small>{attempt.changes.with_noun("change", "changes")}</small>
-          <StarRow earned={attempt.stars(game.level.par)}/>
+          if attempt.is_surprise {
+            <span class="surprise" role="img" aria-label="surprise orders">"🎲"</span>
+          } else {
+            <StarRow earned={attempt.stars(game.level.par)}/>
+          }
         </li>
       }
     </ol>

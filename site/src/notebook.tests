@@ -53,3 +53,25 @@ test "playing on after a jam doesn't count as another try" {
   play(tab)
   expect tries(tab) == "Jammed at step 5; 0 changes"
 }
+
+test "surprise orders stay for a replay, earn no stars, and can be put away" {
+  set_time_limit(120s)
+  tab = open_level(1)
+  tab.click("Fast")
+  use_tool(tab, "Passing place", "F2")
+  use_tool(tab, "Passing place", "F4")
+  play(tab)
+  tab.click("Try surprise orders")
+  dealt = tab.texts(css(".order"))
+  expect dealt.size == 2 and dealt != ["🧸", "⚽"]
+
+  tab.click("Undo")
+  play(tab)
+  play(tab, button: "Replay")
+  results = tab.texts(css(".tries .done, .tries .stuck"))
+  expect tab.texts(css(".order")) == dealt and results[1] == results[2]
+  expect tab.count(css(".tries .surprise")) == 2 and tab.count(css("[role=tab] .earned")) == 2
+
+  tab.click("Go back to the usual orders")
+  expect tab.texts(css(".order")) == ["🧸", "⚽"] and counters(tab) == "Step 0, 0 of 2 boxes"
+}

@@ -6,7 +6,7 @@
 .finished h2 { color: var(--good); }
 
 .report > button { justify-self: stretch; min-height: 2.6rem; }
-.finished > button:not(.primary) { background: white; box-shadow: inset 0 0 0 2px #c5d0ee; }
+.report > button:not(.primary) { background: white; box-shadow: inset 0 0 0 2px #c5d0ee; }
 .next { padding: .6rem .75rem; border-radius: 12px; background: #fff3c9; }
 .target { --star-size: 1rem; display: flex; align-items: center; gap: .5rem; font-size: .95rem; }
 

@@ -30,6 +30,9 @@ pub view Report() {
         <summary>"Need a hint?"</summary><p>{game.level.hint}</p>
       </details>
     }
+    if game.has_surprise_orders {
+      <button on.click={game.use_usual_orders()}>"Go back to the usual orders"</button>
+    }
   </section>
 }
 
@@ -41,40 +44,58 @@ view ReplayButton(...button) {
 
 view Story() {
   <h2>"Level {game.level_number + 1}: {game.level.title}"</h2>
-  <p>{game.level.story}</p>
+  if game.has_surprise_orders {
+    <p>"Surprise orders! These are just for fun. Does your fix work for them too?"</p>
+  } else {
+    <p>{game.level.story}</p>
+    <p class="target">
+      <StarRow earned={3}/>
+      "Fix it with {game.level.par.with_noun("change", "changes")}. You've made {game.changes}."
+    </p>
+  }
   <p class="next">
     if game.shift.was_helped {
       "There's no jam right now. Would the robots manage by themselves, from the very start?"
     } else if game.shift.steps > 0 {
       "A robot claims the square ahead with a flag before it moves. If that square is taken, it waits."
     } else if game.changes > 0 {
-      "Press Play to test your fix. The orders are the same every time."
+      "Press Play to test your fix."
     } else {
       "The dotted lines show where each robot will go. Press Play, and watch what happens!"
     }
-  </p>
-  <p class="target">
-    <StarRow earned={3}/>
-    "Fix it with {game.level.par.with_noun("change", "changes")}. You've made {game.changes}."
   </p>
 }
 
 view Result(attempt: Attempt) {
   live earned = attempt.stars(game.level.par)
 
-  <StarRow earned={@earned}/>
+  if not attempt.is_surprise { <StarRow earned={@earned}/> }
   <h2>"Every box is delivered!"</h2>
-  <p class="verdict">
-    match @earned {
-      1 => "You helped along the way. For more stars, fix the floor so that a replay needs no help."
-      2 => "Your fix works, with {attempt.changes} changes. For the last star, use only {game.level.par}."
-      else => "Your fix works, with only {attempt.changes.with_noun("change", "changes")}. Brilliant!"
+  <p>
+    if attempt.was_helped {
+      "You helped along the way. Can the robots get through a replay with no help?"
+    } else if attempt.is_surprise {
+      "Your floor works for these surprise orders too."
+    } else if @earned < 3 {
+      "Your fix works, with {attempt.changes} changes. For the last star, use only {game.level.par}."
+    } else {
+      "Your fix works, with only {attempt.changes.with_noun("change", "changes")}. Brilliant!"
     }
   </p>
-  <ReplayButton class.primary={@earned == 1}/>
   if game.level_number + 1 < levels.all.size {
-    <button class.primary={@earned > 1} on.click={game.open_level(game.level_number + 1)}>
+    <button
+      class.primary={not attempt.was_helped}
+      on.click={game.open_level(game.level_number + 1)}
+    >
       "Next level"<Icon name={icons.arrow_right}/>
+    </button>
+  } else {
+    <p>"That was the last level. Can you build a floor that no orders can jam?"</p>
+  }
+  <ReplayButton class.primary={attempt.was_helped}/>
+  if not attempt.was_helped {
+    <button on.click={game.deal_surprise_orders()}>
+      <Icon name={icons.dices}/>"Try surprise orders"
     </button>
   }
 }

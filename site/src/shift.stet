@@ -30,6 +30,8 @@ pub fn Shift.new(storeroom: Storeroom, orders: [List<Toy>]) -> Shift {
   Shift { storeroom, robots, traffic }
 }
 
+pub fn Shift.orders(self) -> List<List<Toy>> { @robots.map(robot => robot.orders) }
+
 pub fn Shift.boxes_ordered(self) -> Int { @robots.sum(robot => robot.orders.size) }
 
 pub fn Shift.boxes_delivered(self) -> Int { @robots.sum(robot => robot.delivered) }
