@@ -48,6 +48,17 @@ pub fn Floor.find(self, wanted: Tile) -> Square? {
 // a robot may turn onto it or off it, but never drives against it. Passing places are only for
 // waiting in, so routes lead out of them and never through them.
 pub fn Floor.can_drive(self, from: Square, to: Square) -> Bool {
+  // Every claim about reaching a shelf rests on this function, so it's pinned down here.
+  claim if result {
+    from.is_beside(to) and @tile(to) is not :wall | :crates | :shelf(_)
+  }
+
+  claim every arrow: Direction {
+    if to.next(arrow) == from and (@tile(from) == :arrow(arrow) or @tile(to) == :arrow(arrow)) {
+      not result
+    }
+  }
+
   backward = to.direction_to(from) else return false
   @tile(from).is_open()
     and @tile(to).is_open()

@@ -52,6 +52,15 @@ pub fn Storeroom.changed(self, square: Square, change: Change) -> Storeroom fail
     succeeds == is_all_reachable(@floor.with_tile(square, :arrow(direction)))
   }
 
+  // The reason that's given for a refused arrow is true.
+  claim if change is :paint(direction) and fails Refusal.cuts_off(cut_off) {
+    is_true_of(cut_off, @floor.with_tile(square, :arrow(direction)))
+  }
+
+  claim if change is :paint(direction) and succeeds {
+    result.floor.tile(square) == :arrow(direction)
+  }
+
   claim if succeeds {
     every other: Square {
       other == square or result.floor.tile(other) == @floor.tile(other)
