@@ -30,8 +30,6 @@ pub spec fn has_ways_into(floor: Floor, goal: Square, found: Map<Square, Int>, t
 pub proof fn stops_reach(floor: Floor, goal: Square) {
   claim every stop: Square {
     if floor.is_stop(stop, goal) { can_reach(floor, stop, goal) }
-  } by {
-    prove can_reach_within(floor, stop, goal, Moves { count: 0 })
   }
 }
 

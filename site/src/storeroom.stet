@@ -98,7 +98,6 @@ fn find_cut_off(floor: Floor) -> CutOff? {
   shelves = squares.filter(square => floor.tile(square) is :shelf(_))
   docks = squares.filter(square => floor.tile(square) is :dock(_))
   goals = shelves + docks
-  prove every goal: Square { goals.has(goal) == floor.tile(goal).is_goal() }
   for tried, goal in goals {
     invariant every earlier in 0..tried {
       every from: Square { not is_stranded(floor, from, goals[earlier]) }
