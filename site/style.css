@@ -46,6 +46,11 @@ svg text { text-anchor: middle; dominant-baseline: central; font-weight: 700; }
 :where(.toolbar button, .controls > button:not(.primary)) { background: white; color: var(--ink); }
 :where(.toolbar button, .controls > button:not(.primary)):enabled:hover { background: #fff3c9; }
 
+@media (max-width: 78rem) {
+  .level { grid-template-columns: minmax(0, 1fr) 19.5rem; gap: .75rem; padding-inline: .75rem; }
+  :is(.toolbar, .controls) > button { gap: .3rem; padding-inline: .5rem; font-size: .9rem; }
+}
+
 @media (max-width: 62rem) {
   .level { grid-template-columns: minmax(0, 50rem); padding: .75rem .5rem; }
 }

@@ -2,7 +2,7 @@
 .board > svg { display: block; width: 100%; }
 
 .route { fill: none; stroke: var(--robot); stroke-width: 7; stroke-linecap: round; stroke-dasharray: 0 12.5; }
-.claim rect { fill: color-mix(in srgb, var(--robot) 35%, white); fill-opacity: .85; stroke: var(--robot); stroke-width: 5; }
+.claim rect { fill: var(--robot); fill-opacity: .3; stroke: var(--robot); stroke-width: 5; }
 .claim path { fill: var(--robot); stroke: var(--ink); stroke-width: 4; stroke-linecap: round; stroke-linejoin: round; }
 
 .stranded { stroke: var(--jam); stroke-width: 9; stroke-opacity: .4; }

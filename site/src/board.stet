@@ -36,7 +36,7 @@ view Plans(robot: Robot, spot: Spot) {
     if spot.ahead is :claimed(square) {
       <g class="claim" key={square.name()} transform={onto(square)}>
         <rect x="-42" y="-42" width="84" height="84" rx="12"/>
-        <path d="M -12 24 V -24 L 20 -11 L -12 2"/>
+        <path d="M -28 4 V -34 L -1 -23 L -28 -12"/>
       </g>
     }
   </g>

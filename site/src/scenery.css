@@ -1,4 +1,4 @@
-.rulers { fill: #b4c1ec; font-size: 20px; }
+.rulers { fill: #c9d3f5; font-size: 25px; }
 .ground { fill: #fbf3df; }
 .studs { stroke: #fff; stroke-opacity: .05; stroke-width: 26; stroke-linecap: round; }
 .arrow { fill: var(--paint); stroke: var(--paint); stroke-width: 6; stroke-linejoin: round; }

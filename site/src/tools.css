@@ -14,7 +14,13 @@
 .advice { display: flex; align-items: center; min-height: 2rem; margin: -.3rem 0; padding: 0 .75rem; border-radius: 10px; font-size: .95rem; line-height: 1.25; }
 .refused { background: var(--jam); color: white; font-weight: 700; }
 
+@media (max-width: 78rem) {
+  .advice { font-size: .9rem; }
+  .arrows > span { display: none; }
+}
+
 @media (max-width: 42rem) {
-  .advice { min-height: 2.9rem; font-size: .9rem; }
-  .toolbar > button { flex: 1 1 auto; order: 1; padding-inline: .4rem; font-size: .9rem; }
+  .arrows > span { display: inline; }
+  .advice { min-height: 2.9rem; }
+  .toolbar > button { flex: 1 1 auto; order: 1; }
 }
