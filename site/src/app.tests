@@ -63,3 +63,20 @@ test "the page fits a phone, a tablet and a laptop, and Play is on the first scr
   play(tab)
   expect not tab.overflows_horizontally(css("html"))
 }
+
+test "Replay while playing starts again at once, and no faster" {
+  tab = open_level(1)
+  tab.click("Slow")
+  tab.click("Play")
+  wait(200ms)
+  tab.click("Replay")
+  wait(1100ms)
+  expect counters(tab) == "Step 2, 0 of 2 boxes"
+}
+
+test "pressing things at random never breaks the page" {
+  set_time_limit(120s)
+  tab = open_level(each(1, 6, 7))
+  play(tab)
+  tab.run_random_steps(60)
+}

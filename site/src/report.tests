@@ -72,3 +72,14 @@ test "a fix that comes too late for this jam works on a replay, as the page sugg
   play(tab, button: "Replay")
   expect tab.is_visible("Every box is delivered!")
 }
+
+test "in the diagram, each robot's arrow runs clockwise to just short of the next" {
+  tab = open_level(3)
+  play(tab)
+  turns = [1, 2, 3, 4].map(
+    place => tab.attribute(css(".ring-diagram > g:nth-of-type({place})"), "transform") else ""
+  )
+  expect turns == ["rotate(180)", "rotate(270)", "rotate(360)", "rotate(450)"]
+  head = tab.attribute(css(".ring-diagram > g:first-of-type .arc[transform]"), "transform") else ""
+  expect head.starts_with("rotate(60.")
+}

@@ -34,3 +34,16 @@ test "robots that meet in a narrow aisle stay jammed" {
   for _ in 0..20 { shift.step() }
   expect places(shift.traffic) == "C2 D2" and rings.find(shift.traffic) == [[0, 1]]
 }
+
+test "a robot that's already waiting gets the square before one that has just arrived" {
+  var shift = shift_of(["###2##", "1....T", "###3##"], [[:teddy], [:teddy], [:teddy]])
+  for _ in 0..3 { shift.step() }
+  expect shift.traffic.holder(at("D2")) == 2 and shift.traffic.blocker(0) == 2
+}
+
+test "a robot takes the shorter way as soon as an arrow is rubbed out" {
+  var shift = shift_of(["1.<..T", "#.##.#", "#....#"], [[:teddy]])
+  expect shift.robots[0].route.size == 8
+  expect shift.move_to(shift.storeroom.changed(at("C1"), :rub_out))
+  expect shift.robots[0].route.size == 4 and not shift.was_helped
+}
