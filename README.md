@@ -40,7 +40,8 @@ These are proved for every floor and any number of robots.
 - **Every shelf can always be reached,** and so can every robot's home, from every open square, if no
   robot is in the way. An arrow along an aisle is refused exactly when it would break that. The
   refusal names a shelf or a home, and squares that really would be cut off from it. Turning that into
-  a sentence is only tested. (storeroom.stet, routes.stet, reach.stet)
+  a sentence is only tested, and so is telling whether an arrow points along an aisle.
+  (storeroom.stet, routes.stet, reach.stet)
 
 "Reached" goes by the moves and the stopping places that floor.stet allows. It's proved that those
 moves never go into a wall, crates or a shelf, or against an arrow. The rest of that file is only

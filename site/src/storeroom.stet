@@ -49,7 +49,11 @@ pub fn Storeroom.changed(self, square: Square, change: Change) -> Storeroom fail
   claim if change is :paint(direction)
       and @floor.tile(square).is_aisle()
       and points_somewhere(@floor, square, direction) {
-    succeeds == is_all_reachable(@floor.with_tile(square, :arrow(direction)))
+    if is_all_reachable(@floor.with_tile(square, :arrow(direction))) {
+      succeeds
+    } else {
+      fails Refusal.cuts_off(_)
+    }
   }
 
   // The reason that's given for a refused arrow is true.
