@@ -1,13 +1,9 @@
 import test_tabs { BrowserTab, css }
-import ./page_helpers { counters, open_level, play, use_tool }
+import ./page_helpers { counters, open_level, play, tries, use_tool }
 
 with test_tabs
 
 fn stars_won(tab: BrowserTab) -> Int { tab.count(css(".finished .earned")) }
-
-fn tries(tab: BrowserTab) -> Text {
-  tab.texts(css(".tries .done, .tries .stuck, .tries small")).join("; ")
-}
 
 test "a fix made at the jam earns one star, and three once a replay has tested it" {
   tab = open_level(1)

@@ -48,3 +48,11 @@ pub fn label_of(tab: BrowserTab, square: Str) -> Text? {
 }
 
 pub fn refusal(tab: BrowserTab) -> Text { tab.texts(css(".advice[role=alert]")).join("") }
+
+pub fn tries(tab: BrowserTab) -> Text {
+  tab.texts(css(".tries .done, .tries .stuck, .tries small")).join("; ")
+}
+
+pub fn stars_on_tab(tab: BrowserTab, number: Int) -> Int {
+  tab.count(css("[role=tab]:nth-child({number}) .earned"))
+}

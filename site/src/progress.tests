@@ -1,11 +1,7 @@
-import test_tabs { BrowserTab, css }
-import ./page_helpers { choose_level, label_of, open_level, play, use_tool }
+import test_tabs
+import ./page_helpers { choose_level, label_of, open_level, play, stars_on_tab, use_tool }
 
 with test_tabs
-
-fn stars_on_tab(tab: BrowserTab, number: Int) -> Int {
-  tab.count(css("[role=tab]:nth-child({number}) .earned"))
-}
 
 test "each level's floor, and which level was open, outlast a reload" {
   tab = open_level(1)
