@@ -1,15 +1,13 @@
 // Whatever is done before the first step, Play and One step go just as Replay does.
+import random
 import test_tabs { BrowserTab, css }
-import ./page_helpers { open_level, play, stars_on_tab, tries, use_tool }
+import ./helpers { fixes }
+import ./levels
+import ./page_helpers { counters, dotted_lines, open_level, play, stars_on_tab, tries, use_tool }
+import ./square { Direction }
+import ./storeroom { Change }
 
 with test_tabs
-
-fn dotted_lines(tab: BrowserTab) -> List<Text> {
-  List.filled_by(
-    tab.count(css("[data-robot]")),
-    number => tab.attribute(css(".robot-{number} .route"), "points") else panic("it has no line"),
-  )
-}
 
 test "a fix that's painted before the start works on the first try, as it does in a replay" {
   tab = open_level(6)
@@ -57,4 +55,83 @@ test "clearing the changes before the start puts back the dotted lines and the j
   expect dotted_lines(tab) == untouched
   for _ in 0..9 { tab.click("One step") }
   expect tries(tab) == "Jammed at step 9; 0 changes"
+}
+
+fn build(tab: BrowserTab, square: Str, change: Change) {
+  match change {
+    :paint(direction) => use_tool(tab, "Arrow {direction.name}", square)
+    :add_passing_place => use_tool(tab, "Passing place", square)
+    :rub_out => use_tool(tab, "Rub out", square)
+  }
+}
+
+test "every level's hinted fix earns three stars, by Play and by Replay" {
+  set_time_limit(120s)
+  number = each(0..levels.all.size)
+  tab = open_level(number + 1)
+  for (square, change) in fixes[number] { build(tab, square, change) }
+  play(tab)
+  expect tab.count(css(".tries .earned")) == 3
+  play(tab, button: "Replay")
+  expect tab.count(css(".tries .earned")) == 6
+}
+
+type Start = newly_opened | rewound | finished | surprise_orders
+
+fn open_at(number: Int, start: Start) -> BrowserTab {
+  tab = open_level(number + 1)
+  if start == :newly_opened { return tab }
+
+  // Nothing of a shift that was helped may outlast Rewind.
+  if start == :rewound { play(tab) }
+  for (square, change) in fixes[number] { build(tab, square, change) }
+  if start == :rewound { tab.click("Rewind") } else { play(tab) }
+  if start == :surprise_orders { tab.click("Try surprise orders") }
+  tab
+}
+
+fn tinker(tab: BrowserTab, number: Int, edit rng: random.Rng) {
+  floor = levels.all[number].storeroom().floor
+  squares = floor.tiles.keys().filter(square => floor.tile(square) is :aisle | :arrow(_) | :crates)
+  for _ in 0..12 {
+    square = squares[rng.below(squares.size)]
+    arrow = Change.paint(Direction.all[rng.below(4)])
+    build(
+      tab,
+      square.name(),
+      if floor.tile(square) == :crates { :add_passing_place } else { arrow },
+    )
+    match rng.below(8) {
+      0 | 1 => build(tab, square.name(), :rub_out)
+      2 | 3 if not tab.is_disabled("Undo") => tab.click("Undo")
+      4 if not tab.is_disabled("Clear my changes") => tab.click("Clear my changes")
+      else => {}
+    }
+  }
+}
+
+// The dotted lines, the jams and the stars that are on show at each step, from here to the end.
+fn watch(tab: BrowserTab) -> List<(List<Text>, List<Text>, Int)> {
+  var seen: List<(List<Text>, List<Text>, Int)> = []
+  loop {
+    seen.push(
+      (dotted_lines(tab), tab.texts(css(".members span")), tab.count(css(".finished .earned")))
+    )
+    if tab.is_disabled("One step") { return seen }
+    tab.click("One step")
+  }
+}
+
+// Levels 2 and 3 are quick to play, and have routes that tie. meddling.tests tries all seven.
+test "after any tinkering before the start, every step is as it is in a replay" {
+  set_time_limit(120s)
+  (number, start) = (each(1, 2), Start.all[each(0..Start.all.size)])
+  var rng = random.new(u64(number * Start.all.size + Int(start)))
+  tab = open_at(number, start)
+  tinker(tab, number, edit rng)
+  expect counters(tab).starts_with("Step 0,")
+  first_try = watch(tab)
+  tab.click("Replay")
+  tab.click("Pause")
+  expect watch(tab) == first_try
 }

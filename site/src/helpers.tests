@@ -3,8 +3,22 @@ import ./rings
 import ./shift { Shift }
 import ./sketch
 import ./square { Square }
-import ./storeroom { Storeroom }
+import ./storeroom { Change, Storeroom }
 import ./traffic { Traffic }
+
+// For each level, a fix that does what its hint says.
+pub const fixes: List<List<(Text, Change)>> = [
+  [("F2", :add_passing_place)],
+  [("F3", :paint(:left)), ("F5", :paint(:right))],
+  [("C5", :paint(:left))],
+  [("G3", :add_passing_place), ("E6", :paint(:right))],
+  [("D5", :add_passing_place), ("F5", :add_passing_place), ("H5", :add_passing_place)],
+  [("D5", :paint(:left))],
+  [
+    ("F2", :paint(:right)), ("C6", :paint(:right)), ("D4", :paint(:left)),
+    ("E5", :add_passing_place),
+  ],
+]
 
 // The square with a name such as "C4".
 pub fn at(name: Str) -> Square {

@@ -1,22 +1,8 @@
-import ./helpers { at, play_out }
+import ./helpers { at, fixes, play_out }
 import ./rings
 import ./shift { Shift }
 import ./sketch
 import ./storeroom { Change }
-
-// For each level, a fix that does what its hint says.
-const fixes: List<List<(Text, Change)>> = [
-  [("F2", :add_passing_place)],
-  [("F3", :paint(:left)), ("F5", :paint(:right))],
-  [("C5", :paint(:left))],
-  [("G3", :add_passing_place), ("E6", :paint(:right))],
-  [("D5", :add_passing_place), ("F5", :add_passing_place), ("H5", :add_passing_place)],
-  [("D5", :paint(:left))],
-  [
-    ("F2", :paint(:right)), ("C6", :paint(:right)), ("D4", :paint(:left)),
-    ("E5", :add_passing_place),
-  ],
-]
 
 fn played(level: Level, changes: [(Text, Change)]) -> Shift {
   var storeroom = level.storeroom()

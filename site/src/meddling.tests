@@ -55,3 +55,14 @@ test "robots keep to the floor and obey the arrows, and never get stuck without 
   expect shift.boxes_delivered() == shift.boxes_ordered()
     or not rings.find(shift.traffic).is_empty()
 }
+
+test "meddling before the first step leaves just the shift that a replay would begin with" {
+  level = levels.all[each(0..levels.all.size)]
+  var rng = random.new(each(0..20))
+  orders = if rng.below(2) == 0 { level.orders } else { level.surprise_orders(edit rng) }
+  var shift = Shift(level.storeroom(), orders)
+  for _ in 0..100 {
+    meddle(edit shift, edit rng)
+    expect shift == Shift(shift.storeroom, orders)
+  }
+}

@@ -1,6 +1,6 @@
 import test_tabs { BrowserTab, css, open_blank_tab }
 import ./helpers { at }
-import ./page_helpers { choose_level, label_of, open_level, refusal }
+import ./page_helpers { choose_level, dotted_lines, label_of, open_level, refusal }
 
 with test_tabs
 
@@ -43,6 +43,16 @@ test "a drag stops at the first arrow that's refused" {
   drag_through(tab, ["B2", "B3", "F3"])
   expect refusal(tab) == "Not that arrow! A robot on B3 could never get to the duck shelf."
   expect arrow_count(tab) == 0
+}
+
+test "a drag that's undone before the start leaves the dotted lines as they were" {
+  tab = open_level(2)
+  untouched = dotted_lines(tab)
+  tab.click("Arrow left")
+  drag_through(tab, ["E5", "G5"])
+  expect dotted_lines(tab) != untouched
+  for _ in 0..2 { tab.click("Undo") }
+  expect dotted_lines(tab) == untouched
 }
 
 test "a drag with another tool paints nothing" {

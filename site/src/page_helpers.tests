@@ -56,3 +56,11 @@ pub fn tries(tab: BrowserTab) -> Text {
 pub fn stars_on_tab(tab: BrowserTab, number: Int) -> Int {
   tab.count(css("[role=tab]:nth-child({number}) .earned"))
 }
+
+// Each line begins on its robot's square.
+pub fn dotted_lines(tab: BrowserTab) -> List<Text> {
+  List.filled_by(
+    tab.count(css("[data-robot]")),
+    number => tab.attribute(css(".robot-{number} .route"), "points") else panic("it has no line"),
+  )
+}

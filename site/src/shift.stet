@@ -5,6 +5,7 @@ import ./floor { Floor, Toy }
 import ./giving_way
 import ./rings { Ring, is_ring }
 import ./robot { Robot }
+import ./square { Square }
 import ./storeroom { Storeroom }
 import ./traffic { Traffic, is_safe_move }
 
@@ -16,18 +17,42 @@ pub type Shift {
   // Whether someone stepped in after the start, so that this isn't a fair test of the storeroom.
   pub readonly was_helped: Bool = false,
 }
+  claim @steps >= 0
+  // Until the first step, only the floor and the orders count, and not how the floor came to be.
+  claim if @steps == 0 {
+    @robots == starting_robots(@storeroom.floor, @robots.map(robot => robot.orders))
+      and @traffic == starting_traffic(@storeroom.floor, @robots.size)
+      and not @was_helped
+  }
+
+// However two shifts were made, they start alike if they have the same storeroom and orders.
+pub proof fn start_alike(one: Shift, other: Shift) {
+  require one.steps == 0 and other.steps == 0
+  require identical(one.storeroom, other.storeroom) and one.orders() == other.orders()
+  claim identical(one, other)
+}
 
 // `orders` has a list for each robot.
 pub fn Shift.new(storeroom: Storeroom, orders: [List<Toy>]) -> Shift {
-  floor = storeroom.floor
-  docks = List.filled_by(
-    orders.size,
-    number => floor.find(:dock(number)) else panic("a robot has no dock"),
-  )
-  traffic = Traffic.starting_at(docks) else panic("two robots share a dock")
-  var robots = List.filled_by(orders.size, number => Robot { number, orders: orders[number] })
-  for edit robot in robots { robot.set_off(floor, docks[robot.number]) }
-  Shift { storeroom, robots, traffic }
+  traffic = starting_traffic(storeroom.floor, orders.size)
+  Shift { storeroom, robots: starting_robots(storeroom.floor, orders), traffic }
+}
+
+fn starting_traffic(floor: Floor, robot_count: Size) -> Traffic {
+  docks = List.filled_by(robot_count, number => dock_of(floor, number))
+  Traffic.starting_at(docks) else panic("two robots share a dock")
+}
+
+fn starting_robots(floor: Floor, orders: [List<Toy>]) -> List<Robot> {
+  List.filled_by(orders.size, number => {
+    var robot = Robot { number, orders: orders[number] }
+    robot.set_off(floor, dock_of(floor, number))
+    robot
+  })
+}
+
+fn dock_of(floor: Floor, number: Int) -> Square {
+  floor.find(:dock(number)) else panic("a robot has no dock")
 }
 
 pub fn Shift.orders(self) -> List<List<Toy>> { @robots.map(robot => robot.orders) }
@@ -73,6 +98,8 @@ pub fn Shift.step(edit self) {
 pub fn Shift.move_to(edit self, storeroom: Storeroom) -> Bool {
   claim nobody_moved(old @traffic, @traffic)
   claim result or identical(self, old self)
+  claim @steps == old @steps
+  claim if result { @storeroom == storeroom and @was_helped == (@steps > 0) }
 
   floor = storeroom.floor
   if floor.tiles.any(
