@@ -1,4 +1,4 @@
-import ./helpers { at, places, play_out, shift_of }
+import ./helpers { at, names, places, play_out, shift_of }
 
 test "a robot claims, drives, loads, comes home and unloads" {
   var shift = shift_of(["1..T"], [[:teddy]])
@@ -46,4 +46,20 @@ test "a robot takes the shorter way as soon as an arrow is rubbed out" {
   expect shift.robots[0].route.size == 8
   expect shift.move_to(shift.storeroom.changed(at("C1"), :rub_out))
   expect shift.robots[0].route.size == 4 and not shift.was_helped
+}
+
+test "after the first step too, a robot takes a shorter way that opens, and that counts as help" {
+  var shift = shift_of(["1.<..T", "#.##.#", "#....#"], [[:teddy]])
+  shift.step()
+  expect shift.move_to(shift.storeroom.changed(at("C1"), :rub_out))
+  expect names(shift.robots[0].route) == "B1 C1 D1 E1" and shift.was_helped
+}
+
+test "after the first step, a robot keeps its route if no other is shorter" {
+  var shift = shift_of(["1..#", "#..T"], [[:teddy]])
+  shift.step()
+  expect names(shift.robots[0].route) == "B1 C1 C2"
+  expect shift.move_to(shift.storeroom.changed(at("C1"), :paint(:left)))
+  expect shift.move_to(shift.storeroom.changed(at("C1"), :rub_out))
+  expect names(shift.robots[0].route) == "B1 B2 C2"
 }
