@@ -32,7 +32,8 @@ These are proved for every floor and any number of robots.
 - **Two robots never share a square or pass through each other.** In a step, a robot either moves to
   the neighboring square that it had claimed, or had no claim and stays put. It never ends a step
   where another began it. Changing the floor or telling a robot to back up moves nobody until the
-  next step. (traffic.stet, shift.stet)
+  next step. For a change before the first step, that's checked on every call: a floor with the
+  homes elsewhere would be refused, though no tool makes one. (traffic.stet, shift.stet)
 - **The jams that are found are exactly the real rings, with every member.** In a ring, each robot is
   waiting for the square that the next is standing on. No step ever clears a ring, so "they would
   wait forever" is true. Drawing the rings and putting them into words is only tested. (rings.stet,
@@ -42,6 +43,10 @@ These are proved for every floor and any number of robots.
   refusal names a shelf or a home, and squares that really would be cut off from it. Turning that into
   a sentence is only tested, and so is telling whether an arrow points along an aisle.
   (storeroom.stet, routes.stet, reach.stet)
+- **The same floor and the same orders always start in the same way,** however the floor came to be
+  like that. Until the first step, the robots have the squares and the routes that Replay would give
+  them, and nothing counts as help. That the page then plays both out alike is only tested.
+  (shift.stet)
 
 "Reached" goes by the moves and the stopping places that floor.stet allows. It's proved that those
 moves never go into a wall, crates or a shelf, or against an arrow. The rest of that file is only
@@ -51,8 +56,9 @@ tested.
 
 - Robots follow shortest routes, keep to the floor, obey the arrows, give way, back up and deliver.
 - Left alone, a shift either finishes or shows a jam. 840 games with random meddling check that.
-- Every level jams, and has a three-star fix that follows its hint.
-- A replay goes the same way each time.
+- Every level jams, and has a three-star fix that follows its hint, by Play and by Replay.
+- Whatever is done before the first step, Play and One step show the same dotted lines, squares, jams
+  and stars as Replay, on a newly opened level, after Rewind or a finish, and with surprise orders.
 - Stars, saving, undo, and all that the page shows and does, by mouse, finger and keyboard.
 
 ## Choices that the brief left open
@@ -65,7 +71,8 @@ tested.
 - When robots want the same square, those that are already waiting go first, and otherwise they go in
   the order of the list.
 - Play stops at each new jam. It can go on for as long as any robot outside the ring can move.
-- Changing the floor after the first step counts as help, as backing up does.
+- Changing the floor after the first step counts as help, as backing up does. A robot then keeps its
+  route, unless that's now forbidden or another is shorter.
 
 ## The code
 

@@ -94,12 +94,22 @@ pub fn Shift.step(edit self) {
 }
 
 // Goes on in a changed storeroom. This returns false, and does nothing, if the change would put
-// crates on a square that a robot is using.
+// crates on a square that a robot is using, or move a home before the first step.
 pub fn Shift.move_to(edit self, storeroom: Storeroom) -> Bool {
   claim nobody_moved(old @traffic, @traffic)
   claim result or identical(self, old self)
   claim @steps == old @steps
+  claim if @steps == 0 { @orders() == old @orders() }
   claim if result { @storeroom == storeroom and @was_helped == (@steps > 0) }
+
+  // Before the first step, start afresh. Replanning keeps an old route that ties with the best,
+  // and a replay may pick the other.
+  if @steps == 0 {
+    fresh = Shift(storeroom, @orders())
+    if fresh.traffic != @traffic { return false }
+    self = fresh
+    return true
+  }
 
   floor = storeroom.floor
   if floor.tiles.any(
@@ -109,12 +119,9 @@ pub fn Shift.move_to(edit self, storeroom: Storeroom) -> Bool {
   }
 
   @storeroom = storeroom
-  @was_helped = @steps > 0
+  @was_helped = true
   for edit robot in @robots { robot.replan(floor, @traffic.spots[robot.number].square) }
-  if @steps > 0 {
-    take_turns(floor, edit @traffic, edit @robots, turn_order(@traffic))
-  }
-
+  take_turns(floor, edit @traffic, edit @robots, turn_order(@traffic))
   true
 }
 

@@ -48,6 +48,12 @@ test "a robot takes the shorter way as soon as an arrow is rubbed out" {
   expect shift.robots[0].route.size == 4 and not shift.was_helped
 }
 
+test "a floor that would start a robot somewhere else is refused" {
+  var shift = shift_of(["1..T"], [[:teddy]])
+  expect not shift.move_to(shift_of(["T..1"], [[:teddy]]).storeroom)
+  expect places(shift.traffic) == "A1"
+}
+
 test "after the first step too, a robot takes a shorter way that opens, and that counts as help" {
   var shift = shift_of(["1.<..T", "#.##.#", "#....#"], [[:teddy]])
   shift.step()
