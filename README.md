@@ -45,8 +45,8 @@ These are proved for every floor and any number of robots.
   (storeroom.stet, routes.stet, reach.stet)
 - **The same floor and the same orders always start in the same way,** however the floor came to be
   like that. Until the first step, the robots have the squares and the routes that Replay would give
-  them, and nothing counts as help. That the page then plays both out alike is only tested.
-  (shift.stet)
+  them, and nothing counts as help. That changes made then are accepted, and that Play and Replay
+  go on alike from there, is only tested. (shift.stet)
 
 "Reached" goes by the moves and the stopping places that floor.stet allows. It's proved that those
 moves never go into a wall, crates or a shelf, or against an arrow. The rest of that file is only
