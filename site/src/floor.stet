@@ -1,5 +1,5 @@
 // What is on each square, and where that lets a robot drive.
-import ./square { Direction, Square }
+import ./square { Direction, Square, is_next }
 
 pub table Toy | symbol: Char | picture: Str {
   teddy       | 'T'          | "🧸"
@@ -41,7 +41,22 @@ pub fn Floor.with_tile(self, square: Square, tile: Tile) -> Floor {
 }
 
 pub fn Floor.find(self, wanted: Tile) -> Square? {
+  claim if result is some(found) { @tile(found) == wanted }
+  claim if result is none and wanted != :wall {
+    every square: Square { @tile(square) != wanted }
+  }
+
   @tiles.keys().first_where(square => @tile(square) == wanted)
+}
+
+// The claims about driving are written with these two. They share no code with the functions that
+// they judge, so one slip can't change both.
+pub spec fn is_solid(tile: Tile) -> Bool { tile is :wall | :crates | :shelf(_) }
+
+// An arrow on either square points back the way that a robot would come.
+pub spec fn is_against_arrow(floor: Floor, from: Square, to: Square) -> Bool {
+  (floor.tile(from) is :arrow(behind) and is_next(to, behind, from))
+    or (floor.tile(to) is :arrow(ahead) and is_next(to, ahead, from))
 }
 
 // Whether a route may go straight from one square to another. An arrow works like a one-way street:
@@ -59,6 +74,14 @@ pub fn Floor.can_drive(self, from: Square, to: Square) -> Bool {
     }
   }
 
+  // Every lawful move is allowed, and no other.
+  claim result
+    == (from.is_beside(to)
+      and not is_solid(@tile(from))
+      and not is_solid(@tile(to))
+      and not is_against_arrow(self, from, to)
+      and @tile(to) is not :passing_place)
+
   backward = to.direction_to(from) else return false
   @tile(from).is_open()
     and @tile(to).is_open()
@@ -69,12 +92,29 @@ pub fn Floor.can_drive(self, from: Square, to: Square) -> Bool {
 
 // No route cuts through a dock, so a robot that has finished is never in anyone's way.
 pub fn Floor.can_drive_toward(self, goal: Square, from: Square, to: Square) -> Bool {
+  claim if @tile(to) is :dock(_) and to != goal {
+    not result
+  } else {
+    result == @can_drive(from, to)
+  }
+
   @can_drive(from, to) and (to == goal or @tile(to) is not :dock(_))
 }
 
 // Whether a trip to `goal` ends on this square. A robot stops beside a shelf, but drives into a
 // dock.
 pub fn Floor.is_stop(self, square: Square, goal: Square) -> Bool {
+  claim if @tile(goal) is :shelf(_) {
+    result
+      == (@tile(square) is :aisle | :arrow(_)
+        and any direction: Direction { is_next(square, direction, goal) })
+  }
+
+  claim if @tile(goal) is :dock(_) { result == (square == goal) }
+
+  // Nothing counts as reached from a square that no robot could stand on.
+  claim if result and @tile(goal) is :shelf(_) | :dock(_) { not is_solid(@tile(square)) }
+
   if @tile(goal) is :shelf(_) {
     square.is_beside(goal) and @tile(square).is_aisle()
   } else {

@@ -25,12 +25,25 @@ pub fn column_letter(column: Column) -> Char { Char(u8(65 + column)) }
 // Squares are named as on a treasure map, so the top left one is A1.
 pub fn Square.name(self) -> Text { "{column_letter(@column)}{@row + 1}" }
 
+// `to` is the next square from `from` in that direction, as it looks on the screen.
+pub spec fn is_next(from: Square, direction: Direction, to: Square) -> Bool {
+  match direction {
+    :right => to.row == from.row and to.column == from.column + 1
+    :left => to.row == from.row and to.column == from.column - 1
+    :down => to.column == from.column and to.row == from.row + 1
+    :up => to.column == from.column and to.row == from.row - 1
+  }
+}
+
 pub fn Square.is_beside(self, other: Square) -> Bool {
+  claim result == any direction: Direction { is_next(self, direction, other) }
+
   (@column - other.column).abs() + (@row - other.row).abs() == 1
 }
 
 pub fn Square.next(self, direction: Direction) -> Square? {
   claim if result is some(other) { @direction_to(other) == direction }
+  claim every other: Square { (result == other) == is_next(self, direction, other) }
 
   match direction {
     :right => Square.at(@column + 1, @row)

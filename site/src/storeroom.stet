@@ -1,8 +1,8 @@
 // A floor on which nothing is out of reach, and the changes that a child can make to it.
-import ./floor { Floor, Tile }
+import ./floor { Floor, Tile, is_solid }
 import ./reach { can_reach }
 import ./routes
-import ./square { Direction, Square }
+import ./square { Direction, Square, is_next }
 
 pub type Change = paint(Direction) | add_passing_place | rub_out
 
@@ -28,12 +28,27 @@ spec fn is_all_reachable(floor: Floor) -> Bool {
 }
 
 spec fn is_stranded(floor: Floor, from: Square, goal: Square) -> Bool {
-  floor.tile(goal).is_goal() and floor.tile(from).is_open() and not can_reach(floor, from, goal)
+  floor.tile(goal) is :shelf(_) | :dock(_)
+    and not is_solid(floor.tile(from))
+    and not can_reach(floor, from, goal)
 }
 
 spec fn is_true_of(cut_off: CutOff, floor: Floor) -> Bool {
   cut_off.stranded.size > 0
     and every from in cut_off.stranded { is_stranded(floor, from, cut_off.goal) }
+}
+
+// An arrow here would lie on an aisle, and point at more aisle or at a dock.
+spec fn is_along_aisle(floor: Floor, square: Square, direction: Direction) -> Bool {
+  floor.tile(square) is :aisle | :arrow(_) and leads_on(floor, square, direction)
+}
+
+spec fn leads_on(floor: Floor, square: Square, direction: Direction) -> Bool {
+  any ahead: Square {
+    is_next(square, direction, ahead)
+      and not is_solid(floor.tile(ahead))
+      and floor.tile(ahead) != :passing_place
+  }
 }
 
 pub fn Storeroom.of(floor: Floor) -> Storeroom fails Refusal {
@@ -46,13 +61,20 @@ pub fn Storeroom.of(floor: Floor) -> Storeroom fails Refusal {
 
 pub fn Storeroom.changed(self, square: Square, change: Change) -> Storeroom fails Refusal {
   // An arrow along an aisle is refused exactly when it would put something out of reach.
-  claim if change is :paint(direction)
-      and @floor.tile(square).is_aisle()
-      and points_somewhere(@floor, square, direction) {
+  claim if change is :paint(direction) and is_along_aisle(@floor, square, direction) {
     if is_all_reachable(@floor.with_tile(square, :arrow(direction))) {
       succeeds
     } else {
       fails Refusal.cuts_off(_)
+    }
+  }
+
+  // Any other arrow is refused.
+  claim if change is :paint(direction) and not is_along_aisle(@floor, square, direction) {
+    if @floor.tile(square) is :aisle | :arrow(_) {
+      fails Refusal.points_nowhere
+    } else {
+      fails Refusal.not_an_aisle
     }
   }
 
@@ -63,6 +85,17 @@ pub fn Storeroom.changed(self, square: Square, change: Change) -> Storeroom fail
 
   claim if change is :paint(direction) and succeeds {
     result.floor.tile(square) == :arrow(direction)
+  }
+
+  // No tool makes or removes a wall, a shelf, a dock or an aisle.
+  claim if succeeds {
+    match (change, @floor.tile(square)) {
+      (:paint(_), :aisle | :arrow(_)) => true
+      (:add_passing_place, :crates | :passing_place) => result.floor.tile(square) == :passing_place
+      (:rub_out, :arrow(_)) => result.floor.tile(square) == :aisle
+      (:rub_out, :passing_place) => result.floor.tile(square) == :crates
+      else => false
+    }
   }
 
   claim if succeeds {
@@ -90,6 +123,8 @@ fn new_tile(floor: Floor, square: Square, change: Change) -> Tile fails Refusal 
 }
 
 fn points_somewhere(floor: Floor, square: Square, direction: Direction) -> Bool {
+  claim result == leads_on(floor, square, direction)
+
   ahead = square.next(direction) else return false
   floor.tile(ahead) is :aisle | :arrow(_) | :dock(_)
 }
