@@ -101,6 +101,17 @@ pub fn Floor.can_drive_toward(self, goal: Square, from: Square, to: Square) -> B
   @can_drive(from, to) and (to == goal or @tile(to) is not :dock(_))
 }
 
+// Whether a robot may leave its route for a passing place. The arrows count for that move too.
+pub fn Floor.can_pull_in(self, from: Square, place: Square) -> Bool {
+  claim result
+    == (from.is_beside(place)
+      and @tile(place) is :passing_place
+      and not is_against_arrow(self, from, place))
+
+  backward = place.direction_to(from) else return false
+  @tile(place) == :passing_place and @tile(from) != :arrow(backward)
+}
+
 // Whether a trip to `goal` ends on this square. A robot stops beside a shelf, but drives into a
 // dock.
 pub fn Floor.is_stop(self, square: Square, goal: Square) -> Bool {

@@ -55,7 +55,7 @@ fn first_oncoming(traffic: Traffic, robots: [Robot], number: Int) -> Int? {
 
 fn free_passing_place(floor: Floor, traffic: Traffic, robots: [Robot], here: Square) -> Square? {
   here.neighbors().first_where(
-    square => floor.tile(square) == :passing_place and not is_in_use(traffic, robots, square)
+    square => floor.can_pull_in(here, square) and not is_in_use(traffic, robots, square)
   )
 }
 

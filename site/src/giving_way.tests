@@ -54,3 +54,21 @@ test "a robot gives up a claim that a new arrow points against" {
   expect shift.move_to(shift.storeroom.changed(at("C1"), :paint(:left)))
   expect shift.traffic.spots[0].ahead == :claimed(at("B2"))
 }
+
+// Pip has just got to B2, which has a passing place on its left, and sees Bolt coming.
+fn at_the_corner(tile: Str) -> Shift {
+  var shift = shift_of(["#1B##T#", "o{tile}....2", "#..####"], [[:teddy], [:ball]])
+  for _ in 0..2 { shift.step() }
+  shift
+}
+
+test "a robot doesn't pull in against the arrow that it's standing on" {
+  expect at_the_corner(".").traffic.spots[0].ahead == :claimed(at("A2"))
+  expect at_the_corner(">").traffic.spots[0].ahead == :claimed(at("C2"))
+}
+
+test "a robot that's about to pull in drives on if a new arrow points against that" {
+  var shift = at_the_corner(".")
+  expect shift.move_to(shift.storeroom.changed(at("B2"), :paint(:right)))
+  expect shift.traffic.spots[0].ahead == :claimed(at("C2"))
+}

@@ -2,6 +2,7 @@
 import random
 import ./helpers { play_out }
 import ./levels
+import ./random_floors { random_shift }
 import ./rings
 import ./shift { Shift }
 import ./square { Direction }
@@ -35,12 +36,7 @@ fn expect_good_driving(shift: Shift) {
   }
 }
 
-test "robots keep to the floor and obey the arrows, and never get stuck without a jam" {
-  set_time_limit(120s)
-  level = levels.all[each(0..levels.all.size)]
-  var rng = random.new(each(0..120))
-  orders = if rng.below(2) == 0 { level.orders } else { level.surprise_orders(edit rng) }
-  var shift = Shift(level.storeroom(), orders)
+fn meddle_and_play_out(edit shift: Shift, edit rng: random.Rng) {
   for _ in 0..rng.below(40) {
     for _ in 0..6 {
       meddle(edit shift, edit rng)
@@ -54,6 +50,22 @@ test "robots keep to the floor and obey the arrows, and never get stuck without 
   play_out(edit shift)
   expect shift.boxes_delivered() == shift.boxes_ordered()
     or not rings.find(shift.traffic).is_empty()
+}
+
+test "robots keep to the floor and obey the arrows, and never get stuck without a jam" {
+  set_time_limit(120s)
+  level = levels.all[each(0..levels.all.size)]
+  var rng = random.new(each(0..120))
+  orders = if rng.below(2) == 0 { level.orders } else { level.surprise_orders(edit rng) }
+  var shift = Shift(level.storeroom(), orders)
+  meddle_and_play_out(edit shift, edit rng)
+}
+
+test "the same goes for made-up floors" {
+  set_time_limit(120s)
+  var rng = random.new(each(0..400))
+  var shift = random_shift(edit rng)
+  meddle_and_play_out(edit shift, edit rng)
 }
 
 test "meddling before the first step leaves just the shift that a replay would begin with" {

@@ -68,6 +68,10 @@ pub fn Robot.carry_on(edit self, floor: Floor, here: Square) {
 
 // After the floor has changed, a robot keeps its route unless that's now forbidden or too long.
 pub fn Robot.replan(edit self, floor: Floor, here: Square) {
+  if @activity == :pulling_in and @route.any(place => not floor.can_pull_in(here, place)) {
+    return @set_off(floor, here)
+  }
+
   if @activity is not :driving | :giving_way(_) { return }
 
   best = @route_from(floor, here)
