@@ -20,6 +20,59 @@ spec fn can_reach_within(floor: Floor, from: Square, goal: Square, moves: Moves)
   }
 }
 
+// Where a robot that sets off from `from` is, after that many moves of its route.
+pub spec fn along(from: Square, route: [Square], moves: Int) -> Square {
+  require 0 <= moves <= route.size
+
+  if moves == 0 { from } else { route[moves - 1] }
+}
+
+// Every move is lawful, and the last one ends the trip.
+pub spec fn is_route(floor: Floor, from: Square, goal: Square, route: [Square]) -> Bool {
+  floor.is_stop(along(from, route, route.size), goal) and every moves, next in route {
+    floor.can_drive_toward(goal, along(from, route, moves), next)
+  }
+}
+
+// One move onto `to` never saves more than one move.
+pub spec fn has_no_shortcut_into(
+  floor: Floor,
+  goal: Square,
+  distances: Map<Square, Int>,
+  to: Square,
+) -> Bool {
+  distances.has(to) and every from: Square {
+    if floor.can_drive_toward(goal, from, to) {
+      distances.has(from) and distances[from] <= distances[to] + 1
+    }
+  }
+}
+
+pub spec fn are_least(floor: Floor, goal: Square, distances: Map<Square, Int>) -> Bool {
+  every square: Square {
+    (distances.get(square) == 0) == floor.is_stop(square, goal)
+      and if distances.has(square) {
+        distances[square] >= 0 and has_no_shortcut_into(floor, goal, distances, square)
+      }
+  }
+}
+
+pub proof fn no_route_is_shorter(
+  floor: Floor,
+  goal: Square,
+  distances: Map<Square, Int>,
+  from: Square,
+  route: [Square],
+) {
+  require are_least(floor, goal, distances) and is_route(floor, from, goal, route)
+  claim distances.has(from) and distances[from] <= route.size
+  decreases route.size
+
+  if route.size > 0 {
+    no_route_is_shorter(floor, goal, distances, route[0], route[1..])
+  }
+}
+
 // A search has found every square from which a robot can drive straight onto `to`.
 pub spec fn has_ways_into(floor: Floor, goal: Square, found: Map<Square, Int>, to: Square) -> Bool {
   every from: Square {

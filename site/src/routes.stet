@@ -1,13 +1,14 @@
 // Finds the way to a shelf or a dock. A route takes no notice of other robots, which is how they
 // get into jams.
 import ./floor { Floor }
-import ./reach { can_reach, has_ways_into }
+import ./reach { along, are_least, can_reach, has_no_shortcut_into, has_ways_into, is_route }
 import ./square { Direction, Square }
 
 // How many moves it takes to get to `goal`, for each square from which that can be done. The search
 // spreads outward from the goal.
 pub fn distances_to(floor: Floor, goal: Square) -> Map<Square, Int> {
   claim every from: Square { result.has(from) == can_reach(floor, from, goal) }
+  claim are_least(floor, goal, result)
 
   var queue = stops_for(floor, goal)
   var distances = Map.of(queue, stop => (stop, 0))
@@ -25,6 +26,29 @@ pub fn distances_to(floor: Floor, goal: Square) -> Map<Square, Int> {
     invariant every square: Square {
       if distances.has(square) {
         queue.has(square) or has_ways_into(floor, goal, distances, square)
+      }
+    }
+
+    invariant every square: Square {
+      if distances.has(square) {
+        distances[square] >= 0 and (distances[square] == 0) == floor.is_stop(square, goal)
+      }
+    }
+
+    invariant every square: Square {
+      if distances.has(square) {
+        queue.has(square) or has_no_shortcut_into(floor, goal, distances, square)
+      }
+    }
+
+    // The nearest squares are taken first.
+    invariant every later in 0..queue.size {
+      every earlier in 0..later { distances[queue[earlier]] <= distances[queue[later]] }
+    }
+
+    invariant every square: Square {
+      if distances.has(square) {
+        every waiting in queue { distances[square] <= distances[waiting] + 1 }
       }
     }
 
@@ -59,6 +83,14 @@ fn spread(
     result.has(square) == (distances.has(square) and not (old distances).has(square))
   }
 
+  claim every square: Square {
+    if (old distances).has(square) {
+      distances.get(square) == (old distances).get(square)
+    } else if distances.has(square) {
+      distances[square] == (old distances)[nearer] + 1
+    }
+  }
+
   distance = distances[nearer] + 1
   found = nearer.neighbors()
     .filter(from => floor.can_drive_toward(goal, from, nearer) and not distances.has(from))
@@ -69,11 +101,29 @@ fn spread(
 // The squares to drive over, not counting `from`. Where several routes are as short as each other,
 // a robot keeps straight on if it can, so that a child can guess where it will go.
 pub fn shortest(floor: Floor, from: Square, goal: Square) -> List<Square>? {
+  claim (result is not none) == can_reach(floor, from, goal)
+  claim if result is some(route) { is_route(floor, from, goal, route) }
+  claim every other: List<Square> {
+    if is_route(floor, from, goal, other) { result is some(route) and route.size <= other.size }
+  }
+
   distances = distances_to(floor, goal)
+  prove every other: List<Square> {
+    if is_route(floor, from, goal, other) { distances.has(from) and distances[from] <= other.size }
+  } by {
+    reach.no_route_is_shorter(floor, goal, distances, from, other)
+  }
+
   length = try distances.get(from)
   var route = List<Square>(), here = from
   var heading: Direction? = none
   for moves_left in reverse 0..length {
+    invariant route.size == length - moves_left and distances.get(here) == moves_left
+    invariant here == along(from, route, route.size)
+    invariant every moves, next in route {
+      floor.can_drive_toward(goal, along(from, route, moves), next)
+    }
+
     choices = here.neighbors().filter(
       next => floor.can_drive_toward(goal, here, next) and distances.get(next) == moves_left
     )
@@ -87,8 +137,12 @@ pub fn shortest(floor: Floor, from: Square, goal: Square) -> List<Square>? {
 }
 
 pub fn is_allowed(floor: Floor, from: Square, route: [Square]) -> Bool {
+  claim result == every moves, next in route { floor.can_drive(along(from, route, moves), next) }
+
   var here = from
-  for next in route {
+  for done, next in route {
+    invariant here == along(from, route, done)
+
     if not floor.can_drive(here, next) { return false }
     here = next
   }
