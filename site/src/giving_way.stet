@@ -1,5 +1,6 @@
 // How robots use passing places. One that's beside a free passing place pulls in if it sees another
 // coming toward it, and stays there until the way is clear. So does one that has backed up.
+import ./conduct { behaves }
 import ./floor { Floor }
 import ./robot { Robot }
 import ./square { Square }
@@ -7,6 +8,12 @@ import ./traffic { Traffic }
 
 // Has a robot look along its route, and decide whether to get out of the way or to drive on.
 pub fn look_ahead(floor: Floor, traffic: Traffic, edit robots: List<Robot>, number: Int) {
+  require 0 <= number < robots.size and robots.size == traffic.spots.size
+  claim changes_only_plans(old robots, robots, number)
+  claim if behaves(floor, traffic.spots[number].square, (old robots)[number]) {
+    behaves(floor, traffic.spots[number].square, robots[number])
+  }
+
   here = traffic.spots[number].square
   match robots[number].activity {
     :driving if floor.tile(here) != :passing_place =>
@@ -17,6 +24,18 @@ pub fn look_ahead(floor: Floor, traffic: Traffic, edit robots: List<Robot>, numb
       stay_aside_if_needed(traffic, edit robots, number)
     }
     else => {}
+  }
+}
+
+// Only this robot's route and activity change, and it never decides by itself to back up.
+spec fn changes_only_plans(before: [Robot], after: [Robot], number: Int) -> Bool {
+  after.size == before.size and every other, robot in after {
+    if other == number {
+      robot == Robot { ..before[other], route: robot.route, activity: robot.activity }
+        and (robot.activity != :backing_up or before[other].activity == :backing_up)
+    } else {
+      robot == before[other]
+    }
   }
 }
 

@@ -1,6 +1,8 @@
 // One robot's errands. It drives to a shelf, picks up a box, takes it home to its dock, and starts
 // on its next order. Where it stands is kept in traffic.stet.
+import ./conduct { behaves, ends_trip, is_on_errand, keeps_to_floor, may_stand_on, obeys_arrows }
 import ./floor { Floor, Tile, Toy }
+import ./reach { along }
 import ./routes
 import ./square { Square }
 
@@ -35,11 +37,29 @@ pub fn Robot.wanted_square(self) -> Square? {
 
 // Plans the next trip, or finishes if there are no more orders.
 pub fn Robot.set_off(edit self, floor: Floor, here: Square) {
+  claim self == Robot { ..old self, route: @route, activity: @activity }
+  claim @activity is :driving | :finished
+  claim if 0 <= @delivered < @orders.size and may_stand_on(floor, @number, here) {
+    behaves(floor, here, self)
+  }
+
+  claim if @delivered == @orders.size and floor.tile(here) == :dock(@number) {
+    behaves(floor, here, self)
+  }
+
   @route = @route_from(floor, here)
   @activity = if @order() is none { :finished } else { :driving }
 }
 
 fn Robot.route_from(self, floor: Floor, here: Square) -> List<Square> {
+  claim obeys_arrows(floor, here, result)
+  claim if may_stand_on(floor, @number, here) { keeps_to_floor(floor, @number, here, result) }
+  claim if @order() is none {
+    result.is_empty()
+  } else {
+    ends_trip(floor, self, along(here, result, result.size))
+  }
+
   toy = @order() else return []
   wanted: Tile = if @has_box { :dock(@number) } else { :shelf(toy) }
   goal = floor.find(wanted) else panic("the floor lacks a shelf or a dock")
@@ -48,6 +68,15 @@ fn Robot.route_from(self, floor: Floor, here: Square) -> List<Square> {
 
 // Does one step's work, now that the robot is on `here`.
 pub fn Robot.carry_on(edit self, floor: Floor, here: Square) {
+  claim @number == old @number and @orders == old @orders
+
+  // It has either stayed where it was, or made the first move of its route.
+  claim every before: Square {
+    if behaves(floor, before, old self) and (here == before or old @route.first() == here) {
+      behaves(floor, here, self)
+    }
+  }
+
   if @route.first() == here { _ = @route.remove(0) }
   if not @route.is_empty() { return }
 
@@ -68,6 +97,13 @@ pub fn Robot.carry_on(edit self, floor: Floor, here: Square) {
 
 // After the floor has changed, a robot keeps its route unless that's now forbidden or too long.
 pub fn Robot.replan(edit self, floor: Floor, here: Square) {
+  claim self == Robot { ..old self, route: @route, activity: @activity }
+  claim (@activity == :backing_up) == (old @activity == :backing_up)
+  claim if keeps_to_floor(floor, @number, here, old @route)
+      and is_on_errand(floor, here, old self) {
+    behaves(floor, here, self)
+  }
+
   if @activity == :pulling_in and @route.any(place => not floor.can_pull_in(here, place)) {
     return @set_off(floor, here)
   }

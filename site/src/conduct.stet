@@ -1,0 +1,48 @@
+// What it means for a robot to behave: where it may be, and where it's going. Nothing in this file
+// runs.
+import ./floor { Floor, is_against_arrow, is_solid }
+import ./reach { along }
+import ./robot { Robot }
+import ./square { Square }
+
+pub spec fn behaves(floor: Floor, here: Square, robot: Robot) -> Bool {
+  keeps_to_floor(floor, robot.number, here, robot.route)
+    and (robot.activity == :backing_up or obeys_arrows(floor, here, robot.route))
+    and is_on_errand(floor, here, robot)
+}
+
+// The square isn't a wall, crates, a shelf or another robot's dock.
+pub spec fn may_stand_on(floor: Floor, number: Int, square: Square) -> Bool {
+  not is_solid(floor.tile(square)) and if floor.tile(square) is :dock(owner) { owner == number }
+}
+
+pub spec fn keeps_to_floor(floor: Floor, number: Int, here: Square, route: [Square]) -> Bool {
+  may_stand_on(floor, number, here) and every moves, next in route {
+    along(here, route, moves).is_beside(next) and may_stand_on(floor, number, next)
+  }
+}
+
+pub spec fn obeys_arrows(floor: Floor, here: Square, route: [Square]) -> Bool {
+  every moves, next in route { not is_against_arrow(floor, along(here, route, moves), next) }
+}
+
+pub spec fn is_on_errand(floor: Floor, here: Square, robot: Robot) -> Bool {
+  0 <= robot.delivered <= robot.orders.size
+    and (robot.activity == :finished) == (robot.delivered == robot.orders.size)
+    and match robot.activity {
+      :driving | :giving_way(_) =>
+        ends_trip(floor, robot, along(here, robot.route, robot.route.size))
+      :loading => robot.route.is_empty() and not robot.has_box and ends_trip(floor, robot, here)
+      :unloading => robot.route.is_empty() and robot.has_box and ends_trip(floor, robot, here)
+      :finished => robot.route.is_empty() and floor.tile(here) == :dock(robot.number)
+      :pulling_in => robot.route.size <= 1
+      :backing_up => true
+    }
+}
+
+// A box goes to the robot's own dock, and comes from beside the shelf of the toy that was ordered.
+pub spec fn ends_trip(floor: Floor, robot: Robot, square: Square) -> Bool {
+  if robot.has_box { return floor.tile(square) == :dock(robot.number) }
+  robot.orders.get(robot.delivered) is some(toy)
+    and any shelf: Square { square.is_beside(shelf) and floor.tile(shelf) == :shelf(toy) }
+}
