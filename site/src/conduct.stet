@@ -4,6 +4,13 @@ import ./floor { Floor, is_against_arrow, is_solid }
 import ./reach { along }
 import ./robot { Robot }
 import ./square { Square }
+import ./traffic { Traffic }
+
+pub spec fn all_behave(floor: Floor, traffic: Traffic, robots: [Robot]) -> Bool {
+  robots.size == traffic.spots.size and every number, robot in robots {
+    robot.number == number and behaves(floor, traffic.spots[number].square, robot)
+  }
+}
 
 pub spec fn behaves(floor: Floor, here: Square, robot: Robot) -> Bool {
   keeps_to_floor(floor, robot.number, here, robot.route)

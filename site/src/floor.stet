@@ -49,6 +49,24 @@ pub fn Floor.find(self, wanted: Tile) -> Square? {
   @tiles.keys().first_where(square => @tile(square) == wanted)
 }
 
+// Whether every shelf and every dock is in the same place on both floors.
+pub fn Floor.has_goals_of(self, other: Floor) -> Bool {
+  claim result == has_same_goals(self, other)
+
+  (@tiles.keys() + other.tiles.keys()).all(
+    square => @tile(square) == other.tile(square)
+      or not (@tile(square).is_goal() or other.tile(square).is_goal())
+  )
+}
+
+pub spec fn has_same_goals(one: Floor, other: Floor) -> Bool {
+  every square: Square {
+    if one.tile(square) is :shelf(_) | :dock(_) or other.tile(square) is :shelf(_) | :dock(_) {
+      one.tile(square) == other.tile(square)
+    }
+  }
+}
+
 // The claims about driving are written with these two. They share no code with the functions that
 // they judge, so one slip can't change both.
 pub spec fn is_solid(tile: Tile) -> Bool { tile is :wall | :crates | :shelf(_) }

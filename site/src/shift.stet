@@ -1,7 +1,8 @@
 // A shift is one run through the orders, a step at a time. Nothing in it is random, so the same
 // storeroom and the same orders always play out in the same way.
 import ./backing_up
-import ./floor { Floor, Toy }
+import ./conduct { all_behave, behaves, is_on_errand, keeps_to_floor, may_stand_on }
+import ./floor { Floor, Toy, has_same_goals, is_against_arrow, is_solid }
 import ./giving_way
 import ./rings { Ring, is_ring }
 import ./robot { Robot }
@@ -24,6 +25,13 @@ pub type Shift {
       and @traffic == starting_traffic(@storeroom.floor, @robots.size)
       and not @was_helped
   }
+  // No robot is ever in a wall, crates, a shelf or another's home.
+  claim every number, spot in @traffic.spots { may_stand_on(@storeroom.floor, number, spot.square) }
+  // Each has a lawful route, and only asks for the next square on it.
+  claim all_behave(@storeroom.floor, @traffic, @robots)
+  claim every number, spot in @traffic.spots {
+    spot.square_ahead() == if @steps == 0 { none } else { @robots[number].wanted_square() }
+  }
 
 // However two shifts were made, they start alike if they have the same storeroom and orders.
 pub proof fn start_alike(one: Shift, other: Shift) {
@@ -39,11 +47,24 @@ pub fn Shift.new(storeroom: Storeroom, orders: [List<Toy>]) -> Shift {
 }
 
 fn starting_traffic(floor: Floor, robot_count: Size) -> Traffic {
+  claim result.spots.size == robot_count
+  claim every number, spot in result.spots {
+    spot.ahead == :nothing and floor.find(:dock(number)) == spot.square
+  }
+
   docks = List.filled_by(robot_count, number => dock_of(floor, number))
   Traffic.starting_at(docks) else panic("two robots share a dock")
 }
 
 fn starting_robots(floor: Floor, orders: [List<Toy>]) -> List<Robot> {
+  claim result.size == orders.size
+  claim every number, robot in result {
+    robot.number == number
+      and robot.orders == orders[number]
+      and floor.find(:dock(number)) is some(dock)
+      and behaves(floor, dock, robot)
+  }
+
   List.filled_by(orders.size, number => {
     var robot = Robot { number, orders: orders[number] }
     robot.set_off(floor, dock_of(floor, number))
@@ -78,6 +99,14 @@ pub fn Shift.step(edit self) {
       == if before.ahead is :claimed(next) { next } else { before.square }
   }
 
+  // Nobody drives against an arrow, unless it has been told to back up.
+  claim every number, before in old @traffic.spots {
+    (old @robots)[number].activity == :backing_up
+      or not is_against_arrow(@storeroom.floor, before.square, @traffic.spots[number].square)
+  }
+
+  claim nobody_starts_backing_up(old @robots, @robots)
+
   // A jam never clears by itself, so it's true to say that its robots would wait forever.
   claim every ring: Ring {
     if is_ring(old @traffic, ring) { is_ring(@traffic, ring) }
@@ -85,7 +114,20 @@ pub fn Shift.step(edit self) {
 
   turns = turn_order(@traffic).filter(number => not is_held_up(@traffic, number))
   @traffic.drive()
-  for edit robot in @robots {
+  for done, edit robot in @robots {
+    invariant @robots.size == old @robots.size
+    invariant every number, other in @robots {
+      if number < done {
+        other.number == number and behaves(@storeroom.floor, @traffic.spots[number].square, other)
+      }
+    }
+
+    invariant every number, other in @robots {
+      if number >= done or @traffic.spots[number].is_waiting() { other == (old @robots)[number] }
+    }
+
+    invariant nobody_starts_backing_up(old @robots, @robots)
+
     robot.carry_on(@storeroom.floor, @traffic.spots[robot.number].square)
   }
 
@@ -94,13 +136,24 @@ pub fn Shift.step(edit self) {
 }
 
 // Goes on in a changed storeroom. This returns false, and does nothing, if the change would put
-// crates on a square that a robot is using, or move a home before the first step.
+// crates on a square that a robot is using, move a home, or move a shelf after the first step.
 pub fn Shift.move_to(edit self, storeroom: Storeroom) -> Bool {
   claim nobody_moved(old @traffic, @traffic)
   claim result or identical(self, old self)
   claim @steps == old @steps
   claim if @steps == 0 { @orders() == old @orders() }
   claim if result { @storeroom == storeroom and @was_helped == (@steps > 0) }
+  claim nobody_starts_backing_up(old @robots, @robots)
+  claim if @steps > 0 {
+    result
+      == (has_same_goals(storeroom.floor, old @storeroom.floor) and every square: Square {
+        if is_solid(storeroom.floor.tile(square)) {
+          every number, robot in old @robots {
+            (old @traffic).spots[number].square != square and not robot.route.has(square)
+          }
+        }
+      })
+  }
 
   // Before the first step, start afresh. Replanning keeps an old route that ties with the best,
   // and a replay may pick the other.
@@ -112,15 +165,35 @@ pub fn Shift.move_to(edit self, storeroom: Storeroom) -> Bool {
   }
 
   floor = storeroom.floor
-  if floor.tiles.any(
-    (square, tile) => not tile.is_open() and giving_way.is_in_use(@traffic, @robots, square)
+  if not floor.has_goals_of(@storeroom.floor) { return false }
+  if @storeroom.floor.tiles.keys().any(
+    square => not floor.tile(square).is_open() and giving_way.is_in_use(@traffic, @robots, square)
   ) {
     return false
   }
 
   @storeroom = storeroom
   @was_helped = true
-  for edit robot in @robots { robot.replan(floor, @traffic.spots[robot.number].square) }
+  prove every number, robot in @robots {
+    keeps_to_floor(floor, number, @traffic.spots[number].square, robot.route)
+  }
+
+  prove every number, robot in @robots { is_on_errand(floor, @traffic.spots[number].square, robot) }
+  for done, edit robot in @robots {
+    invariant @robots.size == old @robots.size
+    invariant every number, other in @robots {
+      if number < done {
+        other.number == number and behaves(floor, @traffic.spots[number].square, other)
+      } else {
+        other == (old @robots)[number]
+      }
+    }
+
+    invariant nobody_starts_backing_up(old @robots, @robots)
+
+    robot.replan(floor, @traffic.spots[robot.number].square)
+  }
+
   take_turns(floor, edit @traffic, edit @robots, turn_order(@traffic))
   true
 }
@@ -129,6 +202,11 @@ pub fn Shift.move_to(edit self, storeroom: Storeroom) -> Bool {
 pub fn Shift.back_up(edit self, number: Int) -> Bool {
   claim nobody_moved(old @traffic, @traffic)
   claim result or identical(self, old self)
+  claim every other, robot in @robots {
+    if robot.activity == :backing_up {
+      other == number or (old @robots)[other].activity == :backing_up
+    }
+  }
 
   if @steps == 0 or @robots[number].activity == :finished { return false }
   way = backing_up.way_out(@storeroom.floor, @traffic, @robots, number) else return false
@@ -144,8 +222,16 @@ spec fn nobody_moved(before: Traffic, after: Traffic) -> Bool {
     and every number, spot in before.spots { after.spots[number].square == spot.square }
 }
 
+spec fn nobody_starts_backing_up(before: [Robot], after: [Robot]) -> Bool {
+  after.size == before.size and every number, robot in after {
+    if robot.activity == :backing_up { before[number].activity == :backing_up }
+  }
+}
+
 // Robots that are already waiting go first, so that nobody pushes in.
 fn turn_order(traffic: Traffic) -> List<Int> {
+  claim every number: Int { result.has(number) == (0 <= number < traffic.spots.size) }
+
   List
     .filled_by(traffic.spots.size, number => number)
     .sorted_by(number => not traffic.spots[number].is_waiting())
@@ -158,20 +244,52 @@ fn is_held_up(traffic: Traffic, number: Int) -> Bool {
 
 // In its turn, a robot decides which square it wants, and asks for it.
 fn take_turns(floor: Floor, edit traffic: Traffic, edit robots: List<Robot>, turns: [Int]) {
+  proved require all_behave(floor, traffic, robots)
+  proved require every number in turns { 0 <= number < robots.size }
+  claim all_behave(floor, traffic, robots)
+  claim nobody_starts_backing_up(old robots, robots)
+  claim every number, robot in robots {
+    if turns.has(number) {
+      traffic.spots[number].square_ahead() == robot.wanted_square()
+    } else {
+      robot == (old robots)[number]
+    }
+  }
+
   claim nobody_moved(old traffic, traffic)
   claim every number, before in old traffic.spots {
     turns.has(number) or traffic.spots[number] == before
   }
 
   // Claims that are no longer wanted go first, so that nobody is left waiting for an empty square.
-  for number in turns {
+  for done, number in turns {
+    invariant nobody_moved(old traffic, traffic) and all_behave(floor, traffic, robots)
+    invariant nobody_starts_backing_up(old robots, robots)
+    invariant every other, spot in traffic.spots {
+      if turns[..done].has(other) {
+        spot.ahead == :nothing or spot.square_ahead() == robots[other].wanted_square()
+      } else {
+        spot == (old traffic).spots[other] and robots[other] == (old robots)[other]
+      }
+    }
+
     giving_way.look_ahead(floor, traffic, edit robots, number)
     if traffic.spots[number].square_ahead() != robots[number].wanted_square() {
       traffic.let_go(number)
     }
   }
 
-  for number in turns {
+  for done, number in turns {
+    invariant nobody_moved(old traffic, traffic)
+    invariant every other, spot in traffic.spots {
+      if turns.has(other) {
+        spot.square_ahead() == robots[other].wanted_square()
+          or (spot.ahead == :nothing and not turns[..done].has(other))
+      } else {
+        spot == (old traffic).spots[other]
+      }
+    }
+
     if robots[number].wanted_square() is some(next) { traffic.ask(number, next) }
   }
 }

@@ -54,6 +54,22 @@ test "a floor that would start a robot somewhere else is refused" {
   expect places(shift.traffic) == "A1"
 }
 
+test "after the first step, a floor is refused if it moves a home or a shelf" {
+  var shift = shift_of(["1..T", "...#", "..."], [[:teddy]])
+  shift.step()
+  moved = shift_of([each("T..1", "1..B", ".1.T"), "...#", "..."], [])
+  expect not shift.move_to(moved.storeroom)
+}
+
+test "a smaller floor is refused if it leaves out a square that a robot is on" {
+  var shift = shift_of(["1..T", "...#"], [[:teddy]])
+  shift.step()
+  expect shift.back_up(0)
+  shift.step()
+  expect places(shift.traffic) == "A2"
+  expect not shift.move_to(shift_of(["1..T"], []).storeroom)
+}
+
 test "after the first step too, a robot takes a shorter way that opens, and that counts as help" {
   var shift = shift_of(["1.<..T", "#.##.#", "#....#"], [[:teddy]])
   shift.step()

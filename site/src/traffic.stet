@@ -34,8 +34,12 @@ pub type Traffic { pub readonly spots: List<Spot> }
 
 // This is none if two robots would start on one square.
 pub fn Traffic.starting_at(squares: [Square]) -> Traffic? {
+  claim if result is some(started) { started.spots == squares.map(square => Spot { square }) }
+
   var traffic = Traffic { spots: [] }
-  for square in squares {
+  for placed, square in squares {
+    invariant traffic.spots == squares[..placed].map(earlier => Spot { square: earlier })
+
     if traffic.holder(square) is not none { return none }
     traffic = Traffic { spots: traffic.spots + [Spot { square }] }
   }
