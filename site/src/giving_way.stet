@@ -9,10 +9,13 @@ import ./traffic { Traffic }
 // Has a robot look along its route, and decide whether to get out of the way or to drive on.
 pub fn look_ahead(floor: Floor, traffic: Traffic, edit robots: List<Robot>, number: Int) {
   require 0 <= number < robots.size and robots.size == traffic.spots.size
-  claim changes_only_plans(old robots, robots, number)
+  claim only_plans_change(old robots, robots)
+  claim every other, robot in robots { other == number or robot == (old robots)[other] }
   claim if behaves(floor, traffic.spots[number].square, (old robots)[number]) {
     behaves(floor, traffic.spots[number].square, robots[number])
   }
+
+  claim if robots == old robots { has_no_idle_wait(traffic, robots, number) }
 
   here = traffic.spots[number].square
   match robots[number].activity {
@@ -27,15 +30,26 @@ pub fn look_ahead(floor: Floor, traffic: Traffic, edit robots: List<Robot>, numb
   }
 }
 
-// Only this robot's route and activity change, and it never decides by itself to back up.
-spec fn changes_only_plans(before: [Robot], after: [Robot], number: Int) -> Bool {
-  after.size == before.size and every other, robot in after {
-    if other == number {
-      robot == Robot { ..before[other], route: robot.route, activity: robot.activity }
-        and (robot.activity != :backing_up or before[other].activity == :backing_up)
-    } else {
-      robot == before[other]
+// A robot only stays aside for one that wants to move, and never while it's in anyone's way.
+pub spec fn has_no_idle_wait(traffic: Traffic, robots: [Robot], number: Int) -> Bool {
+  0 <= number < robots.size
+    and robots.size == traffic.spots.size
+    and match robots[number].activity {
+      :giving_way(other) => 0 <= other < robots.size
+        and robots[other].wanted_square() is not none
+        and every spot in traffic.spots { spot.ahead != :waiting_for(traffic.spots[number].square) }
+      :pulling_in | :backing_up => not robots[number].route.is_empty()
+      else => true
     }
+}
+
+// Boxes are left alone, and no robot decides by itself to back up.
+pub spec fn only_plans_change(before: [Robot], after: [Robot]) -> Bool {
+  after.size == before.size and every number, robot in after {
+    robot == Robot { ..before[number], route: robot.route, activity: robot.activity }
+      and if robot.activity == :backing_up or before[number].activity is :loading | :unloading {
+        robot.activity == before[number].activity
+      }
   }
 }
 

@@ -13,14 +13,14 @@ pub spec fn is_ring(traffic: Traffic, ring: [Int]) -> Bool {
     and is_stuck_behind(traffic, ring[ring.size - 1], ring[0])
 }
 
-spec fn is_chain(traffic: Traffic, chain: [Int]) -> Bool {
+pub spec fn is_chain(traffic: Traffic, chain: [Int]) -> Bool {
   every later in 1..chain.size {
     is_stuck_behind(traffic, chain[later - 1], chain[later])
       and every earlier in 0..later { chain[earlier] != chain[later] }
   }
 }
 
-spec fn is_stuck_behind(traffic: Traffic, robot: Int, other: Int) -> Bool {
+pub spec fn is_stuck_behind(traffic: Traffic, robot: Int, other: Int) -> Bool {
   0 <= robot < traffic.spots.size
     and 0 <= other < traffic.spots.size
     and traffic.spots[robot].ahead == :waiting_for(traffic.spots[other].square)

@@ -77,6 +77,8 @@ pub fn Robot.carry_on(edit self, floor: Floor, here: Square) {
     }
   }
 
+  claim if old @route.first() != here { has_worked_on_the_spot(old self, self) }
+
   if @route.first() == here { _ = @route.remove(0) }
   if not @route.is_empty() { return }
 
@@ -92,6 +94,20 @@ pub fn Robot.carry_on(edit self, floor: Floor, here: Square) {
       @set_off(floor, here)
     }
     :pulling_in | :backing_up | :giving_way(_) | :finished => {}
+  }
+}
+
+pub spec fn is_handling_box(robot: Robot) -> Bool {
+  robot.route.is_empty() and robot.activity is :driving | :loading | :unloading
+}
+
+// A robot that hasn't moved gets on with its box if its trip is over, and otherwise does nothing.
+pub spec fn has_worked_on_the_spot(before: Robot, after: Robot) -> Bool {
+  if not is_handling_box(before) { return after == before }
+  if before.activity == :driving {
+    after.activity is :loading | :unloading
+  } else {
+    after.has_box == (before.activity == :loading)
   }
 }
 

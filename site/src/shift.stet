@@ -3,12 +3,13 @@
 import ./backing_up
 import ./conduct { all_behave, behaves, is_on_errand, keeps_to_floor, may_stand_on }
 import ./floor { Floor, Toy, has_same_goals, is_against_arrow, is_solid }
-import ./giving_way
+import ./giving_way { has_no_idle_wait, only_plans_change }
 import ./rings { Ring, is_ring }
-import ./robot { Robot }
+import ./robot { Robot, has_worked_on_the_spot, is_handling_box }
 import ./square { Square }
+import ./standstill { all_done_or_jammed }
 import ./storeroom { Storeroom }
-import ./traffic { Traffic, is_safe_move }
+import ./traffic { Traffic, has_cause_to_wait, is_safe_move }
 
 pub type Shift {
   pub readonly storeroom: Storeroom,
@@ -32,6 +33,8 @@ pub type Shift {
   claim every number, spot in @traffic.spots {
     spot.square_ahead() == if @steps == 0 { none } else { @robots[number].wanted_square() }
   }
+  // Nobody waits for an empty square.
+  claim every number in 0..@traffic.spots.size { has_cause_to_wait(@traffic, number) }
 
 // However two shifts were made, they start alike if they have the same storeroom and orders.
 pub proof fn start_alike(one: Shift, other: Shift) {
@@ -82,10 +85,24 @@ pub fn Shift.boxes_ordered(self) -> Int { @robots.sum(robot => robot.orders.size
 
 pub fn Shift.boxes_delivered(self) -> Int { @robots.sum(robot => robot.delivered) }
 
-pub fn Shift.is_finished(self) -> Bool { @robots.all(robot => robot.activity == :finished) }
+pub fn Shift.is_finished(self) -> Bool {
+  claim result == every robot in @robots { robot.delivered == robot.orders.size }
+  claim if result {
+    every number, spot in @traffic.spots { @storeroom.floor.tile(spot.square) == :dock(number) }
+  }
+
+  @robots.all(robot => robot.activity == :finished)
+}
 
 // Whether every robot has finished or is stuck, so that a step would change nothing.
 pub fn Shift.is_at_standstill(self) -> Bool {
+  // The robots never all stop unless every box is delivered or there's a jam to show.
+  claim if result {
+    @is_finished() or any ring: Ring { is_ring(@traffic, ring) }
+  }
+
+  claim if result { all_done_or_jammed(@traffic, @robots) }
+
   var next = copy self
   next.step()
   next.robots == @robots and next.traffic == @traffic
@@ -112,27 +129,69 @@ pub fn Shift.step(edit self) {
     if is_ring(old @traffic, ring) { is_ring(@traffic, ring) }
   }
 
+  claim if @robots == old @robots and @traffic == old @traffic {
+    all_done_or_jammed(@traffic, @robots)
+  }
+
   turns = turn_order(@traffic).filter(number => not is_held_up(@traffic, number))
   @traffic.drive()
-  for done, edit robot in @robots {
-    invariant @robots.size == old @robots.size
-    invariant every number, other in @robots {
+  carry_on(@storeroom.floor, proof_only(old @traffic), @traffic, edit @robots)
+  spec driven = @traffic
+  spec worked = @robots
+  take_turns(@storeroom.floor, edit @traffic, edit @robots, turns)
+  @steps += 1
+
+  prove every number in 0..@traffic.spots.size { has_cause_to_wait(@traffic, number) }
+  prove every number, spot in @traffic.spots {
+    spot.square_ahead() == @robots[number].wanted_square()
+  }
+
+  prove if @robots == old @robots and @traffic == old @traffic {
+    all_done_or_jammed(@traffic, @robots)
+  } by {
+    prove every spot in @traffic.spots { spot.ahead is not :claimed(_) }
+    prove driven == @traffic
+    prove every robot in @robots { not is_handling_box(robot) }
+    prove worked == @robots
+    prove every number in 0..@robots.size { has_no_idle_wait(@traffic, @robots, number) } by {
+      cases turns.has(number)
+    }
+
+    standstill.stop_is_jam(@storeroom.floor, @traffic, @robots)
+  }
+}
+
+// Each robot does a step's work, now that the traffic has moved on from how it was `before`.
+fn carry_on(floor: Floor, before: ProofOnly<Traffic>, traffic: Traffic, edit robots: List<Robot>) {
+  proved require all_behave(floor, before, robots) and traffic.spots.size == robots.size
+  proved require every number, spot in traffic.spots {
+    spot.square == before.spots[number].square or robots[number].route.first() == spot.square
+  }
+
+  claim all_behave(floor, traffic, robots)
+  claim nobody_starts_backing_up(old robots, robots)
+  claim every number, robot in robots {
+    if traffic.spots[number].square == before.spots[number].square {
+      has_worked_on_the_spot((old robots)[number], robot)
+    }
+  }
+
+  for done, edit robot in robots {
+    invariant nobody_starts_backing_up(old robots, robots)
+    invariant every number, other in robots {
       if number < done {
-        other.number == number and behaves(@storeroom.floor, @traffic.spots[number].square, other)
+        other.number == number
+          and behaves(floor, traffic.spots[number].square, other)
+          and if traffic.spots[number].square == before.spots[number].square {
+            has_worked_on_the_spot((old robots)[number], other)
+          }
+      } else {
+        other == (old robots)[number]
       }
     }
 
-    invariant every number, other in @robots {
-      if number >= done or @traffic.spots[number].is_waiting() { other == (old @robots)[number] }
-    }
-
-    invariant nobody_starts_backing_up(old @robots, @robots)
-
-    robot.carry_on(@storeroom.floor, @traffic.spots[robot.number].square)
+    robot.carry_on(floor, traffic.spots[robot.number].square)
   }
-
-  take_turns(@storeroom.floor, edit @traffic, edit @robots, turns)
-  @steps += 1
 }
 
 // Goes on in a changed storeroom. This returns false, and does nothing, if the change would put
@@ -231,6 +290,7 @@ spec fn nobody_starts_backing_up(before: [Robot], after: [Robot]) -> Bool {
 // Robots that are already waiting go first, so that nobody pushes in.
 fn turn_order(traffic: Traffic) -> List<Int> {
   claim every number: Int { result.has(number) == (0 <= number < traffic.spots.size) }
+  claim result.all_distinct(number => number)
 
   List
     .filled_by(traffic.spots.size, number => number)
@@ -246,8 +306,18 @@ fn is_held_up(traffic: Traffic, number: Int) -> Bool {
 fn take_turns(floor: Floor, edit traffic: Traffic, edit robots: List<Robot>, turns: [Int]) {
   proved require all_behave(floor, traffic, robots)
   proved require every number in turns { 0 <= number < robots.size }
+  proved require turns.all_distinct(number => number)
+  spec was_asking = every number, spot in old traffic.spots {
+    spot.square_ahead() == (old robots)[number].wanted_square()
+  }
+
+  claim if was_asking and robots == old robots {
+    every number in turns { has_no_idle_wait(old traffic, robots, number) }
+  }
+
+  claim every number in turns { has_cause_to_wait(traffic, number) }
   claim all_behave(floor, traffic, robots)
-  claim nobody_starts_backing_up(old robots, robots)
+  claim only_plans_change(old robots, robots)
   claim every number, robot in robots {
     if turns.has(number) {
       traffic.spots[number].square_ahead() == robot.wanted_square()
@@ -264,13 +334,18 @@ fn take_turns(floor: Floor, edit traffic: Traffic, edit robots: List<Robot>, tur
   // Claims that are no longer wanted go first, so that nobody is left waiting for an empty square.
   for done, number in turns {
     invariant nobody_moved(old traffic, traffic) and all_behave(floor, traffic, robots)
-    invariant nobody_starts_backing_up(old robots, robots)
+    invariant only_plans_change(old robots, robots)
     invariant every other, spot in traffic.spots {
       if turns[..done].has(other) {
         spot.ahead == :nothing or spot.square_ahead() == robots[other].wanted_square()
       } else {
         spot == (old traffic).spots[other] and robots[other] == (old robots)[other]
       }
+    }
+
+    invariant if was_asking and robots == old robots {
+      traffic == old traffic
+        and every other in turns[..done] { has_no_idle_wait(old traffic, old robots, other) }
     }
 
     giving_way.look_ahead(floor, traffic, edit robots, number)
@@ -289,6 +364,8 @@ fn take_turns(floor: Floor, edit traffic: Traffic, edit robots: List<Robot>, tur
         spot == (old traffic).spots[other]
       }
     }
+
+    invariant every other in turns[..done] { has_cause_to_wait(traffic, other) }
 
     if robots[number].wanted_square() is some(next) { traffic.ask(number, next) }
   }

@@ -62,6 +62,14 @@ pub fn Traffic.blocker(self, robot: Int) -> Int? {
   @holder(square)
 }
 
+// If the robot is waiting for a square, somebody holds it.
+pub spec fn has_cause_to_wait(traffic: Traffic, robot: Int) -> Bool {
+  0 <= robot < traffic.spots.size
+    and if traffic.spots[robot].ahead is :waiting_for(square) {
+      any spot in traffic.spots { spot.holds(square) }
+    }
+}
+
 // The robot claims the square if nobody else holds it, and otherwise waits for it.
 pub fn Traffic.ask(edit self, robot: Int, square: Square) {
   require 0 <= robot < @spots.size and @spots[robot].square.is_beside(square)
