@@ -53,3 +53,9 @@ pub spec fn ends_trip(floor: Floor, robot: Robot, square: Square) -> Bool {
   robot.orders.get(robot.delivered) is some(toy)
     and any shelf: Square { square.is_beside(shelf) and floor.tile(shelf) == :shelf(toy) }
 }
+
+pub spec fn nobody_starts_backing_up(before: [Robot], after: [Robot]) -> Bool {
+  after.size == before.size and every number, robot in after {
+    if robot.activity == :backing_up { before[number].activity == :backing_up }
+  }
+}

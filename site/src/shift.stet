@@ -1,15 +1,18 @@
 // A shift is one run through the orders, a step at a time. Nothing in it is random, so the same
 // storeroom and the same orders always play out in the same way.
 import ./backing_up
-import ./conduct { all_behave, behaves, is_on_errand, keeps_to_floor, may_stand_on }
+import ./conduct {
+  all_behave, behaves, is_on_errand, keeps_to_floor, may_stand_on, nobody_starts_backing_up,
+}
 import ./floor { Floor, Toy, has_same_goals, is_against_arrow, is_solid }
-import ./giving_way { has_no_idle_wait, only_plans_change }
+import ./giving_way { has_no_idle_wait }
 import ./rings { Ring, is_ring }
-import ./robot { Robot, has_worked_on_the_spot, is_handling_box }
+import ./robot { Robot, is_handling_box }
 import ./square { Square }
 import ./standstill { all_done_or_jammed }
 import ./storeroom { Storeroom }
-import ./traffic { Traffic, has_cause_to_wait, is_safe_move }
+import ./traffic { Traffic, has_cause_to_wait, is_safe_move, nobody_moved }
+import ./turns { carry_on, is_held_up, take_turns, turn_order }
 
 pub type Shift {
   pub readonly storeroom: Storeroom,
@@ -133,12 +136,12 @@ pub fn Shift.step(edit self) {
     all_done_or_jammed(@traffic, @robots)
   }
 
-  turns = turn_order(@traffic).filter(number => not is_held_up(@traffic, number))
+  deciding = turn_order(@traffic).filter(number => not is_held_up(@traffic, number))
   @traffic.drive()
   carry_on(@storeroom.floor, proof_only(old @traffic), @traffic, edit @robots)
   spec driven = @traffic
   spec worked = @robots
-  take_turns(@storeroom.floor, edit @traffic, edit @robots, turns)
+  take_turns(@storeroom.floor, edit @traffic, edit @robots, deciding)
   @steps += 1
 
   prove every number in 0..@traffic.spots.size { has_cause_to_wait(@traffic, number) }
@@ -154,43 +157,10 @@ pub fn Shift.step(edit self) {
     prove every robot in @robots { not is_handling_box(robot) }
     prove worked == @robots
     prove every number in 0..@robots.size { has_no_idle_wait(@traffic, @robots, number) } by {
-      cases turns.has(number)
+      cases deciding.has(number)
     }
 
     standstill.stop_is_jam(@storeroom.floor, @traffic, @robots)
-  }
-}
-
-// Each robot does a step's work, now that the traffic has moved on from how it was `before`.
-fn carry_on(floor: Floor, before: ProofOnly<Traffic>, traffic: Traffic, edit robots: List<Robot>) {
-  proved require all_behave(floor, before, robots) and traffic.spots.size == robots.size
-  proved require every number, spot in traffic.spots {
-    spot.square == before.spots[number].square or robots[number].route.first() == spot.square
-  }
-
-  claim all_behave(floor, traffic, robots)
-  claim nobody_starts_backing_up(old robots, robots)
-  claim every number, robot in robots {
-    if traffic.spots[number].square == before.spots[number].square {
-      has_worked_on_the_spot((old robots)[number], robot)
-    }
-  }
-
-  for done, edit robot in robots {
-    invariant nobody_starts_backing_up(old robots, robots)
-    invariant every number, other in robots {
-      if number < done {
-        other.number == number
-          and behaves(floor, traffic.spots[number].square, other)
-          and if traffic.spots[number].square == before.spots[number].square {
-            has_worked_on_the_spot((old robots)[number], other)
-          }
-      } else {
-        other == (old robots)[number]
-      }
-    }
-
-    robot.carry_on(floor, traffic.spots[robot.number].square)
   }
 }
 
@@ -274,99 +244,4 @@ pub fn Shift.back_up(edit self, number: Int) -> Bool {
   @robots[number].activity = :backing_up
   take_turns(@storeroom.floor, edit @traffic, edit @robots, turn_order(@traffic))
   true
-}
-
-spec fn nobody_moved(before: Traffic, after: Traffic) -> Bool {
-  after.spots.size == before.spots.size
-    and every number, spot in before.spots { after.spots[number].square == spot.square }
-}
-
-spec fn nobody_starts_backing_up(before: [Robot], after: [Robot]) -> Bool {
-  after.size == before.size and every number, robot in after {
-    if robot.activity == :backing_up { before[number].activity == :backing_up }
-  }
-}
-
-// Robots that are already waiting go first, so that nobody pushes in.
-fn turn_order(traffic: Traffic) -> List<Int> {
-  claim every number: Int { result.has(number) == (0 <= number < traffic.spots.size) }
-  claim result.all_distinct(number => number)
-
-  List
-    .filled_by(traffic.spots.size, number => number)
-    .sorted_by(number => not traffic.spots[number].is_waiting())
-}
-
-// A robot behind one that's waiting too has nothing new to decide, and misses its turn.
-fn is_held_up(traffic: Traffic, number: Int) -> Bool {
-  traffic.blocker(number) is some(other) and traffic.spots[other].is_waiting()
-}
-
-// In its turn, a robot decides which square it wants, and asks for it.
-fn take_turns(floor: Floor, edit traffic: Traffic, edit robots: List<Robot>, turns: [Int]) {
-  proved require all_behave(floor, traffic, robots)
-  proved require every number in turns { 0 <= number < robots.size }
-  proved require turns.all_distinct(number => number)
-  spec was_asking = every number, spot in old traffic.spots {
-    spot.square_ahead() == (old robots)[number].wanted_square()
-  }
-
-  claim if was_asking and robots == old robots {
-    every number in turns { has_no_idle_wait(old traffic, robots, number) }
-  }
-
-  claim every number in turns { has_cause_to_wait(traffic, number) }
-  claim all_behave(floor, traffic, robots)
-  claim only_plans_change(old robots, robots)
-  claim every number, robot in robots {
-    if turns.has(number) {
-      traffic.spots[number].square_ahead() == robot.wanted_square()
-    } else {
-      robot == (old robots)[number]
-    }
-  }
-
-  claim nobody_moved(old traffic, traffic)
-  claim every number, before in old traffic.spots {
-    turns.has(number) or traffic.spots[number] == before
-  }
-
-  // Claims that are no longer wanted go first, so that nobody is left waiting for an empty square.
-  for done, number in turns {
-    invariant nobody_moved(old traffic, traffic) and all_behave(floor, traffic, robots)
-    invariant only_plans_change(old robots, robots)
-    invariant every other, spot in traffic.spots {
-      if turns[..done].has(other) {
-        spot.ahead == :nothing or spot.square_ahead() == robots[other].wanted_square()
-      } else {
-        spot == (old traffic).spots[other] and robots[other] == (old robots)[other]
-      }
-    }
-
-    invariant if was_asking and robots == old robots {
-      traffic == old traffic
-        and every other in turns[..done] { has_no_idle_wait(old traffic, old robots, other) }
-    }
-
-    giving_way.look_ahead(floor, traffic, edit robots, number)
-    if traffic.spots[number].square_ahead() != robots[number].wanted_square() {
-      traffic.let_go(number)
-    }
-  }
-
-  for done, number in turns {
-    invariant nobody_moved(old traffic, traffic)
-    invariant every other, spot in traffic.spots {
-      if turns.has(other) {
-        spot.square_ahead() == robots[other].wanted_square()
-          or (spot.ahead == :nothing and not turns[..done].has(other))
-      } else {
-        spot == (old traffic).spots[other]
-      }
-    }
-
-    invariant every other in turns[..done] { has_cause_to_wait(traffic, other) }
-
-    if robots[number].wanted_square() is some(next) { traffic.ask(number, next) }
-  }
 }

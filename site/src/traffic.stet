@@ -120,3 +120,8 @@ pub spec fn is_safe_move(before: Traffic, after: Traffic) -> Bool {
       }
   }
 }
+
+pub spec fn nobody_moved(before: Traffic, after: Traffic) -> Bool {
+  after.spots.size == before.spots.size
+    and every number, spot in before.spots { after.spots[number].square == spot.square }
+}
