@@ -25,6 +25,10 @@ pub fn Attempt.of(level: Level, shift: Shift) -> Attempt {
 
 // Surprise orders earn nothing, since they may be so easy that they need no fix.
 pub fn Attempt.stars(self, par: Int) -> Stars {
+  claim (result >= 1) == (@is_finished and not @is_surprise)
+  claim (result >= 2) == (result >= 1 and not @was_helped)
+  claim (result == 3) == (result >= 2 and @changes <= par)
+
   if not @is_finished or @is_surprise { return 0 }
   if @was_helped { return 1 }
   if @changes > par { 2 } else { 3 }

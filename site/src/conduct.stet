@@ -59,3 +59,20 @@ pub spec fn nobody_starts_backing_up(before: [Robot], after: [Robot]) -> Bool {
     if robot.activity == :backing_up { before[number].activity == :backing_up }
   }
 }
+
+// In a step that ends on `here`, a robot either leaves its box alone, picks one up beside the right
+// shelf, or delivers that one at its own dock.
+pub spec fn handles_box_fairly(floor: Floor, here: Square, before: Robot, after: Robot) -> Bool {
+  after.orders == before.orders
+    and (after.has_box == before.has_box or ends_trip(floor, before, here))
+    and after.delivered
+      == before.delivered + if before.has_box and not after.has_box { 1 } else { 0 }
+}
+
+pub spec fn have_same_boxes(before: [Robot], after: [Robot]) -> Bool {
+  after.size == before.size and every number, robot in after {
+    robot.orders == before[number].orders
+      and robot.has_box == before[number].has_box
+      and robot.delivered == before[number].delivered
+  }
+}

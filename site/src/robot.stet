@@ -1,6 +1,8 @@
 // One robot's errands. It drives to a shelf, picks up a box, takes it home to its dock, and starts
 // on its next order. Where it stands is kept in traffic.stet.
-import ./conduct { behaves, ends_trip, is_on_errand, keeps_to_floor, may_stand_on, obeys_arrows }
+import ./conduct {
+  behaves, ends_trip, handles_box_fairly, is_on_errand, keeps_to_floor, may_stand_on, obeys_arrows,
+}
 import ./floor { Floor, Tile, Toy }
 import ./reach { along }
 import ./routes
@@ -73,7 +75,7 @@ pub fn Robot.carry_on(edit self, floor: Floor, here: Square) {
   // It has either stayed where it was, or made the first move of its route.
   claim every before: Square {
     if behaves(floor, before, old self) and (here == before or old @route.first() == here) {
-      behaves(floor, here, self)
+      behaves(floor, here, self) and handles_box_fairly(floor, here, old self, self)
     }
   }
 

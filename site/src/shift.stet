@@ -2,7 +2,8 @@
 // storeroom and the same orders always play out in the same way.
 import ./backing_up
 import ./conduct {
-  all_behave, behaves, is_on_errand, keeps_to_floor, may_stand_on, nobody_starts_backing_up,
+  all_behave, behaves, handles_box_fairly, have_same_boxes, is_on_errand, keeps_to_floor,
+  may_stand_on, nobody_starts_backing_up,
 }
 import ./floor { Floor, Toy, has_same_goals, is_against_arrow, is_solid }
 import ./giving_way { has_no_idle_wait }
@@ -48,6 +49,9 @@ pub proof fn start_alike(one: Shift, other: Shift) {
 
 // `orders` has a list for each robot.
 pub fn Shift.new(storeroom: Storeroom, orders: [List<Toy>]) -> Shift {
+  claim identical(result.storeroom, storeroom) and result.orders() == orders and result.steps == 0
+  claim every robot in result.robots { robot.delivered == 0 and not robot.has_box }
+
   traffic = starting_traffic(storeroom.floor, orders.size)
   Shift { storeroom, robots: starting_robots(storeroom.floor, orders), traffic }
 }
@@ -67,6 +71,8 @@ fn starting_robots(floor: Floor, orders: [List<Toy>]) -> List<Robot> {
   claim every number, robot in result {
     robot.number == number
       and robot.orders == orders[number]
+      and robot.delivered == 0
+      and not robot.has_box
       and floor.find(:dock(number)) is some(dock)
       and behaves(floor, dock, robot)
   }
@@ -127,6 +133,18 @@ pub fn Shift.step(edit self) {
 
   claim nobody_starts_backing_up(old @robots, @robots)
 
+  claim identical(@storeroom, old @storeroom)
+    and @was_helped == old @was_helped
+    and @steps == old @steps + 1
+  claim every number, robot in @robots {
+    handles_box_fairly(
+      @storeroom.floor,
+      @traffic.spots[number].square,
+      (old @robots)[number],
+      robot,
+    )
+  }
+
   // A jam never clears by itself, so it's true to say that its robots would wait forever.
   claim every ring: Ring {
     if is_ring(old @traffic, ring) { is_ring(@traffic, ring) }
@@ -173,6 +191,7 @@ pub fn Shift.move_to(edit self, storeroom: Storeroom) -> Bool {
   claim if @steps == 0 { @orders() == old @orders() }
   claim if result { @storeroom == storeroom and @was_helped == (@steps > 0) }
   claim nobody_starts_backing_up(old @robots, @robots)
+  claim have_same_boxes(old @robots, @robots)
   claim if @steps > 0 {
     result
       == (has_same_goals(storeroom.floor, old @storeroom.floor) and every square: Square {
@@ -219,6 +238,7 @@ pub fn Shift.move_to(edit self, storeroom: Storeroom) -> Bool {
     }
 
     invariant nobody_starts_backing_up(old @robots, @robots)
+      and have_same_boxes(old @robots, @robots)
 
     robot.replan(floor, @traffic.spots[robot.number].square)
   }
@@ -231,6 +251,8 @@ pub fn Shift.move_to(edit self, storeroom: Storeroom) -> Bool {
 pub fn Shift.back_up(edit self, number: Int) -> Bool {
   claim nobody_moved(old @traffic, @traffic)
   claim result or identical(self, old self)
+  claim if result { @was_helped }
+  claim have_same_boxes(old @robots, @robots) and identical(@storeroom, old @storeroom)
   claim every other, robot in @robots {
     if robot.activity == :backing_up {
       other == number or (old @robots)[other].activity == :backing_up

@@ -1,6 +1,6 @@
 // What all the robots do once they've driven: each gets on with its work, and then they take turns
 // to ask for their next squares.
-import ./conduct { all_behave, behaves, nobody_starts_backing_up }
+import ./conduct { all_behave, behaves, handles_box_fairly, nobody_starts_backing_up }
 import ./floor { Floor }
 import ./giving_way { has_no_idle_wait, only_plans_change }
 import ./robot { Robot, has_worked_on_the_spot }
@@ -26,12 +26,17 @@ pub fn carry_on(
     }
   }
 
+  claim every number, robot in robots {
+    handles_box_fairly(floor, traffic.spots[number].square, (old robots)[number], robot)
+  }
+
   for done, edit robot in robots {
     invariant nobody_starts_backing_up(old robots, robots)
     invariant every number, other in robots {
       if number < done {
         other.number == number
           and behaves(floor, traffic.spots[number].square, other)
+          and handles_box_fairly(floor, traffic.spots[number].square, (old robots)[number], other)
           and if traffic.spots[number].square == before.spots[number].square {
             has_worked_on_the_spot((old robots)[number], other)
           }
