@@ -1,7 +1,7 @@
 // What it means for a shelf or a dock to be reachable, and the lemmas that tie the search in
 // routes.stet to that meaning. Nothing in this file runs.
 import ./floor { Floor }
-import ./square { Square }
+import ./square { Square, columns, rows }
 
 spec data Moves { count: Int }
 
@@ -46,6 +46,32 @@ pub spec fn has_no_shortcut_into(
       distances.has(from) and distances[from] <= distances[to] + 1
     }
   }
+}
+
+// The square is a stop, or one move from a square that's nearer.
+pub spec fn has_way_on(
+  floor: Floor,
+  goal: Square,
+  distances: Map<Square, Int>,
+  from: Square,
+) -> Bool {
+  distances.get(from) is some(distance)
+    and (distance == 0 or any next: Square {
+      floor.can_drive_toward(goal, from, next)
+        and distances.has(next)
+        and distances[next] == distance - 1
+    })
+}
+
+pub proof fn fits_in_room(found: Map<Square, Int>) {
+  claim found.size <= rows * columns
+
+  pigeonhole_in_range(
+    found.keys(),
+    square => square.row * columns + square.column,
+    0,
+    rows * columns,
+  )
 }
 
 pub spec fn are_least(floor: Floor, goal: Square, distances: Map<Square, Int>) -> Bool {

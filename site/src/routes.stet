@@ -1,14 +1,22 @@
 // Finds the way to a shelf or a dock. A route takes no notice of other robots, which is how they
 // get into jams.
 import ./floor { Floor }
-import ./reach { along, are_least, can_reach, has_no_shortcut_into, has_ways_into, is_route }
-import ./square { Direction, Square }
+import ./reach {
+  along, are_least, can_reach, has_no_shortcut_into, has_way_on, has_ways_into, is_route,
+}
+import ./square { Direction, Square, columns, rows }
 
 // How many moves it takes to get to `goal`, for each square from which that can be done. The search
 // spreads outward from the goal.
 pub fn distances_to(floor: Floor, goal: Square) -> Map<Square, Int> {
   claim every from: Square { result.has(from) == can_reach(floor, from, goal) }
   claim are_least(floor, goal, result)
+  claim every from: Square {
+    if result.has(from) { has_way_on(floor, goal, result, from) }
+  }
+
+  claim never panics
+  claim terminates
 
   var queue = stops_for(floor, goal)
   var distances = Map.of(queue, stop => (stop, 0))
@@ -52,9 +60,18 @@ pub fn distances_to(floor: Floor, goal: Square) -> Map<Square, Int> {
       }
     }
 
+    invariant every square: Square {
+      if distances.has(square) {
+        distances[square] < distances.size and has_way_on(floor, goal, distances, square)
+      }
+    }
+
+    decreases (max(rows * columns - distances.size, 0), queue.size)
+
     nearer = queue.remove(0)
     queue.append(spread(floor, goal, edit distances, nearer))
     proof reach.neighbors_reach(floor, nearer, goal)
+    proof reach.fits_in_room(distances)
   }
 
   proof reach.misses_nothing(floor, distances, goal)
@@ -74,6 +91,8 @@ fn spread(
   edit distances: Map<Square, Int>,
   nearer: Square,
 ) -> List<Square> {
+  proved require distances.has(nearer) and distances[nearer] < distances.size
+  claim never panics
   claim every square: Square {
     distances.has(square)
       == ((old distances).has(square) or floor.can_drive_toward(goal, square, nearer))
@@ -91,6 +110,12 @@ fn spread(
     }
   }
 
+  claim if result.is_empty() {
+    distances.size == old distances.size
+  } else {
+    distances.size > old distances.size
+  }
+
   distance = distances[nearer] + 1
   found = nearer.neighbors()
     .filter(from => floor.can_drive_toward(goal, from, nearer) and not distances.has(from))
@@ -101,6 +126,8 @@ fn spread(
 // The squares to drive over, not counting `from`. Where several routes are as short as each other,
 // a robot keeps straight on if it can, so that a child can guess where it will go.
 pub fn shortest(floor: Floor, from: Square, goal: Square) -> List<Square>? {
+  claim never panics
+  claim terminates
   claim (result is not none) == can_reach(floor, from, goal)
   claim if result is some(route) { is_route(floor, from, goal, route) }
   claim every other: List<Square> {
@@ -124,9 +151,17 @@ pub fn shortest(floor: Floor, from: Square, goal: Square) -> List<Square>? {
       floor.can_drive_toward(goal, along(from, route, moves), next)
     }
 
+    prove has_way_on(floor, goal, distances, here)
     choices = here.neighbors().filter(
       next => floor.can_drive_toward(goal, here, next) and distances.get(next) == moves_left
     )
+    prove every next: Square {
+      if floor.can_drive_toward(goal, here, next) and distances.get(next) == moves_left {
+        choices.has(next)
+      }
+    }
+
+    prove choices.size > 0
     chosen = choices.first_where(next => here.direction_to(next) == heading) else choices[0]
     heading = here.direction_to(chosen)
     route.push(chosen)
