@@ -1,4 +1,5 @@
-// Plays the levels as a child who tries everything would, and checks the rules that aren't proved.
+// Plays whole shifts as a child who tries everything would. The proofs would miss a panic, or a
+// shift that never stops.
 import random
 import ./helpers { play_out }
 import ./levels
@@ -6,7 +7,7 @@ import ./random_floors { random_shift }
 import ./rings
 import ./shift { Shift }
 import ./square { Direction }
-import ./storeroom { Change }
+import ./storeroom { Change, Storeroom }
 
 fn meddle(edit shift: Shift, edit rng: random.Rng) {
   squares = shift.storeroom.floor.tiles.keys()
@@ -50,6 +51,21 @@ fn meddle_and_play_out(edit shift: Shift, edit rng: random.Rng) {
   play_out(edit shift)
   expect shift.boxes_delivered() == shift.boxes_ordered()
     or not rings.find(shift.traffic).is_empty()
+  expect_it_stops(edit shift)
+}
+
+// It's proved that a standstill is a finish or a jam, but not that one comes. Robots might dodge in
+// and out of passing places forever, before the first ring or after it.
+fn expect_it_stops(edit shift: Shift) {
+  while not shift.is_at_standstill() {
+    expect shift.steps < 300
+    shift.step()
+    expect_good_driving(shift)
+  }
+
+  stopped = (copy shift.robots, copy shift.traffic)
+  for _ in 0..3 { shift.step() }
+  expect (shift.robots, shift.traffic) == stopped
 }
 
 test "robots keep to the floor and obey the arrows, and never get stuck without a jam" {
@@ -66,6 +82,31 @@ test "the same goes for made-up floors" {
   var rng = random.new(each(0..400))
   var shift = random_shift(edit rng)
   meddle_and_play_out(edit shift, edit rng)
+}
+
+test "every level comes to a stop, whichever of its crates are cleared" {
+  set_time_limit(120s)
+  level = levels.all[each(0..levels.all.size)]
+  var floor = level.storeroom().floor
+  for square in floor.tiles.keys() {
+    if floor.tile(square) == :crates and each(false, true) { floor.tiles[square] = :passing_place }
+  }
+
+  var shift = Shift(Storeroom.of(floor), level.orders)
+  expect_it_stops(edit shift)
+}
+
+test "every level comes to a stop after any one arrow is painted" {
+  set_time_limit(120s)
+  level = levels.all[each(0..levels.all.size)]
+  storeroom = level.storeroom()
+  for square in storeroom.floor.tiles.keys() {
+    for direction in Direction.all {
+      painted = storeroom.changed(square, :paint(direction)) catch _ { continue }
+      var shift = Shift(painted, level.orders)
+      expect_it_stops(edit shift)
+    }
+  }
 }
 
 test "meddling before the first step leaves just the shift that a replay would begin with" {
