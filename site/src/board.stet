@@ -17,12 +17,12 @@ pub view Board() {
   <div class="board">
     <svg viewBox="-40 -40 1160 760" aria-hidden="true">
       <Scenery floor={game.shift.storeroom.floor}/>
-      <JammedSquares traffic={game.shift.traffic} jams={game.jams}/>
+      <JammedSquares traffic={game.shift.traffic}/>
       <g key={game.shifts_begun}>
         for robot in @robots { <Plans robot={robot} spot={@spots[robot.number]}/> }
         for robot in @robots { <MovingRobot robot={robot} spot={@spots[robot.number]}/> }
       </g>
-      <WaitingArrows traffic={game.shift.traffic} jams={game.jams}/>
+      <WaitingArrows traffic={game.shift.traffic}/>
       if game.refusal?.cut_off is some(cut_off) { <CutOffSquares cut_off={cut_off}/> }
       if game.shift.is_finished() { <Confetti/> }
     </svg>

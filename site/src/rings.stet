@@ -13,6 +13,10 @@ pub spec fn is_ring(traffic: Traffic, ring: [Int]) -> Bool {
     and is_stuck_behind(traffic, ring[ring.size - 1], ring[0])
 }
 
+pub spec fn is_in_ring(traffic: Traffic, robot: Int) -> Bool {
+  any ring: Ring { is_ring(traffic, ring) and ring.has(robot) }
+}
+
 pub spec fn is_chain(traffic: Traffic, chain: [Int]) -> Bool {
   every later in 1..chain.size {
     is_stuck_behind(traffic, chain[later - 1], chain[later])

@@ -10,7 +10,20 @@ import ./square { Square }
 
 const names: List<Text> = ["Pip", "Bolt", "Moss", "Zizi", "Dot", "Kiki", "Tock", "Rusty"]
 
-pub fn name_of(number: Int) -> Text { names[number] }
+// A sketch has only this many kinds of dock.
+pub const max_robots = 8
+
+pub fn name_of(number: Int) -> Text {
+  require 0 <= number < max_robots
+  claim never panics
+
+  names[number]
+}
+
+pub proof fn names_differ(one: Int, other: Int) {
+  require 0 <= one < other < max_robots
+  claim name_of(one) != name_of(other)
+}
 
 pub type Activity =
   | driving

@@ -1,15 +1,28 @@
 // What the page says about the robots, in words that a child can read.
 import ./floor { Floor }
-import ./rings { Ring }
-import ./robot { Robot, name_of }
+import ./rings { Ring, is_ring }
+import ./robot { Robot, max_robots, name_of }
 import ./square { Square }
 import ./traffic { Traffic }
 
 // What's said of a robot that's waiting, such as "Pip is waiting for Bolt to leave G3."
 pub fn waiting(traffic: Traffic, number: Int) -> Text? {
+  require 0 <= number < traffic.spots.size <= max_robots
+  claim never panics
+
   blocker = try traffic.blocker(number)
   square = try traffic.spots[number].square_ahead()
   "{name_of(number)} is waiting for {name_of(blocker)} to leave {square.name()}."
+}
+
+// Every member of a ring gets a sentence that names it, the next member and that one's square.
+pub proof fn every_member_is_named(traffic: Traffic, ring: Ring, place: Int) {
+  require is_ring(traffic, ring) and 0 <= place < ring.size and traffic.spots.size <= max_robots
+
+  spec next = ring[if place + 1 == ring.size { 0 } else { place + 1 }]
+  spec square = traffic.spots[next].square
+  claim waiting(traffic, ring[place])
+    == "{name_of(ring[place])} is waiting for {name_of(next)} to leave {square.name()}."
 }
 
 pub fn why_stuck(ring: Ring) -> Text {

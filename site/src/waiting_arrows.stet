@@ -1,15 +1,15 @@
 // Shows on the board who is waiting for whom. The arrows of a ring are red, and the rest are amber.
 import ./geometry { onto }
-import ./rings { Ring }
 import ./square { Square }
 import ./traffic { Traffic }
+import ./waits
 
-pub view JammedSquares(traffic: Traffic, jams: List<Ring>) {
-  for number, spot in traffic.spots key number {
-    if jams.any(ring => ring.has(number)) {
+pub view JammedSquares(traffic: Traffic) {
+  for wait in waits.find(traffic) {
+    if wait.ring is not none {
       <rect
         class="jammed"
-        transform={onto(spot.square)}
+        transform={onto(wait.square)}
         x="-49"
         y="-49"
         width="98"
@@ -20,18 +20,15 @@ pub view JammedSquares(traffic: Traffic, jams: List<Ring>) {
   }
 }
 
-pub view WaitingArrows(traffic: Traffic, jams: List<Ring>) {
-  for number, spot in traffic.spots key number {
-    :waiting_for(wanted) = spot.ahead else continue
-    direction = spot.square.direction_to(wanted) else continue
-    ring = jams.first_where(jam => jam.has(number)) else []
-    squares = ring.map(member => traffic.spots[member].square)
-    side = if is_mostly_on_left(squares, spot.square, wanted) { -1 } else { 1 }
+pub view WaitingArrows(traffic: Traffic) {
+  for wait in waits.find(traffic) {
+    squares = (wait.ring else []).map(member => traffic.spots[member].square)
+    side = if is_mostly_on_left(squares, wait.square, wait.wanted) { -1 } else { 1 }
     <g
       class="waiting"
-      class.in-ring={not ring.is_empty()}
-      data-waiting={number}
-      transform="{onto(spot.square)} rotate({direction.degrees}) scale(1 {side})"
+      class.in-ring={wait.ring is not none}
+      data-waiting={wait.robot}
+      transform="{onto(wait.square)} rotate({wait.direction.degrees}) scale(1 {side})"
     >
       <path class="outline" d={curved_arrow}/>
       <path class="line" d={curved_arrow}/>
