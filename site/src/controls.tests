@@ -3,7 +3,9 @@ import random
 import test_tabs { BrowserTab, css }
 import ./helpers { fixes }
 import ./levels
-import ./page_helpers { counters, dotted_lines, open_level, play, stars_on_tab, tries, use_tool }
+import ./page_helpers {
+  build, counters, dotted_lines, open_level, play, stars_on_tab, tries, use_tool,
+}
 import ./square { Direction }
 import ./storeroom { Change }
 
@@ -55,14 +57,6 @@ test "clearing the changes before the start puts back the dotted lines and the j
   expect dotted_lines(tab) == untouched
   for _ in 0..9 { tab.click("One step") }
   expect tries(tab) == "Jammed at step 9; 0 changes"
-}
-
-fn build(tab: BrowserTab, square: Str, change: Change) {
-  match change {
-    :paint(direction) => use_tool(tab, "Arrow {direction.name}", square)
-    :add_passing_place => use_tool(tab, "Passing place", square)
-    :rub_out => use_tool(tab, "Rub out", square)
-  }
 }
 
 test "every level's hinted fix earns three stars, by Play and by Replay" {

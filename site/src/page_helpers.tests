@@ -1,5 +1,6 @@
 // Ways for the page tests to work the page, and to read back what it draws.
 import test_tabs { BrowserTab, becomes_true, css, open_tab }
+import ./storeroom { Change }
 
 pub fn open_level(number: Int) -> BrowserTab {
   tab = open_tab("/")
@@ -41,6 +42,14 @@ pub fn robot_squares(tab: BrowserTab) -> Text {
 pub fn use_tool(tab: BrowserTab, tool: Str, square: Str) {
   tab.click(tool)
   tab.click(css("#square-{square}"))
+}
+
+pub fn build(tab: BrowserTab, square: Str, change: Change) {
+  match change {
+    :paint(direction) => use_tool(tab, "Arrow {direction.name}", square)
+    :add_passing_place => use_tool(tab, "Passing place", square)
+    :rub_out => use_tool(tab, "Rub out", square)
+  }
 }
 
 pub fn label_of(tab: BrowserTab, square: Str) -> Text? {
