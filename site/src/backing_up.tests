@@ -1,4 +1,4 @@
-import ./helpers { names, places, play_out, shift_of }
+import ./helpers { names, places, play_out, shift_of, traffic_of }
 import ./rings
 
 test "a robot backs into the nearest side aisle, lets the other pass, and carries on" {
@@ -44,4 +44,12 @@ test "a robot that has finished stays in its dock" {
 test "a robot can't back up before the shift has begun" {
   var shift = shift_of([".1.T", "...#"], [[:teddy]])
   expect not shift.back_up(0)
+}
+
+test "a robot backs into a passing place only if nobody is using it" {
+  (other, way) = each(("D3", "A2"), ("A2", "B1"))
+  var shift = shift_of(["#1#T", "o...", "###2"], [[:teddy], []])
+  for _ in 0..2 { shift.step() }
+  traffic = traffic_of([("B2", "C2"), (other, "")])
+  expect way_out(shift.storeroom.floor, traffic, shift.robots, 0).map(found => names(found)) == way
 }

@@ -72,3 +72,9 @@ test "a robot that's about to pull in drives on if a new arrow points against th
   expect shift.move_to(shift.storeroom.changed(at("B2"), :paint(:right)))
   expect shift.traffic.spots[0].ahead == :claimed(at("C2"))
 }
+
+test "a robot that has pulled in leaves by whichever side is nearest its goal" {
+  var shift = shift_of(["#B#####", "1.....2", "#o###.#", "#.....#", "####T##"], [[:teddy], [:ball]])
+  for _ in 0..4 { shift.step() }
+  expect shift.traffic.spots[0].square == at("B4")
+}

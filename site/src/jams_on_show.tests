@@ -141,7 +141,7 @@ fn expect_report(tab: BrowserTab, spots: [Spot]) {
     diagram = ".ring-diagram:nth-of-type({place + 1})"
     expect tab.attribute(css(diagram), "aria-label")
       == "A ring of {ring.map(member => names[member]).join(", ")}"
-    expect tab.count(css("{diagram} .arc[transform]")) == ring.size
+    expect_arrows_go_round(tab, diagram, ring.size)
     expect tab.texts(css(".why"))[place]
       .starts_with(if ring.size == 2 { "Neither" } else { "That makes a ring of {ring.size} " })
   }
@@ -167,6 +167,21 @@ fn expect_report(tab: BrowserTab, spots: [Spot]) {
   }
 
   expect tab.texts(css(".bystander")) == bystanders
+}
+
+// The robots are evenly spaced, and each one's arrow ends more than halfway to the next.
+fn expect_arrows_go_round(tab: BrowserTab, diagram: Str, members: Int) {
+  gap = 360.0 / F64(members)
+  for place in 0..members {
+    seat = "{diagram} > g:nth-of-type({place + 1})"
+    expect rotation(tab, seat) == 180.0 + gap * F64(place)
+    expect gap / 2.0 < rotation(tab, "{seat} .arc[transform]") < gap
+  }
+}
+
+fn rotation(tab: BrowserTab, selector: Str) -> F64 {
+  text = tab.attribute(css(selector), "transform") else ""
+  text.replace("rotate(", "").replace(")", "").to_float() else panic("it isn't rotated")
 }
 
 fn expect_board(tab: BrowserTab, spots: [Spot]) {

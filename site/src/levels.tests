@@ -35,3 +35,10 @@ test "every level fills the room, and is restored from its own saved floor but f
   expect saved == other.sketch
   expect level.restore(saved) == if level.id == other.id { some(level.storeroom()) } else { none }
 }
+
+test "rubbing out one of a level's own arrows counts as a change, until it's painted back" {
+  level = all[2]
+  rubbed = level.storeroom().changed(at("C5"), :rub_out)
+  expect level.changes_in(rubbed) == 1
+  expect level.changes_in(rubbed.changed(at("C5"), :paint(:right))) == 0
+}

@@ -83,3 +83,26 @@ test "in the diagram, each robot's arrow runs clockwise to just short of the nex
   head = tab.attribute(css(".ring-diagram > g:first-of-type .arc[transform]"), "transform") else ""
   expect head.starts_with("rotate(60.")
 }
+
+test "Play stops again for each later jam, and can't go on once everyone is stuck" {
+  tab = open_level(7)
+  for (tool, square) in [("Arrow left", "I2"), ("Arrow left", "E4"), ("Arrow up", "J6")] {
+    use_tool(tab, tool, square)
+  }
+
+  var stops = List<Text>()
+  while not tab.is_disabled("Play") {
+    play(tab)
+    stops.extend(tab.texts(css(".report h2")))
+  }
+
+  expect stops == ["Traffic jam!", "2 traffic jams!", "3 traffic jams!"]
+}
+
+test "the button beside a sentence backs up the robot that it's about" {
+  (number, name) = each((4, "Dot"), (5, "Kiki"))
+  tab = open_level(7)
+  play(tab)
+  tab.click("Back up {name}")
+  expect tab.texts(css(".doing")).find("Backing up") == number
+}
