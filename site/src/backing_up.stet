@@ -25,10 +25,6 @@ pub fn way_out(floor: Floor, traffic: Traffic, robots: [Robot], number: Int) -> 
     }
 
     for next in (way.last() else here).neighbors() {
-      invariant if may_stand_on(floor, number, here) {
-        every tried in ways { keeps_to_floor(floor, number, here, tried) }
-      }
-
       if seen.has(next) or not can_back_onto(floor, traffic, robots, number, next) { continue }
       if not passing.any(other => other.route.has(next)) { return way + [next] }
       seen.add(next)

@@ -30,6 +30,15 @@ pub spec fn is_stuck_behind(traffic: Traffic, robot: Int, other: Int) -> Bool {
     and traffic.spots[robot].ahead == :waiting_for(traffic.spots[other].square)
 }
 
+pub proof fn members_wait_for_waiters(traffic: Traffic, ring: [Int]) {
+  require is_ring(traffic, ring)
+  claim every member in ring {
+    traffic.spots[member].is_waiting()
+      and traffic.blocker(member) is some(next)
+      and traffic.spots[next].is_waiting()
+  }
+}
+
 pub fn find(traffic: Traffic) -> List<Ring> {
   // Every ring that's found is real and whole, and no real ring is missed.
   claim every ring: Ring { result.has(ring) == is_ring(traffic, ring) }

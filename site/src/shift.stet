@@ -150,11 +150,24 @@ pub fn Shift.step(edit self) {
     if is_ring(old @traffic, ring) { is_ring(@traffic, ring) }
   }
 
+  // A step that changes nothing means a finish or a jam.
   claim if @robots == old @robots and @traffic == old @traffic {
     all_done_or_jammed(@traffic, @robots)
   }
 
   deciding = turn_order(@traffic).filter(number => not is_held_up(@traffic, number))
+
+  // A ring lasts because each of its members misses its turn.
+  prove every ring: Ring {
+    if is_ring(@traffic, ring) {
+      every member in ring {
+        @traffic.spots[member].is_waiting() and not deciding.has(member)
+      }
+    }
+  } by {
+    rings.members_wait_for_waiters(@traffic, ring)
+  }
+
   @traffic.drive()
   carry_on(@storeroom.floor, proof_only(old @traffic), @traffic, edit @robots)
   spec driven = @traffic
@@ -192,6 +205,8 @@ pub fn Shift.move_to(edit self, storeroom: Storeroom) -> Bool {
   claim if result { @storeroom == storeroom and @was_helped == (@steps > 0) }
   claim nobody_starts_backing_up(old @robots, @robots)
   claim have_same_boxes(old @robots, @robots)
+
+  // After the first step, a floor is accepted unless it moves a goal or fills a square in use.
   claim if @steps > 0 {
     result
       == (has_same_goals(storeroom.floor, old @storeroom.floor) and every square: Square {
@@ -227,16 +242,7 @@ pub fn Shift.move_to(edit self, storeroom: Storeroom) -> Bool {
   }
 
   prove every number, robot in @robots { is_on_errand(floor, @traffic.spots[number].square, robot) }
-  for done, edit robot in @robots {
-    invariant @robots.size == old @robots.size
-    invariant every number, other in @robots {
-      if number < done {
-        other.number == number and behaves(floor, @traffic.spots[number].square, other)
-      } else {
-        other == (old @robots)[number]
-      }
-    }
-
+  for edit robot in @robots {
     invariant nobody_starts_backing_up(old @robots, @robots)
       and have_same_boxes(old @robots, @robots)
 

@@ -54,10 +54,6 @@ pub proof fn stop_is_jam(floor: Floor, traffic: Traffic, robots: [Robot]) {
 
   claim all_done_or_jammed(traffic, robots)
 
-  prove every number, robot in robots {
-    robot.activity is :finished | :giving_way(_) or traffic.spots[number].is_waiting()
-  }
-
   gridlock_is_jam(traffic)
 }
 
@@ -82,14 +78,12 @@ proof fn follow_queue(traffic: Traffic, queue: [Int]) {
 
   pigeonhole_in_range(queue, member => member, 0, traffic.spots.size)
   if traffic.blocker(queue[queue.size - 1]) is some(next) {
-    prove is_stuck_behind(traffic, queue[queue.size - 1], next)
     if queue.find(next) is some(start) {
       circle = queue[start..]
-      prove is_chain(traffic, circle)
-      ring = from_lowest(circle)
       circle_is_ring(traffic, circle)
-      prove circle[circle.size - 1] == queue[queue.size - 1]
-      prove leads_to_ring(traffic, queue, ring)
+
+      // The queue's far end is the ring, once that's listed from its lowest member.
+      prove leads_to_ring(traffic, queue, from_lowest(circle))
     } else {
       follow_queue(traffic, queue + [next])
     }
@@ -118,7 +112,4 @@ proof fn circle_is_ring(traffic: Traffic, circle: [Int]) {
   require every member in circle { 0 <= member < traffic.spots.size }
   claim is_ring(traffic, from_lowest(circle))
   claim every member in circle { from_lowest(circle).has(member) }
-
-  prove circle.size >= 2
-  prove is_chain(traffic, from_lowest(circle))
 }

@@ -37,9 +37,7 @@ pub fn Traffic.starting_at(squares: [Square]) -> Traffic? {
   claim if result is some(started) { started.spots == squares.map(square => Spot { square }) }
 
   var traffic = Traffic { spots: [] }
-  for placed, square in squares {
-    invariant traffic.spots == squares[..placed].map(earlier => Spot { square: earlier })
-
+  for square in squares {
     if traffic.holder(square) is not none { return none }
     traffic = Traffic { spots: traffic.spots + [Spot { square }] }
   }

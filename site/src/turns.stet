@@ -30,23 +30,7 @@ pub fn carry_on(
     handles_box_fairly(floor, traffic.spots[number].square, (old robots)[number], robot)
   }
 
-  for done, edit robot in robots {
-    invariant nobody_starts_backing_up(old robots, robots)
-    invariant every number, other in robots {
-      if number < done {
-        other.number == number
-          and behaves(floor, traffic.spots[number].square, other)
-          and handles_box_fairly(floor, traffic.spots[number].square, (old robots)[number], other)
-          and if traffic.spots[number].square == before.spots[number].square {
-            has_worked_on_the_spot((old robots)[number], other)
-          }
-      } else {
-        other == (old robots)[number]
-      }
-    }
-
-    robot.carry_on(floor, traffic.spots[robot.number].square)
-  }
+  for edit robot in robots { robot.carry_on(floor, traffic.spots[robot.number].square) }
 }
 
 // Robots that are already waiting go first, so that nobody pushes in.
@@ -95,8 +79,6 @@ pub fn take_turns(floor: Floor, edit traffic: Traffic, edit robots: List<Robot>,
 
   // Claims that are no longer wanted go first, so that nobody is left waiting for an empty square.
   for done, number in turns {
-    invariant nobody_moved(old traffic, traffic) and all_behave(floor, traffic, robots)
-    invariant only_plans_change(old robots, robots)
     invariant every other, spot in traffic.spots {
       if turns[..done].has(other) {
         spot.ahead == :nothing or spot.square_ahead() == robots[other].wanted_square()
@@ -117,7 +99,6 @@ pub fn take_turns(floor: Floor, edit traffic: Traffic, edit robots: List<Robot>,
   }
 
   for done, number in turns {
-    invariant nobody_moved(old traffic, traffic)
     invariant every other, spot in traffic.spots {
       if turns.has(other) {
         spot.square_ahead() == robots[other].wanted_square()

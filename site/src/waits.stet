@@ -24,12 +24,6 @@ pub fn find(traffic: Traffic) -> List<Wait> {
   var found = List<Wait>()
   for robot, spot in traffic.spots {
     invariant every wait in found { is_true_of(wait, traffic) and wait.robot < robot }
-    invariant found.all_distinct(wait => wait.robot)
-    invariant every earlier in 0..robot {
-      if traffic.spots[earlier].is_waiting() {
-        any wait in found { wait.robot == earlier }
-      }
-    }
 
     :waiting_for(wanted) = spot.ahead else continue
     direction = spot.square.direction_to(wanted) else panic("a robot waits for a square beside it")
