@@ -27,47 +27,76 @@ that clears everything for a new player.
 
 ## The rules that it keeps
 
-These are proved for every floor and any number of robots.
+These are proved for every floor and any number of robots. Each says where its proof stops.
 
 - **Two robots never share a square or pass through each other.** In a step, a robot either moves to
   the neighboring square that it had claimed, or had no claim and stays put. It never ends a step
   where another began it. Changing the floor or telling a robot to back up moves nobody until the
   next step. For a change before the first step, that's checked on every call: a floor with the
   homes elsewhere would be refused, though no tool makes one. (traffic.stet, shift.stet)
+- **Robots keep to the floor and obey the arrows,** whatever is changed along the way. None is ever on
+  a wall, crates, a shelf or another's home. None drives against an arrow unless it's backing up, and
+  it only starts that when it's told to. (shift.stet, conduct.stet)
 - **The jams that are found are exactly the real rings, with every member.** In a ring, each robot is
   waiting for the square that the next is standing on. No step ever clears a ring, so "they would
-  wait forever" is true. Drawing the rings and putting them into words is only tested. (rings.stet,
-  shift.stet)
+  wait forever" is true. (rings.stet, shift.stet)
+- **Every member of a jam has a mark and a sentence.** The board is given one arrow for each waiting
+  robot, from its square toward the one that it wants, and exactly the members' are marked as in a
+  ring. A member's sentence names it, the next member and that one's square, for up to eight robots,
+  which is as many as have names. That the views draw all this is only tested, and so are the
+  squares' names, the ring's diagram and the other sentences. (waits.stet, sentences.stet)
+- **The robots never all stop without a jam to show,** unless every box is delivered. If a step would
+  change nothing, each robot has finished, is in a ring or queuing behind one, or is standing aside
+  for one that is. That a shift always comes to such a stop, and that robots can't dodge in and out
+  of passing places forever, is only tested. (shift.stet, standstill.stet)
 - **Every shelf can always be reached,** and so can every robot's home, from every open square, if no
-  robot is in the way. An arrow along an aisle is refused exactly when it would break that. The
-  refusal names a shelf or a home, and squares that really would be cut off from it. Turning that into
-  a sentence is only tested, and so is telling whether an arrow points along an aisle.
+  robot is in the way. An arrow is accepted exactly when it's on an aisle, points at an aisle or a
+  home, and keeps that true. If it would cut something off, the refusal names a shelf or a home, and
+  squares that really would be cut off from it. Turning that into a sentence is only tested.
   (storeroom.stet, routes.stet, reach.stet)
+- **Reaching a shelf means standing on an aisle beside it,** and reaching a home means standing in it.
+  A route may make every move between neighboring open squares, except against an arrow, into a
+  passing place or into a home that isn't its goal, and no other move. (floor.stet, square.stet)
+- **The route that's found is a shortest one,** and one is always found if the goal can be reached.
+  Which is picked in a tie, and when a robot looks for a new one, is only tested. (routes.stet)
+- **Boxes and stars have to be earned.** A box is only picked up beside the shelf of the toy that was
+  ordered, and only counts when it's put down at that robot's home. A shift is finished exactly when
+  all of them are. Backing up, or changing the floor after the first step, marks the rest of it as
+  helped. A try's stars are as "How to play" says above. Recording a try from its shift, and counting
+  its changes, is only tested. (shift.stet, conduct.stet, attempt.stet)
 - **The same floor and the same orders always start in the same way,** however the floor came to be
   like that. Until the first step, the robots have the squares and the routes that Replay would give
   them, and nothing counts as help. That changes made then are accepted, and that Play and Replay
   go on alike from there, is only tested. (shift.stet)
 
-"Reached" goes by the moves and the stopping places that floor.stet allows. It's proved that those
-moves never go into a wall, crates or a shelf, or against an arrow. The rest of that file is only
-tested.
+These proofs are about calls that return. Finding a route is proved to end and never to panic, but
+for the rest that's only tested. That a floor has each robot's home, and the shelf for its order, is
+checked as the page runs.
 
 ## What's only tested
 
-- Robots follow shortest routes, keep to the floor, obey the arrows, give way, back up and deliver.
-- Left alone, a shift either finishes or shows a jam. 840 games with random meddling check that.
+- Every shift comes to a stop, before its first ring or after it. That's tried on every set of passing
+  places and every single arrow that the levels allow, and in 1,240 games with random meddling, of
+  which 400 are on made-up floors with up to eight robots.
+- The page shows each jam and all its members, and no others. It's compared with a plain model after
+  every move of games that have rings of two, four and eight, up to three at once, and queues behind
+  them. In Chromium, no member is hidden, and none in a diagram is cut off or under another.
+- Play stops at each new jam, and can't go on once nothing would change.
+- When robots give way, who goes first, and where they back up to.
+- That a passing place can be added, and that it or an arrow can be rubbed out.
 - Every level jams, and has a three-star fix that follows its hint, by Play and by Replay.
 - Whatever is done before the first step, Play and One step show the same dotted lines, squares, jams
   and stars as Replay, on a newly opened level, after Rewind or a finish, and with surprise orders.
-- Stars, saving, undo, and all that the page shows and does, by mouse, finger and keyboard.
+- Saving, undo, and all else that the page shows and does, by mouse, finger and keyboard.
 
 ## Choices that the brief left open
 
 - An arrow is like a one-way street. A robot may turn onto it or off it, but can't enter or leave its
-  square in the opposite direction, unless it has been told to back up.
+  square in the opposite direction, even to pull in, unless it has been told to back up.
 - An arrow is also refused if a robot couldn't get home, or if it doesn't point at an aisle or a home.
-- A passing place holds one robot, and is never a shortcut. Nor is a robot's home. A robot pulls in
-  when it's beside a free passing place and another is coming along its route toward it.
+- A passing place holds one robot, and no route is planned through one, or through a robot's home. A
+  robot pulls in when it's beside a free passing place and another is coming along its route toward
+  it. It then plans afresh, so it may leave by another side.
 - When robots want the same square, those that are already waiting go first, and otherwise they go in
   the order of the list.
 - Play stops at each new jam. It can go on for as long as any robot outside the ring can move.
@@ -76,8 +105,9 @@ tested.
 
 ## The code
 
-It's all in site/src. Besides the files named above, robot, giving_way, backing_up, level and attempt
-hold rules, and have no vars or views. game.stet has the page's state, and progress.stet what's saved.
+It's all in site/src. Besides the files named above, robot, turns, giving_way, backing_up and level
+hold rules, and have no vars or views. Nothing in reach, conduct or standstill runs: they're only for
+the proofs. game.stet has the page's state, and progress.stet what's saved.
 To add a level, draw it in levels.stet, and add its rings and its fix to levels.tests.
 
 The page uses Stet's look, icons, tabs, dialog, tooltips, shortcuts and extra/undo. It leaves out
