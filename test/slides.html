@@ -53,11 +53,57 @@ async function testQuickStepsPastAPassingPlace() {
   }
 }
 
+const middle = box => [box.x + box.width / 2, box.y + box.height / 2]
+
+// The middle of the square that the floor's labels give for each robot.
+const squares = () =>
+  all("[data-robot] .name").map(name =>
+    middle(all(`.pad [aria-label$="with ${name.textContent}"]`)[0].getBoundingClientRect())
+  )
+
+// It's proved that nobody ends a step where another began it. So robots that keep to their own two
+// squares can't meet.
+function expectBetween(from, to, when) {
+  const slack = 3 // A robot's body is about a pixel off the middle of its picture.
+  bodies().map(middle).forEach((place, robot) => {
+    for (const axis of [0, 1]) {
+      const ends = [from[robot][axis], to[robot][axis]]
+      if (place[axis] < Math.min(...ends) - slack || place[axis] > Math.max(...ends) + slack) {
+        throw new Error(`${when}: robot ${robot} isn't drawn where it should be`)
+      }
+    }
+  })
+}
+
+async function testEverySlideIsOneMove() {
+  const gaps = [200, 30, 30, 1000, 100, 500, 0]
+  for (let level = 1; level <= 7; level++) {
+    await click(`Level ${level}`)
+    for (const speed of ["Slow", "Medium", "Fast"]) {
+      await click(speed)
+      for (let step = 1; step <= 14 && !button("One step").disabled; step++) {
+        const when = `Level ${level}, ${speed}, step ${step}`
+        const gap = gaps[(level + step) % gaps.length]
+        const from = squares()
+        await click("One step")
+        const to = squares()
+        expectBetween(from, from, `${when}, as it sets off`)
+        watch(gap, () => expectBetween(from, to, when))
+        if (gap == 1000) expectBetween(to, to, `${when}, once it has arrived`)
+      }
+
+      await click("Rewind")
+      watch(100, () => expectBetween(squares(), squares(), `Level ${level}, after Rewind`))
+    }
+  }
+}
+
 let verdict = "passed"
 try {
   while (!button("One step")) await nextTurn()
   const everything = { subtree: true, childList: true, attributes: true }
   new MutationObserver(holdAnimations).observe(frame.contentDocument, everything)
+  await testEverySlideIsOneMove()
   await testQuickStepsPastAPassingPlace()
 } catch (error) {
   verdict = `failed: ${error.message}`
