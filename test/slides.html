@@ -53,7 +53,12 @@ async function testQuickStepsPastAPassingPlace() {
   }
 }
 
-const middle = box => [box.x + box.width / 2, box.y + box.height / 2]
+// This is in the board's own units, 100 to a square, since a scroll bar can make the board smaller.
+function middle(box) {
+  const board = all(".board")[0].getBoundingClientRect()
+  const pixels = [box.x + box.width / 2 - board.x, box.y + box.height / 2 - board.y]
+  return pixels.map(length => (length * 1160) / board.width)
+}
 
 // The middle of the square that the floor's labels give for each robot.
 const squares = () =>
@@ -64,7 +69,7 @@ const squares = () =>
 // It's proved that nobody ends a step where another began it. So robots that keep to their own two
 // squares can't meet.
 function expectBetween(from, to, when) {
-  const slack = 3 // A robot's body is about a pixel off the middle of its picture.
+  const slack = 3 // A robot's body is one unit below the middle of its picture.
   bodies().map(middle).forEach((place, robot) => {
     for (const axis of [0, 1]) {
       const ends = [from[robot][axis], to[robot][axis]]

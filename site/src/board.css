@@ -9,11 +9,18 @@
 .lost-goal { fill: none; stroke: #ff5a6c; stroke-width: 10; }
 .arrow-badge { fill: var(--paint); stroke: white; stroke-width: 3; stroke-linecap: round; stroke-linejoin: round; }
 
-.moving { transition-property: none; }
+.from-left { --from: -100px 0; }
+.from-right { --from: 100px 0; }
+.from-up { --from: 0 -100px; }
+.from-down { --from: 0 100px; }
 
 @media (prefers-reduced-motion: no-preference) {
-  .moving { transition-property: transform; transition-timing-function: linear; }
+  .moving { animation: slide linear; }
   .claim { animation: appear .15s; }
+}
+
+@keyframes slide {
+  from { translate: var(--from, 0 0); }
 }
 
 @keyframes appear {

@@ -18,10 +18,8 @@ pub view Board() {
     <svg viewBox="-40 -40 1160 760" aria-hidden="true">
       <Scenery floor={game.shift.storeroom.floor}/>
       <JammedSquares traffic={game.shift.traffic}/>
-      <g key={game.shifts_begun}>
-        for robot in @robots { <Plans robot={robot} spot={@spots[robot.number]}/> }
-        for robot in @robots { <MovingRobot robot={robot} spot={@spots[robot.number]}/> }
-      </g>
+      for robot in @robots { <Plans robot={robot} spot={@spots[robot.number]}/> }
+      for robot in @robots { <MovingRobot robot={robot} spot={@spots[robot.number]}/> }
       <WaitingArrows traffic={game.shift.traffic}/>
       if game.refusal?.cut_off is some(cut_off) { <CutOffSquares cut_off={cut_off}/> }
       if game.shift.is_finished() { <Confetti/> }
@@ -61,12 +59,17 @@ view CutOffSquares(cut_off: CutOff) {
   <circle class="lost-goal" transform={onto(cut_off.goal)} r="56"/>
 }
 
+// Each move slides afresh from the last square. A CSS transition would start from wherever the
+// picture had got to, so quick steps would take it through walls and other robots.
 view MovingRobot(robot: Robot, spot: Spot) {
+  live behind = spot.square.direction_to(game.came_from.get(robot.number) else spot.square)
+
   <g
-    class="moving"
+    class="moving from-{@behind?.name else "here"}"
+    key={spot.square.name()}
     data-robot={robot.number}
     style.transform="translate({center_x(spot.square)}px, {center_y(spot.square)}px)"
-    style.transition-duration="{game.speed.step_ms}ms"
+    style.animation-duration="{game.speed.step_ms}ms"
   >
     <RobotPicture
       number={robot.number}

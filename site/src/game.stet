@@ -25,8 +25,11 @@ pub var history = undo.History<Storeroom>.new()
 pub var attempts: List<Attempt> = []
 pub var refusal: Notice? = none
 
-// The robots are drawn afresh for each shift, so that they don't slide home through the walls.
-pub var shifts_begun = 0
+// Each robot's square before the latest step, which is where its picture slides from. It's empty
+// until the first step.
+pub var came_from: List<Square> = []
+
+var shifts_begun = 0
 
 pub live level = levels.all[@level_number]
 pub live jams = rings.find(@shift.traffic)
@@ -52,6 +55,7 @@ fn step() {
 
   clear_refusal()
   known = copy @jams
+  @came_from = @shift.traffic.spots.map(spot => spot.square)
   @shift.step()
   if @jams.any(ring => not known.has(ring)) or not @can_step { pause() }
 
@@ -117,6 +121,7 @@ fn begin(fresh: Shift) {
   pause()
   clear_refusal()
   @shift = fresh
+  @came_from.clear()
   @shifts_begun += 1
 }
 
