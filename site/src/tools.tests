@@ -75,6 +75,18 @@ test "a robot backs up when it's tapped, or from its sentence" {
   expect tab.is_visible("Pause") and not tab.is_visible("Traffic jam!")
 }
 
+test "a moving robot can be tapped on the square that it's sliding off" {
+  tab = open_level(1)
+  tab.click("Back up")
+  tab.click("Play")
+
+  // Pip has only just begun to slide from B2 to B3.
+  wait(910ms)
+  expect counters(tab).starts_with("Step 3,")
+  tab.click(css("#square-B2"))
+  expect refusal(tab) == "" and tab.texts(css(".doing")) == ["Backing up", "Fetching the ball"]
+}
+
 test "a robot that's boxed in says that it has no room" {
   tab = open_level(5)
   play(tab)
