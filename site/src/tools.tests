@@ -1,7 +1,8 @@
-import test_tabs { css, wait }
+import test_tabs { BrowserTab, css, wait }
 import ./page_helpers {
-  choose_level, counters, drawn_on, label_of, open_level, play, refusal, use_tool,
+  choose_level, counters, drawn_on, label_of, open_level, play, refusal, robot_squares, use_tool,
 }
+import ./robot { name_of }
 
 with test_tabs
 
@@ -85,6 +86,31 @@ test "a moving robot can be tapped on the square that it's sliding off" {
   expect counters(tab).starts_with("Step 3,")
   tab.click(css("#square-B2"))
   expect refusal(tab) == "" and tab.texts(css(".doing")) == ["Backing up", "Fetching the ball"]
+}
+
+// Either the robot backs up, or it's named in the reason why it can't.
+fn was_told(tab: BrowserTab, number: Int) -> Bool {
+  tab.texts(css(".doing"))[number] == "Backing up" or refusal(tab).starts_with(name_of(number))
+}
+
+// In these levels, robots follow each other closely, and some wait while others move.
+test "during play, a tap on any square that a robot is drawn on is for that robot" {
+  set_time_limit(120s)
+  (tab, step) = (open_level(each(4, 5)), each(2..=4))
+  tab.click("Back up")
+  for _ in 1..step { tab.click("One step") }
+  before = robot_squares(tab).words().list()
+  tab.click("One step")
+  after = robot_squares(tab).words().list()
+  for number in 0..after.size {
+    for square in [before[number], after[number]] {
+      tab.click("Replay")
+      wait(Duration.from_ms(400 * step - 100))
+      expect counters(tab).starts_with("Step {step},") and tab.is_visible("Pause")
+      tab.click(css("#square-{square}"))
+      expect was_told(tab, number)
+    }
+  }
 }
 
 test "a robot that's boxed in says that it has no room" {
