@@ -169,13 +169,15 @@ fn move_to(changed: Storeroom) -> Bool {
   true
 }
 
-// A moving robot is hard to hit, so a tap on the square that it has claimed counts too.
 pub fn back_up_from(square: Square) {
-  if @shift.traffic.holder(square) is some(number) {
-    back_up(number)
-  } else {
-    refuse(notice.no_robot)
-  }
+  if robot_at(square) is some(number) { back_up(number) } else { refuse(notice.no_robot) }
+}
+
+// During play, a robot is still drawn on the square that it's sliding off, even if another has
+// claimed it. A moving robot is hard to hit, so the square that it has claimed counts too.
+fn robot_at(square: Square) -> Int? {
+  if @is_playing and @came_from.find(square) is some(number) { return number }
+  @shift.traffic.holder(square)
 }
 
 pub fn back_up(number: Int) {

@@ -1,8 +1,10 @@
 import test_tabs { BrowserTab, css, wait }
+import ./levels
 import ./page_helpers {
-  choose_level, counters, drawn_on, label_of, open_level, play, refusal, robot_squares, use_tool,
+  choose_level, counters, drawn_on, label_of, open_level, play, refusal, use_tool,
 }
 import ./robot { name_of }
+import ./shift { Shift }
 
 with test_tabs
 
@@ -96,18 +98,18 @@ fn was_told(tab: BrowserTab, number: Int) -> Bool {
 // In these levels, robots follow each other closely, and some wait while others move.
 test "during play, a tap on any square that a robot is drawn on is for that robot" {
   set_time_limit(120s)
-  (tab, step) = (open_level(each(4, 5)), each(2..=4))
-  tab.click("Back up")
-  for _ in 1..step { tab.click("One step") }
-  before = robot_squares(tab).words().list()
-  tab.click("One step")
-  after = robot_squares(tab).words().list()
-  for number in 0..after.size {
-    for square in [before[number], after[number]] {
+  (level_number, step) = (each(4, 5), each(2..=4))
+  level = levels.all[level_number - 1]
+  var shift = Shift(level.storeroom(), level.orders)
+  for _ in 1..step { shift.step() }
+  tab = open_level(level_number)
+  for button in ["Back up", "One step"] { tab.click(button) }
+  for number, spot in shift.traffic.spots {
+    for square in [spot.square, spot.destination()] {
       tab.click("Replay")
       wait(Duration.from_ms(400 * step - 100))
       expect counters(tab).starts_with("Step {step},") and tab.is_visible("Pause")
-      tab.click(css("#square-{square}"))
+      tab.click(css("#square-{square.name()}"))
       expect was_told(tab, number)
     }
   }
