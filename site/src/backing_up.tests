@@ -35,6 +35,13 @@ test "a robot may reverse against an arrow" {
   expect shift.back_up(0) and names(shift.robots[0].route) == "B1"
 }
 
+test "a robot that's told twice doesn't turn round and go forward" {
+  var shift = shift_of(["1....T"], [[:teddy]])
+  for _ in 0..3 { shift.step() }
+  expect shift.back_up(0) and shift.back_up(0)
+  expect places(shift.traffic) == "C1" and names(shift.robots[0].route) == "B1"
+}
+
 test "a robot that has finished stays in its dock" {
   var shift = shift_of(["1.T"], [[:teddy]])
   play_out(edit shift)

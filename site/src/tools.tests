@@ -78,6 +78,15 @@ test "a robot backs up when it's tapped, or from its sentence" {
   expect tab.is_visible("Pause") and not tab.is_visible("Traffic jam!")
 }
 
+test "a robot that's tapped twice goes on backing up" {
+  tab = open_level(1)
+  play(tab)
+  tab.click("Back up")
+  tab.double_click(css("#square-F3"))
+  expect refusal(tab) == "" and tab.is_visible("Pause")
+  expect tab.texts(css(".doing")) == ["Backing up", "Waiting for Pip"]
+}
+
 test "a moving robot can be tapped on the square that it's sliding off" {
   tab = open_level(1)
   tab.click("Back up")
