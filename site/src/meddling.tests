@@ -84,6 +84,18 @@ test "the same goes for made-up floors" {
   meddle_and_play_out(edit shift, edit rng)
 }
 
+test "telling a robot twice to back up is the same as telling it once" {
+  var rng = random.new(each(0..100))
+  var shift = random_shift(edit rng)
+  for _ in 0..20 {
+    shift.step()
+    number = rng.below(shift.robots.size)
+    had_room = shift.back_up(number)
+    var told_twice = copy shift
+    expect told_twice.back_up(number) == had_room and told_twice == shift
+  }
+}
+
 test "every level comes to a stop, whichever of its crates are cleared" {
   set_time_limit(120s)
   level = levels.all[each(0..levels.all.size)]

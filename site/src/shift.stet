@@ -265,6 +265,13 @@ pub fn Shift.back_up(edit self, number: Int) -> Bool {
     }
   }
 
+  // A robot that's on its way back is never refused, or turned round.
+  claim if 0 <= number < @robots.size
+      and (old @robots)[number].activity == :backing_up
+      and (old @traffic).spots[number].ahead is :claimed(_) {
+    result and @robots == old @robots and @traffic == old @traffic
+  }
+
   if @steps == 0 or @robots[number].activity == :finished { return false }
   way = backing_up.way_out(@storeroom.floor, @traffic, @robots, number) else return false
   @was_helped = true
