@@ -1,5 +1,7 @@
 import ./helpers { names, places, play_out, shift_of, traffic_of }
+import ./levels
 import ./rings
+import ./shift { Shift }
 
 test "a robot backs into the nearest side aisle, lets the other pass, and carries on" {
   var shift = shift_of(["#B####T#", "1......2", "##.#####"], [[:teddy], [:ball]])
@@ -40,6 +42,19 @@ test "a robot that's told twice doesn't turn round and go forward" {
   for _ in 0..3 { shift.step() }
   expect shift.back_up(0) and shift.back_up(0)
   expect places(shift.traffic) == "C1" and names(shift.robots[0].route) == "B1"
+}
+
+test "a robot that has backed into a jam can be sent another way" {
+  var shift = Shift(levels.all[2].storeroom(), levels.all[2].orders)
+  for (step, number) in [(2, 2), (4, 2), (6, 3)] {
+    while shift.steps < step { shift.step() }
+    expect shift.back_up(number)
+  }
+
+  for _ in 0..3 { shift.step() }
+  expect shift.robots[3].activity == :backing_up and rings.find(shift.traffic) == [[0, 3]]
+  expect shift.back_up(3)
+  expect names(shift.robots[3].route) == "F5 G5" and rings.find(shift.traffic).is_empty()
 }
 
 test "a robot that has finished stays in its dock" {

@@ -37,6 +37,7 @@ pub type Shift {
   claim every number, spot in @traffic.spots {
     spot.square_ahead() == if @steps == 0 { none } else { @robots[number].wanted_square() }
   }
+  claim @was_helped or every robot in @robots { robot.activity != :backing_up }
   // Nobody waits for an empty square.
   claim every number in 0..@traffic.spots.size { has_cause_to_wait(@traffic, number) }
 
@@ -73,6 +74,7 @@ fn starting_robots(floor: Floor, orders: [List<Toy>]) -> List<Robot> {
       and robot.orders == orders[number]
       and robot.delivered == 0
       and not robot.has_box
+      and robot.activity != :backing_up
       and floor.find(:dock(number)) is some(dock)
       and behaves(floor, dock, robot)
   }
@@ -273,6 +275,9 @@ pub fn Shift.back_up(edit self, number: Int) -> Bool {
   }
 
   if @steps == 0 or @robots[number].activity == :finished { return false }
+
+  // One that's backing up already only needs another way if it has got stuck.
+  if @robots[number].activity == :backing_up and not is_held_up(@traffic, number) { return true }
   way = backing_up.way_out(@storeroom.floor, @traffic, @robots, number) else return false
   @was_helped = true
   @robots[number].route = way
