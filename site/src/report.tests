@@ -1,5 +1,5 @@
 import test_tabs { css }
-import ./page_helpers { open_level, play, robot_squares, use_tool }
+import ./page_helpers { open_level, play, refusal, robot_squares, use_tool }
 
 with test_tabs
 
@@ -97,6 +97,19 @@ test "Play stops again for each later jam, and can't go on once everyone is stuc
   }
 
   expect stops == ["Traffic jam!", "2 traffic jams!", "3 traffic jams!"]
+}
+
+test "Play doesn't run on past a jam that comes of backing up" {
+  tab = open_level(4)
+  for (steps, square) in [(2, "B4"), (6, "F4"), (3, "J6")] {
+    for _ in 0..steps { tab.click("One step") }
+    expect not tab.is_visible("Traffic jam!")
+    use_tool(tab, "Back up", square)
+    expect refusal(tab) == ""
+  }
+
+  expect tab.is_visible("Traffic jam!")
+  expect tab.is_visible("Play") and not tab.is_disabled("Play")
 }
 
 test "the button beside a sentence backs up the robot that it's about" {
