@@ -103,6 +103,22 @@ fn painted_game(take shift: Shift, arrows: [(Text, Direction)]) -> Game {
   game
 }
 
+// Robots that are told to back up, each at a certain step, so that the last of them closes a ring.
+const rare_back_ups: List<(Int, List<(Int, Int)>)> = [
+  (4, [(1, 0), (2, 2), (9, 3)]),
+  (6, [(6, 4), (13, 5), (19, 0)]),
+]
+
+fn backed_up_game(take shift: Shift, calls: [(Int, Int)]) -> Game {
+  var game = Game {}
+  for (step, robot) in calls {
+    while shift.steps < step { game.add(edit shift, :step) }
+    game.add(edit shift, :back_up(robot))
+  }
+
+  game
+}
+
 fn start_of(number: Int) -> Shift {
   Shift(levels.all[number].storeroom(), levels.all[number].orders)
 }
@@ -113,6 +129,10 @@ fn varied_games(number: Int) -> List<Game> {
   start = start_of(number)
   var rng = random.new(number)
   var kept = rare_floors.filter(rare => rare.0 == number).map(rare => painted_game(start, rare.1))
+  for (level, calls) in rare_back_ups {
+    if level == number { kept.push(backed_up_game(start, calls)) }
+  }
+
   for _ in 0..150 {
     game = random_game(start, edit rng)
     if game.shapes.any(
@@ -224,7 +244,14 @@ test "after every move, the page shows each ring and each of its members, and no
         :change(square, change) => build(tab, label(square), change)
       }
 
+      known = plain_rings(shift.traffic.spots)
       expect make_move(edit shift, move)
+
+      // Whatever made a new jam, the robots stop for it.
+      if plain_rings(shift.traffic.spots).any(ring => not known.has(ring)) {
+        expect tab.is_visible("Play")
+      }
+
       expect_report(tab, shift.traffic.spots)
       expect_board(tab, shift.traffic.spots)
     }
