@@ -6,7 +6,7 @@ import ./level { Level }
 import ./levels
 import ./notice { Notice }
 import ./progress
-import ./rings
+import ./rings { Ring }
 import ./shift { Shift }
 import ./square { Square }
 import ./storeroom { Change, Storeroom }
@@ -50,6 +50,10 @@ task keep_playing {
 }
 
 // Play stops for each new jam. It can go on afterward, for as long as any other robot can move.
+fn should_stop(known_jams: [Ring]) -> Bool {
+  @jams.any(ring => not known_jams.has(ring)) or not @can_step
+}
+
 fn step() {
   if not @can_step { return }
 
@@ -57,7 +61,7 @@ fn step() {
   known = copy @jams
   @came_from = @shift.traffic.spots.map(spot => spot.square)
   @shift.step()
-  if @jams.any(ring => not known.has(ring)) or not @can_step { pause() }
+  if should_stop(known) { pause() }
 
   is_first_jam = known.is_empty() and not @jams.is_empty() and not @shift.was_helped
   if is_first_jam or @shift.is_finished() { record(Attempt.of(@level, @shift)) }
@@ -181,8 +185,9 @@ fn robot_at(square: Square) -> Int? {
 }
 
 pub fn back_up(number: Int) {
+  known = copy @jams
   if not @shift.back_up(number) { return refuse(notice.cannot_back_up(@shift, number)) }
 
   clear_refusal()
-  @is_playing = @can_step
+  @is_playing = not should_stop(known)
 }
