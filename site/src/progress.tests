@@ -36,6 +36,24 @@ test "two tabs that work on different levels both keep their work" {
   expect label_of(first, "F5") == "F5: arrow left" and label_of(second, "F2") == "F2: passing place"
 }
 
+test "two tabs that work on the same level both keep their work" {
+  (first, second) = (open_level(1), open_level(1))
+  use_tool(first, "Passing place", "F2")
+  use_tool(second, "Passing place", "H4")
+  first.reload()
+  expect label_of(first, "F2") == "F2: passing place"
+  expect label_of(first, "H4") == "H4: passing place"
+}
+
+test "a tab that was left open doesn't bring back the last player's floor" {
+  (first, second) = (open_level(1), open_level(1))
+  use_tool(first, "Passing place", "F2")
+  for button in ["How to play", "New player…", "Start over"] { second.click(button) }
+  use_tool(first, "Passing place", "H4")
+  second.reload()
+  expect label_of(second, "F2") == "F2: crates" and label_of(second, "H4") == "H4: passing place"
+}
+
 test "a saved floor is used only if it keeps every shelf in reach" {
   (row, shown) = each(("#....<....#", "F3: aisle"), ("#....>....#", "F3: arrow right"))
   level = levels.all[1]
