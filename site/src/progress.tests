@@ -1,4 +1,5 @@
-import test_tabs
+import random
+import test_tabs { BrowserTab }
 import ./page_helpers { choose_level, label_of, open_level, play, stars_on_tab, use_tool }
 
 with test_tabs
@@ -52,6 +53,60 @@ test "a tab that was left open doesn't bring back the last player's floor" {
   use_tool(first, "Passing place", "H4")
   second.reload()
   expect label_of(second, "F2") == "F2: crates" and label_of(second, "H4") == "H4: passing place"
+}
+
+fn floor_on_show(tab: BrowserTab) -> List<Text> {
+  crates.map(square => (label_of(tab, square) else "").cut(',').0)
+}
+
+// Some of level 1's crates.
+const crates: List<Text> = ["D2", "F2", "H4"]
+
+fn do_something(tab: BrowserTab, edit rng: random.Rng) {
+  match rng.below(10) {
+    0..=3 => use_tool(tab, "Passing place", crates[rng.below(crates.size)])
+    4 => use_tool(tab, "Rub out", crates[rng.below(crates.size)])
+    5 | 6 if not tab.is_disabled("Undo") => tab.click("Undo")
+    7 if not tab.is_disabled("Clear my changes") => tab.click("Clear my changes")
+    8 => for button in ["How to play", "New player…", "Start over"] { tab.click(button) }
+    else => if not tab.is_disabled("One step") { tab.click("One step") }
+  }
+}
+
+test "whatever two tabs do in turn, they show the same floor, and it's the one that's saved" {
+  set_time_limit(120s)
+  var rng = random.new(each(0..3))
+  tabs = [open_level(1), open_level(1)]
+  for _ in 0..20 {
+    busy = rng.below(2)
+    before = floor_on_show(tabs[busy])
+    do_something(tabs[busy], edit rng)
+    expect floor_on_show(tabs[1 - busy]) == floor_on_show(tabs[busy])
+
+    // Undo would take away the other tab's work too.
+    if floor_on_show(tabs[busy]) != before { expect tabs[1 - busy].is_disabled("Undo") }
+  }
+
+  expect floor_on_show(open_level(1)) == floor_on_show(tabs[0])
+}
+
+test "a tab goes on playing, and can still undo, while another works on another level" {
+  (first, second) = (open_level(1), open_level(2))
+  use_tool(first, "Passing place", "F2")
+  first.click("Play")
+  use_tool(second, "Arrow left", "F5")
+  expect first.is_visible("Pause") and not first.is_disabled("Undo")
+}
+
+test "a tab that slept through another's change catches up when it's shown" {
+  tab = open_level(1)
+  use_tool(tab, "Passing place", "F2")
+  with_place = tab.stored(:local, "robot-traffic-jam")
+  tab.click("Undo")
+  tab.hide()
+  tab.store(:local, "robot-traffic-jam", with_place, is_heard: false)
+  tab.show()
+  expect label_of(tab, "F2") == "F2: passing place"
 }
 
 test "a saved floor is used only if it keeps every shelf in reach" {
