@@ -49,6 +49,18 @@ task keep_playing {
   }
 }
 
+live saved_storeroom = progress.storeroom(@level)
+
+// A floor is saved whole, so this tab has to take up another's changes before it makes its own.
+task follow_other_tabs {
+  restart on @saved_storeroom
+
+  if @saved_storeroom != @shift.storeroom {
+    @history.clear()
+    begin(Shift(@saved_storeroom, @shift.orders()))
+  }
+}
+
 // Play stops for each new jam. It can go on afterward, for as long as any other robot can move.
 fn should_stop(known_jams: [Ring]) -> Bool {
   @jams.any(ring => not known_jams.has(ring)) or not @can_step

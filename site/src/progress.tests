@@ -98,15 +98,14 @@ test "a tab goes on playing, and can still undo, while another works on another 
   expect first.is_visible("Pause") and not first.is_disabled("Undo")
 }
 
-test "a tab that slept through another's change catches up when it's shown" {
+test "changes stay on the floor when the browser has no room to save them" {
   tab = open_level(1)
-  use_tool(tab, "Passing place", "F2")
-  with_place = tab.stored(:local, "robot-traffic-jam")
+  tab.set_storage_full(true)
+  for square in ["F2", "H4", "D2"] { use_tool(tab, "Passing place", square) }
   tab.click("Undo")
   tab.hide()
-  tab.store(:local, "robot-traffic-jam", with_place, is_heard: false)
   tab.show()
-  expect label_of(tab, "F2") == "F2: passing place"
+  expect floor_on_show(tab) == ["D2: crates", "F2: passing place", "H4: passing place"]
 }
 
 test "a saved floor is used only if it keeps every shelf in reach" {
