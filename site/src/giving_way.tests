@@ -1,4 +1,6 @@
+import ./floor { Toy }
 import ./helpers { at, places, play_out, shift_of }
+import ./levels
 import ./rings
 import ./shift { Shift }
 
@@ -77,4 +79,37 @@ test "a robot that has pulled in leaves by whichever side is nearest its goal" {
   var shift = shift_of(["#B#####", "1.....2", "#o###.#", "#.....#", "####T##"], [[:teddy], [:ball]])
   for _ in 0..4 { shift.step() }
   expect shift.traffic.spots[0].square == at("B4")
+}
+
+fn comes_to_a_stop(take shift: Shift) -> Bool {
+  for _ in 0..300 { shift.step() }
+  shift.is_at_standstill()
+}
+
+// The arrows on C3 and E2 point into the passing places.
+test "two robots don't dodge each other forever" {
+  lines = ["B1.....", ".#.#>o2", ".o<#.##", "..^.v##", "####R##"]
+  expect comes_to_a_stop(shift_of(lines, [[:rocket, :ball], [:ball, :ball]]))
+}
+
+test "nor do they on a saved floor that was edited by hand" {
+  saved = """
+    ##B#J#G#T##
+    1.<^.vv..^2
+    #<x#o<o#x.#
+    3.^^^.v.v.4
+    #.o#o<o#o.#
+    5^vv^.^...6
+    ##R#P#S#D##
+    """
+  storeroom = levels.all[6].restore(saved) else panic("it isn't restored")
+  orders: List<List<Toy>> = [
+    [:ball, :ball],
+    [:duck, :duck],
+    [:dinosaur, :duck],
+    [:rocket, :duck],
+    [:jigsaw, :duck],
+    [:paint, :rocket],
+  ]
+  expect comes_to_a_stop(Shift(storeroom, orders))
 }
