@@ -15,7 +15,14 @@ pub spec fn all_behave(floor: Floor, traffic: Traffic, robots: [Robot]) -> Bool 
 pub spec fn behaves(floor: Floor, here: Square, robot: Robot) -> Bool {
   keeps_to_floor(floor, robot.number, here, robot.route)
     and (robot.activity == :backing_up or obeys_arrows(floor, here, robot.route))
+    and (robot.activity != :pulling_in or can_come_back(floor, here, robot.route))
     and is_on_errand(floor, here, robot)
+}
+
+// A robot that had to leave a passing place the long way round would lose ground by pulling in, and
+// two of them could keep sending each other back forever.
+spec fn can_come_back(floor: Floor, here: Square, places: [Square]) -> Bool {
+  every place in places { not is_against_arrow(floor, place, here) }
 }
 
 // The square isn't a wall, crates, a shelf or another robot's dock.
