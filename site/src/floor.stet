@@ -119,15 +119,20 @@ pub fn Floor.can_drive_toward(self, goal: Square, from: Square, to: Square) -> B
   @can_drive(from, to) and (to == goal or @tile(to) is not :dock(_))
 }
 
-// Whether a robot may leave its route for a passing place. The arrows count for that move too.
+// Whether a robot may leave its route for a passing place. The arrows have to allow that move, and
+// the one back out.
 pub fn Floor.can_pull_in(self, from: Square, place: Square) -> Bool {
   claim result
     == (from.is_beside(place)
       and @tile(place) is :passing_place
-      and not is_against_arrow(self, from, place))
+      and not is_against_arrow(self, from, place)
+      and not is_against_arrow(self, place, from))
 
-  backward = place.direction_to(from) else return false
-  @tile(place) == :passing_place and @tile(from) != :arrow(backward)
+  inward = from.direction_to(place) else return false
+  outward = place.direction_to(from) else return false
+  @tile(place) == :passing_place
+    and @tile(from) != :arrow(outward)
+    and @tile(from) != :arrow(inward)
 }
 
 // Whether a trip to `goal` ends on this square. A robot stops beside a shelf, but drives into a

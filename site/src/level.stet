@@ -37,8 +37,9 @@ pub fn Level.surprise_orders(self, edit rng: random.Rng) -> List<List<Toy>> {
   orders
 }
 
-// Reads a saved floor. It's none unless the tools could have made it from this level's own, since
-// it may have been saved by another version of the page, or edited by hand.
+// Reads a saved floor, which may come from another version of the page, or have been edited by
+// hand. It's none unless it keeps everything in reach, and differs from this level's own only in
+// its arrows and passing places.
 pub fn Level.restore(self, saved: Str) -> Storeroom? {
   floor = try sketch.read(saved)
   if floor.tiles.values().map(bare) != @storeroom().floor.tiles.values().map(bare) { return none }
