@@ -24,6 +24,19 @@ test "every level's hint leads to a fix within its par" {
   expect all[number].changes_in(shift.storeroom) == all[number].par
 }
 
+// README.md asks the owner whether this should change.
+test "a robot that's already in a ring doesn't pull in when a passing place comes free" {
+  var shift = played(all[6], [("G5", :add_passing_place)])
+  expect shift.traffic.holder(at("G5")) == 3 and rings.find(shift.traffic).has([4, 5])
+  while not shift.is_at_standstill() { shift.step() }
+  expect shift.traffic.holder(at("G5")) is none and shift.traffic.spots[5].square == at("G6")
+  expect rings.find(shift.traffic).has([4, 5])
+
+  // Any change gives the robots a fresh turn, however far away it is.
+  expect shift.move_to(shift.storeroom.changed(at("C3"), :add_passing_place))
+  expect shift.traffic.spots[5].ahead == :claimed(at("G5"))
+}
+
 test "any of the first level's crates will do, as its hint says" {
   square = "{each("D", "E", "F", "G", "H")}{each(2, 4)}"
   expect played(all[0], [(square, :add_passing_place)]).is_finished()
@@ -34,6 +47,29 @@ test "every level fills the room, and is restored from its own saved floor but f
   saved = sketch.write(other.storeroom().floor)
   expect saved == other.sketch
   expect level.restore(saved) == if level.id == other.id { some(level.storeroom()) } else { none }
+}
+
+test "a damaged floor is only restored if it has the level's own walls, shelves and homes" (
+  damage: List<(u8, u8)>,
+) {
+  level = all[each(0..all.size)]
+  symbols = "#x.o<>^v19TZ\n"
+  var saved = level.sketch.into_bytes()
+  for (place, symbol) in damage[..min(damage.size, 2)] {
+    saved[Int(place) % saved.size] = symbols[Int(symbol) % symbols.size]
+  }
+
+  restored = level.restore(saved.utf8_lossy()) else return
+  for square, tile in level.storeroom().floor.tiles {
+    match tile {
+      :aisle | :arrow(_) => expect restored.floor.tile(square) is :aisle | :arrow(_)
+      :crates => expect restored.floor.tile(square) is :crates | :passing_place
+      else => expect restored.floor.tile(square) == tile
+    }
+  }
+
+  var shift = Shift(restored, level.orders)
+  play_out(edit shift)
 }
 
 test "rubbing out one of a level's own arrows counts as a change, until it's painted back" {
