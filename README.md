@@ -10,7 +10,19 @@ one has only been tried in Chromium.
     stet run --watch    # serves it, and needs Node 22.15 or later
     stet prove          # proves the claims
     stet test           # runs the tests, some of them in Chromium
+    stet test --scripts # also checks the robots' slides, and needs Python 3.10 or later
     stet release        # writes the site to site/dist
+
+## Questions for the owner
+
+- **Should a robot that's already in a ring use a passing place that's empty?** Today it doesn't, so
+  that a jam never clears by itself. On level 7, add a passing place on G5 and play on. Kiki jams
+  beside it while Zizi is inside, and stays there once it's empty, until any change to the floor or
+  any backing up gives the robots a fresh turn. A ring that closes just as a robot finishes backing
+  up can do the same. The alternative is to let it pull in, and to announce a ring only once no
+  passing place could come free for it. That would be harder to explain to a child.
+- **Should the list of tries and Undo outlast a visit to another level, or a reload?** Today only the
+  floor and the stars do.
 
 ## How to play
 
@@ -23,7 +35,8 @@ Delivering every box earns one star, doing it with no help along the way earns t
 with few enough changes earns three. A fix can then be tried on **surprise orders**, which earn none.
 
 The browser remembers each level's floor and stars. **How to play** lists the keys, and has a button
-that clears everything for a new player.
+that clears those for a new player. If another tab changes the floor of the level that's open, this
+tab starts its shift afresh on that floor, and forgets what it could undo.
 
 ## The rules that it keeps
 
@@ -33,13 +46,17 @@ These are proved for every floor and any number of robots. Each says where its p
   the neighboring square that it had claimed, or had no claim and stays put. It never ends a step
   where another began it. Changing the floor or telling a robot to back up moves nobody until the
   next step. For a change before the first step, that's checked on every call: a floor with the
-  homes elsewhere would be refused, though no tool makes one. (traffic.stet, shift.stet)
+  homes elsewhere would be refused, though no tool makes one. That their pictures keep apart too is
+  only tested. (traffic.stet, shift.stet)
 - **Robots keep to the floor and obey the arrows,** whatever is changed along the way. None is ever on
   a wall, crates, a shelf or another's home. None drives against an arrow unless it's backing up, and
-  it only starts that when it's told to. (shift.stet, conduct.stet)
+  it only starts that when it's told to. One that's backing up, and has claimed its next square, isn't
+  refused or turned round if it's told again. None pulls into a passing place unless the arrows let
+  it come back out the same way. (shift.stet, conduct.stet)
 - **The jams that are found are exactly the real rings, with every member.** In a ring, each robot is
   waiting for the square that the next is standing on. No step ever clears a ring, so "they would
-  wait forever" is true. (rings.stet, shift.stet)
+  wait forever" is true. That's because its members miss their turns, even beside an empty passing
+  place (see the questions above). (rings.stet, shift.stet)
 - **Every member of a jam has a mark and a sentence.** The board is given one arrow for each waiting
   robot, from its square toward the one that it wants, and exactly the members' are marked as in a
   ring. A member's sentence names it, the next member and that one's square, for up to eight robots,
@@ -81,13 +98,14 @@ checked as the page runs.
 - The page shows each jam and all its members, and no others. It's compared with a plain model after
   every move of games that have rings of two, four and eight, up to three at once, and queues behind
   them. In Chromium, no member is hidden, and none in a diagram is cut off or under another.
-- Play stops at each new jam, and can't go on once nothing would change.
-- When robots give way, who goes first, and where they back up to.
+- A robot is only ever drawn between its last square and its present one, however fast the steps come.
+- Play stops at each new jam, whatever made it, and can't go on once nothing would change.
+- When robots give way, who goes first, when they have room to back up, and where they back up to.
 - That a passing place can be added, and that it or an arrow can be rubbed out.
 - Every level jams, and has a three-star fix that follows its hint, by Play and by Replay.
 - Whatever is done before the first step, Play and One step show the same dotted lines, squares, jams
   and stars as Replay, on a newly opened level, after Rewind or a finish, and with surprise orders.
-- Saving, undo, and all else that the page shows and does, by mouse, finger and keyboard.
+- Saving, in one tab or two, undo, and all else that the page shows and does, by mouse, finger and keyboard.
 
 ## Choices that the brief left open
 
@@ -96,7 +114,12 @@ checked as the page runs.
 - An arrow is also refused if a robot couldn't get home, or if it doesn't point at an aisle or a home.
 - A passing place holds one robot, and no route is planned through one, or through a robot's home. A
   robot pulls in when it's beside a free passing place and another is coming along its route toward
-  it. It then plans afresh, so it may leave by another side.
+  it, unless it's waiting behind a robot that's waiting too. It then plans afresh, so it may leave by
+  another side.
+- Backing up starts Play. A robot that's backing up already just carries on if it's told again, unless
+  it's stuck behind one that's waiting. Then it looks for another way.
+- A tap with **Back up** is for the robot that's on the square or has claimed it. During play, one
+  that's sliding off the square comes first.
 - When robots want the same square, those that are already waiting go first, and otherwise they go in
   the order of the list.
 - Play stops at each new jam. It can go on for as long as any robot outside the ring can move.
