@@ -105,7 +105,8 @@ checked as the page runs.
 - Every level jams, and has a three-star fix that follows its hint, by Play and by Replay.
 - Whatever is done before the first step, Play and One step show the same dotted lines, squares, jams
   and stars as Replay, on a newly opened level, after Rewind or a finish, and with surprise orders.
-- Saving, in one tab or two, undo, and all else that the page shows and does, by mouse, finger and keyboard.
+- Saving, in one tab or two, undo, and all else that the page shows and does, by mouse, finger and
+  keyboard.
 
 ## Choices that the brief left open
 

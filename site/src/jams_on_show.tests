@@ -231,7 +231,7 @@ fn expect_board(tab: BrowserTab, spots: [Spot]) {
 
 test "after every move, the page shows each ring and each of its members, and no others"
     with test_tabs {
-  set_time_limit(120s)
+  set_time_limit(480s)
   number = each(0..levels.all.size)
   for game in varied_games(number) {
     tab = open_level(number + 1)

@@ -37,6 +37,7 @@ pub type Shift {
   claim every number, spot in @traffic.spots {
     spot.square_ahead() == if @steps == 0 { none } else { @robots[number].wanted_square() }
   }
+  // Backing up always counts as help.
   claim @was_helped or every robot in @robots { robot.activity != :backing_up }
   // Nobody waits for an empty square.
   claim every number in 0..@traffic.spots.size { has_cause_to_wait(@traffic, number) }
