@@ -13,17 +13,6 @@ one has only been tried in Chromium.
     stet test --scripts # also checks the robots' slides, and needs Python 3.10 or later
     stet release        # writes the site to site/dist
 
-## Questions for the owner
-
-- **Should a robot that's already in a ring use a passing place that's empty?** Today it doesn't, so
-  that a jam never clears by itself. On level 7, add a passing place on G5 and play on. Kiki jams
-  beside it while Zizi is inside, and stays there once it's empty, until any change to the floor or
-  any backing up gives the robots a fresh turn. A ring that closes just as a robot finishes backing
-  up can do the same. The alternative is to let it pull in, and to announce a ring only once no
-  passing place could come free for it. That would be harder to explain to a child.
-- **Should the list of tries and Undo outlast a visit to another level, or a reload?** Today only the
-  floor and the stars do.
-
 ## How to play
 
 1. Press **Play**, or **One step**. All seven levels jam, in rings of two, four or eight robots.
@@ -35,8 +24,29 @@ Delivering every box earns one star, doing it with no help along the way earns t
 with few enough changes earns three. A fix can then be tried on **surprise orders**, which earn none.
 
 The browser remembers each level's floor and stars. **How to play** lists the keys, and has a button
-that clears those for a new player. If another tab changes the floor of the level that's open, this
-tab starts its shift afresh on that floor, and forgets what it could undo.
+that clears those, and the puzzles, for a new player. If another tab changes the floor of the level
+that's open, this tab starts its shift afresh on that floor, and forgets what it could undo.
+
+## Making and sharing puzzles
+
+**My puzzles** keeps up to twelve, finished or not. Each starts as solid wall or a copy of an
+untouched level, and has two to eight robots, one to three orders for each, and a title of up to 30
+characters.
+
+- **Building.** An arrow that would take away a way to a shelf or a home is refused. A draft can be
+  played once every robot has a home, every ordered toy has a shelf, every arrow points at an aisle
+  or a home, and every shelf and home can be reached. Until then, the page says what to mend next.
+- **Playing.** Changes made in play are the fix, and stay apart from the puzzle. A puzzle that
+  doesn't jam untouched earns no stars. The maker's smallest fix that finishes with no help, on the
+  puzzle's own orders, sets the number of changes for the third star, and the hint names one square
+  of it. Editing the floor, robots or orders clears the changes, tries, stars and maker's fix, and
+  the editor becomes the maker. Renaming clears nothing.
+- **The limit.** A puzzle's shift that's still running at **step 1,000** stops, and says that it took
+  too long. That's neither a jam nor a fix. The levels have no limit.
+- **Sharing.** Once a puzzle jams untouched and has a maker's fix, **Share** gives a link that holds
+  all of it. Opening the link adds the puzzle, unfixed, or opens it with its work intact if it's in
+  the list already. A link is refused, changing nothing, if the list is full, or if it's damaged or
+  doesn't hold a playable, jamming puzzle with a fix that works.
 
 ## The rules that it keeps
 
@@ -56,7 +66,7 @@ These are proved for every floor and any number of robots. Each says where its p
 - **The jams that are found are exactly the real rings, with every member.** In a ring, each robot is
   waiting for the square that the next is standing on. No step ever clears a ring, so "they would
   wait forever" is true. That's because its members miss their turns, even beside an empty passing
-  place (see the questions above). (rings.stet, shift.stet)
+  place (see the choices below). (rings.stet, shift.stet)
 - **Every member of a jam has a mark and a sentence.** The board is given one arrow for each waiting
   robot, from its square toward the one that it wants, and exactly the members' are marked as in a
   ring. A member's sentence names it, the next member and that one's square, for up to eight robots,
@@ -126,6 +136,25 @@ checked as the page runs.
 - Play stops at each new jam. It can go on for as long as any robot outside the ring can move.
 - Changing the floor after the first step counts as help, as backing up does. A robot then keeps its
   route, unless that's now forbidden or another is shorter.
+- A robot in a ring stays there, even beside an empty passing place, so that a jam never clears by
+  itself. Any change to the floor, or any backing up, gives the robots a fresh turn.
+- Tries and Undo don't outlast a reload or a change of level.
+- Stars that were saved by earlier versions stay.
+- Where a floor has no crates or passing places, the page doesn't offer a passing place. If that was
+  the tool in hand, the right arrow stands in for it.
+
+For puzzles:
+
+- Two puzzles are the same if they have the same floor, orders and number of changes to match,
+  whatever their titles. So a link with a better fix adds a second puzzle, and leaves the first alone.
+- A friend who beats the maker's number earns three stars, and the number stays. They can pass the
+  link on.
+- In the editor, an arrow can go on any square but a shelf or a home. One that points at a wall is
+  accepted, and is then something to mend.
+- Undo in the editor is an edit too, so it doesn't bring back the stars or the maker's fix.
+- Choosing fewer robots leaves their homes on the floor, where they still have to be in reach.
+- A puzzle with only one shelf has no surprise orders, since there's nothing else to order.
+- A title's characters are Unicode code points.
 
 ## The code
 
