@@ -11,7 +11,7 @@ pub const fixes: List<List<(Text, Change)>> = [
   [("F2", :add_passing_place)],
   [("F3", :paint(:left)), ("F5", :paint(:right))],
   [("C5", :paint(:left))],
-  [("G3", :add_passing_place), ("E6", :paint(:right))],
+  [("G3", :add_passing_place), ("C6", :paint(:left))],
   [("D5", :add_passing_place), ("F5", :add_passing_place), ("H5", :add_passing_place)],
   [("D5", :paint(:left))],
   [

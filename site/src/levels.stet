@@ -69,7 +69,7 @@ const dead_end = Level {
   id: "dead_end",
   title: "Dead end",
   story: "Two robots want a teddy, and the only way out from that shelf is the way in.",
-  hint: "An arrow can't help in a dead end, but a passing place can. Then make the bottom aisle one-way.",
+  hint: "An arrow can't help in a dead end, but a passing place can. Put one on G3, and paint an arrow that points left on C6.",
   sketch: """
     #####T#####
     ####x.x####

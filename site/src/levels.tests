@@ -24,7 +24,27 @@ test "every level's hint leads to a fix within its par" {
   expect all[number].changes_in(shift.storeroom) == all[number].par
 }
 
-// README.md asks the owner whether this should change.
+test "level 4's hint works in either order, whenever each of its changes is made" {
+  level = all[3]
+  expect level.hint.ends_with("Put one on G3, and paint an arrow that points left on C6.")
+
+  // Left alone, the robots have all stopped by step 23.
+  moments = [each(0..=24), each(0..=24)]
+  var shift = Shift(level.storeroom(), level.orders)
+  for step in 0..=24 {
+    for place, (square, change) in fixes[3] {
+      if moments[place] == step {
+        expect shift.move_to(shift.storeroom.changed(at(square), change))
+      }
+    }
+
+    shift.step()
+  }
+
+  play_out(edit shift)
+  expect shift.is_finished()
+}
+
 test "a robot that's already in a ring doesn't pull in when a passing place comes free" {
   var shift = played(all[6], [("G5", :add_passing_place)])
   expect shift.traffic.holder(at("G5")) == 3 and rings.find(shift.traffic).has([4, 5])
