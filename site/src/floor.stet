@@ -49,6 +49,10 @@ pub fn Floor.find(self, wanted: Tile) -> Square? {
   @tiles.keys().first_where(square => @tile(square) == wanted)
 }
 
+pub fn Floor.has_room_for_passing_place(self) -> Bool {
+  @tiles.any((_, tile) => tile is :crates | :passing_place)
+}
+
 // Whether every shelf and every dock is in the same place on both floors.
 pub fn Floor.has_goals_of(self, other: Floor) -> Bool {
   claim result == has_same_goals(self, other)

@@ -35,6 +35,7 @@ pub live level = levels.all[@level_number]
 pub live jams = rings.find(@shift.traffic)
 pub live changes = @level.changes_in(@shift.storeroom)
 pub live has_surprise_orders = @shift.orders() != @level.orders
+pub live offers_passing_place = @shift.storeroom.floor.has_room_for_passing_place()
 pub live can_step = not @shift.is_at_standstill()
 
 task keep_playing {

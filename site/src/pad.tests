@@ -56,9 +56,10 @@ test "a drag that's undone before the start leaves the dotted lines as they were
 }
 
 test "a drag with another tool paints nothing" {
-  tab = open_level(2)
-  drag_through(tab, ["C3", "F3"])
-  expect arrow_count(tab) == 0
+  tab = open_level(1)
+  tab.click(each("Passing place", "Rub out"))
+  drag_through(tab, ["B5", "B3"])
+  expect arrow_count(tab) == 0 and refusal(tab).starts_with("There's no")
 }
 
 test "a finger can drag, and then tap" {

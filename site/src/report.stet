@@ -111,8 +111,10 @@ view Jams() {
   <p class="next">
     if game.shift.was_helped and game.changes > 0 {
       "Still stuck? Some fixes only work from the start, so replay to test yours."
-    } else {
+    } else if game.offers_passing_place {
       "Paint an arrow, add a passing place or tell a robot to back up."
+    } else {
+      "Paint an arrow, or tell a robot to back up."
     }
   </p>
 }

@@ -6,10 +6,17 @@ import ./storeroom { Change }
 
 pub type Tool = build(Change) | back_up
 
-pub var chosen: Tool = :build(:add_passing_place)
+var picked: Tool = :build(:add_passing_place)
+
+// An arrow stands in for a passing place, on a floor that can't have one.
+pub live chosen: Tool = if @picked is :build(:add_passing_place) and not game.offers_passing_place {
+  :build(:paint(:right))
+} else {
+  @picked
+}
 
 pub fn choose(tool: Tool) {
-  @chosen = tool
+  @picked = tool
   game.clear_refusal()
 }
 
@@ -20,11 +27,12 @@ pub fn use_on(square: Square) {
   }
 }
 
-table advice(tool: Tool) -> Str {
-  :build(:paint(_))          => "Tap an aisle, or drag along it, to make it one-way. No route goes against an arrow."
-  :build(:add_passing_place) => "Tap some crates to make a place where one robot can wait while another goes by."
-  :build(:rub_out)           => "Tap an arrow or a passing place to take it away."
-  :back_up                   => "Tap a robot, and it will reverse until it's out of the way."
+table advice(tool: Tool, offers_passing_place: Bool) -> Str {
+  :build(:paint(_))          | _     => "Tap an aisle, or drag along it, to make it one-way. No route goes against an arrow."
+  :build(:add_passing_place) | _     => "Tap some crates to make a place where one robot can wait while another goes by."
+  :build(:rub_out)           | false => "Tap an arrow to take it away."
+  :build(:rub_out)           | true  => "Tap an arrow or a passing place to take it away."
+  :back_up                   | _     => "Tap a robot, and it will reverse until it's out of the way."
 }
 
 pub view Toolbar() {
@@ -41,9 +49,11 @@ pub view Toolbar() {
         </ToolButton>
       }
     </div>
-    <ToolButton tool={:build(:add_passing_place)}>
-      <Icon name={icons.square_parking}/>"Passing place"
-    </ToolButton>
+    if game.offers_passing_place {
+      <ToolButton tool={:build(:add_passing_place)}>
+        <Icon name={icons.square_parking}/>"Passing place"
+      </ToolButton>
+    }
     <ToolButton tool={:back_up}><Icon name={icons.bot}/>"Back up"</ToolButton>
     <ToolButton tool={:build(:rub_out)}><Icon name={icons.eraser}/>"Rub out"</ToolButton>
     <div class="history">
@@ -70,7 +80,7 @@ pub view Toolbar() {
   if game.refusal is some(notice) {
     <p class="advice refused" role="alert">{notice.text}</p>
   } else {
-    <p class="advice">{advice(@chosen)}</p>
+    <p class="advice">{advice(@chosen, game.offers_passing_place)}</p>
   }
 }
 

@@ -161,3 +161,24 @@ test "Undo doesn't reach back into another level" {
   choose_level(tab, 2)
   expect tab.is_disabled("Undo")
 }
+
+test "a passing place is offered only on a floor that has room for one" {
+  (number, has_crates) = each((1, true), (2, false), (3, false), (6, false))
+  tab = open_level(number)
+  expect tab.is_visible("Passing place") == has_crates
+  expect tab.has_text(css(".advice"), "crates") == has_crates
+  expect tab.attribute("Arrow right", "aria-pressed") == "{not has_crates}"
+  tab.click("Rub out")
+  expect tab.has_text(css(".advice"), "passing place") == has_crates
+  play(tab)
+  expect tab.has_text(css(".next"), "passing place") == has_crates
+}
+
+test "the arrow that stands in for a passing place paints, until there are crates again" {
+  tab = open_level(2)
+  tab.click(css("#square-F5"))
+  expect label_of(tab, "F5") == "F5: arrow right"
+  choose_level(tab, 1)
+  tab.click(css("#square-F2"))
+  expect label_of(tab, "F2") == "F2: passing place"
+}
