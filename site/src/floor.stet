@@ -1,4 +1,5 @@
 // What is on each square, and where that lets a robot drive.
+import json { Json }
 import ./square { Direction, Square, is_next }
 
 pub table Toy | symbol: Char | picture: Str {
@@ -11,6 +12,8 @@ pub table Toy | symbol: Char | picture: Str {
   dinosaur    | 'S'          | "🦖"
   paint       | 'P'          | "🎨"
 }
+
+Toy is Json
 
 pub type Tile =
   | wall
@@ -47,6 +50,10 @@ pub fn Floor.find(self, wanted: Tile) -> Square? {
   }
 
   @tiles.keys().first_where(square => @tile(square) == wanted)
+}
+
+pub fn Floor.squares_with(self, tile: Tile) -> List<Square> {
+  @tiles.keys().filter(square => @tile(square) == tile)
 }
 
 pub fn Floor.has_room_for_passing_place(self) -> Bool {

@@ -1,3 +1,4 @@
+import ./design { Design }
 import ./floor { Floor, Toy }
 import ./rings
 import ./shift { Shift }
@@ -27,6 +28,16 @@ pub fn at(name: Str) -> Square {
 
 pub fn floor_of(lines: [Str]) -> Floor {
   sketch.read(lines.join("\n")) else panic("that sketch can't be read")
+}
+
+// The rest of the room is wall.
+pub fn design_of(lines: [Str], orders: List<List<Toy>>) -> Design {
+  Design { sketch: sketch.write(floor_of(lines)), orders }
+}
+
+// The puzzle that the ticket's cases are about.
+pub fn corridor() -> Design {
+  design_of(["#", "#B###x###T#", "1.........2", "#####x"], [[:teddy], [:ball]])
 }
 
 pub fn names(squares: [Square]) -> Text { squares.map(square => square.name()).join(" ") }

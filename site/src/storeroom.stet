@@ -21,7 +21,7 @@ pub type Storeroom { pub readonly floor: Floor }
   claim is_all_reachable(@floor)
 
 // From every square that a robot can stand on, it can get to every shelf and every dock.
-spec fn is_all_reachable(floor: Floor) -> Bool {
+pub spec fn is_all_reachable(floor: Floor) -> Bool {
   every goal: Square {
     every from: Square { not is_stranded(floor, from, goal) }
   }
@@ -33,7 +33,7 @@ spec fn is_stranded(floor: Floor, from: Square, goal: Square) -> Bool {
     and not can_reach(floor, from, goal)
 }
 
-spec fn is_true_of(cut_off: CutOff, floor: Floor) -> Bool {
+pub spec fn is_true_of(cut_off: CutOff, floor: Floor) -> Bool {
   cut_off.stranded.size > 0
     and every from in cut_off.stranded { is_stranded(floor, from, cut_off.goal) }
 }
@@ -43,7 +43,7 @@ spec fn is_along_aisle(floor: Floor, square: Square, direction: Direction) -> Bo
   floor.tile(square) is :aisle | :arrow(_) and leads_on(floor, square, direction)
 }
 
-spec fn leads_on(floor: Floor, square: Square, direction: Direction) -> Bool {
+pub spec fn leads_on(floor: Floor, square: Square, direction: Direction) -> Bool {
   any ahead: Square {
     is_next(square, direction, ahead)
       and not is_solid(floor.tile(ahead))
@@ -122,21 +122,17 @@ fn new_tile(floor: Floor, square: Square, change: Change) -> Tile fails Refusal 
   }
 }
 
-fn points_somewhere(floor: Floor, square: Square, direction: Direction) -> Bool {
+pub fn points_somewhere(floor: Floor, square: Square, direction: Direction) -> Bool {
   claim result == leads_on(floor, square, direction)
 
   ahead = square.next(direction) else return false
   floor.tile(ahead) is :aisle | :arrow(_) | :dock(_)
 }
 
-fn find_cut_off(floor: Floor) -> CutOff? {
+pub fn find_cut_off(floor: Floor) -> CutOff? {
   claim if result is some(cut_off) { is_true_of(cut_off, floor) } else { is_all_reachable(floor) }
 
-  // A shelf makes a clearer reason than a dock does, so shelves are tried first.
-  squares = floor.tiles.keys()
-  shelves = squares.filter(square => floor.tile(square) is :shelf(_))
-  docks = squares.filter(square => floor.tile(square) is :dock(_))
-  goals = shelves + docks
+  goals = goals_of(floor)
   for tried, goal in goals {
     invariant every earlier in 0..tried {
       every from: Square { not is_stranded(floor, from, goals[earlier]) }
@@ -147,6 +143,16 @@ fn find_cut_off(floor: Floor) -> CutOff? {
   }
 
   none
+}
+
+// A shelf makes a clearer reason than a dock does, so the shelves come first.
+pub fn goals_of(floor: Floor) -> List<Square> {
+  claim every square: Square { result.has(square) == (floor.tile(square) is :shelf(_) | :dock(_)) }
+
+  squares = floor.tiles.keys()
+  shelves = squares.filter(square => floor.tile(square) is :shelf(_))
+  docks = squares.filter(square => floor.tile(square) is :dock(_))
+  shelves + docks
 }
 
 fn stranded_from(floor: Floor, goal: Square) -> List<Square> {
