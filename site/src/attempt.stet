@@ -23,15 +23,16 @@ pub fn Attempt.of(level: Level, shift: Shift) -> Attempt {
   }
 }
 
-// Surprise orders earn nothing, since they may be so easy that they need no fix.
-pub fn Attempt.stars(self, par: Int) -> Stars {
-  claim (result >= 1) == (@is_finished and not @is_surprise)
+// Surprise orders earn nothing, since they may be so easy that they need no fix. Nor does a
+// puzzle that needs none.
+pub fn Attempt.stars(self, level: Level) -> Stars {
+  claim (result >= 1) == (@is_finished and not @is_surprise and level.jams_untouched)
   claim (result >= 2) == (result >= 1 and not @was_helped)
-  claim (result == 3) == (result >= 2 and @changes <= par)
+  claim (result == 3) == (result >= 2 and level.par is some(par) and @changes <= par)
 
-  if not @is_finished or @is_surprise { return 0 }
+  if not @is_finished or @is_surprise or not level.jams_untouched { return 0 }
   if @was_helped { return 1 }
-  if @changes > par { 2 } else { 3 }
+  if level.par is some(par) and @changes <= par { 3 } else { 2 }
 }
 
 pub fn Attempt.summary(self) -> Text {

@@ -56,6 +56,10 @@ pub fn Floor.squares_with(self, tile: Tile) -> List<Square> {
   @tiles.keys().filter(square => @tile(square) == tile)
 }
 
+pub fn Floor.differences(self, other: Floor) -> List<Square> {
+  @tiles.keys().filter(square => other.tile(square) != @tile(square))
+}
+
 pub fn Floor.has_room_for_passing_place(self) -> Bool {
   @tiles.any((_, tile) => tile is :crates | :passing_place)
 }

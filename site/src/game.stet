@@ -82,7 +82,7 @@ fn step() {
 
 fn record(attempt: Attempt) {
   @attempts.push(attempt)
-  progress.save_stars(@level, attempt.stars(@level.par))
+  progress.save_stars(@level, attempt.stars(@level))
 }
 
 pub fn step_once() {

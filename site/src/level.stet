@@ -1,4 +1,5 @@
-// A level is a storeroom and a set of orders that jam in it.
+// A level is a storeroom and a set of orders that jam in it. A child's puzzle is played as one too,
+// though it may not jam.
 import random
 import ./floor { Tile, Toy }
 import ./sketch
@@ -8,11 +9,14 @@ pub data Level {
   key id: Text,
   title: Text,
   story: Text,
-  hint: Text,
+  hint: Text?,
   sketch: Text,
   orders: List<List<Toy>>,
-  // The third star is for a fix with no more changes than this.
-  par: Int,
+  // The third star is for a fix with no more changes than this. A puzzle has no par, and no
+  // hint, until its maker has fixed it.
+  par: Int?,
+  jams_untouched: Bool = true,
+  step_limit: Int? = none,
 }
 
 pub fn Level.storeroom(self) -> Storeroom {
@@ -22,7 +26,7 @@ pub fn Level.storeroom(self) -> Storeroom {
 
 // How many squares are different from how the level began.
 pub fn Level.changes_in(self, storeroom: Storeroom) -> Int {
-  @storeroom().floor.tiles.count((square, tile) => storeroom.floor.tile(square) != tile)
+  @storeroom().floor.differences(storeroom.floor).size
 }
 
 // As many orders for each robot as usual, but from any of the level's shelves.

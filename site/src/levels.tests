@@ -26,7 +26,7 @@ test "every level's hint leads to a fix within its par" {
 
 test "level 4's hint works in either order, whenever each of its changes is made" {
   level = all[3]
-  expect level.hint.ends_with("Put one on G3, and paint an arrow that points left on C6.")
+  expect (level.hint else "").ends_with("Put one on G3, and paint an arrow that points left on C6.")
 
   // Left alone, the robots have all stopped by step 23.
   moments = [each(0..=24), each(0..=24)]

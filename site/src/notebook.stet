@@ -18,7 +18,7 @@ pub view Notebook() {
           if attempt.is_surprise {
             <span class="surprise" role="img" aria-label="surprise orders">"🎲"</span>
           } else {
-            <StarRow earned={attempt.stars(game.level.par)}/>
+            <StarRow earned={attempt.stars(game.level)}/>
           }
         </li>
       }

@@ -26,9 +26,9 @@ pub view Report() {
     } else {
       if @is_jammed { <Jams/> } else { <Story/> }
       if game.shift.was_helped { <ReplayButton class="primary"/> }
-      <details key={game.level.id}>
-        <summary>"Need a hint?"</summary><p>{game.level.hint}</p>
-      </details>
+      if game.level.hint is some(hint) {
+        <details key={game.level.id}><summary>"Need a hint?"</summary><p>{hint}</p></details>
+      }
     }
     if game.has_surprise_orders {
       <button on.click={game.use_usual_orders()}>"Go back to the usual orders"</button>
@@ -48,10 +48,12 @@ view Story() {
     <p>"Surprise orders! These are just for fun. Does your fix work for them too?"</p>
   } else {
     <p>{game.level.story}</p>
-    <p class="target">
-      <StarRow earned={3}/>
-      "Fix it with {game.level.par.with_noun("change", "changes")}. You've made {game.changes}."
-    </p>
+    if game.level.par is some(par) {
+      <p class="target">
+        <StarRow earned={3}/>
+        "Fix it with {par.with_noun("change", "changes")}. You've made {game.changes}."
+      </p>
+    }
   }
   <p class="next">
     if game.shift.was_helped {
@@ -67,7 +69,7 @@ view Story() {
 }
 
 view Result(attempt: Attempt) {
-  live earned = attempt.stars(game.level.par)
+  live earned = attempt.stars(game.level)
 
   if not attempt.is_surprise { <StarRow earned={@earned}/> }
   <h2>"Every box is delivered!"</h2>
@@ -76,8 +78,8 @@ view Result(attempt: Attempt) {
       "You helped along the way. Can the robots get through a replay with no help?"
     } else if attempt.is_surprise {
       "Your floor works for these surprise orders too."
-    } else if @earned < 3 {
-      "Your fix works, with {attempt.changes} changes. For the last star, use only {game.level.par}."
+    } else if @earned < 3 and game.level.par is some(par) {
+      "Your fix works, with {attempt.changes} changes. For the last star, use only {par}."
     } else {
       "Your fix works, with only {attempt.changes.with_noun("change", "changes")}. Brilliant!"
     }
