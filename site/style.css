@@ -34,6 +34,8 @@ svg text { text-anchor: middle; dominant-baseline: central; font-weight: 700; }
 
 .top [role=tablist] { gap: .35rem; border: 0; box-shadow: none; overflow: visible; }
 .top [role=tab] { flex-direction: column; justify-content: center; gap: 0; width: 3.25rem; height: 2.9rem; margin: 0; padding: 0; border: 0; border-radius: 12px; background: var(--wall); color: white; font-size: 1.1rem; font-weight: 800; line-height: 1.15; box-shadow: none; }
+.top [role=tab]:last-child { position: relative; flex: none; width: 4rem; }
+.my-puzzles { position: absolute; inset: 0; display: grid; place-items: center; font-size: .85rem; text-align: center; white-space: normal; }
 .top [role=tab][aria-selected=true] { background: #fbf3df; color: var(--ink); }
 .help-button { height: 2.9rem; background: none; color: white; }
 .help-button:hover { background: var(--wall); }

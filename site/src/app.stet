@@ -8,7 +8,10 @@ import ./game
 import ./help { HelpButton, HelpDialog }
 import ./levels
 import ./notebook { Notebook }
+import ./place { Place }
 import ./progress
+import ./puzzle_bar { PuzzleBar }
+import ./puzzle_list { PuzzleList }
 import ./report { Report }
 import ./robot_picture { RobotPicture }
 import ./stars { StarRow }
@@ -26,16 +29,7 @@ view Page() {
     </header>
     <main>
       <tabs.Panel id="levels" class="level">
-        <section class="storeroom" aria-label="Storeroom">
-          <Toolbar/>
-          <Board/>
-          <Controls/>
-        </section>
-        <div class="panels">
-          <Report/>
-          <Crew/>
-          <Notebook/>
-        </div>
+        if game.is_on_list { <PuzzleList/> } else { <ControlRoom/> }
       </tabs.Panel>
     </main>
     <HelpDialog/>
@@ -43,17 +37,36 @@ view Page() {
   </div>
 }
 
+view ControlRoom() {
+  <section class="storeroom" aria-label="Storeroom">
+    <Toolbar/>
+    <Board/>
+    <Controls/>
+  </section>
+  <div class="panels">
+    if game.open_puzzle is some(puzzle) { <PuzzleBar puzzle={puzzle}/> }
+    <Report/>
+    <Crew/>
+    <Notebook/>
+  </div>
+}
+
 view LevelTabs() {
   <tabs.Tabs
     id="levels"
     aria-label="Levels"
-    items={List.filled_by(levels.all.size, number => number)}
-    selected={game.level_number}
-    on.select={game.open_level(value)}
+    items={List.filled_by(levels.all.size, number => Place.level(number)) + [Place.puzzle_list]}
+    selected={if game.place is :puzzle(_) { Place.puzzle_list } else { game.place }}
+    on.select={game.open(value)}
   >
-    view label(number) {
-      <span class="sr-only">"Level "</span>"{number + 1} "
-      <StarRow earned={progress.stars(levels.all[number])}/>
+    view label(place) {
+      if place is :level(number) {
+        <span class="sr-only">"Level "</span>"{number + 1} "
+        <StarRow earned={progress.stars(levels.all[number])}/>
+      } else {
+        // This tab stays selected while a puzzle is open, so a click on it then selects nothing.
+        <span class="my-puzzles" on.click={game.open(:puzzle_list)}>"My puzzles"</span>
+      }
     }
   </tabs.Tabs>
 }

@@ -1,11 +1,14 @@
-// The state of the control room: which level is open, and how its shift is going.
+// The state of the control room: which level or puzzle is open, and how its shift is going.
 import random
 import extra/undo
 import ./attempt { Attempt }
 import ./level { Level }
 import ./levels
+import ./my_puzzles
 import ./notice { Notice }
+import ./place { Place }
 import ./progress
+import ./puzzle { Puzzle }
 import ./rings { Ring }
 import ./shift { Shift }
 import ./square { Square }
@@ -17,8 +20,19 @@ pub table Speed | label: Str | picture: Str | step_ms: Int {
   fast          | "Fast"     | "🐆"         | 140
 }
 
-pub var level_number = progress.last_level()
-pub var shift = saved_shift(levels.all[progress.last_level()])
+pub var place = progress.last_place()
+pub live open_puzzle: Puzzle? = if @place is :puzzle(id) { my_puzzles.all.get(id) } else { none }
+
+live saved_level: Level? = match @place {
+  :level(number) => levels.all[number]
+  else => @open_puzzle?.level(@place.id())
+}
+
+// The level or the puzzle that the shift is on. Where there's none to play, the last one stays.
+pub var level = @saved_level else levels.all[0]
+live saved_storeroom = @open_puzzle?.storeroom(@level) else progress.storeroom(@level)
+
+pub var shift = Shift(@saved_storeroom, @level.orders)
 pub var is_playing = false
 pub var speed = Speed.medium
 pub var history = undo.History<Storeroom>.new()
@@ -31,7 +45,7 @@ pub var came_from: List<Square> = []
 
 var shifts_begun = 0
 
-pub live level = levels.all[@level_number]
+pub live is_on_list = @place is not :level(_) and @open_puzzle is none
 pub live jams = rings.find(@shift.traffic)
 pub live changes = @level.changes_in(@shift.storeroom)
 pub live has_surprise_orders = @shift.orders() != @level.orders
@@ -50,13 +64,17 @@ task keep_playing {
   }
 }
 
-live saved_storeroom = progress.storeroom(@level)
-
 // A floor is saved whole, so this tab has to take up another's changes before it makes its own.
-task follow_other_tabs {
-  restart on @saved_storeroom
+// A puzzle may also have been edited, renamed, fixed or deleted, here or there.
+task follow_saves {
+  restart on @saved_level, @saved_storeroom
 
-  if @saved_storeroom != @shift.storeroom {
+  latest = copy @saved_level else return start_afresh()
+  is_redesigned = latest.sketch != @level.sketch or latest.orders != @level.orders
+  @level = latest
+  if is_redesigned {
+    start_afresh()
+  } else if @saved_storeroom != @shift.storeroom {
     @history.clear()
     begin(Shift(@saved_storeroom, @shift.orders()))
   }
@@ -82,7 +100,9 @@ fn step() {
 
 fn record(attempt: Attempt) {
   @attempts.push(attempt)
-  progress.save_stars(@level, attempt.stars(@level))
+  :puzzle(id) = @place else return progress.save_stars(@level, attempt.stars(@level))
+  (played, ended) = (copy @level, copy @shift)
+  my_puzzles.change(id, it => it.record(played, ended))
 }
 
 pub fn step_once() {
@@ -115,24 +135,28 @@ pub fn deal_surprise_orders() {
 
 pub fn use_usual_orders() { begin(Shift(@shift.storeroom, @level.orders)) }
 
-pub fn open_level(number: Int) {
-  if number != @level_number { load_level(number) }
+pub fn open(chosen: Place) {
+  if chosen != @place { load(chosen) }
 }
 
 pub fn start_over() {
   progress.forget_all()
-  load_level(0)
+  my_puzzles.forget_all()
+  load(:level(0))
 }
 
-fn load_level(number: Int) {
-  @level_number = number
+fn load(chosen: Place) {
+  @place = chosen
+  if @saved_level is some(opened) { @level = copy opened }
+  start_afresh()
+  progress.save_last_place(chosen)
+}
+
+fn start_afresh() {
   @history.clear()
   @attempts.clear()
-  begin(saved_shift(@level))
-  progress.save_last_level(@level)
+  begin(Shift(@saved_storeroom, @level.orders))
 }
-
-fn saved_shift(opened: Level) -> Shift { Shift(progress.storeroom(opened), opened.orders) }
 
 fn begin(fresh: Shift) {
   pause()
@@ -179,11 +203,17 @@ fn move_to(changed: Storeroom) -> Bool {
 
   pause()
   clear_refusal()
-  progress.save_storeroom(@level, changed)
+  save(changed)
 
   // The last result was for another floor, so it mustn't stay on show.
   if @shift.is_finished() { rewind() }
   true
+}
+
+fn save(changed: Storeroom) {
+  :puzzle(id) = @place else return progress.save_storeroom(@level, changed)
+  played = copy @level
+  my_puzzles.change(id, it => it.keep_work(played, changed))
 }
 
 pub fn back_up_from(square: Square) {

@@ -20,11 +20,12 @@ var is_open = false
 
 pub fn press_shortcut(event: KeyEvent) {
   match @listener.press(event, @commands) else return {
+    :help => open()
+    _ if game.is_on_list => {}
     :play => game.play_or_pause()
     :step => game.step_once()
     :replay => game.replay()
     :undo => game.undo_change()
-    :help => open()
   }
 }
 
@@ -39,7 +40,7 @@ action start_over() {
 
   if await dialog.confirm(
     "Start over for a new player?",
-    detail: "The stars and the changes on every level will be lost.",
+    detail: "The stars and the changes on every level will be lost, and so will all your puzzles.",
     accept: "Start over",
     is_destructive: true,
   ) {

@@ -1,5 +1,8 @@
 // Ways for the page tests to work the page, and to read back what it draws.
+import json
 import test_tabs { BrowserTab, becomes_true, css, open_tab }
+import ./library { Library }
+import ./puzzle { Puzzle }
 import ./storeroom { Change }
 
 pub fn open_level(number: Int) -> BrowserTab {
@@ -73,3 +76,25 @@ pub fn dotted_lines(tab: BrowserTab) -> List<Text> {
     number => tab.attribute(css(".robot-{number} .route"), "points") else panic("it has no line"),
   )
 }
+
+pub fn show_list(tab: BrowserTab) { tab.click(css(".my-puzzles")) }
+
+pub fn titles(tab: BrowserTab) -> List<Text> {
+  show_list(tab)
+  tab.texts(css(".puzzles b"))
+}
+
+pub const puzzles_key = "robot-traffic-jam-puzzles"
+
+// A tab on the first of these, in a browser that has them all.
+pub fn open_puzzles(puzzles: [Puzzle], browser: Str = "tab") -> BrowserTab {
+  var library = Library()
+  for puzzle in puzzles { _ = library.add(puzzle) }
+  tab = open_tab("/", browser: browser)
+  tab.store(:local, puzzles_key, json.encode(library))
+  show_list(tab)
+  tab.click(css(".puzzles li:first-child .open"))
+  tab
+}
+
+pub fn puzzle_stars(tab: BrowserTab) -> Int { tab.count(css(".puzzle-bar .earned")) }

@@ -1,5 +1,6 @@
 import random
 import test_tabs { BrowserTab }
+import ./levels
 import ./page_helpers { choose_level, label_of, open_level, play, stars_on_tab, use_tool }
 
 with test_tabs

@@ -47,10 +47,11 @@ pub fn Puzzle.level(self, id: Str) -> Level? {
   claim if result is some(made) { @is_played_as(made) and made.par == @par() }
 
   storeroom = drafting.finish(@design.floor(), @design.orders) catch _ { return none }
+  jams_untouched = trial.run(Shift(storeroom, @design.orders)) == :jammed
   Level {
     id,
     title: @name(),
-    story: if @is_maker { "You made this puzzle." } else { "A friend made this puzzle for you." },
+    story: story(jams_untouched, @is_maker, @par() is not none),
     hint: if @fixed_squares()?.first() is some(square) {
       "The maker's fix changes {square.name()}."
     } else {
@@ -59,9 +60,16 @@ pub fn Puzzle.level(self, id: Str) -> Level? {
     sketch: @design.sketch,
     orders: @design.orders,
     par: @par(),
-    jams_untouched: trial.run(Shift(storeroom, @design.orders)) == :jammed,
+    jams_untouched,
     step_limit: trial.step_limit,
   }
+}
+
+table story(jams: Bool, is_maker: Bool, has_fix: Bool) -> Str {
+  false | _ | _ => "This puzzle doesn't jam, so it earns no stars. Edit it, and get the robots in each other's way."
+  true | true | false => "Now fix your own jam. Your smallest fix that needs no help sets the number of changes for the third star."
+  true | true | true => "You've fixed your own jam. Look for a smaller fix, or challenge a friend to match this one."
+  true | false | _ => "Can you match the maker's fix?"
 }
 
 // A tab may still be playing a design that another has edited since.

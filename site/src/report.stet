@@ -43,7 +43,15 @@ view ReplayButton(...button) {
 }
 
 view Story() {
-  <h2>"Level {game.level_number + 1}: {game.level.title}"</h2>
+  <h2>
+    if game.place is :level(number) {
+      "Level {number + 1}: {game.level.title}"
+    } else if game.open_puzzle?.is_maker == false {
+      "A friend's puzzle"
+    } else {
+      "Your puzzle"
+    }
+  </h2>
   if game.has_surprise_orders {
     <p>"Surprise orders! These are just for fun. Does your fix work for them too?"</p>
   } else {
@@ -84,15 +92,15 @@ view Result(attempt: Attempt) {
       "Your fix works, with only {attempt.changes.with_noun("change", "changes")}. Brilliant!"
     }
   </p>
-  if game.level_number + 1 < levels.all.size {
-    <button
+  match game.place {
+    :level(number) if number + 1 < levels.all.size => <button
       class.primary={not attempt.was_helped}
-      on.click={game.open_level(game.level_number + 1)}
+      on.click={game.open(:level(number + 1))}
     >
       "Next level"<Icon name={icons.arrow_right}/>
     </button>
-  } else {
-    <p>"That was the last level. Can you build a floor that no orders can jam?"</p>
+    :level(_) => <p>"That was the last level. Can you build a floor that no orders can jam?"</p>
+    else => {}
   }
   <ReplayButton class.primary={attempt.was_helped}/>
   if not attempt.was_helped {

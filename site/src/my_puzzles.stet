@@ -1,0 +1,24 @@
+// The puzzles that the browser remembers. They're saved apart from the levels' floors and stars.
+// Each change is made to the newest save, so that it can't undo another tab's.
+import storage
+import ./library { Library }
+import ./puzzle { Puzzle }
+
+live saved = storage.slot("robot-traffic-jam-puzzles", Library())
+
+pub live all = @saved.value.puzzles
+pub live is_full = @saved.value.is_full()
+
+pub fn add(puzzle: Puzzle) -> Int? { @saved.change(it => it.add(puzzle)) }
+
+pub fn change(id: Int, make_change: pure fn(edit Puzzle)) {
+  @saved.change(it => {
+    var changed = copy it.puzzles.get(id) else return
+    make_change(edit changed)
+    it.replace(id, changed)
+  })
+}
+
+pub fn delete(id: Int) { @saved.change(it => it.remove(id)) }
+
+pub fn forget_all() { @saved.change(it => it.clear()) }

@@ -1,0 +1,14 @@
+// The open puzzle's title and stars, and what can be done with it besides playing.
+import icons { Icon }
+import ./game
+import ./puzzle { Puzzle }
+import ./stars { StarRow }
+
+pub view PuzzleBar(puzzle: Puzzle) {
+  <section class="panel puzzle-bar">
+    <header><h2>{puzzle.name()}</h2><StarRow earned={puzzle.stars}/></header>
+    <div class="actions">
+      <button on.click={game.open(:puzzle_list)}><Icon name={icons.arrow_left}/>"All puzzles"</button>
+    </div>
+  </section>
+}

@@ -1,0 +1,91 @@
+import test_tabs { BrowserTab, css, open_tab, wait }
+import ./helpers { corridor }
+import ./page_helpers {
+  choose_level, counters, label_of, open_level, open_puzzles, play, puzzle_stars, show_list,
+  stars_on_tab, titles, tries, use_tool,
+}
+
+with test_tabs
+
+fn copy_level(tab: BrowserTab, number: Int) {
+  show_list(tab)
+  tab.click(css(".starts button", showing: "Copy level {number}"))
+}
+
+fn numbered(count: Size) -> List<Puzzle> {
+  List.filled_by(count, number => Puzzle { title: "Jam {number + 1}", design: corridor() })
+}
+
+test "a copy of a level is untouched, and playing it changes neither the level nor another copy" {
+  tab = open_level(1)
+  use_tool(tab, "Passing place", "F2")
+  for _ in 0..2 { copy_level(tab, 1) }
+  expect label_of(tab, "F2") == "F2: crates"
+  use_tool(tab, "Passing place", "D4")
+  play(tab)
+  tab.reload()
+  expect label_of(tab, "D4") == "D4: passing place" and puzzle_stars(tab) == 3
+
+  show_list(tab)
+  tab.click(css(".puzzles li:first-child .open"))
+  expect label_of(tab, "D4") == "D4: crates" and puzzle_stars(tab) == 0
+  choose_level(tab, 1)
+  expect label_of(tab, "F2") == "F2: passing place" and label_of(tab, "D4") == "D4: crates"
+  expect stars_on_tab(tab, 1) == 0
+}
+
+test "a full list has no way to start another, until one is deleted after asking" {
+  tab = open_puzzles(numbered(12))
+  tab.click("All puzzles")
+  expect tab.count(css(".starts button")) == 0 and tab.has_text(css(".starts"), "is full")
+  for button in ["Delete Jam 2", "Cancel"] { tab.click(button) }
+  expect titles(tab).size == 12
+  for button in ["Delete Jam 2", "Delete"] { tab.click(button) }
+  copy_level(tab, 5)
+  expect titles(tab)[..2] == ["Jam 1", "Jam 3"] and titles(tab)[11] == "Copy of Follow the leader"
+}
+
+test "two tabs don't lose each other's puzzles, or work" {
+  (first, second) = (open_level(1), open_level(1))
+  copy_level(first, 1)
+  copy_level(second, 3)
+  use_tool(first, "Passing place", "F2")
+  use_tool(second, "Arrow left", "C5")
+  expect titles(first) == ["Copy of Nose to nose", "Copy of Crossroads"]
+  expect titles(second) == titles(first)
+  first.click("Open Copy of Crossroads")
+  second.click("Open Copy of Nose to nose")
+  expect label_of(first, "C5") == "C5: arrow left" and label_of(second, "F2") == "F2: passing place"
+}
+
+test "a puzzle that's deleted while another tab plays it stays deleted" {
+  first = open_puzzles(numbered(1))
+  use_tool(first, "Passing place", "F2")
+  first.click("Play")
+  second = open_tab("/")
+  for button in ["All puzzles", "Delete Jam 1", "Delete"] { second.click(button) }
+  copy_level(second, 1)
+  first.press("r")
+  wait(1m)
+  expect first.is_visible("My puzzles: 1 of 12")
+  expect label_of(second, "F2") == "F2: crates" and puzzle_stars(second) == 0
+}
+
+test "New player warns that it clears the puzzles, and does" {
+  tab = open_puzzles(numbered(2))
+  for button in ["How to play", "New player…"] { tab.click(button) }
+  expect tab.has_text(css("dialog.confirm"), "all your puzzles")
+  tab.click("Start over")
+  expect tab.is_visible("Level 1: Nose to nose") and titles(tab).is_empty()
+}
+
+test "floors and stars that were saved before there were puzzles are kept" {
+  tab = open_tab("/")
+  saved = `{"open_level":"dead_end","stars":{"dead_end":2},"sketches":{"dead_end":"#####T#####\n####x.x####\n####o.x####\n1.........2\n3.#JGSP##.#\nB.........R\n#######D###"}}`
+  tab.store(:local, "robot-traffic-jam", saved)
+  tab.reload()
+  expect label_of(tab, "E3") == "E3: passing place"
+  copy_level(tab, 4)
+  choose_level(tab, 4)
+  expect label_of(tab, "E3") == "E3: passing place" and stars_on_tab(tab, 4) == 2
+}
