@@ -4,9 +4,10 @@ import ./shift { Shift }
 
 pub type Stars = Int where 0 <= it <= 3
 
-// An attempt that isn't finished ended in a jam.
+// An attempt that isn't finished ended in a jam, unless it took too long.
 pub data Attempt {
   is_finished: Bool,
+  took_too_long: Bool,
   was_helped: Bool,
   is_surprise: Bool,
   steps: Int,
@@ -16,6 +17,7 @@ pub data Attempt {
 pub fn Attempt.of(level: Level, shift: Shift) -> Attempt {
   Attempt {
     is_finished: shift.is_finished(),
+    took_too_long: level.is_out_of_time(shift),
     was_helped: shift.was_helped,
     is_surprise: shift.orders() != level.orders,
     steps: shift.steps,
@@ -36,6 +38,7 @@ pub fn Attempt.stars(self, level: Level) -> Stars {
 }
 
 pub fn Attempt.summary(self) -> Text {
+  if @took_too_long { return "Took too long" }
   if not @is_finished { return "Jammed at step {@steps}" }
   "Done in {@steps} steps{if @was_helped { ", with help" } else { "" }}"
 }

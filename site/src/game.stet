@@ -50,7 +50,8 @@ pub live jams = rings.find(@shift.traffic)
 pub live changes = @level.changes_in(@shift.storeroom)
 pub live has_surprise_orders = @shift.orders() != @level.orders
 pub live offers_passing_place = @shift.storeroom.floor.has_room_for_passing_place()
-pub live can_step = not @shift.is_at_standstill()
+pub live is_out_of_time = @level.is_out_of_time(@shift)
+pub live can_step = not @is_out_of_time and not @shift.is_at_standstill()
 
 task keep_playing {
   run while @is_playing
@@ -95,7 +96,7 @@ fn step() {
   if should_stop(known) { pause() }
 
   is_first_jam = known.is_empty() and not @jams.is_empty() and not @shift.was_helped
-  if is_first_jam or @shift.is_finished() { record(Attempt.of(@level, @shift)) }
+  if is_first_jam or @shift.is_finished() or @is_out_of_time { record(Attempt.of(@level, @shift)) }
 }
 
 fn record(attempt: Attempt) {
@@ -123,7 +124,12 @@ pub fn replay() {
   @is_playing = true
 }
 
+// With two shelves or more, there are at least four sets of orders to choose from.
+pub live can_surprise = @level.stocked_toys().size > 1
+
 pub fn deal_surprise_orders() {
+  if not @can_surprise { return }
+
   var rng = random.new(u64(Random.below(1_000_000_000)))
   var orders = @shift.orders()
   while orders == @shift.orders() or orders == @level.orders {
@@ -176,7 +182,7 @@ fn refuse(reason: Notice) {
 
 pub fn build(square: Square, change: Change) {
   changed = @shift.storeroom.changed(square, change) catch reason {
-    return refuse(notice.for_refusal(@shift.storeroom.floor, square, reason))
+    return refuse(notice.for_refusal(@shift.storeroom.floor, square, change, reason))
   }
 
   rebuild(changed)
@@ -206,7 +212,7 @@ fn move_to(changed: Storeroom) -> Bool {
   save(changed)
 
   // The last result was for another floor, so it mustn't stay on show.
-  if @shift.is_finished() { rewind() }
+  if @shift.is_finished() or @is_out_of_time { rewind() }
   true
 }
 
@@ -228,6 +234,8 @@ fn robot_at(square: Square) -> Int? {
 }
 
 pub fn back_up(number: Int) {
+  if @is_out_of_time { return refuse(notice.out_of_time) }
+
   known = copy @jams
   if not @shift.back_up(number) { return refuse(notice.cannot_back_up(@shift, number)) }
 

@@ -2,6 +2,7 @@
 // though it may not jam.
 import random
 import ./floor { Tile, Toy }
+import ./shift { Shift }
 import ./sketch
 import ./storeroom { Storeroom }
 
@@ -29,10 +30,19 @@ pub fn Level.changes_in(self, storeroom: Storeroom) -> Int {
   @storeroom().floor.differences(storeroom.floor).size
 }
 
+// Whether the shift has come to its limit with robots that could still move.
+pub fn Level.is_out_of_time(self, shift: Shift) -> Bool {
+  @step_limit is some(limit) and shift.steps >= limit and not shift.is_at_standstill()
+}
+
+pub fn Level.stocked_toys(self) -> List<Toy> {
+  floor = @storeroom().floor
+  Toy.all.filter(toy => floor.find(:shelf(toy)) is not none)
+}
+
 // As many orders for each robot as usual, but from any of the level's shelves.
 pub fn Level.surprise_orders(self, edit rng: random.Rng) -> List<List<Toy>> {
-  floor = @storeroom().floor
-  stocked = Toy.all.filter(toy => floor.find(:shelf(toy)) is not none)
+  stocked = @stocked_toys()
   var orders = @orders
   for edit toys in orders {
     for edit toy in toys { toy = stocked[rng.below(stocked.size)] }

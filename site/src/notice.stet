@@ -3,7 +3,7 @@ import ./floor { Floor }
 import ./robot { name_of }
 import ./shift { Shift }
 import ./square { Square }
-import ./storeroom { CutOff, Refusal }
+import ./storeroom { Change, CutOff, Refusal }
 
 // The board shows `cut_off` by striping the stranded squares and circling the goal.
 pub data Notice { text: Text, cut_off: CutOff? = none }
@@ -14,8 +14,12 @@ pub const passing_place_in_use = Notice {
 
 pub const no_robot = Notice { text: "There's no robot there. Tap the robot that should back up." }
 
-pub fn for_refusal(floor: Floor, square: Square, refusal: Refusal) -> Notice {
+pub const out_of_time = Notice { text: "This shift has stopped. Press Rewind first." }
+
+pub fn for_refusal(floor: Floor, square: Square, change: Change, refusal: Refusal) -> Notice {
   text = match refusal {
+    :cuts_off(_) if change == :add_passing_place =>
+      "A robot couldn't get there. Tap some crates that are beside an aisle."
     :cuts_off(cut_off) => return Notice { text: explain_cut_off(floor, square, cut_off), cut_off }
     :not_an_aisle => "Arrows can only go on the aisles."
     :points_nowhere => "That arrow wouldn't lead anywhere. Pick one that points along the aisle."

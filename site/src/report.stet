@@ -24,7 +24,8 @@ pub view Report() {
     if @is_finished {
       <Result attempt={Attempt.of(game.level, game.shift)}/>
     } else {
-      if @is_jammed { <Jams/> } else { <Story/> }
+      if game.is_out_of_time { <TooLong/> }
+      if @is_jammed { <Jams/> } else if not game.is_out_of_time { <Story/> }
       if game.shift.was_helped { <ReplayButton class="primary"/> }
       if game.level.hint is some(hint) {
         <details key={game.level.id}><summary>"Need a hint?"</summary><p>{hint}</p></details>
@@ -40,6 +41,14 @@ view ReplayButton(...button) {
   <button on.click={game.replay()} ...>
     <Icon name={icons.rotate_ccw}/>"Replay the same orders"
   </button>
+}
+
+view TooLong() {
+  <h2>"That took too long!"</h2>
+  <p>
+    "The robots were still going at step {game.shift.steps.with_commas()}, so the shift has stopped."
+    if game.jams.is_empty() { " That's neither a jam nor a fix." }
+  </p>
 }
 
 view Story() {
@@ -68,7 +77,7 @@ view Story() {
       "There's no jam right now. Would the robots manage by themselves, from the very start?"
     } else if game.shift.steps > 0 {
       "A robot claims the square ahead with a flag before it moves. If that square is taken, it waits."
-    } else if game.changes > 0 {
+    } else if game.changes > 0 and game.level.jams_untouched {
       "Press Play to test your fix."
     } else {
       "The dotted lines show where each robot will go. Press Play, and watch what happens!"
@@ -79,10 +88,12 @@ view Story() {
 view Result(attempt: Attempt) {
   live earned = attempt.stars(game.level)
 
-  if not attempt.is_surprise { <StarRow earned={@earned}/> }
+  if game.level.jams_untouched and not attempt.is_surprise { <StarRow earned={@earned}/> }
   <h2>"Every box is delivered!"</h2>
   <p>
-    if attempt.was_helped {
+    if not game.level.jams_untouched and not attempt.is_surprise {
+      {game.level.story}
+    } else if attempt.was_helped {
       "You helped along the way. Can the robots get through a replay with no help?"
     } else if attempt.is_surprise {
       "Your floor works for these surprise orders too."
@@ -103,7 +114,9 @@ view Result(attempt: Attempt) {
     else => {}
   }
   <ReplayButton class.primary={attempt.was_helped}/>
-  if not attempt.was_helped {
+  if not game.can_surprise {
+    <p>"There's only one shelf, so there are no surprise orders to try."</p>
+  } else if not attempt.was_helped {
     <button on.click={game.deal_surprise_orders()}>
       <Icon name={icons.dices}/>"Try surprise orders"
     </button>
