@@ -47,8 +47,18 @@ svg text { text-anchor: middle; dominant-baseline: central; font-weight: 700; }
 :is(.toolbar, .controls) button { min-height: 2.6rem; }
 :where(.toolbar button, .controls > button:not(.primary)) { background: white; color: var(--ink); }
 :where(.toolbar button, .controls > button:not(.primary)):enabled:hover { background: #fff3c9; }
+.toolbar button[aria-pressed=true] { background: #ffd34e; box-shadow: inset 0 0 0 3px var(--ink); }
+
+/* A refusal takes the same room as the advice, so that the board doesn't move under a finger. */
+.advice { display: flex; align-items: center; min-height: 2rem; margin: -.3rem 0; padding: 0 .75rem; border-radius: 10px; font-size: .95rem; line-height: 1.25; }
+.refused { background: var(--jam); color: white; font-weight: 700; }
+
+@media (max-width: 42rem) {
+  .advice { min-height: 2.9rem; }
+}
 
 @media (max-width: 78rem) {
+  .advice { font-size: .9rem; }
   .level { grid-template-columns: minmax(0, 1fr) 19.5rem; gap: .75rem; padding-inline: .75rem; }
   :is(.toolbar, .controls) > button { gap: .3rem; padding-inline: .5rem; font-size: .9rem; }
 }

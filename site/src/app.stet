@@ -4,6 +4,7 @@ import widgets/tooltips
 import ./board { Board }
 import ./controls { Controls }
 import ./crew { Crew }
+import ./editor { Editor }
 import ./game
 import ./help { HelpButton, HelpDialog }
 import ./levels
@@ -29,7 +30,13 @@ view Page() {
     </header>
     <main>
       <tabs.Panel id="levels" class="level">
-        if game.is_on_list { <PuzzleList/> } else { <ControlRoom/> }
+        if game.is_on_list {
+          <PuzzleList/>
+        } else if game.is_editing and game.open_puzzle is some(puzzle) {
+          <Editor puzzle={puzzle}/>
+        } else {
+          <ControlRoom/>
+        }
       </tabs.Panel>
     </main>
     <HelpDialog/>

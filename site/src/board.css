@@ -6,7 +6,7 @@
 .claim path { fill: var(--robot); stroke: var(--ink); stroke-width: 4; stroke-linecap: round; stroke-linejoin: round; }
 
 .stranded { stroke: var(--jam); stroke-width: 9; stroke-opacity: .4; }
-.lost-goal { fill: none; stroke: #ff5a6c; stroke-width: 10; }
+.lost-goal, .stray-arrow { fill: none; stroke: #ff5a6c; stroke-width: 10; }
 .arrow-badge { fill: var(--paint); stroke: white; stroke-width: 3; stroke-linecap: round; stroke-linejoin: round; }
 
 .from-left { --from: -100px 0; }

@@ -1,5 +1,7 @@
 // The picture of the storeroom, with its robots, their routes and their claims.
 import ./confetti { Confetti }
+import ./drafting { Fault }
+import ./floor { Floor }
 import ./game
 import ./geometry { center_x, center_y, onto }
 import ./pad { Pad }
@@ -9,6 +11,7 @@ import ./scenery { Scenery }
 import ./storeroom { CutOff }
 import ./traffic { Spot }
 import ./waiting_arrows { JammedSquares, WaitingArrows }
+import ./workshop
 
 pub view Board() {
   live robots = game.shift.robots
@@ -23,6 +26,25 @@ pub view Board() {
       <WaitingArrows traffic={game.shift.traffic}/>
       if game.refusal?.cut_off is some(cut_off) { <CutOffSquares cut_off={cut_off}/> }
       if game.shift.is_finished() { <Confetti/> }
+    </svg>
+    <Pad/>
+  </div>
+}
+
+// A refusal's marks come before a fault's, since they explain what has just happened.
+pub view DraftBoard(floor: Floor, fault: Fault?) {
+  <div class="board">
+    <svg viewBox="-40 -40 1160 760" aria-hidden="true">
+      <Scenery floor={floor}/>
+      if workshop.refusal?.cut_off is some(cut_off) {
+        <CutOffSquares cut_off={cut_off}/>
+      } else if fault is some(:out_of_reach(cut_off)) {
+        <CutOffSquares cut_off={cut_off}/>
+      } else if fault is some(:stray_arrows(squares)) {
+        for square in squares key square.name() {
+          <circle class="stray-arrow" transform={onto(square)} r="56"/>
+        }
+      }
     </svg>
     <Pad/>
   </div>

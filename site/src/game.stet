@@ -33,6 +33,7 @@ pub var level = @saved_level else levels.all[0]
 live saved_storeroom = @open_puzzle?.storeroom(@level) else progress.storeroom(@level)
 
 pub var shift = Shift(@saved_storeroom, @level.orders)
+var wants_editor = false
 pub var is_playing = false
 pub var speed = Speed.medium
 pub var history = undo.History<Storeroom>.new()
@@ -46,6 +47,7 @@ pub var came_from: List<Square> = []
 var shifts_begun = 0
 
 pub live is_on_list = @place is not :level(_) and @open_puzzle is none
+pub live is_editing = @open_puzzle is not none and (@wants_editor or @saved_level is none)
 pub live jams = rings.find(@shift.traffic)
 pub live changes = @level.changes_in(@shift.storeroom)
 pub live has_surprise_orders = @shift.orders() != @level.orders
@@ -68,9 +70,13 @@ task keep_playing {
 // A floor is saved whole, so this tab has to take up another's changes before it makes its own.
 // A puzzle may also have been edited, renamed, fixed or deleted, here or there.
 task follow_saves {
-  restart on @saved_level, @saved_storeroom
+  restart on @place, @saved_level, @saved_storeroom
 
-  latest = copy @saved_level else return start_afresh()
+  latest = copy @saved_level else {
+    edit_puzzle()
+    return start_afresh()
+  }
+
   is_redesigned = latest.sketch != @level.sketch or latest.orders != @level.orders
   @level = latest
   if is_redesigned {
@@ -145,6 +151,14 @@ pub fn open(chosen: Place) {
   if chosen != @place { load(chosen) }
 }
 
+pub fn edit_puzzle() {
+  pause()
+  clear_refusal()
+  @wants_editor = true
+}
+
+pub fn play_puzzle() { @wants_editor = false }
+
 pub fn start_over() {
   progress.forget_all()
   my_puzzles.forget_all()
@@ -153,6 +167,7 @@ pub fn start_over() {
 
 fn load(chosen: Place) {
   @place = chosen
+  @wants_editor = false
   if @saved_level is some(opened) { @level = copy opened }
   start_afresh()
   progress.save_last_place(chosen)

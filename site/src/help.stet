@@ -4,6 +4,7 @@ import widgets/dialog
 import widgets/shortcuts { Command }
 import ./game
 import ./ring_diagram { RingDiagram }
+import ./workshop
 
 type Shortcut = play | step | replay | undo | help
 
@@ -21,7 +22,8 @@ var is_open = false
 pub fn press_shortcut(event: KeyEvent) {
   match @listener.press(event, @commands) else return {
     :help => open()
-    _ if game.is_on_list => {}
+    :undo if game.is_editing => workshop.undo_edit()
+    _ if game.is_editing or game.is_on_list => {}
     :play => game.play_or_pause()
     :step => game.step_once()
     :replay => game.replay()

@@ -1,4 +1,5 @@
 // The reason that's given when something a child tried can't be done.
+import ./drafting { BadArrow, Fault }
 import ./floor { Floor }
 import ./robot { name_of }
 import ./shift { Shift }
@@ -28,6 +29,31 @@ pub fn for_refusal(floor: Floor, square: Square, change: Change, refusal: Refusa
   }
 
   Notice { text }
+}
+
+pub fn for_bad_arrow(floor: Floor, square: Square, reason: BadArrow) -> Notice {
+  match reason {
+    :takes_way(cut_off) => Notice { text: explain_cut_off(floor, square, cut_off), cut_off }
+    :covers_goal => Notice { text: "An arrow can't go on a shelf or a home." }
+  }
+}
+
+// What to mend next in a draft.
+pub fn explain_fault(floor: Floor, fault: Fault) -> Text {
+  match fault {
+    :no_home(robot) => "{name_of(robot)} needs a home."
+    :no_shelf(toy) => "The {toy.name} is on order, so it needs a shelf."
+    :stray_arrows(squares) => "The arrow on {squares[0].name()} has to point at an aisle or a home."
+    :out_of_reach(cut_off) => {
+      goal = match floor.tile(cut_off.goal) {
+        :shelf(toy) => "The {toy.name} shelf"
+        :dock(robot) => "{name_of(robot)}'s home"
+        else => panic("a goal is a shelf or a dock")
+      }
+
+      "{goal} is out of reach from {cut_off.stranded[0].name()}. Make a way to it from every striped square."
+    }
+  }
 }
 
 fn explain_cut_off(floor: Floor, arrow: Square, cut_off: CutOff) -> Text {

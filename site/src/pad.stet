@@ -4,8 +4,11 @@ import ./game
 import ./sentences
 import ./square { Direction, Square }
 import ./tools
+import ./traffic { Traffic }
+import ./workshop
 
-// A drag that paints arrows. It's followed only for the pointer that began it.
+// A drag that paints arrows, or in the editor other tiles too.
+// It's followed only for the pointer that began it.
 data Stroke { pointer: Int, last: Square }
 
 var stroke: Stroke? = none
@@ -16,8 +19,15 @@ var has_dragged = false
 // The one square that the Tab key stops on.
 var cursor = Square { column: 5, row: 3 }
 
-live floor = game.shift.storeroom.floor
-live is_painting = tools.chosen is :build(:paint(_))
+live floor = workshop.draft?.floor() else game.shift.storeroom.floor
+live robots: Traffic? = if game.is_editing { none } else { game.shift.traffic }
+live is_filling = game.is_editing and workshop.chosen is :wall | :aisle | :crates
+
+live is_painting = if game.is_editing {
+  not workshop.chosen.is_goal()
+} else {
+  tools.chosen is :build(:paint(_))
+}
 
 pub view Pad() {
   <div
@@ -32,7 +42,7 @@ pub view Pad() {
         class="plain"
         id="square-{square.name()}"
         tabindex={if square == @cursor { 0 } else { -1 }}
-        aria-label={sentences.square_label(@floor, game.shift.traffic, square)}
+        aria-label={sentences.square_label(@floor, @robots, square)}
         on.focus={@cursor = square}
         on.pointerdown={begin_stroke(square, event)}
         on.pointermove={follow_stroke(square, event)}
@@ -46,7 +56,8 @@ pub view Pad() {
 
 fn tap(square: Square, event: PointerEvent) {
   is_from_keyboard = event.click_count == 0
-  if is_from_keyboard or not @has_dragged { tools.use_on(square) }
+  if @has_dragged and not is_from_keyboard { return }
+  if game.is_editing { workshop.place(square, workshop.chosen) } else { tools.use_on(square) }
 }
 
 fn begin_stroke(square: Square, event: PointerEvent) {
@@ -71,7 +82,17 @@ fn follow_stroke(origin: Square, event: PointerEvent) {
   down = (event.y / event.height).floor().to_int() else return
   target = Square.at(origin.column + across, origin.row + down) else return
   @stroke = Stroke { ..begun, last: target }
-  paint_line(begun.last, target)
+  if @is_filling { fill_line(begun.last, target) } else { paint_line(begun.last, target) }
+}
+
+fn fill_line(from: Square, to: Square) {
+  if from == to { return }
+
+  @has_dragged = true
+  line = from.straight_line_to(to)
+  for square in if line.is_empty() { [from, to] } else { line } {
+    workshop.place(square, workshop.chosen)
+  }
 }
 
 // Each square that the pointer leaves gets an arrow to the next. A wobble into a wall paints
@@ -83,12 +104,22 @@ fn paint_line(from: Square, to: Square) {
     if not @floor.tile(here).is_aisle() or not @floor.tile(next).is_aisle() { continue }
 
     @has_dragged = true
-    game.build(here, :paint(here.direction_to(next) else panic("a line has no gaps")))
-    if game.refusal is not none {
+    if not paint(here, here.direction_to(next) else panic("a line has no gaps")) {
       @stroke = none
       return
     }
   }
+}
+
+// Returns false if the arrow is refused.
+fn paint(square: Square, direction: Direction) -> Bool {
+  if game.is_editing {
+    workshop.place(square, :arrow(direction))
+    return workshop.refusal is none
+  }
+
+  game.build(square, :paint(direction))
+  game.refusal is none
 }
 
 fn move_cursor(event: KeyEvent) {

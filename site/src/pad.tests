@@ -1,6 +1,6 @@
 import test_tabs { BrowserTab, css, open_blank_tab }
 import ./helpers { at }
-import ./page_helpers { choose_level, dotted_lines, label_of, open_level, refusal }
+import ./page_helpers { choose_level, dotted_lines, label_of, open_level, refusal, start_from_wall }
 
 with test_tabs
 
@@ -82,4 +82,31 @@ test "the arrow keys move over the floor and stop at its edge, and Enter uses th
   tab.focus(css("#square-F2"))
   for key in ["up", "up", "left", "down", "enter"] { tab.press(key) }
   expect tab.is_focused("E2: passing place") and tab.count(css(".pad [tabindex='0']")) == 1
+}
+
+test "in the editor, a drag lays aisle, and then paints arrows along it" {
+  tab = start_from_wall()
+  drag_through(tab, ["B2", "E2", "E4", "F5"])
+  expect ["B2", "D2", "E3", "E4", "F5"].all(name => label_of(tab, name) == "{name}: aisle")
+  expect tab.count(css(".board .ground")) == 7
+  tab.click("Arrow up")
+  drag_through(tab, ["D2", "B2", "B1"])
+  expect label_of(tab, "C2") == "C2: arrow left" and arrow_count(tab) == 2
+
+  tab.click("Pip's home")
+  drag_through(tab, ["H2", "H4"])
+  expect label_of(tab, "H3") == "H3: wall"
+}
+
+test "a puzzle can be built by finger" {
+  tab = open_blank_tab()
+  tab.add_touch_screen()
+  tab.visit("/")
+  for target in [css(".my-puzzles"), "Start from solid wall", "Crates"] { tab.tap(target) }
+  (from, to) = (middle_of(tab, "D3"), middle_of(tab, "D5"))
+  tab.finger_down(css(".board"), from.0, from.1)
+  tab.finger_move(css(".board"), to.0, to.1)
+  tab.finger_up()
+  for target in ["Pip's home", css("#square-F5")] { tab.tap(target) }
+  expect tab.count(css(".board .crates")) == 3 and label_of(tab, "F5") == "F5: Pip's home"
 }

@@ -98,3 +98,29 @@ pub fn open_puzzles(puzzles: [Puzzle], browser: Str = "tab") -> BrowserTab {
 }
 
 pub fn puzzle_stars(tab: BrowserTab) -> Int { tab.count(css(".puzzle-bar .earned")) }
+
+pub fn to_mend(tab: BrowserTab) -> Text { tab.texts(css(".to-mend")).join("") }
+
+pub fn start_from_wall(browser: Str = "tab") -> BrowserTab {
+  tab = open_tab("/", browser: browser)
+  show_list(tab)
+  tab.click("Start from solid wall")
+  tab
+}
+
+pub fn place_all(tab: BrowserTab, tool: Str, squares: Str) {
+  tab.click(tool)
+  for square in squares.split(' ') { tab.click(css("#square-{square}")) }
+}
+
+// Builds the floor of the ticket's Corridor, and leaves it in the editor.
+pub fn build_corridor() -> BrowserTab {
+  tab = start_from_wall()
+  place_all(tab, "Aisle", "B3 C3 D3 E3 F3 G3 H3 I3 J3")
+  place_all(tab, "Pip's home", "A3")
+  place_all(tab, "Bolt's home", "K3")
+  place_all(tab, "The ball shelf", "B2")
+  place_all(tab, "The teddy shelf", "J2")
+  place_all(tab, "Crates", "F2 F4")
+  tab
+}

@@ -13,6 +13,7 @@ import ./stars { StarRow }
 fn start(title: Str, design: Design) {
   id = my_puzzles.add(Puzzle { title, design }) else return
   game.open(:puzzle(id))
+  game.edit_puzzle()
 }
 
 action delete(id: Int, name: Text) {
@@ -43,6 +44,9 @@ pub view PuzzleList() {
     if my_puzzles.is_full {
       <p>"Your list is full. Delete a puzzle to make room for another."</p>
     } else {
+      <button class="primary" on.click={start("My puzzle", Design.solid_wall())}>
+        <Icon name={icons.brick_wall}/>"Start from solid wall"
+      </button>
       for number, level in levels.all {
         <button on.click={start("Copy of {level.title}", Design.copy_of(level))}>
           <Icon name={icons.copy_plus}/>"Copy level {number + 1}"<small>{level.title}</small>

@@ -10,6 +10,7 @@ with test_tabs
 fn copy_level(tab: BrowserTab, number: Int) {
   show_list(tab)
   tab.click(css(".starts button", showing: "Copy level {number}"))
+  tab.click("Try it out")
 }
 
 fn numbered(count: Size) -> List<Puzzle> {

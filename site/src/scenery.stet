@@ -18,7 +18,7 @@ pub view Scenery(floor: Floor) {
   }
 }
 
-view TilePicture(tile: Tile) {
+pub view TilePicture(tile: Tile) {
   if tile.is_open() {
     <rect class="ground" x="-49" y="-49" width="98" height="98" rx="9"/>
   }

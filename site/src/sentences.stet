@@ -57,8 +57,8 @@ pub fn activity(traffic: Traffic, robot: Robot) -> Text {
   }
 }
 
-// What a screen reader says for a square of the board.
-pub fn square_label(floor: Floor, traffic: Traffic, square: Square) -> Text {
+// What a screen reader says for a square of the board. A draft has no traffic.
+pub fn square_label(floor: Floor, traffic: Traffic?, square: Square) -> Text {
   tile = match floor.tile(square) {
     :wall => "wall"
     :crates => "crates"
@@ -69,7 +69,10 @@ pub fn square_label(floor: Floor, traffic: Traffic, square: Square) -> Text {
     :dock(owner) => "{name_of(owner)}'s home"
   }
 
-  holder = traffic.holder(square) else return "{square.name()}: {tile}"
-  how = if traffic.spots[holder].square == square { "with" } else { "claimed by" }
-  "{square.name()}: {tile}, {how} {name_of(holder)}"
+  if traffic is some(robots) and robots.holder(square) is some(holder) {
+    how = if robots.spots[holder].square == square { "with" } else { "claimed by" }
+    return "{square.name()}: {tile}, {how} {name_of(holder)}"
+  }
+
+  "{square.name()}: {tile}"
 }
