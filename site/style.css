@@ -75,7 +75,7 @@ svg text { text-anchor: middle; dominant-baseline: central; font-weight: 700; }
 @media (max-width: 52rem) {
   .top { padding-inline: .5rem; column-gap: .5rem; }
   .top [role=tablist] { flex: 1 1 100%; min-width: 0; gap: .25rem; }
-  .top [role=tab] { flex: 1; width: auto; min-width: 0; }
+  .top [role=tab] { --star-size: min(.8rem, 3vw); flex: 1; width: auto; min-width: 0; }
 }
 
 .panel { display: grid; gap: .6rem; padding: 1rem; border-radius: 20px; background: white; box-shadow: 0 4px 0 #1b23481f; }

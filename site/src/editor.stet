@@ -4,6 +4,7 @@ import ./board { DraftBoard }
 import ./floor { Tile, Toy }
 import ./game
 import ./notice
+import ./order_form { OrderForm }
 import ./puzzle { Puzzle }
 import ./puzzle_bar { PuzzleBar }
 import ./robot { name_of }
@@ -38,6 +39,7 @@ pub view Editor(puzzle: Puzzle) {
         "Changing the floor, robots or orders clears this puzzle's changes, tries, stars and maker's fix."
       </p>
     }
+    <OrderForm puzzle={puzzle}/>
   </div>
 }
 

@@ -66,10 +66,10 @@ pub fn Puzzle.level(self, id: Str) -> Level? {
 }
 
 table story(jams: Bool, is_maker: Bool, has_fix: Bool) -> Str {
-  false | _ | _ => "This puzzle doesn't jam, so it earns no stars. Edit it, and get the robots in each other's way."
-  true | true | false => "Now fix your own jam. Your smallest fix that needs no help sets the number of changes for the third star."
-  true | true | true => "You've fixed your own jam. Look for a smaller fix, or challenge a friend to match this one."
-  true | false | _ => "Can you match the maker's fix?"
+  false | _     | _     => "This puzzle doesn't jam, so it earns no stars. Edit it, and get the robots in each other's way."
+  true  | true  | false => "Now fix your own jam. Your smallest fix that needs no help sets the number of changes for the third star."
+  true  | true  | true  => "You've fixed your own jam. Look for a smaller fix, or challenge a friend to match this one."
+  true  | false | _     => "Can you match the maker's fix?"
 }
 
 // A tab may still be playing a design that another has edited since.
@@ -80,6 +80,19 @@ pub fn Puzzle.is_played_as(self, level: Level) -> Bool {
 // The floor to play on, with the changes that have been made so far.
 pub fn Puzzle.storeroom(self, level: Level) -> Storeroom {
   level.restore(@work else "") else level.storeroom()
+}
+
+// A title that's too long is cut short.
+pub fn Puzzle.rename(edit self, typed: Str) {
+  claim identical(self, Puzzle { ..old self, title: @title })
+
+  var kept = ""
+  for character in typed.chars {
+    if kept.char_count() == max_title_size { break }
+    kept.push_char(character)
+  }
+
+  @title = kept
 }
 
 pub fn Puzzle.redesign(edit self, design: Design) {

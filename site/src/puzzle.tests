@@ -76,3 +76,10 @@ test "a shift on a design that has since been edited counts for nothing" {
   puzzle.record(played, shift)
   expect puzzle == Puzzle { title: "Corridor", design: edited }
 }
+
+test "a title is cut to 30 characters, however many bytes they take" {
+  letter = each("W", "é", "🤖")
+  var puzzle = fixed_corridor([])
+  puzzle.rename(letter.repeat(each(30, 31, 500)))
+  expect puzzle.title == letter.repeat(30)
+}

@@ -61,6 +61,10 @@ pub fn redesign(changed: Design) {
   if save(before, changed) and changed != before { @history.record(before) }
 }
 
+pub fn rename(typed: Str) {
+  if game.place is :puzzle(id) { my_puzzles.change(id, it => it.rename(typed)) }
+}
+
 pub fn undo_edit() {
   before = copy @draft else return
   var earlier = copy before
