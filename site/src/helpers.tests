@@ -1,3 +1,4 @@
+import ./challenge { Challenge }
 import ./design { Design }
 import ./floor { Floor, Toy }
 import ./rings
@@ -38,6 +39,13 @@ pub fn design_of(lines: [Str], orders: List<List<Toy>>) -> Design {
 // The puzzle that the ticket's cases are about.
 pub fn corridor() -> Design {
   design_of(["#", "#B###x###T#", "1.........2", "#####x"], [[:teddy], [:ball]])
+}
+
+// Corridor, with passing places on these squares as its maker's fix.
+pub fn corridor_challenge(places: [Str]) -> Challenge {
+  var floor = corridor().floor()
+  for place in places { floor.tiles[at(place)] = :passing_place }
+  Challenge { title: "Corridor", design: corridor(), fix: sketch.write(floor) }
 }
 
 pub fn names(squares: [Square]) -> Text { squares.map(square => square.name()).join(" ") }

@@ -1,8 +1,11 @@
 // A child's list of puzzles. Only this file can change it, and only one puzzle at a time.
 import json { Json }
+import ./challenge { Challenge, Flaw }
 import ./puzzle { Puzzle }
 
 pub const max_puzzles = 12
+
+pub type Refusal = flawed(Flaw) | full
 
 // No id is ever used twice, so a tab that was left on a deleted puzzle can't write to a new one.
 pub type Library { pub readonly puzzles: Map<Int, Puzzle> = Map(), next_id: Int = 1 }
@@ -29,6 +32,36 @@ pub fn Library.add(edit self, puzzle: Puzzle) -> Int? {
   @puzzles[id] = puzzle
   @next_id += 1
   id
+}
+
+// Returns the id of the puzzle to open, which is added unless the list has it already.
+pub fn Library.receive(edit self, challenge: Challenge) -> Int fails Refusal {
+  spec wanted = challenge.puzzle()
+  spec was_known = any _, puzzle in old @puzzles { is_same(puzzle, wanted) }
+  claim succeeds == (challenge.flaw() is none and (was_known or old @puzzles.size < 12))
+  claim if fails or was_known { identical(self, old self) }
+  claim if succeeds {
+    @puzzles.get(result) is some(opened)
+      and opened.design == challenge.design
+      and opened.par() == wanted.par()
+      and (was_known or opened == wanted)
+  }
+
+  // A link never overwrites anything.
+  claim every id, puzzle in old @puzzles { @puzzles.get(id) == puzzle }
+
+  if challenge.flaw() is some(flaw) { fail Refusal.flawed(flaw) }
+  received = challenge.puzzle()
+  for id, puzzle in @puzzles {
+    if is_same(puzzle, received) { return id }
+  }
+
+  @add(received) else fail Refusal.full
+}
+
+// Either may have been renamed. One with another number to match is another challenge.
+fn is_same(one: Puzzle, other: Puzzle) -> Bool {
+  one.design == other.design and one.par() == other.par()
 }
 
 // This does nothing if the puzzle has been deleted.

@@ -1,4 +1,5 @@
 import ./design { Design }
+import ./helpers { corridor, corridor_challenge }
 
 fn draft(title: Str) -> Puzzle { Puzzle { title, design: Design.solid_wall() } }
 
@@ -19,4 +20,24 @@ test "a deleted puzzle's id isn't used again, even for a new player" {
   expect library.add(draft("second")) == 2
   library.replace(1, draft("late"))
   expect library.puzzles.values() == [draft("second")]
+}
+
+test "a puzzle that's received again is opened with its work, even renamed or in a full list" {
+  var library = Library()
+  expect library.receive(corridor_challenge(["F2"])) == 1
+  library.replace(1, Puzzle { ..library.puzzles[1], title: "Mine", stars: 2 })
+  for _ in 0..11 { _ = library.add(draft("")) }
+  before = copy library
+  expect library.receive(corridor_challenge([each("F2", "F4")])) == 1 and library == before
+  expect library.receive(corridor_challenge(["F2", "F4"])) fails Refusal.full
+  expect library.receive(corridor_challenge([])) fails Refusal.flawed(:no_fix)
+  expect library == before
+}
+
+test "the same floor with another number to match, or with none yet, is another puzzle" {
+  var library = Library()
+  _ = library.add(Puzzle { title: "Corridor", design: corridor() })
+  expect library.receive(corridor_challenge(["F2", "F4"])) == 2
+  expect library.receive(corridor_challenge(["F2"])) == 3
+  expect library.puzzles.values().map(it => it.par() else 0) == [0, 2, 1]
 }

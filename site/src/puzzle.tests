@@ -10,7 +10,7 @@ fn shift_with(puzzle: Puzzle, places: [Str], orders: [List<Toy>]) -> Shift {
 }
 
 // Plays it from the start with these passing places, and returns the steps that it took.
-pub fn try_places(edit puzzle: Puzzle, places: [Str]) -> Int {
+fn try_places(edit puzzle: Puzzle, places: [Str]) -> Int {
   var shift = shift_with(puzzle, places, puzzle.design.orders)
   puzzle.keep_work(level_of(puzzle), shift.storeroom)
   play_out(edit shift)
@@ -18,7 +18,7 @@ pub fn try_places(edit puzzle: Puzzle, places: [Str]) -> Int {
   shift.steps
 }
 
-pub fn fixed_corridor(places: [Str]) -> Puzzle {
+fn fixed_corridor(places: [Str]) -> Puzzle {
   var puzzle = Puzzle { title: "Corridor", design: corridor() }
   _ = try_places(edit puzzle, places)
   puzzle
