@@ -15,6 +15,7 @@ import ./puzzle_bar { PuzzleBar }
 import ./puzzle_list { PuzzleList }
 import ./report { Report }
 import ./robot_picture { RobotPicture }
+import ./sharing { LinkRefusal }
 import ./stars { StarRow }
 import ./tools { Toolbar }
 
@@ -40,6 +41,7 @@ view Page() {
       </tabs.Panel>
     </main>
     <HelpDialog/>
+    <LinkRefusal/>
     <tooltips.Tooltips/>
   </div>
 }

@@ -1,7 +1,8 @@
 // The puzzles that the browser remembers. They're saved apart from the levels' floors and stars.
 // Each change is made to the newest save, so that it can't undo another tab's.
 import storage
-import ./library { Library }
+import ./challenge { Challenge }
+import ./library { Library, Refusal }
 import ./puzzle { Puzzle }
 
 live saved = storage.slot("robot-traffic-jam-puzzles", Library())
@@ -10,6 +11,10 @@ pub live all = @saved.value.puzzles
 pub live is_full = @saved.value.is_full()
 
 pub fn add(puzzle: Puzzle) -> Int? { @saved.change(it => it.add(puzzle)) }
+
+pub fn receive(challenge: Challenge) -> Int fails Refusal {
+  @saved.change(it => it.receive(challenge))
+}
 
 pub fn change(id: Int, make_change: pure fn(edit Puzzle)) {
   @saved.change(it => {

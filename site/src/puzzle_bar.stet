@@ -2,6 +2,7 @@
 import icons { Icon }
 import ./game
 import ./puzzle { Puzzle }
+import ./sharing { ShareButton }
 import ./stars { StarRow }
 
 pub view PuzzleBar(puzzle: Puzzle) {
@@ -12,6 +13,7 @@ pub view PuzzleBar(puzzle: Puzzle) {
       if not game.is_editing {
         <button on.click={game.edit_puzzle()}><Icon name={icons.pencil}/>"Edit"</button>
       }
+      <ShareButton puzzle={puzzle}/>
     </div>
   </section>
 }

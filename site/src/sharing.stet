@@ -1,0 +1,125 @@
+// Giving a puzzle's link to a friend, and opening a friend's.
+import browser
+import icons { Icon }
+import router
+import widgets/dialog
+import ./challenge { Challenge }
+import ./game
+import ./library { Refusal }
+import ./link
+import ./my_puzzles
+import ./notice
+import ./puzzle { Puzzle }
+
+// The puzzle comes after the #, so it's never sent to the site's host.
+const marker = "puzzle="
+
+// Why the last link didn't open.
+var refusal: Text? = none
+
+task open_link {
+  restart on router.fragment()
+
+  fragment = router.fragment()
+  if fragment.is_empty() { return }
+
+  receive(fragment)
+
+  // Otherwise a reload would bring back a puzzle that has since been edited or deleted.
+  router.replace("/")
+}
+
+fn receive(fragment: Str) {
+  challenge = link.read(fragment.strip_prefix(marker) else "") else return refuse(
+    "It's damaged, or part of it is missing. Ask your friend for the whole link."
+  )
+
+  id = my_puzzles.receive(challenge) catch reason { return refuse(explain_refusal(reason)) }
+  @refusal = none
+  game.open(:puzzle(id))
+  game.play_puzzle()
+}
+
+fn refuse(reason: Str) {
+  game.pause()
+  @refusal = reason
+}
+
+table explain_refusal(reason: Refusal) -> Str {
+  :flawed(:unplayable) => "Its puzzle isn't finished, so it can't be played."
+  :flawed(:no_jam)     => "Its puzzle doesn't jam, so there's nothing to fix."
+  :flawed(:no_fix)     => "Its puzzle doesn't come with a fix that works."
+  :full                => "You have twelve puzzles already. Delete one first, and then open the link again."
+}
+
+pub view LinkRefusal() {
+  reason = @refusal else return
+
+  <dialog.AlertDialog class="sharing" aria-label="That link didn't open" on.close={@refusal = none}>
+    <h2>"That link didn't open"</h2>
+    <p>{reason}</p>
+    <footer><button class="primary" on.click={@refusal = none}>"OK"</button></footer>
+  </dialog.AlertDialog>
+}
+
+pub view ShareButton(puzzle: Puzzle, ...button) {
+  var is_open = false
+
+  fn open() {
+    game.pause()
+    @is_open = true
+  }
+
+  <button on.click={open()} ...><Icon name={icons.share_2}/>"Share"</button>
+  if @is_open {
+    <ShareDialog challenge={Challenge.of(puzzle)} on.close={@is_open = false}/>
+  }
+}
+
+// A link is only given for what would pass the check that the friend's page makes.
+view ShareDialog(challenge: Challenge, on.close) {
+  <dialog.Dialog class="sharing" aria-label="Share this puzzle" on.close={on.close()}>
+    <h2>"Share this puzzle"</h2>
+    match challenge.flaw() {
+      none => <Link code={link.write(challenge)}/>
+      some(:unplayable) => <p>
+        "It has to be finished first. "
+        if challenge.design.fault() is some(fault) {
+          {notice.explain_fault(challenge.design.floor(), fault)}
+        }
+      </p>
+      some(:no_jam) => <p>
+        "It doesn't jam, so your friend would have nothing to fix. Edit it until it does."
+      </p>
+      some(:no_fix) => <p>
+        "It needs a fix first. Change the floor as you play, until the robots get from start to finish with no help."
+      </p>
+    }
+    <footer><button on.click={on.close()}>"Close"</button></footer>
+  </dialog.Dialog>
+}
+
+view Link(code: Str) {
+  var status = ""
+  live address = "{window.origin}/#{marker}{code}"
+
+  action copy_link() {
+    skip if running
+
+    was_copied = await Clipboard.write(@address)
+    @status = if was_copied {
+      "Copied!"
+    } else {
+      "This browser wouldn't copy it. Select the link, and copy it yourself."
+    }
+  }
+
+  <p>"Send this link to a friend. Can they match your fix?"</p>
+  <textarea aria-label="Link" readonly value={@address}></textarea>
+  <div class="row">
+    <button class="primary" autofocus on.click={copy_link()}>
+      <Icon name={icons.link}/>"Copy link"
+    </button>
+    <span role="status">{@status}</span>
+  </div>
+}

@@ -1,0 +1,171 @@
+import test_tabs { BrowserTab, css, open_tab }
+import ./helpers { at, corridor, corridor_challenge }
+import ./page_helpers {
+  build_corridor, counters, label_of, open_puzzles, play, puzzle_stars, puzzles_key, show_list,
+  start_from_wall, titles, tries, use_tool,
+}
+
+with test_tabs
+
+// What Share gives: the link from its path on, or else what's missing.
+fn share(tab: BrowserTab) -> Text {
+  tab.click("Share")
+  given = if tab.is_visible("Copy link") {
+    tab.click("Copy link")
+    whole = tab.value("Link")
+    expect tab.copied() == whole and whole.starts_with("http") and tab.is_visible("Copied!")
+    "/#{whole.cut_text("/#").1 else ""}"
+  } else {
+    tab.texts(css(".sharing p")).join("")
+  }
+
+  tab.click("Close")
+  given
+}
+
+// This is written out, so that a link that a child has kept goes on working.
+const corridor_link = "/#puzzle=9qDvQ3sidGl0bGUiOiJDb3JyaWRvciIsImRlc2lnbiI6eyJza2V0Y2giOiIjIyMjIyMjIyMjI1xuI0IjIyN4IyMjVCNcbjEuLi4uLi4uLi4yXG4jIyMjI3gjIyMjI1xuIyMjIyMjIyMjIyNcbiMjIyMjIyMjIyMjXG4jIyMjIyMjIyMjIyIsIm9yZGVycyI6W1sidGVkZHkiXSxbImJhbGwiXV19LCJmaXgiOiIjIyMjIyMjIyMjI1xuI0IjIyNvIyMjVCNcbjEuLi4uLi4uLi4yXG4jIyMjI3gjIyMjI1xuIyMjIyMjIyMjIyNcbiMjIyMjIyMjIyMjXG4jIyMjIyMjIyMjIyJ9"
+
+fn link_to(challenge: Challenge) -> Text { "/#puzzle={link.write(challenge)}" }
+
+fn refusal_shown(tab: BrowserTab) -> Text { tab.texts(css(".sharing p")).join("") }
+
+fn all_saved(tab: BrowserTab) -> List<(Text, Text?)> {
+  tab.stored_keys(:local).map(key => (key, tab.stored(:local, key)))
+}
+
+fn built_and_named() -> BrowserTab {
+  tab = build_corridor()
+  tab.type("Title", "Corridor")
+  for button in ["Try it out", "Fast"] { tab.click(button) }
+  tab
+}
+
+test "a puzzle can be shared once its maker has fixed it with no help" {
+  tab = built_and_named()
+  play(tab)
+  expect tries(tab) == "Jammed at step 6; 0 changes"
+  expect tab.texts(css(".members span"))
+    == ["Pip is waiting for Bolt to leave G3.", "Bolt is waiting for Pip to leave F3."]
+  expect share(tab).starts_with("It needs a fix")
+
+  use_tool(tab, "Passing place", "F2")
+  play(tab)
+  expect puzzle_stars(tab) == 1 and share(tab).starts_with("It needs a fix")
+  play(tab, button: "Replay")
+  expect tries(tab).ends_with("; Done in 27 steps; 1 change") and puzzle_stars(tab) == 3
+  expect share(tab) == corridor_link
+}
+
+test "a smaller fix lowers the target, renaming keeps it, and another order clears it" {
+  set_time_limit(120s)
+  tab = built_and_named()
+  for square in ["F2", "F4"] { use_tool(tab, "Passing place", square) }
+  play(tab)
+  tab.click("Rewind")
+  expect tries(tab) == "Done in 27 steps; 2 changes"
+  expect tab.has_text(css(".target"), "Fix it with 2 changes.")
+  use_tool(tab, "Rub out", "F4")
+  play(tab)
+  tab.click("Rewind")
+  expect tab.has_text(css(".target"), "Fix it with 1 change.")
+
+  tab.click("Edit")
+  tab.type("Title", "Squeeze")
+  expect share(tab) == link_to(Challenge { ..corridor_challenge(["F2"]), title: "Squeeze" })
+  tab.type("Pip's order 2", "teddy")
+  tab.click("Try it out")
+  expect label_of(tab, "F2") == "F2: crates" and tries(tab) == "" and puzzle_stars(tab) == 0
+  expect share(tab).starts_with("It needs a fix")
+  use_tool(tab, "Passing place", "F2")
+  play(tab)
+  expect tries(tab) == "Done in 45 steps; 1 change" and share(tab).starts_with("/#puzzle=")
+}
+
+test "a friend gets the puzzle unfixed, and keeps their work when they open the link again" {
+  tab = open_tab(corridor_link)
+  expect tab.texts(css(".puzzle-bar h2")) == ["Corridor"] and tab.is_visible("A friend's puzzle")
+  expect label_of(tab, "F2") == "F2: crates" and puzzle_stars(tab) == 0
+  expect tab.texts(css(".target")) == ["Fix it with 1 change. You've made 0."]
+  tab.click(css(".report summary"))
+  expect tab.is_visible("The maker's fix changes F2.")
+  play(tab)
+  use_tool(tab, "Passing place", "F4")
+  play(tab, button: "Replay")
+  expect tries(tab) == "Jammed at step 6; 0 changes; Done in 27 steps; 1 change"
+  expect share(tab) == corridor_link
+
+  show_list(tab)
+  again = if each(true, false) { open_tab("/") } else { tab }
+  again.visit(corridor_link)
+  expect label_of(again, "F4") == "F4: passing place" and puzzle_stars(again) == 3
+  expect titles(again) == ["Corridor"]
+}
+
+test "a friend who edits a puzzle becomes its maker, and the link then adds the first one afresh" {
+  tab = open_tab(corridor_link)
+  tab.click("Edit")
+  use_tool(tab, "Wall", "F2")
+  tab.reload()
+  expect tab.is_visible("Your puzzle") and share(tab).starts_with("It needs a fix")
+  use_tool(tab, "Passing place", "F4")
+  play(tab)
+  expect share(tab).starts_with("/#puzzle=") and titles(tab).size == 1
+
+  tab.visit(corridor_link)
+  expect label_of(tab, "F2") == "F2: crates" and label_of(tab, "F4") == "F4: crates"
+  show_list(tab)
+  tab.click(css(".puzzles li:first-child .open"))
+  expect label_of(tab, "F2") == "F2: wall" and label_of(tab, "F4") == "F4: passing place"
+}
+
+test "Share says what a draft is missing, and that a puzzle doesn't jam" {
+  expect share(start_from_wall(browser: "other"))
+    == "It has to be finished first. Pip needs a home."
+
+  tab = open_puzzles([corridor_challenge(["F2"]).puzzle()])
+  tab.click("Edit")
+  tab.type("Pip's order 1", "ball")
+  tab.type("Bolt's order 1", "teddy")
+  tab.click("Try it out")
+  play(tab)
+  expect tries(tab) == "Done in 5 steps; 0 changes" and puzzle_stars(tab) == 0
+  expect share(tab).starts_with("It doesn't jam")
+}
+
+test "a bad link is refused with its reason, and changes nothing" {
+  fair = corridor_challenge(["F2"])
+  easy = corridor().with_order(0, 0, :ball).with_order(1, 0, :teddy)
+  (address, reason) = each(
+    ("{corridor_link[..corridor_link.size - 5]}", "It's damaged"),
+    ("/#puz", "It's damaged"),
+    ("/#puzzle=%E0%A4%A", "It's damaged"),
+    (link_to(Challenge { ..fair, design: corridor().with_robots(3) }), "Its puzzle isn't finished"),
+    (link_to(Challenge { ..fair, design: easy }), "Its puzzle doesn't jam"),
+    (link_to(corridor_challenge([])), "Its puzzle doesn't come with a fix"),
+  )
+  first = open_puzzles([Puzzle { title: "Mine", design: corridor() }])
+  use_tool(first, "Passing place", "F4")
+  before = all_saved(first)
+  tab = open_tab(address)
+  expect refusal_shown(tab).starts_with(reason)
+  tab.click("OK")
+  expect all_saved(tab) == before and label_of(tab, "F4") == "F4: passing place"
+}
+
+test "a link is refused while the list is full, and opens once there's room" {
+  tab = open_puzzles(List.filled_by(12, n => Puzzle { title: "Jam {n + 1}", design: corridor() }))
+  before = all_saved(tab)
+  tab.visit(corridor_link)
+  expect refusal_shown(tab).contains("Delete one first") and all_saved(tab) == before
+  for button in ["OK", "All puzzles", "Delete Jam 1", "Delete"] { tab.click(button) }
+  tab.visit(corridor_link)
+  expect titles(tab)[10..] == ["Jam 12", "Corridor"]
+}
+
+test "links that are opened in several tabs each add their puzzle once" {
+  other = link_to(Challenge { ..corridor_challenge(["F2", "F4"]), title: "Easier" })
+  tabs = [open_tab(corridor_link), open_tab(other), open_tab(corridor_link)]
+  expect tabs.map(tab => tab.texts(css(".puzzle-bar h2"))[0]) == ["Corridor", "Easier", "Corridor"]
+  expect titles(tabs[0]) == ["Corridor", "Easier"]
+}
