@@ -74,7 +74,9 @@ view LevelTabs() {
         <StarRow earned={progress.stars(levels.all[number])}/>
       } else {
         // This tab stays selected while a puzzle is open, so a click on it then selects nothing.
-        <span class="my-puzzles" on.click={game.open(:puzzle_list)}>"My puzzles"</span>
+        <span class="my-puzzles" role="presentation" on.click={game.open(:puzzle_list)}>
+          "My puzzles"
+        </span>
       }
     }
   </tabs.Tabs>

@@ -9,7 +9,7 @@ import ./shift { Shift }
 import ./sketch
 import ./square { Square }
 import ./storeroom { Storeroom }
-import ./trial { finishes_within, jams_within }
+import ./trial { finishes_within, is_start, jams_within }
 
 // It has no number of changes, since that's counted from the fix.
 pub data Challenge { title: Title, design: Design, fix: Text? }
@@ -35,9 +35,9 @@ pub fn Challenge.puzzle(self) -> Puzzle {
 pub fn Challenge.flaw(self) -> Flaw? {
   // Untouched, it's playable and really jams.
   claim if result is none {
-    is_playable(@design.floor(), @design.orders)
-      and Storeroom.of(@design.floor()) returns untouched
-      and jams_within(Shift(untouched, @design.orders), 1000)
+    is_playable(@design.floor(), @design.orders) and any start: Shift {
+      is_start(start, @design.floor(), @design.orders) and jams_within(start, 1000)
+    }
   }
 
   // Its fix has only what the tools can make, and gets every box delivered with no help.
@@ -45,8 +45,9 @@ pub fn Challenge.flaw(self) -> Flaw? {
     @fix is some(text)
       and sketch.read(text) is some(fixed)
       and is_made_with_tools(@design.floor(), fixed)
-      and Storeroom.of(fixed) returns mended
-      and finishes_within(Shift(mended, @design.orders), 1000)
+      and any start: Shift {
+        is_start(start, fixed, @design.orders) and finishes_within(start, 1000)
+      }
   }
 
   floor = @design.floor()

@@ -47,7 +47,14 @@ pub fn place(floor: Floor, square: Square, tile: Tile) -> Floor fails BadArrow {
 
   var placed = floor
   if tile.is_goal() {
-    for other in floor.squares_with(tile) { placed.tiles[other] = :wall }
+    earlier = floor.squares_with(tile)
+    for done, left in earlier {
+      invariant every other: Square {
+        placed.tile(other) == if earlier[..done].has(other) { :wall } else { floor.tile(other) }
+      }
+
+      placed.tiles[left] = :wall
+    }
   }
 
   placed.with_tile(square, tile)
@@ -77,7 +84,12 @@ fn find_lost_way(before: Floor, after: Floor) -> CutOff? {
     keeps_every_way(before, after)
   }
 
-  for goal in storeroom.goals_of(before) {
+  goals = storeroom.goals_of(before)
+  for tried, goal in goals {
+    invariant every earlier in 0..tried {
+      every from: Square { not loses_way(before, after, from, goals[earlier]) }
+    }
+
     kept = routes.distances_to(after, goal)
     stranded = routes.distances_to(before, goal).keys().filter(from => not kept.has(from))
     if not stranded.is_empty() { return CutOff { goal, stranded } }

@@ -53,10 +53,19 @@ pub fn Floor.find(self, wanted: Tile) -> Square? {
 }
 
 pub fn Floor.squares_with(self, tile: Tile) -> List<Square> {
+  claim every square: Square {
+    if tile != :wall { result.has(square) == (@tile(square) == tile) }
+  }
+
   @tiles.keys().filter(square => @tile(square) == tile)
 }
 
 pub fn Floor.differences(self, other: Floor) -> List<Square> {
+  claim result.all_distinct(square => square)
+  claim every square: Square {
+    result.has(square) == (@tiles.has(square) and other.tile(square) != @tile(square))
+  }
+
   @tiles.keys().filter(square => other.tile(square) != @tile(square))
 }
 

@@ -9,7 +9,9 @@ pub view PuzzleBar(puzzle: Puzzle) {
   <section class="panel puzzle-bar">
     <header><h2>{puzzle.name()}</h2><StarRow earned={puzzle.stars}/></header>
     <div class="actions">
-      <button on.click={game.open(:puzzle_list)}><Icon name={icons.arrow_left}/>"All puzzles"</button>
+      <button on.click={game.open(:puzzle_list)}>
+        <Icon name={icons.arrow_left}/>"All puzzles"
+      </button>
       if not game.is_editing {
         <button on.click={game.edit_puzzle()}><Icon name={icons.pencil}/>"Edit"</button>
       }

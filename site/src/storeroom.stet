@@ -147,7 +147,9 @@ pub fn find_cut_off(floor: Floor) -> CutOff? {
 
 // A shelf makes a clearer reason than a dock does, so the shelves come first.
 pub fn goals_of(floor: Floor) -> List<Square> {
-  claim every square: Square { result.has(square) == (floor.tile(square) is :shelf(_) | :dock(_)) }
+  claim every square: Square {
+    result.has(square) == (floor.tile(square) is :shelf(_) | :dock(_))
+  }
 
   squares = floor.tiles.keys()
   shelves = squares.filter(square => floor.tile(square) is :shelf(_))

@@ -1,4 +1,5 @@
 // Plays a puzzle's shift out of sight and with no help, to see how it ends.
+import ./floor { Floor, Toy }
 import ./rings { Ring, is_ring }
 import ./shift { Shift }
 
@@ -17,20 +18,28 @@ pub fn run(start: Shift, limit: Size = step_limit) -> Ending {
 
     if shift.is_finished() { return :finished }
     if not rings.find(shift.traffic).is_empty() { return :jammed }
-    shift.step()
+    shift = stepped(shift)
   }
 
   :too_long
+}
+
+fn stepped(take shift: Shift) -> Shift {
+  var next = shift
+  next.step()
+  next
 }
 
 // The shift as it is after that many presses of One step.
 spec fn after(start: Shift, steps: Int) -> Shift {
   decreases max(steps, 0)
 
-  if steps <= 0 { return start }
-  var shift = after(start, steps - 1)
-  shift.step()
-  shift
+  if steps <= 0 { start } else { stepped(after(start, steps - 1)) }
+}
+
+// There's at most one such shift, as `shift.start_alike` shows.
+pub spec fn is_start(start: Shift, floor: Floor, orders: [List<Toy>]) -> Bool {
+  start.steps == 0 and identical(start.storeroom.floor, floor) and start.orders() == orders
 }
 
 pub spec fn finishes_within(start: Shift, limit: Int) -> Bool {
