@@ -17,7 +17,7 @@ pub view Controls() {
     <button disabled={game.shift.steps == 0} on.click={game.rewind()}>
       <Icon name={icons.skip_back}/>"Rewind"
     </button>
-    <button disabled={game.shift.steps == 0} on.click={game.replay()}>
+    <button on.click={game.replay()}>
       <Icon name={icons.rotate_ccw}/>"Replay"
     </button>
     <div class="segmented" role="group" aria-label="Speed">

@@ -111,7 +111,6 @@ test "editing a copy of a level leaves the level as it was" {
 
   choose_level(tab, 1)
   expect label_of(tab, "F2") == "F2: passing place" and stars_on_tab(tab, 1) == 3
-  tab.click("One step")
   play(tab, button: "Replay")
   expect tries(tab) == "Done in 43 steps; 1 change"
 }

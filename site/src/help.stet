@@ -93,4 +93,6 @@ view Rules() {
     <li>"Fix the floor, so that the robots get from start to finish with no help."</li>
     <li>"Do that with no more changes than the level asks for."</li>
   </ol>
+  <h3>"Your own puzzles"</h3>
+  <p>"Build a jam in My puzzles, and fix it yourself. Then Share gives you a link for a friend."</p>
 }

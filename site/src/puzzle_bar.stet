@@ -8,6 +8,9 @@ import ./stars { StarRow }
 pub view PuzzleBar(puzzle: Puzzle) {
   <section class="panel puzzle-bar">
     <header><h2>{puzzle.name()}</h2><StarRow earned={puzzle.stars}/></header>
+    if puzzle.par() is some(par) {
+      <p class="par">"The third star asks for {par.with_noun("change", "changes")}."</p>
+    }
     <div class="actions">
       <button on.click={game.open(:puzzle_list)}>
         <Icon name={icons.arrow_left}/>"All puzzles"

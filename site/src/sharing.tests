@@ -62,13 +62,11 @@ test "a smaller fix lowers the target, renaming keeps it, and another order clea
   tab = built_and_named()
   for square in ["F2", "F4"] { use_tool(tab, "Passing place", square) }
   play(tab)
-  tab.click("Rewind")
   expect tries(tab) == "Done in 27 steps; 2 changes"
-  expect tab.has_text(css(".target"), "Fix it with 2 changes.")
+  expect tab.is_visible("The third star asks for 2 changes.")
   use_tool(tab, "Rub out", "F4")
-  play(tab)
-  tab.click("Rewind")
-  expect tab.has_text(css(".target"), "Fix it with 1 change.")
+  play(tab, button: "Replay")
+  expect tab.is_visible("The third star asks for 1 change.")
 
   tab.click("Edit")
   tab.type("Title", "Squeeze")
