@@ -1,5 +1,10 @@
 import test_tabs { css, wait }
-import ./page_helpers { choose_level, counters, drawn_on, open_level, play, robot_squares }
+import ./design { Design }
+import ./helpers { corridor_challenge }
+import ./page_helpers {
+  choose_level, counters, drawn_on, open_level, open_puzzles, play, robot_squares,
+}
+import ./puzzle { Puzzle }
 
 with test_tabs
 
@@ -79,4 +84,27 @@ test "pressing things at random never breaks the page" {
   tab = open_level(each(1, 6, 7))
   play(tab)
   tab.run_random_steps(60)
+}
+
+test "every screen of the largest puzzle fits a phone and a laptop" {
+  set_time_limit(120s)
+  (width, height) = each((360, 740), (1024, 768))
+  design = Design {
+    ..Design.copy_of(levels.all[5]),
+    orders: List.filled(8, [:duck, :ball, :rocket]),
+  }
+
+  tab = open_puzzles([Puzzle { title: "W".repeat(30), design }])
+  tab.resize(width, height)
+  for button in ["One step", "Edit", "All puzzles"] {
+    tab.click(button)
+    expect not tab.overflows_horizontally(css("html"))
+  }
+}
+
+test "pressing things at random never breaks a puzzle's screens" {
+  set_time_limit(120s)
+  tab = open_puzzles([corridor_challenge(["F2"]).puzzle()])
+  tab.click(each("Edit", "Share", "All puzzles"))
+  tab.run_random_steps(30)
 }

@@ -1,12 +1,14 @@
 // Plays whole shifts as a child who tries everything would. The proofs would miss a panic, or a
 // shift that never stops.
 import random
+import ./design { Design }
+import ./floor { Tile, Toy }
 import ./helpers { play_out }
 import ./levels
 import ./random_floors { random_shift }
 import ./rings
 import ./shift { Shift }
-import ./square { Direction }
+import ./square { Direction, Square, columns, rows }
 import ./storeroom { Change, Storeroom }
 
 fn meddle(edit shift: Shift, edit rng: random.Rng) {
@@ -81,6 +83,40 @@ test "the same goes for made-up floors" {
   set_time_limit(120s)
   var rng = random.new(each(0..400))
   var shift = random_shift(edit rng)
+  meddle_and_play_out(edit shift, edit rng)
+}
+
+// It wanders away from a level, through edits that leave it playable.
+fn random_design(edit rng: random.Rng) -> Design {
+  var design = Design.copy_of(levels.all[rng.below(levels.all.size)])
+  for _ in 0..60 {
+    square = Square { column: rng.below(columns), row: rng.below(rows) }
+    (robot, toy) = (rng.below(design.orders.size), Toy.all[rng.below(8)])
+    tiles: List<Tile> = [
+      :wall,
+      :aisle,
+      :crates,
+      :arrow(Direction.all[rng.below(4)]),
+      :shelf(toy),
+      :dock(rng.below(8)),
+    ]
+    edited = match rng.below(8) {
+      0 => design.with_robots(2 + rng.below(7))
+      1 | 2 => design.with_order(robot, min(design.orders[robot].size, rng.below(3)), toy)
+      else => design.with_tile(square, tiles[rng.below(tiles.size)]) catch _ { continue }
+    }
+
+    if edited.fault() is none { design = edited }
+  }
+
+  design
+}
+
+test "the same goes for puzzles that the editor can make" {
+  set_time_limit(120s)
+  var rng = random.new(each(0..60))
+  design = random_design(edit rng)
+  var shift = Shift(Storeroom.of(design.floor()), design.orders)
   meddle_and_play_out(edit shift, edit rng)
 }
 

@@ -114,7 +114,7 @@ view Link(code: Str) {
     }
   }
 
-  <p>"Send this link to a friend. Can they match your fix?"</p>
+  <p>"Send this link to a friend. Can they fix it too?"</p>
   <textarea aria-label="Link" readonly value={@address}></textarea>
   <div class="row">
     <button class="primary" autofocus on.click={copy_link()}>

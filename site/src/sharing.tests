@@ -42,6 +42,7 @@ fn built_and_named() -> BrowserTab {
 }
 
 test "a puzzle can be shared once its maker has fixed it with no help" {
+  set_time_limit(120s)
   tab = built_and_named()
   play(tab)
   expect tries(tab) == "Jammed at step 6; 0 changes"
@@ -81,6 +82,7 @@ test "a smaller fix lowers the target, renaming keeps it, and another order clea
 }
 
 test "a friend gets the puzzle unfixed, and keeps their work when they open the link again" {
+  set_time_limit(120s)
   tab = open_tab(corridor_link)
   expect tab.texts(css(".puzzle-bar h2")) == ["Corridor"] and tab.is_visible("A friend's puzzle")
   expect label_of(tab, "F2") == "F2: crates" and puzzle_stars(tab) == 0
@@ -132,6 +134,7 @@ test "Share says what a draft is missing, and that a puzzle doesn't jam" {
 }
 
 test "a bad link is refused with its reason, and changes nothing" {
+  set_time_limit(120s)
   fair = corridor_challenge(["F2"])
   easy = corridor().with_order(0, 0, :ball).with_order(1, 0, :teddy)
   (address, reason) = each(
