@@ -89,30 +89,62 @@ These are proved for every floor and any number of robots. Each says where its p
 - **Boxes and stars have to be earned.** A box is only picked up beside the shelf of the toy that was
   ordered, and only counts when it's put down at that robot's home. A shift is finished exactly when
   all of them are. Backing up, or changing the floor after the first step, marks the rest of it as
-  helped. A try's stars are as "How to play" says above. Recording a try from its shift, and counting
-  its changes, is only tested. (shift.stet, conduct.stet, attempt.stet)
+  helped. A try's stars are as "How to play" says above, or none on a puzzle that doesn't jam.
+  Recording a try from its shift, and counting its changes, is only tested. (shift.stet, conduct.stet,
+  attempt.stet)
 - **The same floor and the same orders always start in the same way,** however the floor came to be
   like that. Until the first step, the robots have the squares and the routes that Replay would give
   them, and nothing counts as help. That changes made then are accepted, and that Play and Replay
   go on alike from there, is only tested. (shift.stet)
 
+A puzzle is played by the same code, so all of that holds for every puzzle that can be played. These
+are proved too.
+
+- **A draft's floor is playable exactly when "Building" says so,** and the fault that's found in any
+  other is true of it. A tile is refused only if it's an arrow that would cover a shelf or a home, or
+  take away a way to one, and every such arrow is. Placing a tile changes no other square, except the
+  one that a shelf or a home moves from. The sentences and marks, and turning a floor into text and
+  back, are only tested. (drafting.stet, design.stet)
+- **A link reads back as exactly what was written in it:** the title, floor, orders and fix. Putting it
+  in the address, and noticing damage by its checksum, is only tested. (link.stet)
+- **Whatever a link holds, a puzzle that it opens is playable, really jams and can be fixed.** The page
+  plays it out of sight before opening it. Untouched, it comes to a real ring within 1,000 steps. Its
+  fix differs only in passing places and in arrows that lead somewhere, keeps everything in reach, and
+  delivers every box within 1,000 steps with no help. The number to match is counted from that fix,
+  and a link has no other. That a good link is accepted, and that the tools can make its fix a square
+  at a time, is only tested. (challenge.stet, trial.stet)
+- **A link never overwrites anything.** It opens a puzzle with its own floor, orders and number, and a
+  new one has no changes or stars. If it's refused, or the list has that puzzle already, the list
+  stays just as it was. (library.stet)
+- **Adding, changing or deleting one puzzle changes no other,** and there are never more than twelve.
+  That the page picks the right one, and leaves the levels alone, is only tested. (library.stet)
+- **Playing a puzzle never changes its floor or orders,** loses no stars and never raises the number to
+  match. Only its maker sets the fix, with a shift that finished with no help on the puzzle's own
+  orders. Editing clears the changes, stars and fix, and renaming changes only the title. That a
+  smaller fix is taken up, and that editing clears the tries, is only tested. (puzzle.stet)
+
 These proofs are about calls that return. Finding a route is proved to end and never to panic, but
 for the rest that's only tested. That a floor has each robot's home, and the shelf for its order, is
-checked as the page runs.
+checked as the page runs. So are a puzzle's limits on its title, robots and orders, whenever one is
+made or read.
 
 ## What's only tested
 
 - Every shift comes to a stop, before its first ring or after it. That's tried on every set of passing
-  places and every single arrow that the levels allow, and in 1,240 games with random meddling, of
-  which 400 are on made-up floors with up to eight robots.
+  places and every single arrow that the levels allow, and in 1,300 games with random meddling, of
+  which 460 are on made-up floors and puzzles with up to eight robots.
+- A puzzle's shift stops at step 1,000. No puzzle is known that runs so long by itself, so the test
+  keeps backing a robot up.
 - The page shows each jam and all its members, and no others. It's compared with a plain model after
   every move of games that have rings of two, four and eight, up to three at once, and queues behind
-  them. In Chromium, no member is hidden, and none in a diagram is cut off or under another.
+  them. In Chromium, no member is hidden, and none in a diagram is cut off or under another. A ring
+  of six is checked on one puzzle.
 - A robot is only ever drawn between its last square and its present one, however fast the steps come.
 - Play stops at each new jam, whatever made it, and can't go on once nothing would change.
 - When robots give way, who goes first, when they have room to back up, and where they back up to.
 - That a passing place can be added, and that it or an arrow can be rubbed out.
-- Every level jams, and has a three-star fix that follows its hint, by Play and by Replay.
+- Every level jams, and has a three-star fix that follows its hint, by Play and by Replay. Level
+  4's works in either order, at whatever steps its two changes are made.
 - Whatever is done before the first step, Play and One step show the same dotted lines, squares, jams
   and stars as Replay, on a newly opened level, after Rewind or a finish, and with surprise orders.
 - Saving, in one tab or two, undo, and all else that the page shows and does, by mouse, finger and
@@ -154,16 +186,21 @@ For puzzles:
 - Undo in the editor is an edit too, so it doesn't bring back the stars or the maker's fix.
 - Choosing fewer robots leaves their homes on the floor, where they still have to be in reach.
 - A puzzle with only one shelf has no surprise orders, since there's nothing else to order.
-- A title's characters are Unicode code points.
+- A title's characters are Unicode code points. The field needs room for two to take an emoji.
+- The address is cleared once a link has been read, so that a reload doesn't open it again.
+- The puzzles are saved together, apart from the levels, and each change is made to the newest save.
+  A browser has no lock on that, so if two tabs save within a few milliseconds, one change may be
+  lost. A save that's been damaged by hand is set aside whole, and the list starts empty.
 
 ## The code
 
 It's all in site/src. Besides the files named above, robot, turns, giving_way, backing_up and level
 hold rules, and have no vars or views. Nothing in reach, conduct or standstill runs: they're only for
-the proofs. game.stet has the page's state, and progress.stet what's saved.
+the proofs. game.stet has the page's state, and workshop.stet the editor's. progress.stet saves the
+levels' floors and stars, and my_puzzles.stet the puzzles.
 To add a level, draw it in levels.stet, and add its rings and its fix to levels.tests.
 
 The page uses Stet's look, icons, tabs, dialog, tooltips, shortcuts and extra/undo. It leaves out
 toasts, since a refusal has to stay beside the squares that it explains for as long as a child needs
-to read it. It leaves out extra/data_table, since the robots and the tries are short lists with
-nothing to sort, filter or select.
+to read it. It leaves out extra/data_table, since the robots, the tries and the puzzles are short
+lists with nothing to sort, filter or select.
