@@ -39,7 +39,15 @@ fn Puzzle.fixed_squares(self) -> List<Square>? {
 }
 
 // The number of changes for the third star.
-pub fn Puzzle.par(self) -> Int? { (try @fixed_squares()).size }
+pub fn Puzzle.par(self) -> Int? {
+  claim if @fix is some(text) and sketch.read(text) is some(fixed) {
+    result == @design.floor().differences(fixed).size
+  } else {
+    result is none
+  }
+
+  (try @fixed_squares()).size
+}
 
 // The level that it plays as, or none while there's something to mend.
 pub fn Puzzle.level(self, id: Str) -> Level? {
