@@ -171,6 +171,7 @@ made or read.
 - A robot in a ring stays there, even beside an empty passing place, so that a jam never clears by
   itself. Any change to the floor, or any backing up, gives the robots a fresh turn.
 - Tries and Undo don't outlast a reload or a change of level.
+- Replay can be pressed before the first step, and then does what Play does.
 - Stars that were saved by earlier versions stay.
 - Where a floor has no crates or passing places, the page doesn't offer a passing place. If that was
   the tool in hand, the right arrow stands in for it.
