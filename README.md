@@ -27,6 +27,21 @@ The browser remembers each level's floor and stars. **How to play** lists the ke
 that clears those, and the puzzles, for a new player. If another tab changes the floor of the level
 that's open, this tab starts its shift afresh on that floor, and forgets what it could undo.
 
+## Stepping back
+
+**Step back**, or the B key, pauses and shows the step before, on a level or a puzzle. It isn't Undo:
+the floor, the orders, the tries and the stars stay as they are. Looking back isn't help.
+
+- **Going forward again** shows the same steps, with any help that was given in them, and ends in the
+  same way. No result is listed twice. A step at which the child helped is shown as they left it.
+- **Changing the floor or backing up** at an earlier step forgets the later ones, and the shift goes on
+  from there. A tool that's refused, or changes nothing, forgets nothing.
+- **It's refused, with a reason,** at step 0, and wherever it would break one of the rules below:
+  - At the step before, a robot was on a passing place that has since been rubbed out, or on its way
+    to it, or had a route that goes against an arrow that has since been painted.
+  - A try that had help goes back as far as step 1. From step 0, Play has to go as Replay does, with
+    no help, so it couldn't also show the same steps again. Rewind goes there, and starts a new try.
+
 ## Making and sharing puzzles
 
 **My puzzles** keeps up to twelve, finished or not. Each starts as solid wall or a copy of an
@@ -46,7 +61,8 @@ characters.
 - **Sharing.** Once a puzzle jams untouched and has a maker's fix, **Share** gives a link that holds
   all of it. Opening the link adds the puzzle, unfixed, or opens it with its work intact if it's in
   the list already. A link is refused, changing nothing, if the list is full, or if it's damaged or
-  doesn't hold a playable, jamming puzzle with a fix that works.
+  doesn't hold a playable, jamming puzzle with a fix that works. A child who decodes a link can read
+  the maker's fix, and that's fine.
 
 ## The rules that it keeps
 
@@ -171,12 +187,13 @@ made or read.
 - A robot in a ring stays there, even beside an empty passing place, so that a jam never clears by
   itself. Any change to the floor, or any backing up, gives the robots a fresh turn.
 - Tries and Undo don't outlast a reload or a change of level.
-- Replay can be pressed before the first step, and then does what Play does.
+- Replay can be pressed before the first step, and then does what Play does. The owner has confirmed
+  this.
 - Stars that were saved by earlier versions stay.
 - Where a floor has no crates or passing places, the page doesn't offer a passing place. If that was
   the tool in hand, the right arrow stands in for it.
 
-For puzzles:
+For puzzles, where the owner has confirmed that they all stand:
 
 - Two puzzles are the same if they have the same floor, orders and number of changes to match,
   whatever their titles. So a link with a better fix adds a second puzzle, and leaves the first alone.
