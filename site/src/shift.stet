@@ -7,6 +7,7 @@ import ./conduct {
 }
 import ./floor { Floor, Toy, has_same_goals, is_against_arrow, is_solid }
 import ./giving_way { has_no_idle_wait }
+import ./misfit { Misfit }
 import ./rings { Ring, is_ring }
 import ./robot { Robot, is_handling_box }
 import ./square { Square }
@@ -254,6 +255,20 @@ pub fn Shift.move_to(edit self, storeroom: Storeroom) -> Bool {
 
   take_turns(floor, edit @traffic, edit @robots, turn_order(@traffic))
   true
+}
+
+// This very step, with every robot just as it is, on a floor that was changed afterward. That's no
+// longer a fair test of the floor, so it counts as helped.
+pub fn Shift.on_later_floor(self, storeroom: Storeroom) -> Shift fails Misfit {
+  require @steps > 0 and storeroom.floor.has_goals_of(@storeroom.floor)
+  claim succeeds == all_behave(storeroom.floor, @traffic, @robots)
+  claim if succeeds { identical(result, Shift { ..self, storeroom, was_helped: true }) }
+
+  if misfit.find(storeroom.floor, proof_only(@storeroom.floor), @traffic, @robots) is some(found) {
+    fail found
+  }
+
+  Shift { ..self, storeroom, was_helped: true }
 }
 
 // Returns false, and does nothing, if the robot isn't at work or has no room to back up.
