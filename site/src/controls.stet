@@ -11,6 +11,9 @@ pub view Controls() {
         <Icon name={icons.play}/> "Play"
       }
     </button>
+    <button disabled={game.shift.steps == 0} on.click={game.step_back()}>
+      <Icon name={icons.step_back}/>"Step back"
+    </button>
     <button disabled={not game.can_step} on.click={game.step_once()}>
       <Icon name={icons.step_forward}/>"One step"
     </button>

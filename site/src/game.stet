@@ -13,6 +13,7 @@ import ./rings { Ring }
 import ./shift { Shift }
 import ./square { Square }
 import ./storeroom { Change, Storeroom }
+import ./timeline { Timeline }
 
 pub table Speed | label: Str | picture: Str | step_ms: Int {
   slow          | "Slow"     | "🐢"         | 900
@@ -32,7 +33,8 @@ live saved_level: Level? = match @place {
 pub var level = @saved_level else levels.all[0]
 live saved_storeroom = @open_puzzle?.storeroom(@level) else progress.storeroom(@level)
 
-pub var shift = Shift(@saved_storeroom, @level.orders)
+var timeline = Timeline(Shift(@saved_storeroom, @level.orders))
+pub live shift = @timeline.now()
 var wants_editor = false
 pub var is_playing = false
 pub var speed = Speed.medium
@@ -40,8 +42,8 @@ pub var history = undo.History<Storeroom>.new()
 pub var attempts: List<Attempt> = []
 pub var refusal: Notice? = none
 
-// Each robot's square before the latest step, which is where its picture slides from. It's empty
-// until the first step.
+// Each robot's square before the latest step, forward or back, which is where its picture slides
+// from. It's empty until the first step.
 pub var came_from: List<Square> = []
 
 var shifts_begun = 0
@@ -53,7 +55,8 @@ pub live changes = @level.changes_in(@shift.storeroom)
 pub live has_surprise_orders = @shift.orders() != @level.orders
 pub live offers_passing_place = @shift.storeroom.floor.has_room_for_passing_place()
 pub live is_out_of_time = @level.is_out_of_time(@shift)
-pub live can_step = not @is_out_of_time and not @shift.is_at_standstill()
+pub live can_step =
+  @timeline.is_looking_back() or (not @is_out_of_time and not @shift.is_at_standstill())
 
 task keep_playing {
   run while @is_playing
@@ -97,13 +100,19 @@ fn step() {
 
   clear_refusal()
   known = copy @jams
-  @came_from = @shift.traffic.spots.map(spot => spot.square)
-  @shift.step()
+  is_repeat = @timeline.is_looking_back()
+  @came_from = present_squares()
+  @timeline.step()
   if should_stop(known) { pause() }
+
+  // Any result of this step was listed when it was first taken.
+  if is_repeat { return }
 
   is_first_jam = known.is_empty() and not @jams.is_empty() and not @shift.was_helped
   if is_first_jam or @shift.is_finished() or @is_out_of_time { record(Attempt.of(@level, @shift)) }
 }
+
+fn present_squares() -> List<Square> { @shift.traffic.spots.map(spot => spot.square) }
 
 fn record(attempt: Attempt) {
   @attempts.push(attempt)
@@ -115,6 +124,17 @@ fn record(attempt: Attempt) {
 pub fn step_once() {
   pause()
   step()
+}
+
+pub fn step_back() {
+  squares = present_squares()
+  @timeline.step_back() catch reason {
+    return refuse(notice.cannot_step_back(@shift.storeroom.floor, reason))
+  }
+
+  pause()
+  clear_refusal()
+  @came_from = squares
 }
 
 pub fn pause() { @is_playing = false }
@@ -182,7 +202,7 @@ fn start_afresh() {
 fn begin(fresh: Shift) {
   pause()
   clear_refusal()
-  @shift = fresh
+  @timeline = Timeline(fresh)
   @came_from.clear()
   @shifts_begun += 1
 }
@@ -217,7 +237,7 @@ pub fn undo_change() {
 }
 
 fn move_to(changed: Storeroom) -> Bool {
-  if not @shift.move_to(changed) {
+  if not @timeline.move_to(changed) {
     refuse(notice.passing_place_in_use)
     return false
   }
@@ -252,7 +272,7 @@ pub fn back_up(number: Int) {
   if @is_out_of_time { return refuse(notice.out_of_time) }
 
   known = copy @jams
-  if not @shift.back_up(number) { return refuse(notice.cannot_back_up(@shift, number)) }
+  if not @timeline.back_up(number) { return refuse(notice.cannot_back_up(@shift, number)) }
 
   clear_refusal()
   @is_playing = not should_stop(known)

@@ -6,11 +6,12 @@ import ./game
 import ./ring_diagram { RingDiagram }
 import ./workshop
 
-type Shortcut = play | step | replay | undo | help
+type Shortcut = play | step | step_back | replay | undo | help
 
 live commands = [
   Command { id: Shortcut.play, label: "Play or pause", keys: "p" },
   Command { id: Shortcut.step, label: "Take one step", keys: "s" },
+  Command { id: Shortcut.step_back, label: "Step back", keys: "b" },
   Command { id: Shortcut.replay, label: "Replay from the start", keys: "r" },
   Command { id: Shortcut.undo, label: "Undo a change", keys: "mod+z" },
   Command { id: Shortcut.help, label: "Show this help", keys: "?" },
@@ -26,6 +27,7 @@ pub fn press_shortcut(event: KeyEvent) {
     _ if game.is_editing or game.is_on_list => {}
     :play => game.play_or_pause()
     :step => game.step_once()
+    :step_back => game.step_back()
     :replay => game.replay()
     :undo => game.undo_change()
   }

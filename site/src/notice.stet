@@ -5,6 +5,7 @@ import ./robot { name_of }
 import ./shift { Shift }
 import ./square { Square }
 import ./storeroom { Change, CutOff, Refusal }
+import ./timeline
 
 // The board shows `cut_off` by striping the stranded squares and circling the goal.
 pub data Notice { text: Text, cut_off: CutOff? = none }
@@ -78,4 +79,17 @@ pub fn cannot_back_up(shift: Shift, number: Int) -> Notice {
   }
 
   Notice { text: "{name_of(number)} {reason}" }
+}
+
+pub fn cannot_step_back(floor: Floor, refusal: timeline.Refusal) -> Notice {
+  text = match refusal {
+    :at_start => "This is the start, so there's no step to go back to."
+    :was_helped => "You helped in this try, so it only goes back to step 1. Press Rewind for a new try."
+    :misfit(found) if floor.tile(found.square).is_open() =>
+      "A step ago, {name_of(found.robot)}'s route went against the new arrow on {found.square.name()}. Try Undo or Rewind."
+    :misfit(found) =>
+      "A step ago, {name_of(found.robot)} needed a passing place on {found.square.name()}. Put it back, or press Rewind."
+  }
+
+  Notice { text }
 }

@@ -1,0 +1,139 @@
+// Step back, on the page. The first eight tests are the cases of its ticket.
+import test_tabs { BrowserTab, css, open_tab, wait }
+import ./page_helpers {
+  counters, drawn_on, label_of, open_level, play, robot_squares, show_list, stars_on_tab, tries,
+  use_tool,
+}
+
+with test_tabs
+
+fn click_times(tab: BrowserTab, button: Str, times: Int) {
+  for _ in 0..times { tab.click(button) }
+}
+
+fn shows_jam(tab: BrowserTab) -> Bool {
+  tab.is_visible("Traffic jam!") or tab.count(css(".jammed, .in-ring, .members")) > 0
+}
+
+fn level_one_fixed() -> BrowserTab {
+  tab = open_level(1)
+  tab.click("Fast")
+  use_tool(tab, "Passing place", "F2")
+  tab
+}
+
+test "stepping back from a jam shows how it formed, and it's listed once until Replay" {
+  tab = open_level(1)
+  expect tab.is_disabled("Step back")
+  play(tab)
+  tab.click("Step back")
+  expect counters(tab) == "Step 6, 0 of 2 boxes" and not shows_jam(tab)
+  expect robot_squares(tab) == "E3 G3" and drawn_on(tab, ".robot-0 .claim") == "F3"
+  expect tab.texts(css(".doing"))[1] == "Waiting for Pip"
+  tab.click("Step back")
+  expect counters(tab) == "Step 5, 0 of 2 boxes" and robot_squares(tab) == "D3 H3"
+
+  play(tab)
+  expect counters(tab) == "Step 7, 0 of 2 boxes" and shows_jam(tab)
+  expect tries(tab) == "Jammed at step 7; 0 changes"
+  play(tab, button: "Replay")
+  expect tries(tab) == "Jammed at step 7; 0 changes; Jammed at step 7; 0 changes"
+}
+
+test "B opens the ring of eight, and One step closes it again" {
+  tab = open_level(6)
+  play(tab)
+  sentences = tab.texts(css(".members span"))
+  expect sentences.size == 8 and counters(tab) == "Step 5, 0 of 8 boxes"
+  tab.press("b")
+  expect counters(tab) == "Step 4, 0 of 8 boxes" and not shows_jam(tab)
+  expect robot_squares(tab).starts_with("E2 ") and drawn_on(tab, ".robot-0 .claim") == "E3"
+  expect tab.texts(css(".doing")).map(doing => doing.starts_with("Waiting"))
+    == [false, false, false, false, true, true, true, true]
+  expect tab.count(css(".waiting")) == 4
+  tab.click("One step")
+  expect tab.texts(css(".members span")) == sentences
+}
+
+test "stepping back from a finish hides it, and keeps its stars and its one try" {
+  set_time_limit(120s)
+  tab = level_one_fixed()
+  play(tab)
+  expect tries(tab) == "Done in 43 steps; 1 change" and tab.is_visible("Every box is delivered!")
+  tab.click("Step back")
+  expect counters(tab) == "Step 42, 1 of 2 boxes" and robot_squares(tab).ends_with(" J1")
+  expect tab.texts(css(".doing"))[1] == "Putting down the ball"
+  expect not tab.is_visible("Every box is delivered!") and stars_on_tab(tab, 1) == 3
+  tab.click("One step")
+  expect tab.is_visible("Every box is delivered!") and tries(tab) == "Done in 43 steps; 1 change"
+}
+
+test "stepping back to the start keeps the floor, and isn't help" {
+  set_time_limit(120s)
+  tab = level_one_fixed()
+  click_times(tab, "One step", 5)
+  click_times(tab, "Step back", 5)
+  expect counters(tab) == "Step 0, 0 of 2 boxes" and robot_squares(tab) == "B1 J1"
+  expect label_of(tab, "F2") == "F2: passing place" and tab.is_disabled("Step back")
+  play(tab)
+  expect tries(tab) == "Done in 43 steps; 1 change" and stars_on_tab(tab, 1) == 3
+}
+
+test "Step back stops the robots while they're playing" {
+  tab = open_level(3)
+  tab.click("Play")
+  wait(1s)
+  expect counters(tab) == "Step 3, 0 of 4 boxes"
+  tab.click("Step back")
+  wait(5s)
+  expect counters(tab) == "Step 2, 0 of 4 boxes" and robot_squares(tab) == "E1 I4 G7 B5"
+  play(tab)
+  expect tries(tab) == "Jammed at step 5; 0 changes"
+}
+
+test "a change that's made after stepping back is help" {
+  tab = open_level(1)
+  play(tab)
+  click_times(tab, "Step back", 2)
+  use_tool(tab, "Passing place", "F2")
+  play(tab)
+  expect tries(tab) == "Jammed at step 7; 0 changes; Done in 43 steps, with help; 1 change"
+  expect stars_on_tab(tab, 1) == 1
+}
+
+test "looking back doesn't spoil a maker's fix, and B is only a letter in the editor" {
+  set_time_limit(120s)
+  tab = open_tab("/")
+  show_list(tab)
+  tab.click(css(".starts button", showing: "Copy level 1"))
+  tab.click("Try it out")
+  use_tool(tab, "Passing place", "F2")
+  click_times(tab, "One step", 6)
+  click_times(tab, "Step back", 2)
+  expect counters(tab) == "Step 4, 0 of 2 boxes"
+  play(tab)
+  expect tries(tab) == "Done in 43 steps; 1 change"
+  expect tab.is_visible("The third star asks for 1 change.")
+  tab.click("Share")
+  expect tab.value("Link").contains("/#puzzle=")
+  for button in ["Close", "Edit"] { tab.click(button) }
+
+  tab.press("b")
+  tab.type("Title", "Jo")
+  tab.press_in("Title", "b")
+  expect tab.value("Title") == "Job"
+  tab.click("Try it out")
+  expect counters(tab) == "Step 43, 2 of 2 boxes"
+}
+
+test "surprise orders stay as they were dealt" {
+  set_time_limit(120s)
+  tab = level_one_fixed()
+  play(tab)
+  for button in ["Step back", "One step", "Try surprise orders"] { tab.click(button) }
+  dealt = tab.texts(css(".order"))
+  click_times(tab, "One step", 3)
+  tab.click("Step back")
+  expect counters(tab) == "Step 2, 0 of 2 boxes" and robot_squares(tab) == "B2 J2"
+  expect tab.texts(css(".order")) == dealt and dealt != ["🧸", "⚽"]
+}
