@@ -69,6 +69,24 @@ test "the page fits a phone, a tablet and a laptop, and Play is on the first scr
   expect not tab.overflows_horizontally(css("html"))
 }
 
+test "the five buttons share a row, with their words inside them, and the counters are in view" {
+  set_time_limit(120s)
+  tab = open_level(7)
+  for (width, height) in [
+    (360, 740), (680, 900), (1000, 650), (1280, 650), (1366, 650), (1920, 1000),
+  ] {
+    tab.resize(width, height)
+    buttons = tab.bounding_boxes(css(".controls > button"))
+    expect buttons.size == 5 and buttons.all(button => button.y == buttons[0].y)
+    for place in 1..=5 {
+      expect not tab.overflows_horizontally(css(".controls > button:nth-child({place})"))
+    }
+
+    shown = tab.bounding_box(css(".counters"))
+    expect shown.y + shown.height <= F64(height)
+  }
+}
+
 test "Replay while playing starts again at once, and no faster" {
   tab = open_level(1)
   tab.click("Slow")
