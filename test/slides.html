@@ -97,6 +97,16 @@ async function testEverySlideIsOneMove() {
         if (gap == 1000) expectBetween(to, to, `${when}, once it has arrived`)
       }
 
+      for (const gap of [30, 1000, 100]) {
+        const when = `Level ${level}, ${speed}, stepping back`
+        const from = squares()
+        await click("Step back")
+        const to = squares()
+        expectBetween(from, from, `${when}, as it sets off`)
+        watch(gap, () => expectBetween(from, to, when))
+        if (gap == 1000) expectBetween(to, to, `${when}, once it has arrived`)
+      }
+
       await click("Rewind")
       watch(100, () => expectBetween(squares(), squares(), `Level ${level}, after Rewind`))
     }

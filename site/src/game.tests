@@ -104,6 +104,10 @@ test "a shift that's still running at step 1,000 stops, as neither a jam nor a f
   expect tab.is_disabled("Play") and tab.is_disabled("One step") and puzzle_stars(tab) == 0
   tab.click(css("#square-B2"))
   expect refusal(tab) == "This shift has stopped. Press Rewind first."
+  tab.click("Step back")
+  expect counters(tab) == "Step 999, 1 of 2 boxes" and not tab.is_visible("That took too long!")
+  tab.click("One step")
+  expect tab.is_disabled("One step") and tries(tab) == "Took too long; 0 changes"
   play(tab, button: "Replay")
   expect tab.is_visible("Every box is delivered!")
 }

@@ -84,6 +84,10 @@ pub fn titles(tab: BrowserTab) -> List<Text> {
   tab.texts(css(".puzzles b"))
 }
 
+pub fn all_saved(tab: BrowserTab) -> List<(Text, Text?)> {
+  tab.stored_keys(:local).map(key => (key, tab.stored(:local, key)))
+}
+
 pub const puzzles_key = "robot-traffic-jam-puzzles"
 
 // A tab on the first of these, in a browser that has them all.

@@ -1,7 +1,7 @@
 import test_tabs { BrowserTab, css, open_tab }
 import ./helpers { at, corridor, corridor_challenge }
 import ./page_helpers {
-  build_corridor, counters, label_of, open_puzzles, play, puzzle_stars, puzzles_key, show_list,
+  all_saved, build_corridor, counters, label_of, open_puzzles, play, puzzle_stars, puzzles_key, show_list,
   start_from_wall, titles, tries, use_tool,
 }
 
@@ -29,10 +29,6 @@ const corridor_link = "/#puzzle=9qDvQ3sidGl0bGUiOiJDb3JyaWRvciIsImRlc2lnbiI6eyJz
 fn link_to(challenge: Challenge) -> Text { "/#puzzle={link.write(challenge)}" }
 
 fn refusal_shown(tab: BrowserTab) -> Text { tab.texts(css(".sharing p")).join("") }
-
-fn all_saved(tab: BrowserTab) -> List<(Text, Text?)> {
-  tab.stored_keys(:local).map(key => (key, tab.stored(:local, key)))
-}
 
 fn built_and_named() -> BrowserTab {
   tab = build_corridor()
