@@ -12,6 +12,14 @@ pub spec fn all_behave(floor: Floor, traffic: Traffic, robots: [Robot]) -> Bool 
   }
 }
 
+// Floors can be equal without being identical, since their tiles may be in another order.
+pub proof fn behave_on_equal_floor(one: Floor, other: Floor, traffic: Traffic, robots: [Robot]) {
+  require one == other and all_behave(one, traffic, robots)
+  claim all_behave(other, traffic, robots)
+
+  prove every square: Square { one.tile(square) == other.tile(square) }
+}
+
 pub spec fn behaves(floor: Floor, here: Square, robot: Robot) -> Bool {
   keeps_to_floor(floor, robot.number, here, robot.route)
     and (robot.activity == :backing_up or obeys_arrows(floor, here, robot.route))

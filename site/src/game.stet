@@ -56,6 +56,8 @@ pub live has_surprise_orders = @shift.orders() != @level.orders
 pub live offers_passing_place = @shift.storeroom.floor.has_room_for_passing_place()
 pub live is_out_of_time = @level.is_out_of_time(@shift)
 
+
+// A step that was taken before can be shown again, even if the floor would no longer lead to it.
 pub live can_step =
   @timeline.is_looking_back() or (not @is_out_of_time and not @shift.is_at_standstill())
 
@@ -128,6 +130,8 @@ pub fn step_once() {
 }
 
 pub fn step_back() {
+  claim never uses Storage
+
   squares = present_squares()
   @timeline.step_back() catch reason {
     return refuse(notice.cannot_step_back(@shift.storeroom.floor, reason))

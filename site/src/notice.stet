@@ -84,11 +84,10 @@ pub fn cannot_back_up(shift: Shift, number: Int) -> Notice {
 pub fn cannot_step_back(floor: Floor, refusal: timeline.Refusal) -> Notice {
   text = match refusal {
     :at_start => "This is the start, so there's no step to go back to."
-    :was_helped => "You helped in this try, so it only goes back to step 1. Press Rewind for a new try."
-    :misfit(found) if floor.tile(found.square).is_open() =>
-      "A step ago, {name_of(found.robot)}'s route went against the new arrow on {found.square.name()}. Try Undo or Rewind."
-    :misfit(found) =>
-      "A step ago, {name_of(found.robot)} needed a passing place on {found.square.name()}. Put it back, or press Rewind."
+    :was_helped =>
+      "You helped in this try, so it only goes back to step 1. Press Rewind for a new try."
+    :misfit(found) if floor.tile(found.square).is_open() => "A step ago, {name_of(found.robot)}'s route went against the new arrow on {found.square.name()}. Try Undo or Rewind."
+    :misfit(found) => "A step ago, {name_of(found.robot)} needed a passing place on {found.square.name()}. Put it back, or press Rewind."
   }
 
   Notice { text }

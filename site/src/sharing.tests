@@ -1,8 +1,8 @@
 import test_tabs { BrowserTab, css, open_tab }
 import ./helpers { at, corridor, corridor_challenge }
 import ./page_helpers {
-  all_saved, build_corridor, counters, label_of, open_puzzles, play, puzzle_stars, puzzles_key, show_list,
-  start_from_wall, titles, tries, use_tool,
+  all_saved, build_corridor, counters, label_of, open_puzzles, play, puzzle_stars, puzzles_key,
+  show_list, start_from_wall, titles, tries, use_tool,
 }
 
 with test_tabs

@@ -262,7 +262,9 @@ pub fn Shift.move_to(edit self, storeroom: Storeroom) -> Bool {
 pub fn Shift.on_later_floor(self, storeroom: Storeroom) -> Shift fails Misfit {
   require @steps > 0 and storeroom.floor.has_goals_of(@storeroom.floor)
   claim succeeds == all_behave(storeroom.floor, @traffic, @robots)
-  claim if succeeds { identical(result, Shift { ..self, storeroom, was_helped: true }) }
+  claim if succeeds {
+    identical(result, Shift { ..self, storeroom, was_helped: true })
+  }
 
   if misfit.find(storeroom.floor, proof_only(@storeroom.floor), @traffic, @robots) is some(found) {
     fail found

@@ -24,7 +24,7 @@ pub fn run(start: Shift, limit: Size = step_limit) -> Ending {
   :too_long
 }
 
-fn stepped(take shift: Shift) -> Shift {
+pub fn stepped(take shift: Shift) -> Shift {
   var next = shift
   next.step()
   next
