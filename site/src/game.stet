@@ -56,7 +56,6 @@ pub live has_surprise_orders = @shift.orders() != @level.orders
 pub live offers_passing_place = @shift.storeroom.floor.has_room_for_passing_place()
 pub live is_out_of_time = @level.is_out_of_time(@shift)
 
-
 // A step that was taken before can be shown again, even if the floor would no longer lead to it.
 pub live can_step =
   @timeline.is_looking_back() or (not @is_out_of_time and not @shift.is_at_standstill())

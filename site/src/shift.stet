@@ -246,12 +246,7 @@ pub fn Shift.move_to(edit self, storeroom: Storeroom) -> Bool {
   }
 
   prove every number, robot in @robots { is_on_errand(floor, @traffic.spots[number].square, robot) }
-  for edit robot in @robots {
-    invariant nobody_starts_backing_up(old @robots, @robots)
-      and have_same_boxes(old @robots, @robots)
-
-    robot.replan(floor, @traffic.spots[robot.number].square)
-  }
+  for edit robot in @robots { robot.replan(floor, @traffic.spots[robot.number].square) }
 
   take_turns(floor, edit @traffic, edit @robots, turn_order(@traffic))
   true

@@ -80,6 +80,8 @@ proof fn follow_queue(traffic: Traffic, queue: [Int]) {
   if traffic.blocker(queue[queue.size - 1]) is some(next) {
     if queue.find(next) is some(start) {
       circle = queue[start..]
+
+      // A queue that comes back to one of its own robots has closed a ring.
       circle_is_ring(traffic, circle)
 
       // The queue's far end is the ring, once that's listed from its lowest member.
