@@ -16,6 +16,7 @@ one has only been tried in Chromium.
 ## How to play
 
 1. Press **Play**, or **One step**. All seven levels jam, in rings of two, four or eight robots.
+   **Step back** shows how the ring formed.
 2. Paint **one-way arrows** by tapping or dragging, clear some crates to make a **passing place**, or
    tell a robot to **back up**.
 3. **Replay** the same orders, to see whether the fix works from the start.
@@ -33,7 +34,8 @@ that's open, this tab starts its shift afresh on that floor, and forgets what it
 the floor, the orders, the tries and the stars stay as they are. Looking back isn't help.
 
 - **Going forward again** shows the same steps, with any help that was given in them, and ends in the
-  same way. No result is listed twice. A step at which the child helped is shown as they left it.
+  same way. No result is listed twice. A step at which the child helped is shown as they left it,
+  so a jam that they cleared there doesn't come back.
 - **Changing the floor or backing up** at an earlier step forgets the later ones, and the shift goes on
   from there. A tool that's refused, or changes nothing, forgets nothing.
 - **It's refused, with a reason,** at step 0, and wherever it would break one of the rules below:
@@ -112,6 +114,17 @@ These are proved for every floor and any number of robots. Each says where its p
   like that. Until the first step, the robots have the squares and the routes that Replay would give
   them, and nothing counts as help. That changes made then are accepted, and that Play and Replay
   go on alike from there, is only tested. (shift.stet)
+- **Stepping back and then forward again comes to the very same steps,** however far back it goes.
+  The robots, their claims, boxes and routes are as they were left at each step. A step that's shown
+  again moves each robot only to the square that it had claimed, and obeys the arrows that are on the
+  floor now. It may include help that was given at that step, which is the only way that it can differ
+  from a fresh step, clear a ring or start a robot backing up. That the page draws these steps, and
+  lists no result twice, is only tested. (timeline.stet)
+- **Step back never changes the floor or the orders,** and neither counts as help nor wipes any out.
+  It's refused exactly at step 0, at step 1 of a try that had help, and where a robot or its route at
+  the step before would break the rules on the floor as it is now. The compiler checks that pressing
+  it uses no storage. That it leaves the tries alone, and that its reason names the right robot and
+  square, is only tested. (timeline.stet, misfit.stet, game.stet)
 
 A puzzle is played by the same code, so all of that holds for every puzzle that can be played. These
 are proved too.
@@ -142,7 +155,7 @@ are proved too.
 These proofs are about calls that return. Finding a route is proved to end and never to panic, but
 for the rest that's only tested. That a floor has each robot's home, and the shelf for its order, is
 checked as the page runs. So are a puzzle's limits on its title, robots and orders, whenever one is
-made or read.
+made or read, and that an earlier step's floor has the same homes and shelves as the present one.
 
 ## What's only tested
 
@@ -155,7 +168,8 @@ made or read.
   every move of games that have rings of two, four and eight, up to three at once, and queues behind
   them. In Chromium, no member is hidden, and none in a diagram is cut off or under another. A ring
   of six is checked on one puzzle.
-- A robot is only ever drawn between its last square and its present one, however fast the steps come.
+- A robot is only ever drawn between its last square and its present one, however fast the steps come,
+  forward or back.
 - Play stops at each new jam, whatever made it, and can't go on once nothing would change.
 - When robots give way, who goes first, when they have room to back up, and where they back up to.
 - That a passing place can be added, and that it or an arrow can be rubbed out.
@@ -218,7 +232,8 @@ the proofs. game.stet has the page's state, and workshop.stet the editor's. prog
 levels' floors and stars, and my_puzzles.stet the puzzles.
 To add a level, draw it in levels.stet, and add its rings and its fix to levels.tests.
 
-The page uses Stet's look, icons, tabs, dialog, tooltips, shortcuts and extra/undo. It leaves out
-toasts, since a refusal has to stay beside the squares that it explains for as long as a child needs
-to read it. It leaves out extra/data_table, since the robots, the tries and the puzzles are short
-lists with nothing to sort, filter or select.
+The page uses Stet's look, icons, tabs, dialog, tooltips, shortcuts and extra/undo. Step back doesn't
+use extra/undo, since it has to check the step before against the floor, and its claims are about all
+the steps that are kept. The page leaves out toasts, since a refusal has to stay beside the squares
+that it explains for as long as a child needs to read it. It leaves out extra/data_table, since the
+robots, the tries and the puzzles are short lists with nothing to sort, filter or select.
