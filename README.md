@@ -35,7 +35,8 @@ the floor, the orders, the tries and the stars stay as they are. Looking back is
 
 - **Going forward again** shows the same steps, with any help that was given in them, and ends in the
   same way. No result is listed twice. A step at which the child helped is shown as they left it,
-  so a jam that they cleared there doesn't come back.
+  so a jam that they cleared there doesn't come back. A change to the floor stays on show at earlier
+  steps, but the robots only act on it from the step at which it was made.
 - **Changing the floor or backing up** at an earlier step forgets the later ones, and the shift goes on
   from there. A tool that's refused, or changes nothing, forgets nothing.
 - **It's refused, with a reason,** at step 0, and wherever it would break one of the rules below:
@@ -117,9 +118,9 @@ These are proved for every floor and any number of robots. Each says where its p
 - **Stepping back and then forward again comes to the very same steps,** however far back it goes.
   The robots, their claims, boxes and routes are as they were left at each step. A step that's shown
   again moves each robot only to the square that it had claimed, and obeys the arrows that are on the
-  floor now. It may include help that was given at that step, which is the only way that it can differ
-  from a fresh step, clear a ring or start a robot backing up. That the page draws these steps, and
-  lists no result twice, is only tested. (timeline.stet)
+  floor now. In a try with no help, it's exactly what a fresh step would give. Otherwise it includes
+  any help that was given at that step, which may clear a ring or start a robot backing up. That the
+  page draws these steps, and lists no result twice, is only tested. (timeline.stet)
 - **Step back never changes the floor or the orders,** and neither counts as help nor wipes any out.
   It's refused exactly at step 0, at step 1 of a try that had help, and where a robot or its route at
   the step before would break the rules on the floor as it is now. The compiler checks that pressing
