@@ -69,94 +69,96 @@ characters.
 
 ## The rules that it keeps
 
-These are proved for every floor and any number of robots. Each says where its proof stops.
+These are proved for every floor and any number of robots. The proofs are about the rules, and not the
+page around them. That each button uses the right rule, and that the page draws, words, lists and
+saves the answer rightly, is only tested. A rule with any other gap says so.
 
-- **Two robots never share a square or pass through each other.** In a step, a robot either moves to
-  the neighboring square that it had claimed, or had no claim and stays put. It never ends a step
-  where another began it. Changing the floor or telling a robot to back up moves nobody until the
-  next step. For a change before the first step, that's checked on every call: a floor with the
-  homes elsewhere would be refused, though no tool makes one. That their pictures keep apart too is
-  only tested. (traffic.stet, shift.stet)
+- **Two robots never share a square or pass through each other.** In a step, a robot moves to the
+  neighboring square that it had claimed, or stays put if it had no claim. It never ends a step where
+  another began it. Changing the floor or telling a robot to back up moves nobody until the next
+  step. (traffic.stet, shift.stet)
 - **Robots keep to the floor and obey the arrows,** whatever is changed along the way. None is ever on
-  a wall, crates, a shelf or another's home. None drives against an arrow unless it's backing up, and
-  it only starts that when it's told to. One that's backing up, and has claimed its next square, isn't
-  refused or turned round if it's told again. None pulls into a passing place unless the arrows let
-  it come back out the same way. (shift.stet, conduct.stet)
+  a wall, crates, a shelf or another's home. None drives against an arrow unless it has been told to
+  back up. Telling it again doesn't turn it round, and isn't refused, if it has claimed its next
+  square. None pulls into a passing place unless the arrows let it come back out the same way.
+  (shift.stet, conduct.stet)
 - **The jams that are found are exactly the real rings, with every member.** In a ring, each robot is
-  waiting for the square that the next is standing on. No step ever clears a ring, so "they would
-  wait forever" is true. That's because its members miss their turns, even beside an empty passing
-  place (see the choices below). (rings.stet, shift.stet)
-- **Every member of a jam has a mark and a sentence.** The board is given one arrow for each waiting
-  robot, from its square toward the one that it wants, and exactly the members' are marked as in a
-  ring. A member's sentence names it, the next member and that one's square, for up to eight robots,
-  which is as many as have names. That the views draw all this is only tested, and so are the
-  squares' names, the ring's diagram and the other sentences. (waits.stet, sentences.stet)
+  waiting for the square that the next is standing on. Without help, no step ever clears a ring, so
+  "they would wait forever" is true. That holds even beside an empty passing place (see the choices
+  below). (rings.stet, shift.stet)
+- **Every member of a jam has a mark and a sentence.** Each waiting robot gets one arrow, toward the
+  square that it wants, and only the members' arrows are marked as in a ring. A member's sentence names
+  it, the next member and that one's square, for up to eight robots. How a square's name is spelled is
+  only tested. (waits.stet, sentences.stet)
 - **The robots never all stop without a jam to show,** unless every box is delivered. If a step would
   change nothing, each robot has finished, is in a ring or queuing behind one, or is standing aside
-  for one that is. That a shift always comes to such a stop, and that robots can't dodge in and out
-  of passing places forever, is only tested. (shift.stet, standstill.stet)
-- **Every shelf can always be reached,** and so can every robot's home, from every open square, if no
-  robot is in the way. An arrow is accepted exactly when it's on an aisle, points at an aisle or a
-  home, and keeps that true. If it would cut something off, the refusal names a shelf or a home, and
-  squares that really would be cut off from it. Turning that into a sentence is only tested.
-  (storeroom.stet, routes.stet, reach.stet)
+  for one that is. That they always come to a stop, and can't dodge in and out of passing places
+  forever, is only tested. (shift.stet, standstill.stet)
+- **Every shelf and every home can always be reached,** from every open square, if no robot is in the
+  way. In play, an arrow is accepted exactly when it's on an aisle, points at an aisle or a home, and
+  cuts nothing off. If it would, the refusal names a shelf or a home, and squares that really would be
+  cut off from it. (storeroom.stet, routes.stet, reach.stet)
 - **Reaching a shelf means standing on an aisle beside it,** and reaching a home means standing in it.
-  A route may make every move between neighboring open squares, except against an arrow, into a
-  passing place or into a home that isn't its goal, and no other move. (floor.stet, square.stet)
-- **The route that's found is a shortest one,** and one is always found if the goal can be reached.
-  Which is picked in a tie, and when a robot looks for a new one, is only tested. (routes.stet)
-- **Boxes and stars have to be earned.** A box is only picked up beside the shelf of the toy that was
-  ordered, and only counts when it's put down at that robot's home. A shift is finished exactly when
-  all of them are. Backing up, or changing the floor after the first step, marks the rest of it as
-  helped. A try's stars are as "How to play" says above, or none on a puzzle that doesn't jam.
-  Recording a try from its shift, and counting its changes, is only tested. (shift.stet, conduct.stet,
-  attempt.stet)
+  A route goes between neighboring open squares. The only such moves that it can't make are against an
+  arrow, into a passing place, and into a home that isn't its goal. (floor.stet, square.stet)
+- **The search for a route finds a shortest one,** whenever the goal can be reached. Which it picks in
+  a tie, when a robot searches, and that the robot takes that very route, is only tested. (routes.stet)
+- **Boxes have to be earned.** A box is only picked up beside the shelf of the toy that was ordered,
+  and only counts when it's put down at that robot's home. A shift is finished exactly when every box
+  is delivered. (shift.stet, conduct.stet)
+- **Stars have to be earned.** Backing up, or changing the floor after the first step, marks the rest
+  of the shift as helped. Given how a try went, its stars are as "How to play" says above, or none on a
+  puzzle that doesn't jam. Noting how it went, counting its changes, and giving just those stars to the
+  level or the puzzle, is only tested. (shift.stet, attempt.stet)
 - **The same floor and the same orders always start in the same way,** however the floor came to be
   like that. Until the first step, the robots have the squares and the routes that Replay would give
   them, and nothing counts as help. That changes made then are accepted, and that Play and Replay
   go on alike from there, is only tested. (shift.stet)
-- **Stepping back and then forward again comes to the very same steps,** however far back it goes.
-  The robots, their claims, boxes and routes are as they were left at each step. A step that's shown
-  again moves each robot only to the square that it had claimed, and obeys the arrows that are on the
-  floor now. In a try with no help, it's exactly what a fresh step would give. Otherwise it includes
-  any help that was given at that step, which may clear a ring or start a robot backing up. That the
-  page draws these steps, and lists no result twice, is only tested. (timeline.stet)
+- **Stepping back and then forward again comes to the very same steps,** however far back it goes. The
+  robots, their claims, boxes and routes are as they were left at each step. That includes any help,
+  so a step that's shown again may clear a ring, or start a robot backing up. Each robot still moves
+  only to the square that it had claimed, and obeys the arrows that are there now, unless it's backing
+  up. In a try with no help, each step is exactly what a fresh one would be. That no result is listed
+  twice is only tested. (timeline.stet)
 - **Step back never changes the floor or the orders,** and neither counts as help nor wipes any out.
   It's refused exactly at step 0, at step 1 of a try that had help, and where a robot or its route at
-  the step before would break the rules on the floor as it is now. The compiler checks that pressing
-  it uses no storage. That it leaves the tries alone, and that its reason names the right robot and
+  the step before would break the rules on the floor as it is now. The compiler checks that pressing it
+  saves nothing. That it leaves the tries alone, and that its reason names the right robot and
   square, is only tested. (timeline.stet, misfit.stet, game.stet)
 
-A puzzle is played by the same code, so all of that holds for every puzzle that can be played. These
-are proved too.
+A puzzle is played by the same code, so all of that holds for every puzzle that can be played. The
+rules below are proved too. Those about the list are for one change at a time. If two tabs save at the
+same moment, one's change can be lost, and a link can then open the other tab's puzzle (REVIEWS.md).
 
-- **A draft's floor is playable exactly when "Building" says so,** and the fault that's found in any
-  other is true of it. A tile is refused only if it's an arrow that would cover a shelf or a home, or
-  take away a way to one, and every such arrow is. Placing a tile changes no other square, except the
-  one that a shelf or a home moves from. The sentences and marks, and turning a floor into text and
-  back, are only tested. (drafting.stet, design.stet)
-- **A link reads back as exactly what was written in it:** the title, floor, orders and fix. Putting it
-  in the address, and noticing damage by its checksum, is only tested. (link.stet)
+- **A draft can be played exactly when "Building" says so.** Otherwise, the fault that's found is a real
+  one. The only tiles that are refused are the arrows that would cover a shelf or a home, or take away
+  a way to one. Placing a tile changes no other square, except the one that a shelf or a home moves
+  from. Turning a floor into text and back is only tested. (drafting.stet, design.stet)
+- **A link reads back as exactly what was written in it:** the title, floor, orders and fix. Noticing
+  damage by its checksum is only tested. (link.stet)
 - **Whatever a link holds, a puzzle that it opens is playable, really jams and can be fixed.** The page
   plays it out of sight before opening it. Untouched, it comes to a real ring within 1,000 steps. Its
-  fix differs only in passing places and in arrows that lead somewhere, keeps everything in reach, and
-  delivers every box within 1,000 steps with no help. The number to match is counted from that fix,
-  and a link has no other. That a good link is accepted, and that the tools can make its fix a square
-  at a time, is only tested. (challenge.stet, trial.stet)
-- **A link never overwrites anything.** It opens a puzzle with its own floor, orders and number, and a
-  new one has no changes or stars. If it's refused, or the list has that puzzle already, the list
-  stays just as it was. (library.stet)
+  fix changes only passing places and arrows, leaves no arrow pointing nowhere and nothing out of
+  reach, and delivers every box within 1,000 steps with no help. The number to match is counted from
+  that fix. That a good link is accepted, and that the tools can make its fix a square at a time, is
+  only tested. (challenge.stet, trial.stet)
+- **A link never overwrites a puzzle in the list.** It opens a puzzle with its own floor, orders and
+  number to match, and a new one has no changes or stars. If it's refused, or the list has that puzzle
+  already, the list stays just as it was. (library.stet)
 - **Adding, changing or deleting one puzzle changes no other,** and there are never more than twelve.
-  That the page picks the right one, and leaves the levels alone, is only tested. (library.stet)
+  (library.stet)
 - **Playing a puzzle never changes its floor or orders,** loses no stars and never raises the number to
   match. Only its maker sets the fix, with a shift that finished with no help on the puzzle's own
   orders. Editing clears the changes, stars and fix, and renaming changes only the title. That a
   smaller fix is taken up, and that editing clears the tries, is only tested. (puzzle.stet)
 
-These proofs are about calls that return. Finding a route is proved to end and never to panic, but
-for the rest that's only tested. That a floor has each robot's home, and the shelf for its order, is
-checked as the page runs. So are a puzzle's limits on its title, robots and orders, whenever one is
-made or read, and that an earlier step's floor has the same homes and shelves as the present one.
+Finding a route is proved to end and never to crash. That the other rules always give an answer is
+only tested. These aren't proved, but are checked on every call as the page runs:
+
+- A floor has each robot's home, and the shelf for its order.
+- A change before the first step leaves the homes where they are.
+- An earlier step's floor has the same homes and shelves as the present one.
+- A puzzle keeps to the limits on its title, robots and orders.
 
 ## What's only tested
 
@@ -170,7 +172,7 @@ made or read, and that an earlier step's floor has the same homes and shelves as
   them. In Chromium, no member is hidden, and none in a diagram is cut off or under another. A ring
   of six is checked on one puzzle.
 - A robot is only ever drawn between its last square and its present one, however fast the steps come,
-  forward or back.
+  forward or back, so the robots' pictures keep apart too.
 - Play stops at each new jam, whatever made it, and can't go on once nothing would change.
 - When robots give way, who goes first, when they have room to back up, and where they back up to.
 - That a passing place can be added, and that it or an arrow can be rubbed out.
