@@ -46,3 +46,42 @@ Each of these was seen. The first four are as README.md says, but could confuse 
 - Links that were cut short, forged, opened twice or opened with a full list, and odd titles. Two tabs
   on one level, full storage, New player, dragging, double clicks, and screens from 320 pixels wide.
 - A puzzle with eight robots and 24 orders, where a step took about 6 ms in either direction.
+
+## 2027-01-08, second review, at b80dc1e
+
+No new bug. This one looked at the editor, at fingers and keyboards, and at the browser around the page.
+No code has changed since the review above, so its bug and its questions still stand.
+
+### For the owner to decide
+
+Each of these was seen in Chromium. Phones and fingers were emulated.
+
+1. **Trying to scroll or zoom in the editor can wipe a puzzle's fix and stars.** At 390x844, copy level
+   1, fix it, press Edit, and swipe up from F5 to reach the title. That lays aisle. Undo puts the floor
+   back, but the maker's fix and the stars are gone, as README.md says. The warning is below the bottom
+   of the screen. On a tablet, a pinch on the floor does the same.
+2. **A tap that slips can paint the opposite arrow.** On level 2, choose the left arrow, and tap F3 near
+   its right edge, slipping 4 pixels into G3. That counts as a drag, so F3 gets a right arrow. A square
+   is only 32 pixels wide on a phone.
+3. **A drag that leaves the floor fills squares that it never touched.** In a copy of level 7, choose
+   Wall, and drag from B1 up off the floor, across, and down onto J1. All of the row between becomes
+   wall, including four shelves. Undo takes a drag back a square at a time.
+4. **On a small phone held upright, Back up's refusal can be off the screen.** At 375x553, play level 4
+   to its jam, scroll to the sentences, and press Pip's Back up. "Pip has no room to back up" is above
+   the top edge, so the press seems to do nothing. It's like number 5 above, but for another button.
+5. **A friend's link can open already solved, with no word of why.** Two children each copy level 1
+   and fix it with one change. When one opens the other's link, they get "Your puzzle", with their own
+   title and fix. That follows from a choice that the owner has confirmed, but the link looks broken.
+6. **New player leaves the last child's tries in another open tab,** if that tab's floor has no changes.
+   Nothing of them is saved.
+
+### What was tried
+
+- 4,400 random actions in the editor, checked against a separate model of its tiles, refusals, orders,
+  Undo and when a draft can be played. Among them were 526 visits to play, checking the stars and the
+  number to match. All 154 links from those gave a friend the same floor, and three stars for the fix.
+- Level 1's hint on all ten crates, and level 5's in all 18 ways that follow it. They all finish.
+- The browser's Back and Forward, a tab that was frozen or left while another saved, blocked storage,
+  plain HTTP, and a link opened over a draft, the list or a dialog, or with a query in its address.
+- Typing a title in the middle, at its limit and with an input method. Ctrl+Z in the title and in a
+  dialog, Caps Lock, held keys, double taps that change the screen, dark mode and high contrast.
