@@ -128,3 +128,22 @@ pub fn build_corridor() -> BrowserTab {
   place_all(tab, "Crates", "F2 F4")
   tab
 }
+
+pub fn edit_copy_of_level(tab: BrowserTab, number: Int) {
+  show_list(tab)
+  tab.click(css(".starts button", showing: "Copy level {number}"))
+}
+
+// Scrolls until the target's top is that far down the window, or as near as the page allows.
+pub fn scroll_to(tab: BrowserTab, target: Str, y: F64) {
+  tab.scroll_by(css("html"), 0.0, tab.bounding_box(target).y - y)
+}
+
+pub fn is_on_screen(tab: BrowserTab, target: Str, width: Int, height: Int) -> Bool {
+  tab.bounding_boxes(target).all(
+    box => 0.0 <= box.x
+      and box.x + box.width <= F64(width)
+      and 0.0 <= box.y
+      and box.y + box.height <= F64(height)
+  )
+}
