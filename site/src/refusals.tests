@@ -1,6 +1,8 @@
 // Where a refusal's reason is shown.
 import test_tabs { css }
-import ./page_helpers { is_on_screen, open_level, play, refusal, scroll_to, use_tool }
+import ./page_helpers {
+  edit_copy_of_level, is_on_screen, open_level, play, refusal, scroll_to, use_tool,
+}
 
 with test_tabs
 
@@ -25,4 +27,31 @@ test "on a phone held sideways, Step back's refusal is on the screen" {
   tab.click("Step back")
   expect refusal(tab).starts_with("A step ago, Zizi's route went against the new arrow on D5")
   expect is_on_screen(tab, css(".refused"), 844, 390) and tab.bounding_box("Step back") == before
+}
+
+// The square keeps the focus, so Enter is refused wherever the page has been scrolled to.
+test "on any screen, scrolled anywhere, a refusal is wholly in view and moves nothing" {
+  set_time_limit(240s)
+
+  // There's a short reason and a long one, in play and in the editor.
+  (is_editing, square) = each((false, "A1"), (false, "G1"), (true, "D1"), (true, "E2"))
+
+  // Level 6 has the most robots, and so the longest page.
+  tab = open_level(6)
+  if is_editing { edit_copy_of_level(tab, 6) }
+  for (width, height) in [
+    (320, 480), (375, 553), (568, 200), (700, 900), (844, 390), (1000, 400), (1000, 610),
+  ] {
+    tab.resize(width, height)
+    for top in [0.0, -250.0, -600.0, -5000.0] {
+      tab.press_in("Arrow up", "enter")
+      tab.focus(css("#square-{square}"))
+      scroll_to(tab, css("html"), top)
+      before = tab.bounding_boxes(css(".toolbar, .board, .controls, .panel"))
+      expect refusal(tab) == ""
+      tab.press("enter")
+      expect is_on_screen(tab, css(".refused"), width, height)
+      expect tab.bounding_boxes(css(".toolbar, .board, .controls, .panel")) == before
+    }
+  }
 }
