@@ -28,6 +28,9 @@ The browser remembers each level's floor and stars. **How to play** lists the ke
 that clears those, and the puzzles, for a new player. If another tab changes the floor of the level
 that's open, this tab starts its shift afresh on that floor, and forgets what it could undo.
 
+A refusal's reason is shown above the board, or at the edge of the screen if that's been scrolled out
+of view. It moves nothing else on the page.
+
 ## Stepping back
 
 **Step back**, or the B key, pauses and shows the step before, on a level or a puzzle. It isn't Undo:

@@ -43,33 +43,29 @@ svg text { text-anchor: middle; dominant-baseline: central; font-weight: 700; }
 
 /* The board is as wide as it can be while its tools and controls still fit in the window. */
 .level { --board-width: max(34rem, (100dvh - 15.5rem) * 1.526); display: grid; grid-template-columns: minmax(0, max(49rem, var(--board-width))) minmax(20rem, 25rem); justify-content: center; align-items: start; gap: 1.25rem; margin: 0; padding: 1rem 1.25rem; }
-.storeroom, .panels { display: grid; grid-template-columns: minmax(0, 1fr); gap: .75rem; }
+.panels { display: grid; grid-template-columns: minmax(0, 1fr); gap: .75rem; }
+
+/* An alert only stays on the screen while the box round it does, so that box is as long as the page. */
+.storeroom { display: flex; flex-direction: column; align-self: stretch; gap: .75rem; }
+
 :is(.toolbar, .controls) button { min-height: 2.6rem; }
 :where(.toolbar button, .controls > button:not(.primary)) { background: white; color: var(--ink); }
 :where(.toolbar button, .controls > button:not(.primary)):enabled:hover { background: #fff3c9; }
 .toolbar button[aria-pressed=true] { background: #ffd34e; box-shadow: inset 0 0 0 3px var(--ink); }
 
-/* A refusal takes the same room as the advice, so that the board doesn't move under a finger. */
-.advice { display: flex; align-items: center; min-height: 2rem; margin: -.3rem 0; padding: 0 .75rem; border-radius: 10px; font-size: .95rem; line-height: 1.25; }
-.refused { background: var(--jam); color: white; font-weight: 700; }
-
-@media (max-width: 42rem) {
-  .advice { min-height: 2.9rem; }
-}
-
 @media (max-width: 78rem) {
-  .advice { font-size: .9rem; }
   .level { grid-template-columns: minmax(0, 1fr) 19.5rem; gap: .75rem; padding-inline: .75rem; }
   :is(.toolbar, .controls) > button { gap: .3rem; padding-inline: .5rem; font-size: .9rem; }
 }
 
 @media (max-width: 62rem) {
-  .level { grid-template-columns: minmax(0, 50rem); padding: .75rem .5rem; }
+  .level { display: flex; flex-direction: column; align-items: stretch; max-width: 51rem; margin-inline: auto; padding: .75rem .5rem; }
+  .storeroom { display: contents; }
 }
 
 /* The board stays in view while a long explanation scrolls beside it. */
 @media (min-width: 62.01rem) and (min-height: 38rem) {
-  .storeroom { position: sticky; top: 1rem; }
+  .storeroom { position: sticky; top: 1rem; align-self: start; }
 }
 
 @media (max-width: 52rem) {

@@ -1,4 +1,4 @@
-.board { position: relative; justify-self: center; width: min(100%, var(--board-width)); border-radius: 20px; background: var(--wall); box-shadow: 0 5px 0 var(--ink); user-select: none; }
+.board { position: relative; align-self: center; width: min(100%, var(--board-width)); border-radius: 20px; background: var(--wall); box-shadow: 0 5px 0 var(--ink); user-select: none; }
 .board > svg { display: block; width: 100%; }
 
 .route { fill: none; stroke: var(--robot); stroke-width: 7; stroke-linecap: round; stroke-dasharray: 0 12.5; }

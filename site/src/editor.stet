@@ -1,5 +1,6 @@
 // The screen on which a puzzle is built.
 import icons { Icon }
+import ./advice { Advice }
 import ./board { DraftBoard }
 import ./floor { Tile, Toy }
 import ./game
@@ -69,11 +70,7 @@ view Palette(robots: Int) {
       }
     </div>
   </div>
-  if workshop.refusal is some(reason) {
-    <p class="advice refused" role="alert">{reason.text}</p>
-  } else {
-    <p class="advice">{advice(workshop.chosen)}</p>
-  }
+  <Advice text={advice(workshop.chosen)} refusal={workshop.refusal}/>
 }
 
 fn advice(tile: Tile) -> Text {

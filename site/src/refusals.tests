@@ -1,5 +1,5 @@
 // Where a refusal's reason is shown.
-import test_tabs { css }
+import test_tabs { css, open_blank_tab, wait }
 import ./page_helpers {
   edit_copy_of_level, is_on_screen, open_level, play, refusal, scroll_to, use_tool,
 }
@@ -34,7 +34,7 @@ test "on any screen, scrolled anywhere, a refusal is wholly in view and moves no
   set_time_limit(240s)
 
   // There's a short reason and a long one, in play and in the editor.
-  (is_editing, square) = each((false, "A1"), (false, "G1"), (true, "D1"), (true, "E2"))
+  (is_editing, square) = each((false, "A1"), (false, "G1"), (true, "D1"), (true, "G3"))
 
   // Level 6 has the most robots, and so the longest page.
   tab = open_level(6)
@@ -54,4 +54,20 @@ test "on any screen, scrolled anywhere, a refusal is wholly in view and moves no
       expect tab.bounding_boxes(css(".toolbar, .board, .controls, .panel")) == before
     }
   }
+}
+
+test "on a phone that's been pinched larger, a refusal is in the part that's on the screen" {
+  tab = open_blank_tab()
+  tab.add_touch_screen()
+  tab.visit("/")
+  tab.resize(390, 844)
+  tab.finger_down(css(".board"), 200.0, 200.0)
+  tab.finger_down(css(".board"), 260.0, 200.0, finger: 2)
+  tab.finger_move(css(".board"), 360.0, 200.0, finger: 2)
+
+  // The zoom takes a few frames to catch up with the fingers.
+  wait(500ms)
+  tab.press("b")
+  expect tab.bounding_box(css(".board")).width > 500.0
+  expect is_on_screen(tab, css(".refused"), 390, 844)
 }

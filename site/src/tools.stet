@@ -1,5 +1,6 @@
 // The tool that's in the child's hand, and the bar that it's chosen from.
 import icons { Icon }
+import ./advice { Advice }
 import ./game
 import ./square { Direction, Square }
 import ./storeroom { Change }
@@ -77,11 +78,7 @@ pub view Toolbar() {
       </button>
     </div>
   </div>
-  if game.refusal is some(notice) {
-    <p class="advice refused" role="alert">{notice.text}</p>
-  } else {
-    <p class="advice">{advice(@chosen, game.offers_passing_place)}</p>
-  }
+  <Advice text={advice(@chosen, game.offers_passing_place)} refusal={game.refusal}/>
 }
 
 view ToolButton(tool: Tool, children: view(), ...button) {
