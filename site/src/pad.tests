@@ -1,26 +1,10 @@
 import test_tabs { BrowserTab, css, open_blank_tab }
-import ./helpers { at }
-import ./page_helpers { choose_level, dotted_lines, label_of, open_level, refusal, start_from_wall }
+import ./page_helpers {
+  choose_level, dotted_lines, drag_through, label_of, middle_of, move_over, open_level,
+  open_on_phone, refusal, show_list, slide, start_from_wall,
+}
 
 with test_tabs
-
-// The middle of a square as it's drawn, in pixels from the corner of the board.
-fn middle_of(tab: BrowserTab, name: Str) -> (F64, F64) {
-  scale = tab.bounding_box(css(".board")).width / 1160.0
-  (F64(at(name).column * 100 + 90) * scale, F64(at(name).row * 100 + 90) * scale)
-}
-
-fn move_over(tab: BrowserTab, name: Str) {
-  (x, y) = middle_of(tab, name)
-  tab.point_at(css(".board"), x, y)
-}
-
-fn drag_through(tab: BrowserTab, names: [Str]) {
-  move_over(tab, names[0])
-  tab.pointer_down()
-  for name in names[1..] { move_over(tab, name) }
-  tab.pointer_up()
-}
 
 fn arrow_count(tab: BrowserTab) -> Int { tab.count(css(".board .arrow")) }
 
@@ -109,4 +93,38 @@ test "a puzzle can be built by finger" {
   tab.finger_up()
   for target in ["Pip's home", css("#square-F5")] { tab.tap(target) }
   expect tab.count(css(".board .crates")) == 3 and label_of(tab, "F5") == "F5: Pip's home"
+}
+
+fn open_for(by_finger: Bool) -> BrowserTab {
+  if by_finger { return open_on_phone() }
+  tab = open_level(1)
+  tab.resize(1366, 768)
+  tab
+}
+
+// Presses 2 pixels inside F3's right edge, and lets go 4 pixels further right.
+fn slip_off_f3(tab: BrowserTab, by_finger: Bool) {
+  (f3, g3) = (middle_of(tab, "F3"), middle_of(tab, "G3"))
+  edge = (f3.0 + g3.0) / 2.0
+  slide(tab, [(edge - 2.0, f3.1), (edge + 2.0, f3.1)], by_finger)
+}
+
+test "a tap that slips into the next square paints the chosen arrow, and a drag paints its own" {
+  by_finger = each(true, false)
+  tab = open_for(by_finger)
+  choose_level(tab, 2)
+  tab.click("Arrow left")
+  slip_off_f3(tab, by_finger)
+  expect label_of(tab, "F3") == "F3: arrow left" and arrow_count(tab) == 1
+  slide(tab, [middle_of(tab, "F3"), middle_of(tab, "G3")], by_finger)
+  expect label_of(tab, "F3") == "F3: arrow right" and arrow_count(tab) == 1
+}
+
+test "in the editor, a tap that slips lays one square of aisle" {
+  by_finger = each(true, false)
+  tab = open_for(by_finger)
+  show_list(tab)
+  tab.click("Start from solid wall")
+  slip_off_f3(tab, by_finger)
+  expect label_of(tab, "F3") == "F3: aisle" and tab.count(css(".board .ground")) == 1
 }

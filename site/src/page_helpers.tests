@@ -1,6 +1,7 @@
 // Ways for the page tests to work the page, and to read back what it draws.
 import json
-import test_tabs { BrowserTab, becomes_true, css, open_tab }
+import test_tabs { BrowserTab, becomes_true, css, open_blank_tab, open_tab }
+import ./helpers { at }
 import ./library { Library }
 import ./puzzle { Puzzle }
 import ./storeroom { Change }
@@ -146,4 +147,46 @@ pub fn is_on_screen(tab: BrowserTab, target: Str, width: Int, height: Int) -> Bo
       and 0.0 <= box.y
       and box.y + box.height <= F64(height)
   )
+}
+
+// The middle of a square as it's drawn, in pixels from the corner of the board.
+pub fn middle_of(tab: BrowserTab, name: Str) -> (F64, F64) {
+  scale = tab.bounding_box(css(".board")).width / 1160.0
+  (F64(at(name).column * 100 + 90) * scale, F64(at(name).row * 100 + 90) * scale)
+}
+
+pub fn move_over(tab: BrowserTab, name: Str) {
+  (x, y) = middle_of(tab, name)
+  tab.point_at(css(".board"), x, y)
+}
+
+pub fn drag_through(tab: BrowserTab, names: [Str]) {
+  move_over(tab, names[0])
+  tab.pointer_down()
+  for name in names[1..] { move_over(tab, name) }
+  tab.pointer_up()
+}
+
+pub fn open_on_phone() -> BrowserTab {
+  tab = open_blank_tab()
+  tab.add_touch_screen()
+  tab.visit("/")
+  tab.resize(390, 844)
+  tab
+}
+
+// Presses on the first point, moves through the others and lets go. They're in pixels from the
+// corner of the board.
+pub fn slide(tab: BrowserTab, points: [(F64, F64)], by_finger: Bool) {
+  board = css(".board")
+  if by_finger {
+    tab.finger_down(board, points[0].0, points[0].1)
+    for (x, y) in points[1..] { tab.finger_move(board, x, y) }
+    tab.finger_up()
+  } else {
+    tab.point_at(board, points[0].0, points[0].1)
+    tab.pointer_down()
+    for (x, y) in points[1..] { tab.point_at(board, x, y) }
+    tab.pointer_up()
+  }
 }
