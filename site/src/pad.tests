@@ -1,7 +1,9 @@
+import random
 import test_tabs { BrowserTab, css, open_blank_tab }
+import ./helpers { at, names }
 import ./page_helpers {
-  choose_level, dotted_lines, drag_through, label_of, middle_of, move_over, open_level,
-  open_on_phone, refusal, show_list, slide, start_from_wall,
+  edit_copy_of_level, choose_level, dotted_lines, drag_through, label_of, middle_of, move_over,
+  open_level, open_on_phone, refusal, show_list, slide, start_from_wall,
 }
 
 with test_tabs
@@ -127,4 +129,54 @@ test "in the editor, a tap that slips lays one square of aisle" {
   tab.click("Start from solid wall")
   slip_off_f3(tab, by_finger)
   expect label_of(tab, "F3") == "F3: aisle" and tab.count(css(".board .ground")) == 1
+}
+
+// The squares whose labels end like that, as they're read.
+fn squares_with(tab: BrowserTab, tile: Str) -> List<Square> {
+  List.filled_by(
+    tab.count(css(".pad [aria-label$=': {tile}']")),
+    number => at(
+      (tab.attribute(css(".pad :nth-child({number + 1} of [aria-label$=': {tile}'])"), "aria-label")
+        else "")[..2]
+    ),
+  )
+}
+
+// A point that's up to `reach` pixels from `center`, across and down.
+fn near(center: (F64, F64), reach: F64, edit rng: random.Rng) -> (F64, F64) {
+  (center.0 + (rng.float() * 2.0 - 1.0) * reach, center.1 + (rng.float() * 2.0 - 1.0) * reach)
+}
+
+// On a tablet, a finger can slip far enough that the browser sends no click.
+test "wherever a press begins, if it wobbles by under half a square, it's a tap on that square" {
+  set_time_limit(240s)
+  by_finger = each(true, false)
+  (is_editing, tool, tile) = each(
+    (false, "Arrow left", "arrow left"),
+    (true, "Arrow left", "arrow left"),
+    (true, "Crates", "crates"),
+  )
+  tab = open_for(by_finger)
+  if is_editing { edit_copy_of_level(tab, 2) } else { choose_level(tab, 2) }
+  tab.click(tool)
+  var rng = random.new(1)
+  for (width, height) in [(390, 844), (820, 1180)] {
+    tab.resize(width, height)
+    size = tab.bounding_box(css("#square-A1")).width
+    for name in ["D3", "F3", "H3", "D5", "F5", "H5"] {
+      middle = middle_of(tab, name)
+      corner = (middle.0 + size / 2.0 - 1.0, middle.1 - size / 2.0 + 1.0)
+      var points =
+        List.filled(1, if name == "D3" { corner } else { near(middle, size / 2.0 - 1.0, edit rng) })
+      for _ in 0..3 {
+        (angle, distance) = (rng.float() * 6.3, (0.3 + rng.float() * 0.18) * size)
+        points.push((points[0].0 + distance * angle.cos(), points[0].1 + distance * angle.sin()))
+      }
+
+      slide(tab, points, by_finger)
+      expect names(squares_with(tab, tile)) == name
+      tab.click("Undo")
+      expect tab.is_disabled("Undo")
+    }
+  }
 }
