@@ -3,18 +3,18 @@
 import ./game
 import ./sentences
 import ./square { Direction, Square }
+import ./stroke { Point, Stroke, square_width }
 import ./tools
 import ./traffic { Traffic }
 import ./workshop
 
-// A drag that paints arrows, or in the editor other tiles too.
-// It's followed only for the pointer that began it.
-data Stroke { pointer: Int, last: Square }
+// A press with a tool that can be dragged. It's followed only for the pointer that began it.
+data Press { pointer: Int, stroke: Stroke }
 
-var stroke: Stroke? = none
+var press: Press? = none
 
-// A drag ends with a click on its first square, which mustn't paint over the arrow there.
-var has_dragged = false
+// A press may end with a click on its first square, which mustn't use the tool there again.
+var has_used_tool = false
 
 // The one square that the Tab key stops on.
 var cursor = Square { column: 5, row: 3 }
@@ -44,51 +44,77 @@ pub view Pad() {
         tabindex={if square == @cursor { 0 } else { -1 }}
         aria-label={sentences.square_label(@floor, @robots, square)}
         on.focus={@cursor = square}
-        on.pointerdown={begin_stroke(square, event)}
-        on.pointermove={follow_stroke(square, event)}
-        on.pointerup={end_stroke(event)}
-        on.pointercancel={end_stroke(event)}
-        on.click={tap(square, event)}
+        on.pointerdown={begin_press(square, event)}
+        on.pointermove={follow_press(square, event)}
+        on.pointerup={end_press(square, event)}
+        on.pointercancel={if @press?.pointer == event.id { @press = none }}
+        on.click={click(square, event)}
       ></button>
     }
   </div>
 }
 
-fn tap(square: Square, event: PointerEvent) {
+fn click(square: Square, event: PointerEvent) {
   is_from_keyboard = event.click_count == 0
-  if @has_dragged and not is_from_keyboard { return }
+  if is_from_keyboard or not @has_used_tool { tap(square) }
+  @has_used_tool = false
+}
+
+fn tap(square: Square) {
   if game.is_editing { workshop.place(square, workshop.chosen) } else { tools.use_on(square) }
 }
 
-fn begin_stroke(square: Square, event: PointerEvent) {
-  @has_dragged = false
-  @stroke = if @is_painting and event.button == 0 {
-    Stroke { pointer: event.id, last: square }
+// The button where a press began hears all of it, so the pointer's place is measured from `origin`.
+// Near an edge, the browser may give a finger's press to the button next door.
+fn point_of(origin: Square, event: PointerEvent) -> Point? {
+  Point {
+    x: try ((F64(origin.column) + event.x / event.width) * F64(square_width)).floor().to_int(),
+    y: try ((F64(origin.row) + event.y / event.height) * F64(square_width)).floor().to_int(),
+  }
+}
+
+fn begin_press(origin: Square, event: PointerEvent) {
+  @has_used_tool = false
+  @press = if @is_painting and event.button == 0 and point_of(origin, event) is some(start) {
+    Press { pointer: event.id, stroke: Stroke(start) }
   } else {
     none
   }
 }
 
-fn end_stroke(event: PointerEvent) {
-  if @stroke?.pointer == event.id { @stroke = none }
+fn follow_press(origin: Square, event: PointerEvent) {
+  var held = copy @press else return
+  if held.pointer != event.id { return }
+
+  path = held.stroke.move_to(point_of(origin, event) else return)
+  @press = held
+  for place in 1..path.size {
+    (some(from), some(to)) = (path[place - 1].square(), path[place].square()) else continue
+    if @is_filling {
+      fill_line(from, to)
+    } else if not paint_line(from, to) {
+      @press = none
+      return
+    }
+  }
 }
 
-// The button where a drag began hears all of it, so the pointer's place is measured from `origin`.
-fn follow_stroke(origin: Square, event: PointerEvent) {
-  begun = copy @stroke else return
-  if begun.pointer != event.id { return }
+// A tap doesn't wait for its click, since the browser sends none for a finger that has slipped.
+fn end_press(origin: Square, event: PointerEvent) {
+  if @press?.pointer != event.id { return }
 
-  across = (event.x / event.width).floor().to_int() else return
-  down = (event.y / event.height).floor().to_int() else return
-  target = Square.at(origin.column + across, origin.row + down) else return
-  @stroke = Stroke { ..begun, last: target }
-  if @is_filling { fill_line(begun.last, target) } else { paint_line(begun.last, target) }
+  follow_press(origin, event)
+  ended = @press.take()?.stroke else return
+  if ended.is_drag { return }
+
+  @has_used_tool = true
+  if ended.start.square() is some(square) { tap(square) }
 }
 
 fn fill_line(from: Square, to: Square) {
   if from == to { return }
 
-  @has_dragged = true
+  @has_used_tool = true
   line = from.straight_line_to(to)
   for square in if line.is_empty() { [from, to] } else { line } {
     workshop.place(square, workshop.chosen)
@@ -96,19 +122,18 @@ fn fill_line(from: Square, to: Square) {
 }
 
 // Each square that the pointer leaves gets an arrow to the next. A wobble into a wall paints
-// nothing, and a refusal ends the stroke, so that its reason stays on show.
-fn paint_line(from: Square, to: Square) {
+// nothing. This returns false at a refusal, which ends the drag, so that its reason stays on show.
+fn paint_line(from: Square, to: Square) -> Bool {
   line = from.straight_line_to(to)
   for place in 1..line.size {
     (here, next) = (line[place - 1], line[place])
     if not @floor.tile(here).is_aisle() or not @floor.tile(next).is_aisle() { continue }
 
-    @has_dragged = true
-    if not paint(here, here.direction_to(next) else panic("a line has no gaps")) {
-      @stroke = none
-      return
-    }
+    @has_used_tool = true
+    if not paint(here, here.direction_to(next) else panic("a line has no gaps")) { return false }
   }
+
+  true
 }
 
 // Returns false if the arrow is refused.
