@@ -180,3 +180,33 @@ test "wherever a press begins, if it wobbles by under half a square, it's a tap 
     }
   }
 }
+
+test "a drag that leaves the floor and comes back changes nothing in between" {
+  tab = open_level(1)
+  edit_copy_of_level(tab, 7)
+  tab.click("Wall")
+  (b1, j1) = (middle_of(tab, "B1"), middle_of(tab, "J1"))
+  slide(tab, [b1, (b1.0, -20.0), (j1.0, -20.0), j1], each(true, false))
+  expect ["C1", "E1", "G1", "I1"].all(name => (label_of(tab, name) else "").ends_with(" shelf"))
+  expect tab.is_disabled("Undo")
+}
+
+test "in the editor, a quick drag leaves no gaps, and one Undo takes it all back" {
+  tab = start_from_wall()
+  (end, laid) = each(("J3", "B3 C3 D3 E3 F3 G3 H3 I3 J3"), ("F4", "B3 C3 D3 D4 E4 F4"))
+  drag_through(tab, ["B3", end])
+  expect names(squares_with(tab, "aisle")) == laid
+  tab.click("Undo")
+  expect squares_with(tab, "aisle").is_empty() and tab.is_disabled("Undo")
+}
+
+test "in play, one Undo takes back a whole drag, and not the one before" {
+  tab = open_level(2)
+  drag_through(tab, ["H5", "G5"])
+  drag_through(tab, ["D3", "G3"])
+  expect names(squares_with(tab, "arrow right")) == "D3 E3 F3"
+  tab.click("Undo")
+  expect label_of(tab, "H5") == "H5: arrow left" and arrow_count(tab) == 1
+  tab.click("Undo")
+  expect arrow_count(tab) == 0 and tab.is_disabled("Undo")
+}
