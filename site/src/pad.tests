@@ -1,5 +1,6 @@
 import random
 import test_tabs { BrowserTab, css, open_blank_tab }
+import ./design { Design }
 import ./helpers { at, names }
 import ./page_helpers {
   edit_copy_of_level, choose_level, dotted_lines, drag_through, label_of, middle_of, move_over,
@@ -209,4 +210,62 @@ test "in play, one Undo takes back a whole drag, and not the one before" {
   expect label_of(tab, "H5") == "H5: arrow left" and arrow_count(tab) == 1
   tab.click("Undo")
   expect arrow_count(tab) == 0 and tab.is_disabled("Undo")
+}
+
+// Whether the path comes within `reach` pixels of the point, across and down. It's tried in steps
+// of under a pixel.
+fn comes_near(path: [(F64, F64)], point: (F64, F64), reach: F64) -> Bool {
+  for leg in 1..path.size {
+    (from, to) = (path[leg - 1], path[leg])
+    for step in 0..=1000 {
+      share = F64(step) / 1000.0
+      (x, y) = (from.0 + (to.0 - from.0) * share, from.1 + (to.1 - from.1) * share)
+      if (x - point.0).abs() <= reach and (y - point.1).abs() <= reach { return true }
+    }
+  }
+
+  false
+}
+
+// Two pixels at a square's edge could go either way.
+test "any drag changes just the squares that it passes over, and one Undo takes it back" {
+  set_time_limit(240s)
+  by_finger = each(true, false)
+  is_editing = each(true, false)
+  tab = open_for(by_finger)
+  tab.resize(390, 844)
+  if is_editing {
+    show_list(tab)
+    tab.click("Start from solid wall")
+  } else {
+    choose_level(tab, 7)
+  }
+
+  size = tab.bounding_box(css("#square-A1")).width
+  corner = middle_of(tab, "A1")
+  middle = middle_of(tab, "F4")
+  var rng = random.new(2)
+  for _ in 0..8 {
+    // Its turns may be well off the floor.
+    var path = List.filled(1, near(middle, 3.0 * size, edit rng))
+    for _ in 0..1 + rng.below(4) { path.push(near(middle, 5.8 * size, edit rng)) }
+    slide(tab, path, by_finger)
+    changed = if is_editing {
+      squares_with(tab, "aisle")
+    } else {
+      Direction.all.flat_map(direction => squares_with(tab, "arrow {direction.name}"))
+    }
+
+    for square in Design.solid_wall().floor().tiles.keys() {
+      center = (corner.0 + F64(square.column) * size, corner.1 + F64(square.row) * size)
+      if changed.has(square) {
+        expect comes_near(path, center, size / 2.0 + 2.0)
+      } else if is_editing {
+        expect not comes_near(path, center, size / 2.0 - 2.0)
+      }
+    }
+
+    if not changed.is_empty() { tab.click("Undo") }
+    expect tab.is_disabled("Undo") and arrow_count(tab) == 0
+  }
 }
