@@ -29,7 +29,9 @@ that clears those, and the puzzles, for a new player. If another tab changes the
 that's open, this tab starts its shift afresh on that floor, and forgets what it could undo.
 
 With a tool that can be dragged, a press that never moves half a square's width from where it began is
-a tap on the square where it began. Those tools are the arrows, and in the editor Wall, Aisle and Crates.
+a tap on the square where it began. Those tools are the arrows, and in the editor Wall, Aisle and
+Crates. A drag changes only the squares that it passes over, however quick it is, and one Undo takes it
+all back.
 
 A refusal's reason is shown above the board, or at the edge of the screen if that's been scrolled out
 of view. It moves nothing else on the page.

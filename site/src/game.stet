@@ -1,6 +1,5 @@
 // The state of the control room: which level or puzzle is open, and how its shift is going.
 import random
-import extra/undo
 import ./attempt { Attempt }
 import ./level { Level }
 import ./levels
@@ -14,6 +13,7 @@ import ./shift { Shift }
 import ./square { Square }
 import ./storeroom { Change, Storeroom }
 import ./timeline { Timeline }
+import ./undo_steps { UndoSteps }
 
 pub table Speed | label: Str | picture: Str | step_ms: Int {
   slow          | "Slow"     | "🐢"         | 900
@@ -38,7 +38,7 @@ pub live shift = @timeline.now()
 var wants_editor = false
 pub var is_playing = false
 pub var speed = Speed.medium
-pub var history = undo.History<Storeroom>.new()
+pub var history = UndoSteps<Storeroom>.new()
 pub var attempts: List<Attempt> = []
 pub var refusal: Notice? = none
 
@@ -219,20 +219,20 @@ fn refuse(reason: Notice) {
   @refusal = reason
 }
 
-pub fn build(square: Square, change: Change) {
+pub fn build(square: Square, change: Change, drag: Int? = none) {
   changed = @shift.storeroom.changed(square, change) catch reason {
     return refuse(notice.for_refusal(@shift.storeroom.floor, square, change, reason))
   }
 
-  rebuild(changed)
+  rebuild(changed, drag)
 }
 
-pub fn clear_changes() { rebuild(@level.storeroom()) }
+pub fn clear_changes() { rebuild(@level.storeroom(), drag: none) }
 
-fn rebuild(changed: Storeroom) {
+fn rebuild(changed: Storeroom, drag: Int?) {
   before = copy @shift.storeroom
   clear_refusal()
-  if changed != before and move_to(changed) { @history.record(before) }
+  if changed != before and move_to(changed) { @history.record(before, drag) }
 }
 
 pub fn undo_change() {

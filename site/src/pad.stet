@@ -3,7 +3,7 @@
 import ./game
 import ./sentences
 import ./square { Direction, Square }
-import ./stroke { Point, Stroke, square_width }
+import ./stroke { Point, Stroke, square_width, squares_under }
 import ./tools
 import ./traffic { Traffic }
 import ./workshop
@@ -12,6 +12,9 @@ import ./workshop
 data Press { pointer: Int, stroke: Stroke }
 
 var press: Press? = none
+
+// This numbers the drags, for Undo.
+var presses_begun = 0
 
 // A press may end with a click on its first square, which mustn't use the tool there again.
 var has_used_tool = false
@@ -74,6 +77,7 @@ fn point_of(origin: Square, event: PointerEvent) -> Point? {
 }
 
 fn begin_press(origin: Square, event: PointerEvent) {
+  @presses_begun += 1
   @has_used_tool = false
   @press = if @is_painting and event.button == 0 and point_of(origin, event) is some(start) {
     Press { pointer: event.id, stroke: Stroke(start) }
@@ -89,10 +93,10 @@ fn follow_press(origin: Square, event: PointerEvent) {
   path = held.stroke.move_to(point_of(origin, event) else return)
   @press = held
   for place in 1..path.size {
-    (some(from), some(to)) = (path[place - 1].square(), path[place].square()) else continue
+    line = squares_under(path[place - 1], path[place])
     if @is_filling {
-      fill_line(from, to)
-    } else if not paint_line(from, to) {
+      fill_line(line)
+    } else if not paint_line(line) {
       @press = none
       return
     }
@@ -111,26 +115,26 @@ fn end_press(origin: Square, event: PointerEvent) {
   if ended.start.square() is some(square) { tap(square) }
 }
 
-fn fill_line(from: Square, to: Square) {
-  if from == to { return }
-
+fn fill_line(line: [Square]) {
   @has_used_tool = true
-  line = from.straight_line_to(to)
-  for square in if line.is_empty() { [from, to] } else { line } {
-    workshop.place(square, workshop.chosen)
+  for square in line {
+    if @floor.tile(square) != workshop.chosen {
+      workshop.place(square, workshop.chosen, drag: @presses_begun)
+    }
   }
 }
 
-// Each square that the pointer leaves gets an arrow to the next. A wobble into a wall paints
-// nothing. This returns false at a refusal, which ends the drag, so that its reason stays on show.
-fn paint_line(from: Square, to: Square) -> Bool {
-  line = from.straight_line_to(to)
+// Each square that the pointer leaves gets an arrow to the next, unless that's a wall, or only
+// touches it at a corner. A refusal returns false and ends the drag, so that its reason stays on
+// show.
+fn paint_line(line: [Square]) -> Bool {
   for place in 1..line.size {
     (here, next) = (line[place - 1], line[place])
+    direction = here.direction_to(next) else continue
     if not @floor.tile(here).is_aisle() or not @floor.tile(next).is_aisle() { continue }
 
     @has_used_tool = true
-    if not paint(here, here.direction_to(next) else panic("a line has no gaps")) { return false }
+    if not paint(here, direction) { return false }
   }
 
   true
@@ -139,11 +143,11 @@ fn paint_line(from: Square, to: Square) -> Bool {
 // Returns false if the arrow is refused.
 fn paint(square: Square, direction: Direction) -> Bool {
   if game.is_editing {
-    workshop.place(square, :arrow(direction))
+    workshop.place(square, :arrow(direction), drag: @presses_begun)
     return workshop.refusal is none
   }
 
-  game.build(square, :paint(direction))
+  game.build(square, :paint(direction), drag: @presses_begun)
   game.refusal is none
 }
 

@@ -38,7 +38,7 @@ test "a drag that's undone before the start leaves the dotted lines as they were
   tab.click("Arrow left")
   drag_through(tab, ["E5", "G5"])
   expect dotted_lines(tab) != untouched
-  for _ in 0..2 { tab.click("Undo") }
+  tab.click("Undo")
   expect dotted_lines(tab) == untouched
 }
 

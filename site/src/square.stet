@@ -70,15 +70,3 @@ pub fn Square.neighbors(self) -> List<Square> {
 
   [@next(:right), @next(:down), @next(:left), @next(:up)].filter_map(found => found)
 }
-
-// The squares from this one to `other`, with both ends. It's empty unless they share a row or a
-// column.
-pub fn Square.straight_line_to(self, other: Square) -> List<Square> {
-  (across, down) = (other.column - @column, other.row - @row)
-  if across != 0 and down != 0 { return [] }
-
-  List.filled_by((across + down).abs() + 1, moves => Square {
-    column: @column + moves * across.clamp(-1, 1),
-    row: @row + moves * down.clamp(-1, 1),
-  })
-}

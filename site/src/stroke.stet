@@ -41,3 +41,20 @@ pub fn Stroke.move_to(edit self, point: Point) -> List<Point> {
   if 4 * (dx * dx + dy * dy) >= square_width * square_width { @is_drag = true }
   if @is_drag { replace(edit @path, [point]) } else { [] }
 }
+
+// The squares that a straight move passes over, in order. Either end may be off the floor.
+pub fn squares_under(from: Point, to: Point) -> List<Square> {
+  (across, down) = (to.x - from.x, to.y - from.y)
+  steps = max(1, max(across.abs(), down.abs()))
+  var squares = List<Square>()
+  for step in 0..=steps {
+    point = Point {
+      x: from.x + (across * step).floor_div(steps),
+      y: from.y + (down * step).floor_div(steps),
+    }
+
+    if point.square() is some(square) and squares.last() != square { squares.push(square) }
+  }
+
+  squares
+}

@@ -1,14 +1,14 @@
 // The editor's state: the tile in hand, and what can be undone. Every edit is saved at once.
-import extra/undo
 import ./design { Design }
 import ./floor { Tile }
 import ./game
 import ./my_puzzles
 import ./notice { Notice }
 import ./square { Square }
+import ./undo_steps { UndoSteps }
 
 var picked = Tile.aisle
-pub var history = undo.History<Design>.new()
+pub var history = UndoSteps<Design>.new()
 pub var refusal: Notice? = none
 
 // The design that `history` leads up to.
@@ -46,19 +46,19 @@ pub fn choose(tile: Tile) {
   @refusal = none
 }
 
-pub fn place(square: Square, tile: Tile) {
+pub fn place(square: Square, tile: Tile, drag: Int? = none) {
   design = copy @draft else return
   changed = design.with_tile(square, tile) catch reason {
     @refusal = notice.for_bad_arrow(design.floor(), square, reason)
     return
   }
 
-  redesign(changed)
+  redesign(changed, drag: drag)
 }
 
-pub fn redesign(changed: Design) {
+pub fn redesign(changed: Design, drag: Int? = none) {
   before = copy @draft else return
-  if save(before, changed) and changed != before { @history.record(before) }
+  if save(before, changed) and changed != before { @history.record(before, drag) }
 }
 
 pub fn rename(typed: Str) {
