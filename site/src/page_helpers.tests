@@ -190,3 +190,28 @@ pub fn slide(tab: BrowserTab, points: [(F64, F64)], by_finger: Bool) {
     tab.pointer_up()
   }
 }
+
+// What Share gives: the link from its path on, or else what's missing.
+pub fn share(tab: BrowserTab) -> Text {
+  tab.click("Share")
+  given = if tab.is_visible("Copy link") {
+    tab.click("Copy link")
+    whole = tab.value("Link")
+    expect tab.copied() == whole and whole.starts_with("http") and tab.is_visible("Copied!")
+    "/#{whole.cut_text("/#").1 else ""}"
+  } else {
+    tab.texts(css(".sharing p")).join("")
+  }
+
+  tab.click("Close")
+  given
+}
+
+// A copy of level 1, fixed with a passing place on F2.
+pub fn make_nose(tab: BrowserTab) {
+  edit_copy_of_level(tab, 1)
+  for button in ["Try it out", "Fast"] { tab.click(button) }
+  use_tool(tab, "Passing place", "F2")
+  play(tab)
+  expect tries(tab) == "Done in 43 steps; 1 change" and puzzle_stars(tab) == 3
+}

@@ -2,26 +2,10 @@ import test_tabs { BrowserTab, css, open_tab }
 import ./helpers { at, corridor, corridor_challenge }
 import ./page_helpers {
   all_saved, build_corridor, counters, label_of, open_puzzles, play, puzzle_stars, puzzles_key,
-  show_list, start_from_wall, titles, tries, use_tool,
+  share, show_list, start_from_wall, titles, tries, use_tool,
 }
 
 with test_tabs
-
-// What Share gives: the link from its path on, or else what's missing.
-fn share(tab: BrowserTab) -> Text {
-  tab.click("Share")
-  given = if tab.is_visible("Copy link") {
-    tab.click("Copy link")
-    whole = tab.value("Link")
-    expect tab.copied() == whole and whole.starts_with("http") and tab.is_visible("Copied!")
-    "/#{whole.cut_text("/#").1 else ""}"
-  } else {
-    tab.texts(css(".sharing p")).join("")
-  }
-
-  tab.click("Close")
-  given
-}
 
 // This is written out, so that a link that a child has kept goes on working.
 const corridor_link = "/#puzzle=9qDvQ3sidGl0bGUiOiJDb3JyaWRvciIsImRlc2lnbiI6eyJza2V0Y2giOiIjIyMjIyMjIyMjI1xuI0IjIyN4IyMjVCNcbjEuLi4uLi4uLi4yXG4jIyMjI3gjIyMjI1xuIyMjIyMjIyMjIyNcbiMjIyMjIyMjIyMjXG4jIyMjIyMjIyMjIyIsIm9yZGVycyI6W1sidGVkZHkiXSxbImJhbGwiXV19LCJmaXgiOiIjIyMjIyMjIyMjI1xuI0IjIyNvIyMjVCNcbjEuLi4uLi4uLi4yXG4jIyMjI3gjIyMjI1xuIyMjIyMjIyMjIyNcbiMjIyMjIyMjIyMjXG4jIyMjIyMjIyMjIyJ9"

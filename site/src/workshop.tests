@@ -1,0 +1,82 @@
+import test_tabs { BrowserTab, css, open_tab }
+import ./page_helpers {
+  is_on_screen, label_of, make_nose, middle_of, open_on_phone, place_all, play, puzzle_stars, share,
+  slide, tries, use_tool,
+}
+
+with test_tabs
+
+fn says_cleared(tab: BrowserTab) -> Bool {
+  tab.texts(css(".cleared")).any(text => text.ends_with("Undo brings them back."))
+}
+
+fn hint(tab: BrowserTab) -> Text {
+  if tab.count(css(".report details[open]")) == 0 { tab.click(css(".report summary")) }
+  tab.texts(css(".report details p")).join("")
+}
+
+test "a stray swipe says that it cleared the stars, and one Undo brings everything back" {
+  set_time_limit(120s)
+  tab = open_on_phone()
+  make_nose(tab)
+  link = share(tab)
+  tab.click("Edit")
+  tab.click("Aisle")
+  slide(tab, [middle_of(tab, "F5"), middle_of(tab, "F3")], by_finger: true)
+  expect label_of(tab, "F5") == "F5: aisle" and label_of(tab, "F4") == "F4: aisle"
+  expect puzzle_stars(tab) == 0
+  expect says_cleared(tab) and is_on_screen(tab, css(".cleared"), 390, 844)
+
+  tab.click("Undo")
+  expect not says_cleared(tab)
+  for _ in 0..2 {
+    expect label_of(tab, "F5") == "F5: wall" and label_of(tab, "F4") == "F4: crates"
+    expect puzzle_stars(tab) == 3 and tab.is_visible("The third star asks for 1 change.")
+    expect share(tab) == link
+    tab.reload()
+  }
+
+  expect label_of(tab, "F2") == "F2: passing place"
+}
+
+test "undoing every edit makes it a friend's puzzle again, and keeps its new title" {
+  set_time_limit(120s)
+  maker = open_tab("/", browser: "maker")
+  make_nose(maker)
+  tab = open_tab(share(maker))
+  place_all(tab, "Passing place", "F2 F4")
+  play(tab)
+  expect tries(tab) == "Done in 43 steps; 2 changes" and puzzle_stars(tab) == 2
+
+  tab.click("Edit")
+  tab.type("Pip's order 2", "duck")
+  use_tool(tab, "Wall", "D2")
+  tab.type("Title", "Ours")
+  tab.click("Undo")
+  expect label_of(tab, "D2") == "D2: crates" and puzzle_stars(tab) == 0
+  tab.click("Undo")
+  expect puzzle_stars(tab) == 2 and tab.is_visible("The third star asks for 1 change.")
+  expect tab.value("Title") == "Ours"
+
+  tab.click("Try it out")
+  expect ["F2", "F4"].all(name => label_of(tab, name) == "{name}: passing place")
+  expect tab.is_visible("Step 0") and tab.is_visible("A friend's puzzle")
+}
+
+test "Undo brings back the earlier floor's own fix, and not one that was found since" {
+  set_time_limit(120s)
+  tab = open_tab("/")
+  make_nose(tab)
+  tab.click("Edit")
+  use_tool(tab, "Wall", "F2")
+  tab.click("Try it out")
+  use_tool(tab, "Passing place", "F4")
+  play(tab)
+  expect tries(tab) == "Done in 43 steps; 1 change"
+  tab.click("Rewind")
+  expect hint(tab) == "The maker's fix changes F4."
+
+  for button in ["Edit", "Undo", "Try it out"] { tab.click(button) }
+  expect label_of(tab, "F2") == "F2: passing place" and label_of(tab, "F4") == "F4: crates"
+  expect puzzle_stars(tab) == 3 and hint(tab) == "The maker's fix changes F2."
+}
