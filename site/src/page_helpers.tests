@@ -215,3 +215,8 @@ pub fn make_nose(tab: BrowserTab) {
   play(tab)
   expect tries(tab) == "Done in 43 steps; 1 change" and puzzle_stars(tab) == 3
 }
+
+pub fn saved_puzzles(tab: BrowserTab) -> List<Puzzle> {
+  saved = tab.stored(:local, puzzles_key) else return []
+  (json.try_decode<Library>(saved) else panic("the save can't be read")).puzzles.values()
+}

@@ -1,7 +1,10 @@
+import random
 import test_tabs { BrowserTab, css, open_tab }
+import ./helpers { corridor_challenge }
+import ./puzzle { Puzzle }
 import ./page_helpers {
-  is_on_screen, label_of, make_nose, middle_of, open_on_phone, place_all, play, puzzle_stars, share,
-  slide, tries, use_tool,
+  drag_through, open_puzzles, saved_puzzles, is_on_screen, label_of, make_nose, middle_of,
+  open_on_phone, place_all, play, puzzle_stars, share, slide, tries, use_tool,
 }
 
 with test_tabs
@@ -79,4 +82,69 @@ test "Undo brings back the earlier floor's own fix, and not one that was found s
   for button in ["Edit", "Undo", "Try it out"] { tab.click(button) }
   expect label_of(tab, "F2") == "F2: passing place" and label_of(tab, "F4") == "F4: crates"
   expect puzzle_stars(tab) == 3 and hint(tab) == "The maker's fix changes F2."
+}
+
+// Some of these change nothing, and some leave a draft that can't be played.
+fn edit_at_random(tab: BrowserTab, edit rng: random.Rng) {
+  match rng.below(6) {
+    0 => use_tool(tab, ["Wall", "Crates"][rng.below(2)], ["A1", "F2", "F4"][rng.below(3)])
+    1 => use_tool(tab, ["Wall", "Aisle"][rng.below(2)], "E3")
+    2 => tab.type("Pip's order 2", ["none", "teddy"][rng.below(2)])
+    3 => tab.type("Robots", ["2", "3"][rng.below(2)])
+    4 => use_tool(tab, "The ball shelf", ["B2", "B4"][rng.below(2)])
+    else => {
+      tab.click(["Wall", "Crates"][rng.below(2)])
+      drag_through(tab, ["A6", "D6"])
+    }
+  }
+}
+
+fn play_a_little(tab: BrowserTab, edit rng: random.Rng) {
+  if tab.is_disabled("Try it out") { return }
+
+  for button in ["Try it out", "Fast"] { tab.click(button) }
+  puzzle = saved_puzzles(tab)[0]
+  expect tab.count(css(".pad [aria-label$='passing place']"))
+    == (puzzle.work else "").bytes.count(symbol => symbol == 'o')
+  if tab.is_visible("Passing place") { use_tool(tab, "Passing place", ["F2", "F4"][rng.below(2)]) }
+  if rng.below(2) == 0 { play(tab, button: "Replay") }
+  tab.click("Edit")
+}
+
+// The model is a plain list of the puzzle as it was saved before each edit.
+test "among any edits and play, Undo gives back the whole puzzle, and each loss is announced" {
+  set_time_limit(240s)
+  var rng = random.new(each(0..4))
+  friends = corridor_challenge(["F2"]).puzzle()
+  tab = open_puzzles([Puzzle { ..friends, work: corridor_challenge(["F2", "F4"]).fix, stars: 2 }])
+  tab.resize(375, 553)
+  tab.click("Edit")
+  var earlier = List<Puzzle>()
+  for turn in 0..40 {
+    before = saved_puzzles(tab)[0]
+    match if turn < 25 { rng.below(8) } else { 0 } {
+      0..=2 => if earlier.pop() is some(wanted) {
+        tab.click("Undo")
+        expect saved_puzzles(tab) == [Puzzle { ..wanted, title: before.title }]
+      }
+      3 => tab.type("Title", "{turn}")
+      4 => play_a_little(tab, edit rng)
+      else => {
+        edit_at_random(tab, edit rng)
+        after = saved_puzzles(tab)[0]
+        if after.design == before.design {
+          expect after == before
+        } else {
+          expect after == Puzzle { title: before.title, design: after.design }
+          if before.stars > 0 or before.fix is not none or (before.work else "").contains("o") {
+            expect says_cleared(tab) and is_on_screen(tab, css(".cleared"), 375, 553)
+          }
+
+          earlier.push(before)
+        }
+      }
+    }
+
+    expect tab.is_disabled("Undo") == earlier.is_empty()
+  }
 }
