@@ -67,6 +67,11 @@ characters.
   puzzle's own orders, sets the number of changes for the third star, and the hint names one square
   of it. Editing the floor, robots or orders clears the changes, tries, stars and maker's fix, and
   the editor becomes the maker. Renaming clears nothing.
+- **Undo** in the editor puts the puzzle back as it was before that edit, with its changes, stars,
+  maker's fix and maker, in place of any that were made since. The title stays as it is, and the tries
+  don't return. An edit that clears changes, stars or a fix says so on the screen, until they're back,
+  a tool is chosen or the editor is left. Undo doesn't outlast a reload, leaving the puzzle, or another
+  tab's edit of it.
 - **The limit.** A puzzle's shift that's still running at **step 1,000** stops, and says that it took
   too long. That's neither a jam nor a fix. The levels have no limit.
 - **Sharing.** Once a puzzle jams untouched and has a maker's fix, **Share** gives a link that holds
@@ -226,7 +231,6 @@ For puzzles, where the owner has confirmed that they all stand:
   link on.
 - In the editor, an arrow can go on any square but a shelf or a home. One that points at a wall is
   accepted, and is then something to mend.
-- Undo in the editor is an edit too, so it doesn't bring back the stars or the maker's fix.
 - Choosing fewer robots leaves their homes on the floor, where they still have to be in reach.
 - A puzzle with only one shelf has no surprise orders, since there's nothing else to order.
 - A title's characters are Unicode code points. The field needs room for two to take an emoji.

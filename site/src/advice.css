@@ -1,6 +1,7 @@
 .line { position: relative; display: grid; min-height: 2rem; margin-block: -.3rem; }
 .advice { display: flex; align-items: center; margin: 0; padding: 0 .75rem; border-radius: 10px; font-size: .95rem; line-height: 1.25; }
 .refused { background: var(--jam); color: white; font-weight: 700; }
+.cleared { background: #ffd34e; font-weight: 700; }
 
 /* An alert lies over the advice and takes no room, so that nothing moves under a finger. */
 .alerts { position: absolute; inset: 0 0 auto; display: grid; }

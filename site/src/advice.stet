@@ -1,4 +1,4 @@
-// The line above the board, which says how to use the tool in hand, or why something was refused.
+// The line above the board, which says how to use the tool in hand, or what has just gone wrong.
 import browser
 import ./notice { Notice }
 
@@ -21,14 +21,19 @@ fn measure(viewport: VisualViewport) {
   @zoom = if seen.scale > 1.0 { seen } else { Zoom {} }
 }
 
-pub view Advice(text: Str, refusal: Notice?) {
-  <div class="line" class.pinned={refusal is not none} class.zoomed={@zoom.scale > 1.0}>
+pub view Advice(text: Str, refusal: Notice?, has_cleared: Bool = false) {
+  <div class="line" class.pinned={refusal is not none or has_cleared} class.zoomed={@zoom.scale > 1.0}>
     <p class="advice">{text}</p>
     <div
       class="alerts"
       style.transform="translate({@zoom.left}px, {@zoom.top}px) scale({1.0 / @zoom.scale})"
     >
       if refusal is some(reason) { <p class="advice refused" role="alert">{reason.text}</p> }
+      if has_cleared {
+        <p class="advice cleared" role="alert">
+          "Editing cleared the changes, stars and fix. Undo brings them back."
+        </p>
+      }
     </div>
   </div>
 }

@@ -35,7 +35,7 @@ pub view Editor(puzzle: Puzzle) {
   </section>
   <div class="panels">
     <PuzzleBar puzzle={puzzle}/>
-    if puzzle.stars > 0 or puzzle.fix is not none or puzzle.work is not none {
+    if puzzle.has_progress() {
       <p class="panel caution">
         "Changing the floor, robots or orders clears this puzzle's changes, tries, stars and maker's fix."
       </p>
@@ -70,7 +70,11 @@ view Palette(robots: Int) {
       }
     </div>
   </div>
-  <Advice text={advice(workshop.chosen)} refusal={workshop.refusal}/>
+  <Advice
+    text={advice(workshop.chosen)}
+    refusal={workshop.refusal}
+    has_cleared={workshop.has_cleared}
+  />
 }
 
 fn advice(tile: Tile) -> Text {

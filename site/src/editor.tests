@@ -91,7 +91,7 @@ test "an edit clears the changes, tries and stars, and a look at the editor does
 
   tab.click("Edit")
   use_tool(tab, "Wall", each("F4", "E3"))
-  tab.click("Undo")
+  use_tool(tab, "Aisle", "E3")
   tab.click("Try it out")
   expect tries(tab) == "" and puzzle_stars(tab) == 0 and label_of(tab, "F2") == "F2: crates"
   expect counters(tab) == "Step 0, 0 of 2 boxes" and tab.is_disabled("Undo")

@@ -16,11 +16,14 @@ pub fn receive(challenge: Challenge) -> Int fails Refusal {
   @saved.change(it => it.receive(challenge))
 }
 
-pub fn change(id: Int, make_change: pure fn(edit Puzzle)) {
+// Returns the puzzle as it was before, or none if it has been deleted.
+pub fn change(id: Int, make_change: pure fn(edit Puzzle)) -> ignorable Puzzle? {
   @saved.change(it => {
-    var changed = copy it.puzzles.get(id) else return
+    before = copy try it.puzzles.get(id)
+    var changed = copy before
     make_change(edit changed)
     it.replace(id, changed)
+    some(before)
   })
 }
 

@@ -60,7 +60,7 @@ pub fn label_of(tab: BrowserTab, square: Str) -> Text? {
   tab.attribute(css("#square-{square}"), "aria-label")
 }
 
-pub fn refusal(tab: BrowserTab) -> Text { tab.texts(css(".advice[role=alert]")).join("") }
+pub fn refusal(tab: BrowserTab) -> Text { tab.texts(css(".refused[role=alert]")).join("") }
 
 pub fn tries(tab: BrowserTab) -> Text {
   tab.texts(css(".tries .done, .tries .stuck, .tries small")).join("; ")

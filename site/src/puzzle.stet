@@ -114,6 +114,19 @@ pub fn Puzzle.redesign(edit self, design: Design) {
   if design != @design { self = Puzzle { title: @title, design } }
 }
 
+// Whether it has changes, stars or a fix, which an edit would clear.
+pub fn Puzzle.has_progress(self) -> Bool {
+  @stars > 0 or @fix is not none or (@work is some(played) and played != @design.sketch)
+}
+
+pub fn Puzzle.go_back_to(edit self, earlier: Puzzle) {
+  // The stars and the fix only come back along with the design that they belong to.
+  claim @design == earlier.design and @stars == earlier.stars and @fix == earlier.fix
+  claim @work == earlier.work and @is_maker == earlier.is_maker and @title == old @title
+
+  self = Puzzle { ..earlier, title: @title }
+}
+
 pub fn Puzzle.keep_work(edit self, played: Level, storeroom: Storeroom) {
   // Changes made in play stay apart from the puzzle.
   claim identical(self, Puzzle { ..old self, work: @work })

@@ -4,7 +4,10 @@ import extra/undo
 // `drag` is the number of the drag that the latest step is for, if that could still add to it.
 pub type UndoSteps<T> { history: undo.History<T>, drag: Int? = none }
 
-pub fn UndoSteps.new<T>() -> UndoSteps<T> { UndoSteps { history: undo.History<T>.new() } }
+// No step is forgotten, since the first may be the one that brings back a puzzle's stars.
+pub fn UndoSteps.new<T>() -> UndoSteps<T> {
+  UndoSteps { history: undo.History<T>.new(max_steps: 1 << 56) }
+}
 
 pub fn UndoSteps.can_undo(self) -> Bool { @history.can_undo() }
 

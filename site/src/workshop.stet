@@ -4,12 +4,16 @@ import ./floor { Tile }
 import ./game
 import ./my_puzzles
 import ./notice { Notice }
+import ./puzzle { Puzzle }
 import ./square { Square }
 import ./undo_steps { UndoSteps }
 
 var picked = Tile.aisle
-pub var history = UndoSteps<Design>.new()
+pub var history = UndoSteps<Puzzle>.new()
 pub var refusal: Notice? = none
+
+// Whether to say that an edit has cleared changes, stars or a fix.
+pub var has_cleared = false
 
 // The design that `history` leads up to.
 var latest: Design? = none
@@ -28,6 +32,12 @@ task follow_place {
   forget()
 }
 
+task follow_editing {
+  restart on game.is_editing
+
+  @has_cleared = false
+}
+
 // Undo mustn't take back another tab's edits.
 task follow_other_tabs {
   restart on game.open_puzzle?.design
@@ -38,12 +48,14 @@ task follow_other_tabs {
 fn forget() {
   @history.clear()
   @refusal = none
+  @has_cleared = false
   @latest = game.open_puzzle?.design
 }
 
 pub fn choose(tile: Tile) {
   @picked = tile
   @refusal = none
+  @has_cleared = false
 }
 
 pub fn place(square: Square, tile: Tile, drag: Int? = none) {
@@ -57,8 +69,11 @@ pub fn place(square: Square, tile: Tile, drag: Int? = none) {
 }
 
 pub fn redesign(changed: Design, drag: Int? = none) {
-  before = copy @draft else return
-  if save(before, changed) and changed != before { @history.record(before, drag) }
+  before = save(it => it.redesign(changed)) else return
+  if changed == before.design { return }
+
+  @history.record(before, drag)
+  if before.has_progress() { @has_cleared = true }
 }
 
 pub fn rename(typed: Str) {
@@ -66,17 +81,21 @@ pub fn rename(typed: Str) {
 }
 
 pub fn undo_edit() {
-  before = copy @draft else return
-  var earlier = copy before
-  if @history.undo(edit earlier) { _ = save(before, earlier) }
+  var earlier = copy game.open_puzzle else return
+  if not @history.undo(edit earlier) { return }
+
+  _ = save(it => it.go_back_to(earlier))
+  if earlier.has_progress() { @has_cleared = false }
 }
 
-// Returns false, and saves nothing, if another tab has edited the puzzle and this one hadn't heard.
-fn save(before: Design, changed: Design) -> Bool {
-  :puzzle(id) = game.place else return false
+// Returns the puzzle as it was, with any stars that another tab has only just won. It returns none,
+// and saves nothing, if another tab has edited the puzzle and this one hadn't heard.
+fn save(make_change: pure fn(edit Puzzle)) -> Puzzle? {
+  :puzzle(id) = game.place else return none
+  shown = copy try @draft
   @refusal = none
-  my_puzzles.change(id, it => if it.design == before { it.redesign(changed) })
-  if @draft != changed { return false }
-  @latest = changed
-  true
+  before = try my_puzzles.change(id, it => if it.design == shown { make_change(edit it) })
+  if before.design != shown { return none }
+  @latest = @draft
+  before
 }

@@ -1,10 +1,15 @@
+import json
 import random
 import test_tabs { BrowserTab, css, open_tab }
-import ./helpers { corridor_challenge }
+import ./design { Design }
+import ./levels
+import ./helpers { corridor, corridor_challenge }
+import ./library { Library }
 import ./puzzle { Puzzle }
 import ./page_helpers {
   drag_through, open_puzzles, saved_puzzles, is_on_screen, label_of, make_nose, middle_of,
-  open_on_phone, place_all, play, puzzle_stars, share, slide, tries, use_tool,
+  open_on_phone, place_all, play, puzzle_stars, puzzles_key, refusal, scroll_to, share, slide,
+  tries, use_tool,
 }
 
 with test_tabs
@@ -82,6 +87,44 @@ test "Undo brings back the earlier floor's own fix, and not one that was found s
   for button in ["Edit", "Undo", "Try it out"] { tab.click(button) }
   expect label_of(tab, "F2") == "F2: passing place" and label_of(tab, "F4") == "F4: crates"
   expect puzzle_stars(tab) == 3 and hint(tab) == "The maker's fix changes F2."
+}
+
+test "an edit that has nothing to clear doesn't say that it did" {
+  tab = open_puzzles([Puzzle { title: "", design: corridor() }])
+  use_tool(tab, "Passing place", "F2")
+  keeps_change = each(true, false)
+  if not keeps_change { tab.click("Undo") }
+  tab.click("Edit")
+  use_tool(tab, "Wall", "F4")
+  expect says_cleared(tab) == keeps_change
+  for button in ["Try it out", "Edit"] { tab.click(button) }
+  expect not says_cleared(tab)
+}
+
+test "a drag that clears the stars and is then refused says both, and one Undo takes it back" {
+  won = Puzzle { title: "", design: Design.copy_of(levels.all[1]), stars: 1 }
+  tab = open_puzzles([won])
+  tab.resize(320, 480)
+  for button in ["Edit", "Arrow up"] { tab.click(button) }
+  scroll_to(tab, css(".board"), 100.0)
+  drag_through(tab, ["B4", "B3", "B2", "B1", "B2", "B3"])
+  expect says_cleared(tab) and refusal(tab).starts_with("Not that arrow!")
+  expect is_on_screen(tab, css("[role=alert].advice"), 320, 480)
+  tab.click("Undo")
+  expect saved_puzzles(tab) == [won]
+}
+
+test "Undo brings back stars that another tab had won unheard, just before the edit" {
+  tab = open_puzzles([Puzzle { title: "", design: corridor() }])
+  tab.click("Edit")
+  won = Puzzle { ..corridor_challenge(["F2"]).puzzle(), stars: 3 }
+  var library = Library()
+  _ = library.add(won)
+  tab.store(:local, puzzles_key, json.encode(library), is_heard: false)
+  use_tool(tab, "Wall", "F4")
+  expect says_cleared(tab)
+  tab.click("Undo")
+  expect saved_puzzles(tab) == [won]
 }
 
 // Some of these change nothing, and some leave a draft that can't be played.
