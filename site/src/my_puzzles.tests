@@ -1,9 +1,11 @@
 // Tabs that save at the same moment. Each is in a browser of its own here, so that the test can say
 // when it hears of another's save, and which of two saves wins.
-import test_tabs { BrowserTab, css, open_tab }
+import json
+import random
+import test_tabs { BrowserTab, css, open_blank_tab, open_tab }
 import ./helpers { at, corridor }
 import ./link
-import ./page_helpers { puzzles_key, saved_puzzles }
+import ./page_helpers { edit_copy_of_level, puzzles_key, saved_puzzles }
 import ./sketch
 
 with test_tabs
@@ -27,4 +29,74 @@ test "two links that are opened at once each show their own puzzle, and the list
   pass_on_save(first, second)
   expect shown_title(first) == "Link 0" and shown_title(second) == "Link 1"
   expect saved_puzzles(second).map(it => it.name()).sorted() == ["Link 0", "Link 1"]
+}
+
+// A tab, the title of the puzzle that it's to add, and how many of the saves it has heard of.
+data Racer { tab: BrowserTab, title: Text, link: Text?, heard: Int = 1, has_begun: Bool = false }
+
+fn is_refused(tab: BrowserTab) -> Bool { tab.is_visible("That link didn't open") }
+
+// As in a browser, the saves are put in one order, and a tab hears of those after its own, late.
+fn take_turn(edit racer: Racer, edit saves: List<Text>, begins: Bool) {
+  var known = racer.tab.stored(:local, puzzles_key)
+  if begins and not racer.has_begun {
+    racer.has_begun = true
+    racer.tab.visit(racer.link else "/")
+    if racer.link is none and saved_puzzles(racer.tab).size < 12 {
+      edit_copy_of_level(racer.tab, 3)
+    }
+  } else if racer.heard < saves.size {
+    known = saves[racer.heard]
+    racer.heard += 1
+    racer.tab.store(:local, puzzles_key, known)
+  }
+
+  if racer.tab.stored(:local, puzzles_key) is some(saved) and saved != known {
+    saves.push(saved)
+    racer.heard = saves.size
+  }
+}
+
+test "however their saves cross, tabs show only their own puzzles, and the list loses none" {
+  set_time_limit(240s)
+  listed = each(0, 10, 11)
+  var rng = random.new(each(0..6))
+  var library = Library()
+  for number in 0..listed {
+    _ = library.add(Puzzle { title: "Jam {number}", design: corridor() })
+  }
+
+  var saves = List.filled(1, json.encode(library))
+
+  // Two tabs open the same link, and one starts a puzzle of its own.
+  var racers = List<Racer>()
+  for place, number in [some(0), some(1), some(2), some(0), none] {
+    tab = open_blank_tab(browser: "{place}")
+    tab.store(:local, puzzles_key, saves[0])
+    title = number.map(it => "Link {it}") else "Copy of Crossroads"
+    racers.push(Racer { tab, title, link: number.map(link_number) })
+  }
+
+  var turns = 0
+  while racers.any(racer => not racer.has_begun or racer.heard < saves.size) {
+    edit racer = racers[rng.below(5)]
+    take_turn(edit racer, edit saves, begins: rng.below(3) > 0)
+    if racer.has_begun and racer.link is not none {
+      expect shown_title(racer.tab) == racer.title or is_refused(racer.tab)
+    }
+
+    turns += 1
+    expect turns < 1000
+  }
+
+  titles = saved_puzzles(racers[0].tab).map(it => it.name())
+  expect titles.size == min(12, listed + 4) and Set.of(titles).size == titles.size
+  expect titles[..listed] == library.puzzles.values().map(it => it.name())
+  for racer in racers {
+    if racer.link is none {
+      expect shown_title(racer.tab) == if titles.has(racer.title) { racer.title } else { "" }
+    } else {
+      expect if is_refused(racer.tab) { titles.size == 12 } else { titles.has(racer.title) }
+    }
+  }
 }
