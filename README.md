@@ -237,7 +237,8 @@ For puzzles, where the owner has confirmed that they all stand:
 - The address is cleared once a link has been read, so that a reload doesn't open it again.
 - The puzzles are saved together, apart from the levels, and each change is made to the newest save.
   A browser has no lock on that, so if two tabs save within a few milliseconds, one change may be
-  lost. A save that's been damaged by hand is set aside whole, and the list starts empty.
+  lost. A new puzzle isn't, since the tab that added it puts it back, if that's still open and there's
+  room. A save that's been damaged by hand is set aside whole, and the list starts empty.
 
 ## The code
 

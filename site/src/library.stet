@@ -8,7 +8,12 @@ pub const max_puzzles = 12
 pub type Refusal = flawed(Flaw) | full
 
 // No id is ever used twice, so a tab that was left on a deleted puzzle can't write to a new one.
-pub type Library { pub readonly puzzles: Map<Int, Puzzle> = Map(), next_id: Int = 1 }
+// `deleted` tells such a puzzle from one that was lost when two tabs saved at the same moment.
+pub type Library {
+  pub readonly puzzles: Map<Int, Puzzle> = Map(),
+  next_id: Int = 1,
+  deleted: List<Int> = [],
+}
   claim @puzzles.size <= max_puzzles
   claim every id, _ in @puzzles { id < @next_id }
 
@@ -18,8 +23,8 @@ pub fn Library.new() -> Library { Library {} }
 
 pub fn Library.is_full(self) -> Bool { @puzzles.size >= max_puzzles }
 
-// Returns the new puzzle's id, or none if there's no room.
-pub fn Library.add(edit self, puzzle: Puzzle) -> Int? {
+// Returns the new puzzle's id, or none if there's no room. It passes over `skip` ids first.
+pub fn Library.add(edit self, puzzle: Puzzle, skip: Size = 0) -> Int? {
   claim (result is none) == (old @puzzles.size == 12)
   claim if result is some(id) {
     not (old @puzzles).has(id) and @puzzles.get(id) == puzzle and only_differ_at(old self, self, id)
@@ -28,14 +33,14 @@ pub fn Library.add(edit self, puzzle: Puzzle) -> Int? {
   }
 
   if @is_full() { return none }
-  id = copy @next_id
+  id = @next_id + skip
   @puzzles[id] = puzzle
-  @next_id += 1
+  @next_id = id + 1
   id
 }
 
 // Returns the id of the puzzle to open, which is added unless the list has it already.
-pub fn Library.receive(edit self, challenge: Challenge) -> Int fails Refusal {
+pub fn Library.receive(edit self, challenge: Challenge, skip: Size = 0) -> Int fails Refusal {
   spec wanted = challenge.puzzle()
   spec was_known = any _, puzzle in old @puzzles { is_same(puzzle, wanted) }
   claim succeeds == (challenge.flaw() is none and (was_known or old @puzzles.size < 12))
@@ -56,12 +61,33 @@ pub fn Library.receive(edit self, challenge: Challenge) -> Int fails Refusal {
     if is_same(puzzle, received) { return id }
   }
 
-  @add(received) else fail Refusal.full
+  @add(received, skip: skip) else fail Refusal.full
 }
 
 // Either may have been renamed. One with another number to match is another challenge.
 fn is_same(one: Puzzle, other: Puzzle) -> Bool {
   one.design == other.design and one.par() == other.par()
+}
+
+// Whether a puzzle that was once in the list has gone without being deleted.
+pub fn Library.has_lost(self, id: Int) -> Bool { not @puzzles.has(id) and not @deleted.has(id) }
+
+// A lost puzzle comes back if there's room, unless it's a friend's that the list has got again.
+pub fn Library.put_back(edit self, id: Int, puzzle: Puzzle) {
+  spec is_twin = not puzzle.is_maker and any _, other in old @puzzles { is_same(other, puzzle) }
+  claim if old @has_lost(id) and old @puzzles.size < 12 and not is_twin {
+    @puzzles.get(id) == puzzle
+  } else {
+    identical(self, old self)
+  }
+
+  claim every other_id, other in old @puzzles { @puzzles.get(other_id) == other }
+  claim only_differ_at(old self, self, id)
+
+  if not @has_lost(id) or @is_full() { return }
+  if not puzzle.is_maker and @puzzles.any((_, other) => is_same(other, puzzle)) { return }
+  @puzzles[id] = puzzle
+  @next_id = max(@next_id, id + 1)
 }
 
 // This does nothing if the puzzle has been deleted.
@@ -73,12 +99,18 @@ pub fn Library.replace(edit self, id: Int, puzzle: Puzzle) {
 }
 
 pub fn Library.remove(edit self, id: Int) {
-  claim not @puzzles.has(id) and only_differ_at(old self, self, id)
+  claim not @puzzles.has(id) and not @has_lost(id) and only_differ_at(old self, self, id)
 
   @puzzles.retain((other, _) => other != id)
+  @deleted.push(id)
 }
 
-pub fn Library.clear(edit self) { @puzzles.clear() }
+pub fn Library.clear(edit self) {
+  claim @puzzles.size == 0 and every id, _ in old @puzzles { not @has_lost(id) }
+
+  @deleted.extend(@puzzles.keys())
+  @puzzles.clear()
+}
 
 spec fn only_differ_at(before: Library, after: Library, id: Int) -> Bool {
   every other: Int {

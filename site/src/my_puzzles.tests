@@ -5,7 +5,9 @@ import random
 import test_tabs { BrowserTab, css, open_blank_tab, open_tab }
 import ./helpers { at, corridor }
 import ./link
-import ./page_helpers { edit_copy_of_level, puzzles_key, saved_puzzles }
+import ./page_helpers {
+  edit_copy_of_level, puzzles_key, saved_puzzles, show_list, titles, label_of, use_tool,
+}
 import ./sketch
 
 with test_tabs
@@ -29,6 +31,38 @@ test "two links that are opened at once each show their own puzzle, and the list
   pass_on_save(first, second)
   expect shown_title(first) == "Link 0" and shown_title(second) == "Link 1"
   expect saved_puzzles(second).map(it => it.name()).sorted() == ["Link 0", "Link 1"]
+}
+
+test "a puzzle that another tab's save missed comes back with its work, and its shift goes on" {
+  (first, second) = (open_tab(link_number(0), browser: "0"), open_tab(link_number(1), browser: "1"))
+  use_tool(first, "Passing place", "F4")
+  first.click("One step")
+  pass_on_save(second, first)
+  expect label_of(first, "F4") == "F4: passing place" and first.is_visible("Step 1")
+  first.reload()
+  expect label_of(first, "F4") == "F4: passing place" and titles(first) == ["Link 1", "Link 0"]
+}
+
+test "a link's puzzle doesn't come back if another tab deletes it, or the save is erased" {
+  (first, second) = (open_tab(link_number(0)), open_tab("/"))
+  show_list(second)
+  match each("Delete", "New player", "erased") {
+    "Delete" => for button in ["Delete Link 0", "Delete"] { second.click(button) }
+    "New player" => for button in ["How to play", "New player…", "Start over"] {
+      second.click(button)
+    }
+    else => first.store(:local, puzzles_key, none)
+  }
+
+  expect first.is_visible("My puzzles: 0 of 12") and saved_puzzles(first).is_empty()
+}
+
+test "a list that was saved before deletions were noted still opens, and takes a link" {
+  tab = open_blank_tab()
+  earlier = json.encode(Puzzle { title: "Old", design: corridor(), stars: 2 })
+  tab.store(:local, puzzles_key, "\{\"puzzles\":[[3,{earlier}]],\"next_id\":4}")
+  tab.visit(link_number(0))
+  expect titles(tab) == ["Old", "Link 0"] and tab.count(css(".puzzles .earned")) == 2
 }
 
 // A tab, the title of the puzzle that it's to add, and how many of the saves it has heard of.
@@ -89,14 +123,14 @@ test "however their saves cross, tabs show only their own puzzles, and the list 
     expect turns < 1000
   }
 
-  titles = saved_puzzles(racers[0].tab).map(it => it.name())
-  expect titles.size == min(12, listed + 4) and Set.of(titles).size == titles.size
-  expect titles[..listed] == library.puzzles.values().map(it => it.name())
+  kept = saved_puzzles(racers[0].tab).map(it => it.name())
+  expect kept.size == min(12, listed + 4) and Set.of(kept).size == kept.size
+  expect kept[..listed] == library.puzzles.values().map(it => it.name())
   for racer in racers {
     if racer.link is none {
-      expect shown_title(racer.tab) == if titles.has(racer.title) { racer.title } else { "" }
+      expect shown_title(racer.tab) == if kept.has(racer.title) { racer.title } else { "" }
     } else {
-      expect if is_refused(racer.tab) { titles.size == 12 } else { titles.has(racer.title) }
+      expect if is_refused(racer.tab) { kept.size == 12 } else { kept.has(racer.title) }
     }
   }
 }

@@ -17,25 +17,39 @@ const marker = "puzzle="
 // Why the last link didn't open.
 var refusal: Text? = none
 
+// The last link that opened, and its puzzle's id.
+data Opened { code: Text, id: Int }
+
+var opened: Opened? = none
+
 task open_link {
   restart on router.fragment()
 
   fragment = router.fragment()
   if fragment.is_empty() { return }
 
-  receive(fragment)
+  receive(fragment.strip_prefix(marker) else "")
 
   // Otherwise a reload would bring back a puzzle that has since been edited or deleted.
   router.replace("/")
 }
 
-fn receive(fragment: Str) {
-  challenge = link.read(fragment.strip_prefix(marker) else "") else return refuse(
+// Another tab's save may have taken the last place in the list, or brought in the same puzzle.
+task reopen_lost_link {
+  run while @opened is some(last) and my_puzzles.is_lost(last.id)
+
+  lost = @opened.take() else return
+  router.replace("/#puzzle={lost.code}")
+}
+
+fn receive(code: Str) {
+  challenge = link.read(code) else return refuse(
     "It's damaged, or part of it is missing. Ask your friend for the whole link."
   )
 
   id = my_puzzles.receive(challenge) catch reason { return refuse(explain_refusal(reason)) }
   @refusal = none
+  @opened = Opened { code, id }
   game.open(:puzzle(id))
   game.play_puzzle()
 }
