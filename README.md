@@ -79,6 +79,10 @@ characters.
   the list already. A link is refused, changing nothing, if the list is full, or if it's damaged or
   doesn't hold a playable, jamming puzzle with a fix that works. A child who decodes a link can read
   the maker's fix, and that's fine.
+- **Trying a link again.** Links that are opened at the same moment each show their own puzzle. One that
+  finds the list full, or loses the last place to another, says that it didn't open. So does one whose
+  puzzle the browser can't save, though that can still be played. The link then waits in that tab, and
+  **Try again**, in the message or in My puzzles, opens it. Never mind, New player or another link drops it.
 
 ## The rules that it keeps
 
@@ -234,7 +238,8 @@ For puzzles, where the owner has confirmed that they all stand:
 - Choosing fewer robots leaves their homes on the floor, where they still have to be in reach.
 - A puzzle with only one shelf has no surprise orders, since there's nothing else to order.
 - A title's characters are Unicode code points. The field needs room for two to take an emoji.
-- The address is cleared once a link has been read, so that a reload doesn't open it again.
+- The address is cleared once a link has been read, so that a reload doesn't open it again. A link
+  that's waiting stays in the address, so that a reload tries it again.
 - The puzzles are saved together, apart from the levels, and each change is made to the newest save.
   A browser has no lock on that, so if two tabs save within a few milliseconds, one change may be
   lost. A new puzzle isn't, since the tab that added it puts it back, if that's still open and there's

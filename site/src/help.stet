@@ -4,6 +4,7 @@ import widgets/dialog
 import widgets/shortcuts { Command }
 import ./game
 import ./ring_diagram { RingDiagram }
+import ./sharing
 import ./workshop
 
 type Shortcut = play | step | step_back | replay | undo | help
@@ -49,6 +50,7 @@ action start_over() {
     is_destructive: true,
   ) {
     game.start_over()
+    sharing.forget_link()
     @is_open = false
   }
 }

@@ -6,7 +6,8 @@ import test_tabs { BrowserTab, css, open_blank_tab, open_tab }
 import ./helpers { at, corridor }
 import ./link
 import ./page_helpers {
-  edit_copy_of_level, puzzles_key, saved_puzzles, show_list, titles, label_of, use_tool,
+  edit_copy_of_level, puzzles_key, saved_puzzles, show_list, titles, label_of, open_puzzles,
+  use_tool,
 }
 import ./sketch
 
@@ -31,6 +32,18 @@ test "two links that are opened at once each show their own puzzle, and the list
   pass_on_save(first, second)
   expect shown_title(first) == "Link 0" and shown_title(second) == "Link 1"
   expect saved_puzzles(second).map(it => it.name()).sorted() == ["Link 0", "Link 1"]
+}
+
+test "of two links that race for the last place, one says that it didn't open, and can try again" {
+  jams = List.filled_by(11, number => Puzzle { title: "Jam {number}", design: corridor() })
+  (first, second) = (open_puzzles(jams, browser: "0"), open_puzzles(jams, browser: "1"))
+  first.visit(link_number(0))
+  second.visit(link_number(1))
+  pass_on_save(second, first)
+  expect is_refused(first) and shown_title(first) == "" and shown_title(second) == "Link 1"
+  expect saved_puzzles(first)[..11] == jams and saved_puzzles(first).size == 12
+  for button in ["OK", "Delete Jam 0", "Delete", "Try again"] { first.click(button) }
+  expect shown_title(first) == "Link 0" and titles(first)[10..] == ["Link 1", "Link 0"]
 }
 
 test "a puzzle that another tab's save missed comes back with its work, and its shift goes on" {

@@ -8,6 +8,7 @@ import ./library { max_puzzles }
 import ./my_puzzles
 import ./puzzle { Puzzle }
 import ./scenery { Scenery }
+import ./sharing { WaitingLink }
 import ./stars { StarRow }
 
 fn start(title: Str, design: Design) {
@@ -32,6 +33,7 @@ action delete(id: Int, name: Text) {
 pub view PuzzleList() {
   <section class="panel" tabindex="-1">
     <h2>"My puzzles: {my_puzzles.all.size} of {max_puzzles}"</h2>
+    <WaitingLink/>
     if my_puzzles.all.is_empty() {
       <p>"There are none yet. Build a jam of your own, and challenge a friend to fix it!"</p>
     }

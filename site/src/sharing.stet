@@ -22,17 +22,38 @@ data Opened { code: Text, id: Int }
 
 var opened: Opened? = none
 
-task open_link {
+// The title of a good link's puzzle that couldn't be kept in the list. The link stays in the
+// address.
+var waiting: Text? = none
+
+task follow_address {
   restart on router.fragment()
 
+  open_link()
+}
+
+// Following the waiting link again doesn't change the address.
+task follow_same_link {
+  run while @waiting is not none
+
+  loop {
+    await Window.wait_for(["popstate"])
+    open_link()
+  }
+}
+
+fn open_link() {
+  @waiting = none
   fragment = router.fragment()
   if fragment.is_empty() { return }
 
   receive(fragment.strip_prefix(marker) else "")
 
   // Otherwise a reload would bring back a puzzle that has since been edited or deleted.
-  router.replace("/")
+  if @waiting is none { forget_link() }
 }
+
+pub fn forget_link() { router.replace("/") }
 
 // Another tab's save may have taken the last place in the list, or brought in the same puzzle.
 task reopen_lost_link {
@@ -47,11 +68,21 @@ fn receive(code: Str) {
     "It's damaged, or part of it is missing. Ask your friend for the whole link."
   )
 
-  id = my_puzzles.receive(challenge) catch reason { return refuse(explain_refusal(reason)) }
+  id = my_puzzles.receive(challenge) catch reason {
+    if reason == :full { @waiting = challenge.puzzle().name() }
+    return refuse(explain_refusal(reason))
+  }
+
   @refusal = none
   @opened = Opened { code, id }
   game.open(:puzzle(id))
   game.play_puzzle()
+  if not my_puzzles.is_saved {
+    @waiting = challenge.puzzle().name()
+    refuse(
+      "This browser couldn't save its puzzle. You can play it for now, but it won't stay in your list."
+    )
+  }
 }
 
 fn refuse(reason: Str) {
@@ -63,7 +94,7 @@ table explain_refusal(reason: Refusal) -> Str {
   :flawed(:unplayable) => "Its puzzle isn't finished, so it can't be played."
   :flawed(:no_jam)     => "Its puzzle doesn't jam, so there's nothing to fix."
   :flawed(:no_fix)     => "Its puzzle doesn't come with a fix that works."
-  :full                => "You have twelve puzzles already. Delete one first, and then open the link again."
+  :full                => "You have twelve puzzles already. Delete one first, and then press Try again in My puzzles."
 }
 
 pub view LinkRefusal() {
@@ -72,8 +103,21 @@ pub view LinkRefusal() {
   <dialog.AlertDialog class="sharing" aria-label="That link didn't open" on.close={@refusal = none}>
     <h2>"That link didn't open"</h2>
     <p>{reason}</p>
-    <footer><button class="primary" on.click={@refusal = none}>"OK"</button></footer>
+    <footer>
+      if @waiting is not none { <button on.click={open_link()}>"Try again"</button> }
+      <button class="primary" autofocus on.click={@refusal = none}>"OK"</button>
+    </footer>
   </dialog.AlertDialog>
+}
+
+pub view WaitingLink() {
+  if @waiting is some(title) and @refusal is none {
+    <div class="waiting">
+      <p>"The link to “{title}” is waiting for room in your list."</p>
+      <button class="primary" on.click={open_link()}>"Try again"</button>
+      <button on.click={forget_link()}>"Never mind"</button>
+    </div>
+  }
 }
 
 pub view ShareButton(puzzle: Puzzle, ...button) {

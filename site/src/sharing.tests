@@ -129,7 +129,7 @@ test "a bad link is refused with its reason, and changes nothing" {
   use_tool(first, "Passing place", "F4")
   before = all_saved(first)
   tab = open_tab(address)
-  expect refusal_shown(tab).starts_with(reason)
+  expect refusal_shown(tab).starts_with(reason) and not tab.is_visible("Try again")
   tab.click("OK")
   expect all_saved(tab) == before and label_of(tab, "F4") == "F4: passing place"
 }
@@ -142,6 +142,59 @@ test "a link is refused while the list is full, and opens once there's room" {
   for button in ["OK", "All puzzles", "Delete Jam 1", "Delete"] { tab.click(button) }
   tab.visit(corridor_link)
   expect titles(tab)[10..] == ["Jam 12", "Corridor"]
+}
+
+fn refused_for_room() -> BrowserTab {
+  tab = open_puzzles(List.filled_by(12, n => Puzzle { title: "Jam {n + 1}", design: corridor() }))
+  tab.visit(corridor_link)
+  expect tab.is_visible("That link didn't open")
+  tab
+}
+
+test "a link that had no room can be tried again, without finding it anew" {
+  tab = refused_for_room()
+  tab.click("Try again")
+  expect refusal_shown(tab).contains("Delete one first")
+  way = each("dialog", "list", "reload")
+  deleter = if way == "dialog" { open_tab("/") } else { tab }
+  if way != "dialog" { tab.click("OK") }
+  for button in ["All puzzles", "Delete Jam 1", "Delete"] { deleter.click(button) }
+  expect titles(deleter).size == 11
+  if way == "reload" { tab.reload() } else { tab.click("Try again") }
+  expect tab.is_visible("A friend's puzzle") and tab.address() == "/" and refusal_shown(tab) == ""
+  expect titles(tab)[10..] == ["Jam 12", "Corridor"] and not tab.is_visible("Try again")
+}
+
+test "a waiting link is dropped by Never mind, a new player or another link" {
+  tab = refused_for_room()
+  for button in ["OK", "All puzzles", "Delete Jam 1", "Delete"] { tab.click(button) }
+  expect tab.has_text(css(".waiting"), "Corridor")
+  match each("Never mind", "New player", "link") {
+    "Never mind" => tab.click("Never mind")
+    "New player" => for button in ["How to play", "New player…", "Start over"] { tab.click(button) }
+    else => {
+      tab.visit(link_to(Challenge { ..corridor_challenge(["F2", "F4"]), title: "Easier" }))
+      expect tab.texts(css(".puzzle-bar h2")) == ["Easier"]
+    }
+  }
+
+  expect not titles(tab).has("Corridor") and tab.count(css(".waiting")) == 0
+  expect tab.address() == "/"
+}
+
+test "a link whose puzzle can't be saved says so, and Try again saves it once there's room" {
+  tab = open_tab("/")
+  tab.set_storage_full(true)
+  tab.visit(corridor_link)
+  expect refusal_shown(tab).starts_with("This browser couldn't save")
+  expect tab.texts(css(".puzzle-bar h2")) == ["Corridor"]
+  tab.click("Try again")
+  expect refusal_shown(tab).starts_with("This browser couldn't save")
+  tab.set_storage_full(false)
+  tab.click("Try again")
+  expect refusal_shown(tab) == ""
+  tab.reload()
+  expect titles(tab) == ["Corridor"]
 }
 
 test "links that are opened in several tabs each add their puzzle once" {
