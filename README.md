@@ -83,6 +83,7 @@ characters.
   finds the list full, or loses the last place to another, says that it didn't open. So does one whose
   puzzle the browser can't save, though that can still be played. The link then waits in that tab, and
   **Try again**, in the message or in My puzzles, opens it. Never mind, New player or another link drops it.
+  A tab that's opened on a refused link shows My puzzles in place of a friend's puzzle that was open last.
 
 ## The rules that it keeps
 

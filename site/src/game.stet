@@ -1,5 +1,6 @@
 // The state of the control room: which level or puzzle is open, and how its shift is going.
 import random
+import router
 import ./attempt { Attempt }
 import ./level { Level }
 import ./levels
@@ -21,7 +22,14 @@ pub table Speed | label: Str | picture: Str | step_ms: Int {
   fast          | "Fast"     | "🐆"         | 140
 }
 
-pub var place = progress.last_place()
+// Another tab may just have opened its link, and that puzzle mustn't seem to be this link's.
+fn first_place() -> Place {
+  last = progress.last_place()
+  is_friends = last is :puzzle(id) and my_puzzles.all.get(id)?.is_maker == false
+  if is_friends and not router.fragment().is_empty() { :puzzle_list } else { last }
+}
+
+pub var place = first_place()
 pub live open_puzzle: Puzzle? = if @place is :puzzle(id) { my_puzzles.all.get(id) } else { none }
 
 live saved_level: Level? = match @place {

@@ -165,6 +165,14 @@ test "a link that had no room can be tried again, without finding it anew" {
   expect titles(tab)[10..] == ["Jam 12", "Corridor"] and not tab.is_visible("Try again")
 }
 
+test "a tab whose link is refused doesn't show the puzzle of the link before" {
+  _ = open_puzzles(List.filled_by(11, n => Puzzle { title: "Jam {n + 1}", design: corridor() }))
+  expect open_tab(corridor_link).is_visible("A friend's puzzle")
+  tab = open_tab(each(link_to(corridor_challenge(["F2", "F4"])), "/#puz"))
+  tab.click("OK")
+  expect tab.is_visible("My puzzles: 12 of 12") and open_tab("/").is_visible("A friend's puzzle")
+}
+
 test "a waiting link is dropped by Never mind, a new player or another link" {
   tab = refused_for_room()
   for button in ["OK", "All puzzles", "Delete Jam 1", "Delete"] { tab.click(button) }
