@@ -1,5 +1,6 @@
 // A grid of clear buttons that lies over the board, so that any square can be tapped, dragged from
 // or reached with the arrow keys.
+import browser
 import ./game
 import ./sentences
 import ./square { Direction, Square }
@@ -48,7 +49,7 @@ pub view Pad() {
         aria-label={sentences.square_label(@floor, @robots, square)}
         on.focus={@cursor = square}
         on.pointerdown={begin_press(square, event)}
-        on.pointermove={follow_press(square, event)}
+        on.pointermove={follow_moves(square, event)}
         on.pointerup={end_press(square, event)}
         on.pointercancel={if @press?.pointer == event.id { @press = none }}
         on.click={click(square, event)}
@@ -86,11 +87,30 @@ fn begin_press(origin: Square, event: PointerEvent) {
   }
 }
 
-fn follow_press(origin: Square, event: PointerEvent) {
-  var held = copy @press else return
-  if held.pointer != event.id { return }
+// A busy page gets several moves as one event, and a straight line to the last would cut their
+// corners.
+fn moves_in(event: PointerEvent) -> List<PointerEvent> {
+  joined = browser.event_of(event.handle)?.as<browser.PointerEvent>() else return [event]
+  if not joined.supports("getCoalescedEvents") { return [event] }
 
-  path = held.stroke.move_to(point_of(origin, event) else return)
+  earlier = joined.get_coalesced_events().map(move => PointerEvent {
+    ..event,
+    x: event.x + move.client_x - event.client_x,
+    y: event.y + move.client_y - event.client_y,
+  })
+
+  earlier + [event]
+}
+
+fn follow_moves(origin: Square, event: PointerEvent) {
+  if @press?.pointer != event.id { return }
+
+  for move in moves_in(event) { follow_press(point_of(origin, move) else continue) }
+}
+
+fn follow_press(point: Point) {
+  var held = copy @press else return
+  path = held.stroke.move_to(point)
   @press = held
   for place in 1..path.size {
     line = squares_under(path[place - 1], path[place])
@@ -107,7 +127,7 @@ fn follow_press(origin: Square, event: PointerEvent) {
 fn end_press(origin: Square, event: PointerEvent) {
   if @press?.pointer != event.id { return }
 
-  follow_press(origin, event)
+  follow_moves(origin, event)
   ended = @press.take()?.stroke else return
   if ended.is_drag { return }
 
