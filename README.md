@@ -10,7 +10,7 @@ one has only been tried in Chromium.
     stet run --watch    # serves it, and needs Node 22.15 or later
     stet prove          # proves the claims
     stet test           # runs the tests, some of them in Chromium
-    stet test --scripts # also checks the robots' slides, and needs Python 3.10 or later
+    stet test --scripts # also checks slides, racing tabs and a busy page, with Python 3.10 or later
     stet release        # writes the site to site/dist
 
 ## How to play
@@ -30,11 +30,11 @@ that's open, this tab starts its shift afresh on that floor, and forgets what it
 
 With a tool that can be dragged, a press that never moves half a square's width from where it began is
 a tap on the square where it began. Those tools are the arrows, and in the editor Wall, Aisle and
-Crates. A drag changes only the squares that it passes over, however quick it is, and one Undo takes it
-all back.
+Crates. A drag changes only the squares that it passes over, a quick one leaves no gaps, and one Undo
+takes back all of it. One that goes exactly through a corner changes neither square beside that corner.
 
-A refusal's reason is shown above the board, or at the edge of the screen if that's been scrolled out
-of view. It moves nothing else on the page.
+A refusal's reason is shown above the board. If that's been scrolled or pinched out of view, the reason
+lies over the edge of the screen instead. It moves nothing else on the page.
 
 ## Stepping back
 
@@ -79,11 +79,11 @@ characters.
   the list already. A link is refused, changing nothing, if the list is full, or if it's damaged or
   doesn't hold a playable, jamming puzzle with a fix that works. A child who decodes a link can read
   the maker's fix, and that's fine.
-- **Trying a link again.** Links that are opened at the same moment each show their own puzzle. One that
-  finds the list full, or loses the last place to another, says that it didn't open. So does one whose
-  puzzle the browser can't save, though that can still be played. The link then waits in that tab, and
-  **Try again**, in the message or in My puzzles, opens it. Never mind, New player or another link drops it.
-  A tab that's opened on a refused link shows My puzzles in place of a friend's puzzle that was open last.
+- **Trying a link again.** Links that are opened at the same moment each show their own puzzle. One
+  that finds the list full, or loses the last place to another, says that it didn't open. So does one
+  whose puzzle the browser can't save, though that can still be played. The link then waits in its
+  tab, and **Try again**, in the message or in My puzzles, opens it. Never mind, New player or another
+  link drops it. If a friend's puzzle was open last, a new tab whose link is refused shows My puzzles.
 
 ## The rules that it keeps
 
@@ -143,10 +143,14 @@ saves the answer rightly, is only tested. A rule with any other gap says so.
   the step before would break the rules on the floor as it is now. The compiler checks that pressing it
   saves nothing. That it leaves the tries alone, and that its reason names the right robot and
   square, is only tested. (timeline.stet, misfit.stet, game.stet)
+- **A press is a tap until it has moved half a square,** and only then has a path to paint. Each
+  straight move of a drag is traced over just the squares that it crosses, and misses none that it gets
+  a hundredth of the way into. Measuring the pointer, the order of those squares, and changing only
+  them, is only tested. (stroke.stet)
 
 A puzzle is played by the same code, so all of that holds for every puzzle that can be played. The
-rules below are proved too. Those about the list are for one change at a time. If two tabs save at the
-same moment, one's change can be lost, and a link can then open the other tab's puzzle (REVIEWS.md).
+rules below are proved too. Those about the list are for one change at a time. What happens when two
+tabs save at the same moment is only tested.
 
 - **A draft can be played exactly when "Building" says so.** Otherwise, the fault that's found is a real
   one. The only tiles that are refused are the arrows that would cover a shelf or a home, or take away
@@ -164,11 +168,15 @@ same moment, one's change can be lost, and a link can then open the other tab's 
   number to match, and a new one has no changes or stars. If it's refused, or the list has that puzzle
   already, the list stays just as it was. (library.stet)
 - **Adding, changing or deleting one puzzle changes no other,** and there are never more than twelve.
-  (library.stet)
+  Putting back a puzzle that another tab's save missed replaces none, and never brings back one that
+  the list has noted as deleted. (library.stet)
 - **Playing a puzzle never changes its floor or orders,** loses no stars and never raises the number to
   match. Only its maker sets the fix, with a shift that finished with no help on the puzzle's own
   orders. Editing clears the changes, stars and fix, and renaming changes only the title. That a
   smaller fix is taken up, and that editing clears the tries, is only tested. (puzzle.stet)
+- **Going back to an earlier version of a puzzle** brings its floor, robots, orders, changes, stars, fix
+  and maker back together, and leaves the title. That Undo keeps every version, and picks the right
+  one, is only tested. (puzzle.stet)
 
 Finding a route is proved to end and never to crash. That the other rules always give an answer is
 only tested. These aren't proved, but are checked on every call as the page runs:
@@ -198,6 +206,12 @@ only tested. These aren't proved, but are checked on every call as the page runs
   4's works in either order, at whatever steps its two changes are made.
 - Whatever is done before the first step, Play and One step show the same dotted lines, squares, jams
   and stars as Replay, on a newly opened level, after Rewind or a finish, and with surprise orders.
+- Links that are opened at the same moment show only their own puzzles, and the list loses none. That's
+  tried with five tabs whose saves cross in drawn orders, and with up to seven real tabs in Chromium.
+  It relies on ids that are drawn at random, which two tabs share about once in a billion races.
+- A refusal is wholly on the screen and moves nothing, on seven sizes of screen and after a pinch.
+- A drag's path is followed even when the page is too busy to hear each move. Browsers only give those
+  moves to a page on HTTPS or localhost, so on plain HTTP a slow device may cut a drag's corners.
 - Saving, in one tab or two, undo, and all else that the page shows and does, by mouse, finger and
   keyboard.
 
@@ -244,7 +258,8 @@ For puzzles, where the owner has confirmed that they all stand:
 - The puzzles are saved together, apart from the levels, and each change is made to the newest save.
   A browser has no lock on that, so if two tabs save within a few milliseconds, one change may be
   lost. A new puzzle isn't, since the tab that added it puts it back, if that's still open and there's
-  room. A save that's been damaged by hand is set aside whole, and the list starts empty.
+  room. For that, the list keeps the ids of deleted puzzles. A save that's been damaged by hand is set
+  aside whole, and the list starts empty.
 
 ## The code
 
@@ -257,5 +272,6 @@ To add a level, draw it in levels.stet, and add its rings and its fix to levels.
 The page uses Stet's look, icons, tabs, dialog, tooltips, shortcuts and extra/undo. Step back doesn't
 use extra/undo, since it has to check the step before against the floor, and its claims are about all
 the steps that are kept. The page leaves out toasts, since a refusal has to stay beside the squares
-that it explains for as long as a child needs to read it. It leaves out extra/data_table, since the
+that it explains for as long as a child needs to read it, and the message about cleared
+stars has to go as soon as Undo has brought them back. It leaves out extra/data_table, since the
 robots, the tries and the puzzles are short lists with nothing to sort, filter or select.

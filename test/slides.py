@@ -8,12 +8,13 @@ import http.server
 import os
 import pathlib
 import queue
-import shutil
 import signal
 import subprocess
 import sys
 import tempfile
 import threading
+
+from support.chromium import find_chromium
 
 verdicts = queue.Queue()
 
@@ -31,12 +32,6 @@ class Handler(http.server.SimpleHTTPRequestHandler):
 
     def log_message(self, *_):
         pass
-
-
-def find_chromium():
-    names = [os.environ.get("CHROME"), os.environ.get("CHROME_PATH"), "chromium", "google-chrome"]
-    found = [name for name in names if name and shutil.which(name)]
-    return found[0] if found else sys.exit("Chromium wasn't found.")
 
 
 server = http.server.ThreadingHTTPServer(("127.0.0.1", 0), Handler)
