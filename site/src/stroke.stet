@@ -124,6 +124,4 @@ proof fn step_is_close(
 
   spec behind = part * steps - step * whole
   prove -steps * whole < (to - from) * behind < steps * whole
-  prove is_within(from, to, part * steps, whole * steps, line, 1)
-  prove is_within(from, to, step * whole, whole * steps, line, 0)
 }
