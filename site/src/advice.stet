@@ -22,7 +22,11 @@ fn measure(viewport: VisualViewport) {
 }
 
 pub view Advice(text: Str, refusal: Notice?, has_cleared: Bool = false) {
-  <div class="line" class.pinned={refusal is not none or has_cleared} class.zoomed={@zoom.scale > 1.0}>
+  <div
+    class="line"
+    class.pinned={refusal is not none or has_cleared}
+    class.zoomed={@zoom.scale > 1.0}
+  >
     <p class="advice">{text}</p>
     <div
       class="alerts"

@@ -84,6 +84,9 @@ pub fn Library.put_back(edit self, id: Int, puzzle: Puzzle) {
   claim every other_id, other in old @puzzles { @puzzles.get(other_id) == other }
   claim only_differ_at(old self, self, id)
 
+  // What a child has deleted stays deleted.
+  claim if (old @deleted).has(id) { identical(self, old self) }
+
   if not @has_lost(id) or @is_full() { return }
   if not puzzle.is_maker and @puzzles.any((_, other) => is_same(other, puzzle)) { return }
   @puzzles[id] = puzzle
