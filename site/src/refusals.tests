@@ -61,11 +61,13 @@ test "on a phone that's been pinched larger, a refusal is in the part that's on 
   tab.add_touch_screen()
   tab.visit("/")
   tab.resize(390, 844)
-  tab.finger_down(css(".board"), 200.0, 200.0)
-  tab.finger_down(css(".board"), 260.0, 200.0, finger: 2)
+
+  // Chromium's zoom for a small pinch varies from run to run, so this one goes as far as it can.
+  tab.finger_down(css(".board"), 60.0, 200.0)
+  tab.finger_down(css(".board"), 190.0, 200.0, finger: 2)
   tab.finger_move(css(".board"), 360.0, 200.0, finger: 2)
 
-  // The zoom takes a few frames to catch up with the fingers.
+  // The page hears of the zoom at its next frame.
   wait(500ms)
   tab.press("b")
   expect tab.bounding_box(css(".board")).width > 500.0
