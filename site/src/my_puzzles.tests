@@ -46,6 +46,26 @@ test "of two links that race for the last place, one says that it didn't open, a
   expect shown_title(first) == "Link 0" and titles(first)[10..] == ["Link 1", "Link 0"]
 }
 
+// Ten puzzles, and then those links' puzzles.
+fn save_with_links(numbers: [Int]) -> Text {
+  jams = List.filled_by(10, number => Puzzle { title: "Jam {number}", design: corridor() })
+  tab = open_puzzles(jams, browser: "{numbers.map(it => "{it}").join(" ")} saved")
+  for number in numbers { tab.visit(link_number(number)) }
+  tab.stored(:local, puzzles_key) else panic("nothing was saved")
+}
+
+test "a link that lost the last place opens after all, if the save that wins has its puzzle or room" {
+  winner = save_with_links(if each("its puzzle", "room") == "room" { [1] } else { [1, 0] })
+  tab = open_blank_tab()
+  tab.store(:local, puzzles_key, save_with_links([]))
+  tab.visit(link_number(0))
+  tab.store(:local, puzzles_key, save_with_links([1, 2]))
+  expect is_refused(tab)
+  tab.store(:local, puzzles_key, winner)
+  expect not is_refused(tab) and shown_title(tab) == "Link 0" and tab.address() == "/"
+  expect titles(tab)[10..] == ["Link 1", "Link 0"]
+}
+
 test "a puzzle that another tab's save missed comes back with its work, and its shift goes on" {
   (first, second) = (open_tab(link_number(0), browser: "0"), open_tab(link_number(1), browser: "1"))
   use_tool(first, "Passing place", "F4")
