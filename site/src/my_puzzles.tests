@@ -126,7 +126,7 @@ fn take_turn(edit racer: Racer, edit saves: List<Text>, begins: Bool) {
 
 test "however their saves cross, tabs show only their own puzzles, and the list loses none" {
   set_time_limit(240s)
-  listed = each(0, 10, 11)
+  listed = each(0, 9, 10, 11)
   var rng = random.new(each(0..6))
   var library = Library()
   for number in 0..listed {
@@ -163,7 +163,8 @@ test "however their saves cross, tabs show only their own puzzles, and the list 
     if racer.link is none {
       expect shown_title(racer.tab) == if kept.has(racer.title) { racer.title } else { "" }
     } else {
-      expect if is_refused(racer.tab) { kept.size == 12 } else { kept.has(racer.title) }
+      expect is_refused(racer.tab) == not kept.has(racer.title)
+      expect kept.has(racer.title) or kept.size == 12
     }
   }
 }
