@@ -84,6 +84,9 @@ characters.
   whose puzzle the browser can't save, though that can still be played. The link then waits in its
   tab, and **Try again**, in the message or in My puzzles, opens it. Never mind, New player or another
   link drops it. If a friend's puzzle was open last, a new tab whose link is refused shows My puzzles.
+  While the message about a full list is up, the link opens by itself if another tab's save turns out
+  to have its puzzle, or room for it. Once a puzzle has been deleted, it waits for Try again, so the
+  child chooses which link gets the place.
 
 ## The rules that it keeps
 
@@ -206,7 +209,8 @@ only tested. These aren't proved, but are checked on every call as the page runs
   4's works in either order, at whatever steps its two changes are made.
 - Whatever is done before the first step, Play and One step show the same dotted lines, squares, jams
   and stars as Replay, on a newly opened level, after Rewind or a finish, and with surprise orders.
-- Links that are opened at the same moment show only their own puzzles, and the list loses none. That's
+- Links that are opened at the same moment show only their own puzzles, and the list loses none. A tab
+  is left saying that its link didn't open only if the list ends up full without its puzzle. That's
   tried with five tabs whose saves cross in drawn orders, and with up to seven real tabs in Chromium.
   It relies on ids that are drawn at random, which two tabs share about once in a billion races.
 - A refusal is wholly on the screen and moves nothing, on seven sizes of screen and after a pinch.

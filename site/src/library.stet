@@ -23,6 +23,8 @@ pub fn Library.new() -> Library { Library {} }
 
 pub fn Library.is_full(self) -> Bool { @puzzles.size >= max_puzzles }
 
+pub fn Library.deletions(self) -> Int { @deleted.size }
+
 // Returns the new puzzle's id, or none if there's no room. It passes over `skip` ids first.
 pub fn Library.add(edit self, puzzle: Puzzle, skip: Size = 0) -> Int? {
   claim (result is none) == (old @puzzles.size == 12)

@@ -21,6 +21,7 @@ live mended: Library? = if @saved.found is some(found) {
 
 pub live all = (@mended else @saved.value).puzzles
 pub live is_full = (@mended else @saved.value).is_full()
+pub live deletions = @saved.value.deletions()
 pub live is_saved = not @saved.has_failed
 
 task put_back_lost {

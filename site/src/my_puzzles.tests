@@ -66,6 +66,28 @@ test "a link that lost the last place opens after all, if the save that wins has
   expect titles(tab)[10..] == ["Link 1", "Link 0"]
 }
 
+test "a link is refused by a save that it hasn't heard of, and opens once that's replaced" {
+  tab = open_tab("/")
+  roomy = save_with_links([1])
+  tab.store(:local, puzzles_key, roomy)
+  tab.store(:local, puzzles_key, save_with_links([1, 2]), is_heard: false)
+  tab.visit(link_number(0))
+  expect is_refused(tab)
+  tab.store(:local, puzzles_key, roomy)
+  expect not is_refused(tab) and titles(tab)[10..] == ["Link 1", "Link 0"]
+}
+
+test "a refused link doesn't open by itself once the child has gone on to something else" {
+  tab = open_tab("/")
+  tab.store(:local, puzzles_key, save_with_links([1, 2]))
+  tab.visit(link_number(0))
+  tab.click("OK")
+  tab.store(:local, puzzles_key, save_with_links([1]))
+  expect shown_title(tab) == "" and titles(tab)[10..] == ["Link 1"]
+  tab.click("Try again")
+  expect shown_title(tab) == "Link 0"
+}
+
 test "a puzzle that another tab's save missed comes back with its work, and its shift goes on" {
   (first, second) = (open_tab(link_number(0), browser: "0"), open_tab(link_number(1), browser: "1"))
   use_tool(first, "Passing place", "F4")

@@ -26,6 +26,9 @@ var opened: Opened? = none
 // address.
 var waiting: Text? = none
 
+// If that link found the list full, how many puzzles had ever been deleted then.
+var deletions_when_full: Int? = none
+
 task follow_address {
   restart on router.fragment()
 
@@ -42,8 +45,17 @@ task follow_same_link {
   }
 }
 
+// The full list may have been a save that another tab's then replaced. Room that the child makes is
+// left for the link that they choose.
+task follow_full_list {
+  restart on my_puzzles.all
+
+  if @refusal is not none and @deletions_when_full == my_puzzles.deletions { open_link() }
+}
+
 fn open_link() {
   @waiting = none
+  @deletions_when_full = none
   fragment = router.fragment()
   if fragment.is_empty() { return }
 
@@ -69,7 +81,11 @@ fn receive(code: Str) {
   )
 
   id = my_puzzles.receive(challenge) catch reason {
-    if reason == :full { @waiting = challenge.puzzle().name() }
+    if reason == :full {
+      @waiting = challenge.puzzle().name()
+      @deletions_when_full = my_puzzles.deletions
+    }
+
     return refuse(explain_refusal(reason))
   }
 
