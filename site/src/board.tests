@@ -1,24 +1,20 @@
-import test_tabs { BrowserTab, css }
-import ./page_helpers { counters, drawn_on, open_level, play, use_tool }
+import test_tabs { css }
+import ./page_helpers { click_times, counters, drawn_on, open_level, play, use_tool }
 
 with test_tabs
-
-fn take_steps(tab: BrowserTab, count: Int) {
-  for _ in 0..count { tab.click("One step") }
-}
 
 test "a box rides on its robot from the shelf, and is ticked off when it gets home" {
   tab = open_level(1)
   use_tool(tab, "Passing place", "H2")
 
   // Bolt gives way, so Pip takes a step to claim, ten to drive, one to load, and eleven to deliver.
-  take_steps(tab, 11)
+  click_times(tab, "One step", 11)
   expect tab.is_visible("Picking up the teddy") and tab.count(css(".board .box")) == 0
-  take_steps(tab, 1)
+  click_times(tab, "One step", 1)
   expect tab.texts(css("[data-robot='0'] .box")) == ["🧸"]
-  take_steps(tab, 10)
+  click_times(tab, "One step", 10)
   expect tab.is_visible("Putting down the teddy") and tab.count(css(".delivered")) == 0
-  take_steps(tab, 1)
+  click_times(tab, "One step", 1)
   expect tab.texts(css(".delivered")) == ["🧸"] and counters(tab) == "Step 23, 1 of 2 boxes"
   expect tab.count(css("[data-robot='0'] .box")) == 0
 }
@@ -31,7 +27,7 @@ test "the squares of a jam are the ones that are colored" {
 
 test "a robot wears a badge for the arrow that it's hiding" {
   tab = open_level(3)
-  take_steps(tab, 3)
+  click_times(tab, "One step", 3)
   badge = tab.attribute(css("[data-robot='0'] .arrow-badge"), "transform") else ""
   expect badge.ends_with("rotate(90)")
 }

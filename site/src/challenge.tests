@@ -1,6 +1,6 @@
 import random
 import ./floor { Toy }
-import ./helpers { at, corridor, corridor_challenge, fixes, play_out }
+import ./helpers { at, corridor, corridor_challenge, corridor_without_jam, fixes, play_out }
 import ./levels
 import ./square { Direction, columns, rows }
 
@@ -15,8 +15,7 @@ test "a puzzle has to be playable, to jam and to have a fix" {
   expect fair.flaw() is none
   expect Challenge { ..fair, design: corridor().with_robots(3) }.flaw() == :unplayable
   expect Challenge { ..fair, design: corridor().with_tile(at("E3"), :wall) }.flaw() == :unplayable
-  easy = corridor().with_order(0, 0, :ball).with_order(1, 0, :teddy)
-  expect Challenge { ..fair, design: easy }.flaw() == :no_jam
+  expect Challenge { ..fair, design: corridor_without_jam() }.flaw() == :no_jam
   expect Challenge { ..fair, fix: none }.flaw() == :no_fix
   expect Challenge { ..fair, fix: each("", "?", (fair.fix else "") + "\n\n") }.flaw() == :no_fix
   expect corridor_challenge([]).flaw() == :no_fix

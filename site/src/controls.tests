@@ -4,7 +4,7 @@ import test_tabs { BrowserTab, css }
 import ./helpers { fixes }
 import ./levels
 import ./page_helpers {
-  build, counters, dotted_lines, open_level, play, stars_on_tab, tries, use_tool,
+  build, click_times, counters, dotted_lines, open_level, play, stars_on_tab, tries, use_tool,
 }
 import ./square { Direction }
 import ./storeroom { Change }
@@ -55,7 +55,7 @@ test "clearing the changes before the start puts back the dotted lines and the j
   expect dotted_lines(tab) != untouched
   tab.click("Clear my changes")
   expect dotted_lines(tab) == untouched
-  for _ in 0..9 { tab.click("One step") }
+  click_times(tab, "One step", 9)
   expect tries(tab) == "Jammed at step 9; 0 changes"
 }
 

@@ -1,17 +1,15 @@
-import json
 import test_tabs { BrowserTab, css, open_tab, wait }
 import ./helpers { at, corridor }
-import ./library { Library }
 import ./page_helpers {
-  build_corridor, choose_level, counters, drawn_on, label_of, open_level, open_puzzles, place_all,
-  play, puzzle_stars, puzzles_key, refusal, show_list, stars_on_tab, start_from_wall, to_mend,
-  tries, use_tool,
+  build_corridor, choose_level, counters, drawn_on, edit_copy_of_level, label_of, open_corridor,
+  open_level, open_puzzles, place_all, play, puzzle_stars, puzzles_key, refusal, save_of,
+  stars_on_tab, start_from_wall, to_mend, tries, use_tool,
 }
 
 with test_tabs
 
 fn edit_corridor() -> BrowserTab {
-  tab = open_puzzles([Puzzle { title: "Corridor", design: corridor() }])
+  tab = open_corridor()
   tab.click("Edit")
   tab
 }
@@ -80,7 +78,7 @@ test "the keys build and undo, and don't play a puzzle that's being edited" {
 }
 
 test "an edit clears the changes, tries and stars, and a look at the editor doesn't" {
-  tab = open_puzzles([Puzzle { title: "Corridor", design: corridor() }])
+  tab = open_corridor()
   use_tool(tab, "Passing place", "F2")
   play(tab)
   tab.click("Edit")
@@ -101,8 +99,7 @@ test "editing a copy of a level leaves the level as it was" {
   tab = open_level(1)
   use_tool(tab, "Passing place", "F2")
   play(tab)
-  show_list(tab)
-  tab.click(css(".starts button", showing: "Copy level 1"))
+  edit_copy_of_level(tab, 1)
   expect label_of(tab, "F2") == "F2: crates"
   play_from_editor(tab)
   expect tries(tab) == "Jammed at step 7; 0 changes"
@@ -145,15 +142,14 @@ test "two tabs can edit one puzzle, and neither can undo the other's work" {
 test "a tab that hasn't heard of another's edit doesn't wipe it out" {
   tab = edit_corridor()
   use_tool(tab, "Crates", "C2")
-  var library = Library()
-  _ = library.add(Puzzle { title: "Corridor", design: corridor().with_tile(at("D2"), :crates) })
-  tab.store(:local, puzzles_key, json.encode(library), is_heard: false)
+  edited = Puzzle { title: "Corridor", design: corridor().with_tile(at("D2"), :crates) }
+  tab.store(:local, puzzles_key, save_of([edited]), is_heard: false)
   tab.click(each("Undo", css("#square-E2")))
   expect label_of(tab, "D2") == "D2: crates" and tab.is_disabled("Undo")
 }
 
 test "a tab that's playing a puzzle starts afresh when another edits it" {
-  first = open_puzzles([Puzzle { title: "Corridor", design: corridor() }])
+  first = open_corridor()
   play(first)
   second = open_tab("/")
   second.click("Edit")

@@ -1,9 +1,9 @@
 // Playing a child's puzzle, which may be unlike any of the levels.
 import test_tabs { BrowserTab, css, wait }
 import ./design { Design }
-import ./helpers { at, corridor, design_of }
+import ./helpers { at, corridor, corridor_without_jam, design_of }
 import ./page_helpers {
-  counters, label_of, open_puzzles, play, puzzle_stars, refusal, robot_squares, tries, use_tool,
+  click_times, counters, label_of, open_puzzles, play, puzzle_stars, refusal, tries, use_tool,
 }
 
 with test_tabs
@@ -35,7 +35,7 @@ test "the maker's smallest fix sets the third star and the hint, once it has nee
 }
 
 test "a puzzle that doesn't jam says so, and earns no stars" {
-  tab = open_design(corridor().with_order(0, 0, :ball).with_order(1, 0, :teddy))
+  tab = open_design(corridor_without_jam())
   expect tab.has_text(css(".report"), "This puzzle doesn't jam")
   play(tab)
   expect tries(tab) == "Done in 5 steps; 0 changes" and tab.count(css(".earned")) == 0
@@ -92,7 +92,7 @@ test "a shift that's still running at step 1,000 stops, as neither a jam nor a f
   set_time_limit(300s)
   tab = open_design(design_of(["#####T#", "1.....2"], [[:teddy], [:teddy]]))
   tab.click("Back up")
-  for _ in 0..3 { tab.click("One step") }
+  click_times(tab, "One step", 3)
   for _ in 0..499 {
     tab.click(css("#square-C2"))
     wait(if counters(tab).starts_with("Step 3,") { 250ms } else { 280ms })

@@ -1,6 +1,7 @@
 import ./challenge { Challenge }
 import ./design { Design }
 import ./floor { Floor, Toy }
+import ./puzzle { Puzzle }
 import ./rings
 import ./shift { Shift }
 import ./sketch
@@ -36,9 +37,19 @@ pub fn design_of(lines: [Str], orders: List<List<Toy>>) -> Design {
   Design { sketch: sketch.write(floor_of(lines)), orders }
 }
 
-// The puzzle that the ticket's cases are about.
+// Two robots jam in one aisle at step 6. A passing place on F2 or F4 fixes it.
 pub fn corridor() -> Design {
   design_of(["#", "#B###x###T#", "1.........2", "#####x"], [[:teddy], [:ball]])
+}
+
+// Each robot orders from the shelf that's beside its own home, so they never meet.
+pub fn corridor_without_jam() -> Design {
+  corridor().with_order(0, 0, :ball).with_order(1, 0, :teddy)
+}
+
+// Copies of Corridor, called "Jam 1", "Jam 2" and so on.
+pub fn numbered(count: Size) -> List<Puzzle> {
+  List.filled_by(count, number => Puzzle { title: "Jam {number + 1}", design: corridor() })
 }
 
 // Corridor, with passing places on these squares as its maker's fix.

@@ -3,11 +3,11 @@
 import json
 import random
 import test_tabs { BrowserTab, css, open_blank_tab, open_tab }
-import ./helpers { at, corridor }
+import ./helpers { at, corridor, numbered }
 import ./link
 import ./page_helpers {
-  edit_copy_of_level, puzzles_key, saved_puzzles, show_list, titles, label_of, open_puzzles,
-  use_tool,
+  edit_copy_of_level, label_of, open_puzzles, puzzles_key, save_of, saved_puzzles, show_list,
+  titles, use_tool,
 }
 import ./sketch
 
@@ -35,21 +35,20 @@ test "two links that are opened at once each show their own puzzle, and the list
 }
 
 test "of two links that race for the last place, one says that it didn't open, and can try again" {
-  jams = List.filled_by(11, number => Puzzle { title: "Jam {number}", design: corridor() })
+  jams = numbered(11)
   (first, second) = (open_puzzles(jams, browser: "0"), open_puzzles(jams, browser: "1"))
   first.visit(link_number(0))
   second.visit(link_number(1))
   pass_on_save(second, first)
   expect is_refused(first) and shown_title(first) == "" and shown_title(second) == "Link 1"
   expect saved_puzzles(first)[..11] == jams and saved_puzzles(first).size == 12
-  for button in ["OK", "Delete Jam 0", "Delete", "Try again"] { first.click(button) }
+  for button in ["OK", "Delete Jam 1", "Delete", "Try again"] { first.click(button) }
   expect shown_title(first) == "Link 0" and titles(first)[10..] == ["Link 1", "Link 0"]
 }
 
 // Ten puzzles, and then those links' puzzles.
 fn save_with_links(numbers: [Int]) -> Text {
-  jams = List.filled_by(10, number => Puzzle { title: "Jam {number}", design: corridor() })
-  tab = open_puzzles(jams, browser: "{numbers.map(it => "{it}").join(" ")} saved")
+  tab = open_puzzles(numbered(10), browser: "{numbers.map(it => "{it}").join(" ")} saved")
   for number in numbers { tab.visit(link_number(number)) }
   tab.stored(:local, puzzles_key) else panic("nothing was saved")
 }
@@ -150,12 +149,7 @@ test "however their saves cross, tabs show only their own puzzles, and the list 
   set_time_limit(240s)
   listed = each(0, 9, 10, 11)
   var rng = random.new(each(0..6))
-  var library = Library()
-  for number in 0..listed {
-    _ = library.add(Puzzle { title: "Jam {number}", design: corridor() })
-  }
-
-  var saves = List.filled(1, json.encode(library))
+  var saves = List.filled(1, save_of(numbered(listed)))
 
   // Two tabs open the same link, and one starts a puzzle of its own.
   var racers = List<Racer>()
@@ -180,7 +174,7 @@ test "however their saves cross, tabs show only their own puzzles, and the list 
 
   kept = saved_puzzles(racers[0].tab).map(it => it.name())
   expect kept.size == min(12, listed + 4) and Set.of(kept).size == kept.size
-  expect kept[..listed] == library.puzzles.values().map(it => it.name())
+  expect kept[..listed] == numbered(listed).map(it => it.name())
   for racer in racers {
     if racer.link is none {
       expect shown_title(racer.tab) == if kept.has(racer.title) { racer.title } else { "" }

@@ -1,14 +1,14 @@
 import test_tabs { BrowserTab, css }
 import ./helpers { corridor }
 import ./page_helpers {
-  label_of, open_puzzles, play, puzzle_stars, titles, to_mend, tries, use_tool,
+  label_of, open_corridor, open_puzzles, play, puzzle_stars, titles, to_mend, tries, use_tool,
 }
 
 with test_tabs
 
 // It's been fixed, so that there's something to clear.
-fn edit_corridor() -> BrowserTab {
-  tab = open_puzzles([Puzzle { title: "Corridor", design: corridor() }])
+fn edit_fixed_corridor() -> BrowserTab {
+  tab = open_corridor()
   use_tool(tab, "Passing place", "F2")
   play(tab)
   tab.click("Edit")
@@ -16,7 +16,7 @@ fn edit_corridor() -> BrowserTab {
 }
 
 test "a third robot needs a home, and its tool goes when it does" {
-  tab = edit_corridor()
+  tab = edit_fixed_corridor()
   expect not tab.is_visible("Moss's home")
   tab.type("Robots", "3")
   expect to_mend(tab) == "Moss needs a home." and puzzle_stars(tab) == 0
@@ -28,7 +28,7 @@ test "a third robot needs a home, and its tool goes when it does" {
 }
 
 test "a robot has from one to three orders" {
-  tab = edit_corridor()
+  tab = edit_fixed_corridor()
   expect tab.count(css("[aria-label=\"Bolt's order 1\"] option")) == 8
   tab.type("Bolt's order 2", "duck")
   tab.type("Bolt's order 3", "teddy")
@@ -41,7 +41,7 @@ test "a robot has from one to three orders" {
 }
 
 test "renaming clears nothing, and typing a title presses no shortcuts" {
-  tab = edit_corridor()
+  tab = edit_fixed_corridor()
   tab.type("Title", "Tight spot")
   tab.press_in("Title", "?")
   expect not tab.is_visible("Got it")

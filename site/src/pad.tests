@@ -1,10 +1,10 @@
 import random
-import test_tabs { BrowserTab, css, open_blank_tab }
+import test_tabs { BrowserTab, css }
 import ./design { Design }
 import ./helpers { at, names }
 import ./page_helpers {
-  edit_copy_of_level, choose_level, dotted_lines, drag_through, label_of, middle_of, move_over,
-  open_level, open_on_phone, refusal, show_list, slide, start_from_wall,
+  choose_level, dotted_lines, drag_through, edit_copy_of_level, label_of, middle_of, open_level,
+  open_on_phone, open_on_touch_screen, refusal, show_list, slide, start_from_wall,
 }
 
 with test_tabs
@@ -15,7 +15,8 @@ test "a drag paints the way that it goes, round a corner too, and stops when it'
   tab = open_level(7)
   tab.click("Arrow left")
   drag_through(tab, ["G2", "J2", "J4"])
-  move_over(tab, "F4")
+  (x, y) = middle_of(tab, "F4")
+  tab.point_at(css(".board"), x, y)
   expect ["G2", "H2", "I2", "J2", "J3"].map(name => label_of(tab, name) else "")
     == ["G2: arrow right", "H2: arrow right", "I2: arrow right", "J2: arrow down", "J3: arrow down"]
   expect arrow_count(tab) == 5
@@ -50,15 +51,10 @@ test "a drag with another tool paints nothing" {
 }
 
 test "a finger can drag, and then tap" {
-  tab = open_blank_tab()
-  tab.add_touch_screen()
-  tab.visit("/")
+  tab = open_on_touch_screen()
   choose_level(tab, 2)
   tab.tap("Arrow left")
-  (from, to) = (middle_of(tab, "D3"), middle_of(tab, "F3"))
-  tab.finger_down(css(".board"), from.0, from.1)
-  tab.finger_move(css(".board"), to.0, to.1)
-  tab.finger_up()
+  drag_through(tab, ["D3", "F3"], by_finger: true)
   tab.tap(css("#square-F5"))
   expect label_of(tab, "D3") == "D3: arrow right" and label_of(tab, "F5") == "F5: arrow left"
   expect arrow_count(tab) == 3
@@ -86,14 +82,9 @@ test "in the editor, a drag lays aisle, and then paints arrows along it" {
 }
 
 test "a puzzle can be built by finger" {
-  tab = open_blank_tab()
-  tab.add_touch_screen()
-  tab.visit("/")
+  tab = open_on_touch_screen()
   for target in [css(".my-puzzles"), "Start from solid wall", "Crates"] { tab.tap(target) }
-  (from, to) = (middle_of(tab, "D3"), middle_of(tab, "D5"))
-  tab.finger_down(css(".board"), from.0, from.1)
-  tab.finger_move(css(".board"), to.0, to.1)
-  tab.finger_up()
+  drag_through(tab, ["D3", "D5"], by_finger: true)
   for target in ["Pip's home", css("#square-F5")] { tab.tap(target) }
   expect tab.count(css(".board .crates")) == 3 and label_of(tab, "F5") == "F5: Pip's home"
 }
@@ -119,7 +110,7 @@ test "a tap that slips into the next square paints the chosen arrow, and a drag 
   tab.click("Arrow left")
   slip_off_f3(tab, by_finger)
   expect label_of(tab, "F3") == "F3: arrow left" and arrow_count(tab) == 1
-  slide(tab, [middle_of(tab, "F3"), middle_of(tab, "G3")], by_finger)
+  drag_through(tab, ["F3", "G3"], by_finger: by_finger)
   expect label_of(tab, "F3") == "F3: arrow right" and arrow_count(tab) == 1
 }
 

@@ -1,7 +1,7 @@
 // Ways for the page tests to work the page, and to read back what it draws.
 import json
 import test_tabs { BrowserTab, becomes_true, css, open_blank_tab, open_tab }
-import ./helpers { at }
+import ./helpers { at, corridor }
 import ./library { Library }
 import ./puzzle { Puzzle }
 import ./storeroom { Change }
@@ -14,6 +14,10 @@ pub fn open_level(number: Int) -> BrowserTab {
 
 pub fn choose_level(tab: BrowserTab, number: Int) {
   tab.click(css("[role=tab]:nth-child({number})"))
+}
+
+pub fn click_times(tab: BrowserTab, button: Str, times: Int) {
+  for _ in 0..times { tab.click(button) }
 }
 
 // Presses a button that sets the robots going, and waits until they stop.
@@ -91,15 +95,24 @@ pub fn all_saved(tab: BrowserTab) -> List<(Text, Text?)> {
 
 pub const puzzles_key = "robot-traffic-jam-puzzles"
 
-// A tab on the first of these, in a browser that has them all.
-pub fn open_puzzles(puzzles: [Puzzle], browser: Str = "tab") -> BrowserTab {
+// What a browser keeps under that key, if it has these puzzles.
+pub fn save_of(puzzles: [Puzzle]) -> Text {
   var library = Library()
   for puzzle in puzzles { _ = library.add(puzzle) }
+  json.encode(library)
+}
+
+// A tab on the first of these, in a browser that has them all.
+pub fn open_puzzles(puzzles: [Puzzle], browser: Str = "tab") -> BrowserTab {
   tab = open_tab("/", browser: browser)
-  tab.store(:local, puzzles_key, json.encode(library))
+  tab.store(:local, puzzles_key, save_of(puzzles))
   show_list(tab)
   tab.click(css(".puzzles li:first-child .open"))
   tab
+}
+
+pub fn open_corridor() -> BrowserTab {
+  open_puzzles([Puzzle { title: "Corridor", design: corridor() }])
 }
 
 pub fn puzzle_stars(tab: BrowserTab) -> Int { tab.count(css(".puzzle-bar .earned")) }
@@ -118,7 +131,7 @@ pub fn place_all(tab: BrowserTab, tool: Str, squares: Str) {
   for square in squares.split(' ') { tab.click(css("#square-{square}")) }
 }
 
-// Builds the floor of the ticket's Corridor, and leaves it in the editor.
+// Builds Corridor's floor with the tools, and leaves it in the editor.
 pub fn build_corridor() -> BrowserTab {
   tab = start_from_wall()
   place_all(tab, "Aisle", "B3 C3 D3 E3 F3 G3 H3 I3 J3")
@@ -133,6 +146,11 @@ pub fn build_corridor() -> BrowserTab {
 pub fn edit_copy_of_level(tab: BrowserTab, number: Int) {
   show_list(tab)
   tab.click(css(".starts button", showing: "Copy level {number}"))
+}
+
+pub fn play_copy_of_level(tab: BrowserTab, number: Int) {
+  edit_copy_of_level(tab, number)
+  tab.click("Try it out")
 }
 
 // Scrolls until the target's top is that far down the window, or as near as the page allows.
@@ -155,22 +173,15 @@ pub fn middle_of(tab: BrowserTab, name: Str) -> (F64, F64) {
   (F64(at(name).column * 100 + 90) * scale, F64(at(name).row * 100 + 90) * scale)
 }
 
-pub fn move_over(tab: BrowserTab, name: Str) {
-  (x, y) = middle_of(tab, name)
-  tab.point_at(css(".board"), x, y)
-}
-
-pub fn drag_through(tab: BrowserTab, names: [Str]) {
-  move_over(tab, names[0])
-  tab.pointer_down()
-  for name in names[1..] { move_over(tab, name) }
-  tab.pointer_up()
-}
-
-pub fn open_on_phone() -> BrowserTab {
+pub fn open_on_touch_screen() -> BrowserTab {
   tab = open_blank_tab()
   tab.add_touch_screen()
   tab.visit("/")
+  tab
+}
+
+pub fn open_on_phone() -> BrowserTab {
+  tab = open_on_touch_screen()
   tab.resize(390, 844)
   tab
 }
@@ -191,6 +202,11 @@ pub fn slide(tab: BrowserTab, points: [(F64, F64)], by_finger: Bool) {
   }
 }
 
+// Slides through the middles of these squares.
+pub fn drag_through(tab: BrowserTab, names: [Str], by_finger: Bool = false) {
+  slide(tab, names.map(name => middle_of(tab, name)), by_finger)
+}
+
 // What Share gives: the link from its path on, or else what's missing.
 pub fn share(tab: BrowserTab) -> Text {
   tab.click("Share")
@@ -209,8 +225,8 @@ pub fn share(tab: BrowserTab) -> Text {
 
 // A copy of level 1, fixed with a passing place on F2.
 pub fn make_nose(tab: BrowserTab) {
-  edit_copy_of_level(tab, 1)
-  for button in ["Try it out", "Fast"] { tab.click(button) }
+  play_copy_of_level(tab, 1)
+  tab.click("Fast")
   use_tool(tab, "Passing place", "F2")
   play(tab)
   expect tries(tab) == "Done in 43 steps; 1 change" and puzzle_stars(tab) == 3

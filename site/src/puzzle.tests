@@ -1,5 +1,5 @@
 import ./floor { Toy }
-import ./helpers { at, corridor, play_out }
+import ./helpers { at, corridor, corridor_without_jam, play_out }
 
 fn level_of(puzzle: Puzzle) -> Level { puzzle.level("") else panic("it can't be played") }
 
@@ -59,8 +59,7 @@ test "a friend's stars go by the maker's number, and a better fix of theirs does
 }
 
 test "a puzzle that doesn't jam earns nothing, with changes or without" {
-  design = corridor().with_order(0, 0, :ball).with_order(1, 0, :teddy)
-  var puzzle = Puzzle { title: "", design }
+  var puzzle = Puzzle { title: "", design: corridor_without_jam() }
   expect try_places(edit puzzle, ["F2"][..each(0, 1)]) == 5
   expect not level_of(puzzle).jams_untouched and puzzle.stars == 0 and puzzle.fix is none
 }

@@ -1,26 +1,16 @@
 import test_tabs { BrowserTab, css, open_tab, wait }
-import ./helpers { corridor }
+import ./helpers { numbered }
 import ./page_helpers {
-  choose_level, counters, label_of, open_level, open_puzzles, play, puzzle_stars, show_list,
-  stars_on_tab, titles, tries, use_tool,
+  choose_level, label_of, open_level, open_puzzles, play, play_copy_of_level, puzzle_stars,
+  show_list, stars_on_tab, titles, use_tool,
 }
 
 with test_tabs
 
-fn copy_level(tab: BrowserTab, number: Int) {
-  show_list(tab)
-  tab.click(css(".starts button", showing: "Copy level {number}"))
-  tab.click("Try it out")
-}
-
-fn numbered(count: Size) -> List<Puzzle> {
-  List.filled_by(count, number => Puzzle { title: "Jam {number + 1}", design: corridor() })
-}
-
 test "a copy of a level is untouched, and playing it changes neither the level nor another copy" {
   tab = open_level(1)
   use_tool(tab, "Passing place", "F2")
-  for _ in 0..2 { copy_level(tab, 1) }
+  for _ in 0..2 { play_copy_of_level(tab, 1) }
   expect label_of(tab, "F2") == "F2: crates"
   use_tool(tab, "Passing place", "D4")
   play(tab)
@@ -42,14 +32,14 @@ test "a full list has no way to start another, until one is deleted after asking
   for button in ["Delete Jam 2", "Cancel"] { tab.click(button) }
   expect titles(tab).size == 12
   for button in ["Delete Jam 2", "Delete"] { tab.click(button) }
-  copy_level(tab, 5)
+  play_copy_of_level(tab, 5)
   expect titles(tab)[..2] == ["Jam 1", "Jam 3"] and titles(tab)[11] == "Copy of Follow the leader"
 }
 
 test "two tabs don't lose each other's puzzles, or work" {
   (first, second) = (open_level(1), open_level(1))
-  copy_level(first, 1)
-  copy_level(second, 3)
+  play_copy_of_level(first, 1)
+  play_copy_of_level(second, 3)
   use_tool(first, "Passing place", "F2")
   use_tool(second, "Arrow left", "C5")
   expect titles(first) == ["Copy of Nose to nose", "Copy of Crossroads"]
@@ -65,7 +55,7 @@ test "a puzzle that's deleted while another tab plays it stays deleted" {
   first.click("Play")
   second = open_tab("/")
   for button in ["All puzzles", "Delete Jam 1", "Delete"] { second.click(button) }
-  copy_level(second, 1)
+  play_copy_of_level(second, 1)
   first.press("r")
   wait(1m)
   expect first.is_visible("My puzzles: 1 of 12")
@@ -86,7 +76,7 @@ test "floors and stars that were saved before there were puzzles are kept" {
   tab.store(:local, "robot-traffic-jam", saved)
   tab.reload()
   expect label_of(tab, "E3") == "E3: passing place"
-  copy_level(tab, 4)
+  play_copy_of_level(tab, 4)
   choose_level(tab, 4)
   expect label_of(tab, "E3") == "E3: passing place" and stars_on_tab(tab, 4) == 2
 }

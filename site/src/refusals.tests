@@ -1,7 +1,7 @@
 // Where a refusal's reason is shown.
-import test_tabs { css, open_blank_tab, wait }
+import test_tabs { css, wait }
 import ./page_helpers {
-  edit_copy_of_level, is_on_screen, open_level, play, refusal, scroll_to, use_tool,
+  edit_copy_of_level, is_on_screen, open_level, open_on_phone, play, refusal, scroll_to, use_tool,
 }
 
 with test_tabs
@@ -57,10 +57,7 @@ test "on any screen, scrolled anywhere, a refusal is wholly in view and moves no
 }
 
 test "on a phone that's been pinched larger, a refusal is in the part that's on the screen" {
-  tab = open_blank_tab()
-  tab.add_touch_screen()
-  tab.visit("/")
-  tab.resize(390, 844)
+  tab = open_on_phone()
 
   // Chromium's zoom for a small pinch varies from run to run, so this one goes as far as it can.
   tab.finger_down(css(".board"), 60.0, 200.0)

@@ -1,8 +1,8 @@
 import test_tabs { BrowserTab, css, open_tab }
-import ./helpers { at, corridor, corridor_challenge }
+import ./helpers { at, corridor, corridor_challenge, corridor_without_jam, numbered }
 import ./page_helpers {
-  all_saved, build_corridor, counters, label_of, open_puzzles, play, puzzle_stars, puzzles_key,
-  share, show_list, start_from_wall, titles, tries, use_tool,
+  all_saved, build_corridor, label_of, open_puzzles, play, puzzle_stars, share, show_list,
+  start_from_wall, titles, tries, use_tool,
 }
 
 with test_tabs
@@ -116,13 +116,12 @@ test "Share says what a draft is missing, and that a puzzle doesn't jam" {
 test "a bad link is refused with its reason, and changes nothing" {
   set_time_limit(120s)
   fair = corridor_challenge(["F2"])
-  easy = corridor().with_order(0, 0, :ball).with_order(1, 0, :teddy)
   (address, reason) = each(
     ("{corridor_link[..corridor_link.size - 5]}", "It's damaged"),
     ("/#puz", "It's damaged"),
     ("/#puzzle=%E0%A4%A", "It's damaged"),
     (link_to(Challenge { ..fair, design: corridor().with_robots(3) }), "Its puzzle isn't finished"),
-    (link_to(Challenge { ..fair, design: easy }), "Its puzzle doesn't jam"),
+    (link_to(Challenge { ..fair, design: corridor_without_jam() }), "Its puzzle doesn't jam"),
     (link_to(corridor_challenge([])), "Its puzzle doesn't come with a fix"),
   )
   first = open_puzzles([Puzzle { title: "Mine", design: corridor() }])
@@ -135,7 +134,7 @@ test "a bad link is refused with its reason, and changes nothing" {
 }
 
 test "a link is refused while the list is full, and opens once there's room" {
-  tab = open_puzzles(List.filled_by(12, n => Puzzle { title: "Jam {n + 1}", design: corridor() }))
+  tab = open_puzzles(numbered(12))
   before = all_saved(tab)
   tab.visit(corridor_link)
   expect refusal_shown(tab).contains("Delete one first") and all_saved(tab) == before
@@ -145,7 +144,7 @@ test "a link is refused while the list is full, and opens once there's room" {
 }
 
 fn refused_for_room() -> BrowserTab {
-  tab = open_puzzles(List.filled_by(12, n => Puzzle { title: "Jam {n + 1}", design: corridor() }))
+  tab = open_puzzles(numbered(12))
   tab.visit(corridor_link)
   expect tab.is_visible("That link didn't open")
   tab
@@ -166,7 +165,7 @@ test "a link that had no room can be tried again, without finding it anew" {
 }
 
 test "a tab whose link is refused doesn't show the puzzle of the link before" {
-  _ = open_puzzles(List.filled_by(11, n => Puzzle { title: "Jam {n + 1}", design: corridor() }))
+  _ = open_puzzles(numbered(11))
   expect open_tab(corridor_link).is_visible("A friend's puzzle")
   tab = open_tab(each(link_to(corridor_challenge(["F2", "F4"])), "/#puz"))
   tab.click("OK")

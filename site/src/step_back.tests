@@ -1,15 +1,11 @@
-// Step back, on the page. The first eight tests are the cases of its ticket.
+// Step back, on the page.
 import test_tabs { BrowserTab, css, open_tab, wait }
 import ./page_helpers {
-  all_saved, counters, dotted_lines, drawn_on, label_of, open_level, play, refusal, robot_squares,
-  show_list, stars_on_tab, tries, use_tool,
+  all_saved, click_times, counters, dotted_lines, drawn_on, label_of, open_level, play,
+  play_copy_of_level, refusal, robot_squares, stars_on_tab, tries, use_tool,
 }
 
 with test_tabs
-
-fn click_times(tab: BrowserTab, button: Str, times: Int) {
-  for _ in 0..times { tab.click(button) }
-}
 
 fn shows_jam(tab: BrowserTab) -> Bool {
   tab.is_visible("Traffic jam!") or tab.count(css(".jammed, .in-ring, .members")) > 0
@@ -104,9 +100,7 @@ test "a change that's made after stepping back is help" {
 test "looking back doesn't spoil a maker's fix, and B is only a letter in the editor" {
   set_time_limit(120s)
   tab = open_tab("/")
-  show_list(tab)
-  tab.click(css(".starts button", showing: "Copy level 1"))
-  tab.click("Try it out")
+  play_copy_of_level(tab, 1)
   use_tool(tab, "Passing place", "F2")
   click_times(tab, "One step", 6)
   click_times(tab, "Step back", 2)

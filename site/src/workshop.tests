@@ -1,15 +1,12 @@
-import json
 import random
 import test_tabs { BrowserTab, css, open_tab }
 import ./design { Design }
 import ./levels
 import ./helpers { corridor, corridor_challenge }
-import ./library { Library }
 import ./puzzle { Puzzle }
 import ./page_helpers {
-  drag_through, open_puzzles, saved_puzzles, is_on_screen, label_of, make_nose, middle_of,
-  open_on_phone, place_all, play, puzzle_stars, puzzles_key, refusal, scroll_to, share, slide,
-  tries, use_tool,
+  drag_through, is_on_screen, label_of, make_nose, open_on_phone, open_puzzles, place_all, play,
+  puzzle_stars, puzzles_key, refusal, save_of, saved_puzzles, scroll_to, share, tries, use_tool,
 }
 
 with test_tabs
@@ -30,7 +27,7 @@ test "a stray swipe says that it cleared the stars, and one Undo brings everythi
   link = share(tab)
   tab.click("Edit")
   tab.click("Aisle")
-  slide(tab, [middle_of(tab, "F5"), middle_of(tab, "F3")], by_finger: true)
+  drag_through(tab, ["F5", "F3"], by_finger: true)
   expect label_of(tab, "F5") == "F5: aisle" and label_of(tab, "F4") == "F4: aisle"
   expect puzzle_stars(tab) == 0
   expect says_cleared(tab) and is_on_screen(tab, css(".cleared"), 390, 844)
@@ -118,9 +115,7 @@ test "Undo brings back stars that another tab had won unheard, just before the e
   tab = open_puzzles([Puzzle { title: "", design: corridor() }])
   tab.click("Edit")
   won = Puzzle { ..corridor_challenge(["F2"]).puzzle(), stars: 3 }
-  var library = Library()
-  _ = library.add(won)
-  tab.store(:local, puzzles_key, json.encode(library), is_heard: false)
+  tab.store(:local, puzzles_key, save_of([won]), is_heard: false)
   use_tool(tab, "Wall", "F4")
   expect says_cleared(tab)
   tab.click("Undo")
