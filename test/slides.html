@@ -124,5 +124,5 @@ try {
   verdict = `failed: ${error.message}`
 }
 
-await fetch("/verdict", { method: "POST", body: verdict })
+window.verdict = verdict
 </script>

@@ -18,9 +18,9 @@ def find_chromium():
     return found[0] if found else sys.exit("Chromium wasn't found.")
 
 
-def wait_until(condition, lasting=0):
+def wait_until(condition, lasting=0, timeout=30):
     """Waits for it to stay true for that many seconds. An AssertionError counts as false until the end."""
-    deadline = time.monotonic() + 30
+    deadline = time.monotonic() + timeout
     true_since = None
     while True:
         try:
@@ -36,14 +36,22 @@ def wait_until(condition, lasting=0):
 
 
 class Handler(http.server.SimpleHTTPRequestHandler):
+    def translate_path(self, path):
+        return self.server.extra_pages.get(path) or super().translate_path(path)
+
     def log_message(self, *_):
         pass
 
 
 class Chromium:
+    def __init__(self, extra_pages=()):
+        """Each extra page is a file that's served by its name, as if it were part of the site."""
+        self.extra_pages = {f"/{page.name}": str(page) for page in extra_pages}
+
     def __enter__(self):
         handler = functools.partial(Handler, directory=os.environ["SITE"])
         server = http.server.ThreadingHTTPServer(("127.0.0.1", 0), handler)
+        server.extra_pages = self.extra_pages
         threading.Thread(target=server.serve_forever, daemon=True).start()
         self.origin = f"http://127.0.0.1:{server.server_port}"
 
