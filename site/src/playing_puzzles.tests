@@ -5,6 +5,7 @@ import ./helpers { at, corridor, corridor_without_jam, design_of }
 import ./page_helpers {
   click_times, counters, label_of, open_puzzles, play, puzzle_stars, refusal, tries, use_tool,
 }
+import ./puzzle { Puzzle }
 
 with test_tabs
 
