@@ -3,8 +3,8 @@ import test_tabs { BrowserTab, css }
 import ./design { Design }
 import ./helpers { at, names }
 import ./page_helpers {
-  choose_level, dotted_lines, drag_through, edit_copy_of_level, label_of, middle_of, open_level,
-  open_on_phone, open_on_touch_screen, refusal, show_list, slide, start_from_wall,
+  choose_level, click_times, dotted_lines, drag_through, edit_copy_of_level, label_of, middle_of,
+  open_level, open_on_phone, open_on_touch_screen, refusal, show_list, slide, start_from_wall,
 }
 
 with test_tabs
@@ -201,6 +201,22 @@ test "in play, one Undo takes back a whole drag, and not the one before" {
   expect label_of(tab, "H5") == "H5: arrow left" and arrow_count(tab) == 1
   tab.click("Undo")
   expect arrow_count(tab) == 0 and tab.is_disabled("Undo")
+}
+
+test "a right click paints nothing, and undoing a drag during a shift leaves its step alone" {
+  tab = open_level(2)
+  tab.click("Arrow left")
+  tab.right_click(css("#square-F3"))
+  expect arrow_count(tab) == 0
+  click_times(tab, "One step", 3)
+  drag_through(tab, ["G5", "D5"])
+  expect ["G5", "F5", "E5"].all(name => label_of(tab, name) == "{name}: arrow left")
+  expect arrow_count(tab) == 3
+  tab.press("ctrl+z")
+  expect arrow_count(tab) == 0 and tab.is_disabled("Undo") and tab.is_visible("Step 3")
+  expect tab.is_visible(
+    "There's no jam right now. Would the robots manage by themselves, from the very start?"
+  )
 }
 
 // Whether the path comes within `reach` pixels of the point, across and down. It's tried in steps

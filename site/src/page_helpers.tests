@@ -232,6 +232,21 @@ pub fn make_nose(tab: BrowserTab) {
   expect tries(tab) == "Done in 43 steps; 1 change" and puzzle_stars(tab) == 3
 }
 
+// A copy of level 1, fixed with one more passing place than it needs.
+pub fn make_wide(tab: BrowserTab) {
+  play_copy_of_level(tab, 1)
+  tab.click("Fast")
+  place_all(tab, "Passing place", "F2 F4")
+  play(tab)
+  expect tries(tab) == "Done in 43 steps; 2 changes" and puzzle_stars(tab) == 3
+  expect tab.is_visible("The third star asks for 2 changes.")
+}
+
+pub fn hint(tab: BrowserTab) -> Text {
+  if tab.count(css(".report details[open]")) == 0 { tab.click(css(".report summary")) }
+  tab.texts(css(".report details p")).join("")
+}
+
 pub fn saved_puzzles(tab: BrowserTab) -> List<Puzzle> {
   saved = tab.stored(:local, puzzles_key) else return []
   (json.try_decode<Library>(saved) else panic("the save can't be read")).puzzles.values()

@@ -1,8 +1,8 @@
-import test_tabs { BrowserTab, css, open_tab, wait }
+import test_tabs { BrowserTab, css, open_blank_tab, open_tab, wait }
 import ./helpers { numbered }
 import ./page_helpers {
-  choose_level, label_of, open_level, open_puzzles, play, play_copy_of_level, puzzle_stars,
-  show_list, stars_on_tab, titles, use_tool,
+  choose_level, edit_copy_of_level, label_of, open_level, open_puzzles, play, play_copy_of_level,
+  puzzle_stars, puzzles_key, share, show_list, stars_on_tab, titles, use_tool,
 }
 
 with test_tabs
@@ -79,4 +79,35 @@ test "floors and stars that were saved before there were puzzles are kept" {
   play_copy_of_level(tab, 4)
   choose_level(tab, 4)
   expect label_of(tab, "E3") == "E3: passing place" and stars_on_tab(tab, 4) == 2
+}
+
+test "a damaged list starts empty, and the levels keep their stars" {
+  tab = open_level(1)
+  use_tool(tab, "Passing place", "F2")
+  play(tab)
+  edit_copy_of_level(tab, 1)
+  saved = tab.stored(:local, puzzles_key) else panic("nothing was saved")
+  tab.store(:local, puzzles_key, saved[..saved.size - 10], is_heard: false)
+  tab.reload()
+  expect tab.is_visible("My puzzles: 0 of 12") and stars_on_tab(tab, 1) == 3
+  tab.click("Start from solid wall")
+  tab.reload()
+  expect titles(tab) == ["My puzzle"]
+}
+
+// These are written out as the page once gave them, so that what a child has kept goes on working.
+const kept_progress = `{"open_level":"puzzle_1118999270","stars":{"nose_to_nose":3},"sketches":{"nose_to_nose":"#1#######2#\n#.#xxoxx#.#\nD.........T\n#.#xxxxx###\nR.#########\n#.......B##\n##J#G#S####"}}`
+const kept_puzzles = `{"puzzles":[[330359801,{"title":"Copy of Nose to nose","design":{"sketch":"#1#######2#\n#.#xxxxx#.#\nD.........T\n#.#xxxxx###\nR.#########\n#.......B##\n##J#G#S####","orders":[["teddy"],["ball"]]},"is_maker":true,"fix":"#1#######2#\n#.#xxxxx#.#\nD.........T\n#.#xxoxx###\nR.#########\n#.......B##\n##J#G#S####","work":"#1#######2#\n#.#xxxxx#.#\nD.........T\n#.#xxoxx###\nR.#########\n#.......B##\n##J#G#S####","stars":3}],[1118999270,{"title":"My puzzle","design":{"sketch":"###########\n###########\n##.########\n###########\n###########\n###########\n###########","orders":[["teddy"],["ball"]]},"is_maker":true,"stars":0}]],"next_id":1118999271,"deleted":[]}`
+const kept_link = "/#puzzle=RnlFr3sidGl0bGUiOiJDb3B5IG9mIE5vc2UgdG8gbm9zZSIsImRlc2lnbiI6eyJza2V0Y2giOiIjMSMjIyMjIyMyI1xuIy4jeHh4eHgjLiNcbkQuLi4uLi4uLi5UXG4jLiN4eHh4eCMjI1xuUi4jIyMjIyMjIyNcbiMuLi4uLi4uQiMjXG4jI0ojRyNTIyMjIyIsIm9yZGVycyI6W1sidGVkZHkiXSxbImJhbGwiXV19LCJmaXgiOiIjMSMjIyMjIyMyI1xuIy4jeHh4eHgjLiNcbkQuLi4uLi4uLi5UXG4jLiN4eG94eCMjI1xuUi4jIyMjIyMjIyNcbiMuLi4uLi4uQiMjXG4jI0ojRyNTIyMjIyJ9"
+
+test "a save that a child has kept opens where it was left, with its stars, fix and link" {
+  tab = open_blank_tab()
+  tab.store(:local, "robot-traffic-jam", kept_progress)
+  tab.store(:local, puzzles_key, kept_puzzles)
+  tab.visit("/")
+  expect tab.value("Title") == "My puzzle" and label_of(tab, "C3") == "C3: aisle"
+  expect stars_on_tab(tab, 1) == 3
+  for button in ["All puzzles", "Open Copy of Nose to nose"] { tab.click(button) }
+  expect puzzle_stars(tab) == 3 and label_of(tab, "F4") == "F4: passing place"
+  expect share(tab) == kept_link
 }

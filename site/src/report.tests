@@ -1,12 +1,14 @@
 import test_tabs { css }
-import ./page_helpers { open_level, play, refusal, robot_squares, use_tool }
+import ./page_helpers {
+  click_times, open_level, place_all, play, refusal, robot_squares, stars_on_tab, tries, use_tool,
+}
 
 with test_tabs
 
 test "a jam isn't announced while a robot can still move, and is as soon as the ring closes" {
   tab = open_level(1)
   expect tab.texts(css(".doing")) == ["Fetching the teddy", "Fetching the ball"]
-  for _ in 0..6 { tab.click("One step") }
+  click_times(tab, "One step", 6)
   expect tab.texts(css(".doing")) == ["Fetching the teddy", "Waiting for Pip"]
   expect tab.count(css(".waiting")) == 1 and tab.count(css(".in-ring, .jammed")) == 0
   expect not tab.is_visible("Traffic jam!")
@@ -118,4 +120,30 @@ test "the button beside a sentence backs up the robot that it's about" {
   play(tab)
   tab.click("Back up {name}")
   expect tab.texts(css(".doing")).find("Backing up") == number
+}
+
+test "the last level's fix earns three stars, and there's no next level" {
+  set_time_limit(120s)
+  tab = open_level(7)
+  use_tool(tab, "Passing place", "E5")
+  place_all(tab, "Arrow right", "F2 C6")
+  use_tool(tab, "Arrow left", "D4")
+  expect tab.is_visible("Press Play to test your fix.")
+  play(tab)
+  expect tries(tab) == "Done in 62 steps; 4 changes" and stars_on_tab(tab, 7) == 3
+  expect tab.is_visible("That was the last level. Can you build a floor that no orders can jam?")
+  expect not tab.is_visible("Next level")
+}
+
+test "a finish with help asks for a replay, and a robot that has finished can't back up" {
+  tab = open_level(1)
+  play(tab)
+  play(tab, button: "Back up Pip")
+  expect tab.texts(css(".tries .done")) == ["Done in 45 steps, with help"]
+  expect tab.is_visible(
+    "You helped along the way. Can the robots get through a replay with no help?"
+  )
+  expect not tab.is_visible("Try surprise orders")
+  use_tool(tab, "Back up", "B1")
+  expect refusal(tab) == "Pip has finished, and isn't in anyone's way."
 }

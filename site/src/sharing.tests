@@ -1,8 +1,8 @@
 import test_tabs { BrowserTab, css, open_tab }
 import ./helpers { at, corridor, corridor_challenge, corridor_without_jam, numbered }
 import ./page_helpers {
-  all_saved, build_corridor, label_of, open_puzzles, play, puzzle_stars, share, show_list,
-  start_from_wall, titles, tries, use_tool,
+  all_saved, build_corridor, hint, label_of, make_wide, open_puzzles, play, puzzle_stars, share,
+  show_list, start_from_wall, titles, tries, use_tool,
 }
 
 with test_tabs
@@ -97,6 +97,21 @@ test "a friend who edits a puzzle becomes its maker, and the link then adds the 
   show_list(tab)
   tab.click(css(".puzzles li:first-child .open"))
   expect label_of(tab, "F2") == "F2: wall" and label_of(tab, "F4") == "F4: passing place"
+}
+
+test "a friend who beats the maker's number earns three stars, and passes on the same link" {
+  set_time_limit(120s)
+  maker = open_tab("/", browser: "maker")
+  make_wide(maker)
+  given = share(maker)
+  tab = open_tab(given)
+  expect tab.is_visible("Can you match the maker's fix?")
+  use_tool(tab, "Passing place", "H4")
+  play(tab)
+  expect tries(tab) == "Done in 47 steps; 1 change" and puzzle_stars(tab) == 3
+  expect tab.is_visible("The third star asks for 2 changes.") and share(tab) == given
+  tab.click("Rewind")
+  expect hint(tab) == "The maker's fix changes F2."
 }
 
 test "Share says what a draft is missing, and that a puzzle doesn't jam" {

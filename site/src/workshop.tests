@@ -5,19 +5,15 @@ import ./levels
 import ./helpers { corridor, corridor_challenge }
 import ./puzzle { Puzzle }
 import ./page_helpers {
-  drag_through, is_on_screen, label_of, make_nose, open_on_phone, open_puzzles, place_all, play,
-  puzzle_stars, puzzles_key, refusal, save_of, saved_puzzles, scroll_to, share, tries, use_tool,
+  drag_through, hint, is_on_screen, label_of, make_nose, make_wide, open_on_phone, open_puzzles,
+  place_all, play, puzzle_stars, puzzles_key, refusal, save_of, saved_puzzles, scroll_to, share,
+  tries, use_tool,
 }
 
 with test_tabs
 
 fn says_cleared(tab: BrowserTab) -> Bool {
   tab.texts(css(".cleared")).any(text => text.ends_with("Undo brings them back."))
-}
-
-fn hint(tab: BrowserTab) -> Text {
-  if tab.count(css(".report details[open]")) == 0 { tab.click(css(".report summary")) }
-  tab.texts(css(".report details p")).join("")
 }
 
 test "a stray swipe says that it cleared the stars, and one Undo brings everything back" {
@@ -120,6 +116,32 @@ test "Undo brings back stars that another tab had won unheard, just before the e
   expect says_cleared(tab)
   tab.click("Undo")
   expect saved_puzzles(tab) == [won]
+}
+
+test "an edit that's refused clears nothing, and its reason stays in the editor" {
+  set_time_limit(120s)
+  tab = open_tab("/")
+  make_wide(tab)
+  tab.click("Edit")
+  use_tool(tab, "Arrow up", "K3")
+  expect refusal(tab) == "An arrow can't go on a shelf or a home."
+  expect tab.is_disabled("Undo") and puzzle_stars(tab) == 3
+  tab.click("Try it out")
+  expect tab.count(css(".advice[role=alert]")) == 0
+}
+
+test "choosing a tool puts away the message about cleared stars, and Undo still brings them back" {
+  set_time_limit(120s)
+  tab = open_tab("/")
+  make_wide(tab)
+  tab.click("Edit")
+  use_tool(tab, "Wall", "D2")
+  expect says_cleared(tab)
+  tab.click("Crates")
+  expect not says_cleared(tab) and puzzle_stars(tab) == 0
+  tab.press("ctrl+z")
+  expect label_of(tab, "D2") == "D2: crates" and puzzle_stars(tab) == 3
+  expect tab.is_visible("The third star asks for 2 changes.")
 }
 
 // Some of these change nothing, and some leave a draft that can't be played.
