@@ -8,7 +8,7 @@ import ./puzzle { Puzzle }
 
 with test_tabs
 
-test "the board shows the level's docks, shelves, crates and arrows" {
+test "the board shows the level's homes, shelves, crates and arrows" {
   tab = open_level(1)
   expect robot_squares(tab) == "B1 J1" and counters(tab) == "Step 0, 0 of 2 boxes"
   expect tab.texts(css("[data-tile=K3]")) == ["🧸"] and drawn_on(tab, "[data-tile=K3]") == "K3"

@@ -45,7 +45,7 @@ fn can_back_onto(
   match floor.tile(square) {
     :aisle | :arrow(_) => traffic.holder(square) is none
     :passing_place => not giving_way.is_in_use(traffic, robots, square)
-    :dock(owner) => owner == number
+    :home(owner) => owner == number
     :wall | :crates | :shelf(_) => false
   }
 }

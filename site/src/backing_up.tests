@@ -57,7 +57,7 @@ test "a robot that has backed into a jam can be sent another way" {
   expect names(shift.robots[3].route) == "F5 G5" and rings.find(shift.traffic).is_empty()
 }
 
-test "a robot that has finished stays in its dock" {
+test "a robot that has finished stays in its home" {
   var shift = shift_of(["1.T"], [[:teddy]])
   play_out(edit shift)
   expect not shift.back_up(0)

@@ -33,9 +33,9 @@ spec fn can_come_back(floor: Floor, here: Square, places: [Square]) -> Bool {
   every place in places { not is_against_arrow(floor, place, here) }
 }
 
-// The square isn't a wall, crates, a shelf or another robot's dock.
+// The square isn't a wall, crates, a shelf or another robot's home.
 pub spec fn may_stand_on(floor: Floor, number: Int, square: Square) -> Bool {
-  not is_solid(floor.tile(square)) and if floor.tile(square) is :dock(owner) { owner == number }
+  not is_solid(floor.tile(square)) and if floor.tile(square) is :home(owner) { owner == number }
 }
 
 pub spec fn keeps_to_floor(floor: Floor, number: Int, here: Square, route: [Square]) -> Bool {
@@ -56,15 +56,15 @@ pub spec fn is_on_errand(floor: Floor, here: Square, robot: Robot) -> Bool {
         ends_trip(floor, robot, along(here, robot.route, robot.route.size))
       :loading => robot.route.is_empty() and not robot.has_box and ends_trip(floor, robot, here)
       :unloading => robot.route.is_empty() and robot.has_box and ends_trip(floor, robot, here)
-      :finished => robot.route.is_empty() and floor.tile(here) == :dock(robot.number)
+      :finished => robot.route.is_empty() and floor.tile(here) == :home(robot.number)
       :pulling_in => robot.route.size <= 1
       :backing_up => true
     }
 }
 
-// A box goes to the robot's own dock, and comes from beside the shelf of the toy that was ordered.
+// A box goes to the robot's own home, and comes from beside the shelf of the toy that was ordered.
 pub spec fn ends_trip(floor: Floor, robot: Robot, square: Square) -> Bool {
-  if robot.has_box { return floor.tile(square) == :dock(robot.number) }
+  if robot.has_box { return floor.tile(square) == :home(robot.number) }
   robot.orders.get(robot.delivered) is some(toy)
     and any shelf: Square { square.is_beside(shelf) and floor.tile(shelf) == :shelf(toy) }
 }
@@ -76,7 +76,7 @@ pub spec fn nobody_starts_backing_up(before: [Robot], after: [Robot]) -> Bool {
 }
 
 // In a step that ends on `here`, a robot either leaves its box alone, picks one up beside the right
-// shelf, or delivers that one at its own dock.
+// shelf, or delivers that one at its own home.
 pub spec fn handles_box_fairly(floor: Floor, here: Square, before: Robot, after: Robot) -> Bool {
   after.orders == before.orders
     and (after.has_box == before.has_box or ends_trip(floor, before, here))

@@ -17,9 +17,9 @@ test "every level can be copied, and played as it is" {
 test "solid wall needs homes, then shelves, and then aisles" {
   var design = Design.solid_wall()
   expect design.fault() == :no_home(0)
-  design = design.with_tile(at("A3"), :dock(0))
+  design = design.with_tile(at("A3"), :home(0))
   expect design.fault() == :no_home(1)
-  design = design.with_tile(at("C3"), :dock(1))
+  design = design.with_tile(at("C3"), :home(1))
   expect design.fault() == :no_shelf(:teddy)
   design = design.with_tile(at("B2"), :shelf(:teddy))
   expect design.fault() == :no_shelf(:ball)
@@ -29,9 +29,9 @@ test "solid wall needs homes, then shelves, and then aisles" {
 }
 
 test "placing a shelf or a home again moves it" {
-  moved = corridor().with_tile(at("C2"), :shelf(:ball)).with_tile(at("B4"), :dock(0))
+  moved = corridor().with_tile(at("C2"), :shelf(:ball)).with_tile(at("B4"), :home(0))
   expect moved == design_of(["#", "##B##x###T#", "#.........2", "#1###x"], moved.orders)
-  expect moved.with_tile(at("B4"), :dock(0)) == moved
+  expect moved.with_tile(at("B4"), :home(0)) == moved
 }
 
 test "an arrow that would take away a way is refused, in a playable draft or not" {
@@ -77,7 +77,7 @@ test "whatever is placed, the design can be saved and read back" {
       :crates,
       :arrow(Direction.all[rng.below(4)]),
       :shelf(Toy.all[rng.below(8)]),
-      :dock(rng.below(8)),
+      :home(rng.below(8)),
     ]
     tile = tiles[rng.below(tiles.size)]
     design = design.with_tile(square, tile) catch _ { continue }

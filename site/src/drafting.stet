@@ -20,7 +20,7 @@ pub fn place(floor: Floor, square: Square, tile: Tile) -> Floor fails BadArrow {
     result.tile(square) == tile and every other: Square {
       other == square
         or result.tile(other)
-          == if tile is :shelf(_) | :dock(_) and floor.tile(other) == tile {
+          == if tile is :shelf(_) | :home(_) and floor.tile(other) == tile {
             :wall
           } else {
             floor.tile(other)
@@ -31,7 +31,7 @@ pub fn place(floor: Floor, square: Square, tile: Tile) -> Floor fails BadArrow {
   // Only an arrow is refused, and only if it would cover a shelf or a home, or take a way to one.
   claim fails
     == (tile is :arrow(_)
-      and (floor.tile(square) is :shelf(_) | :dock(_)
+      and (floor.tile(square) is :shelf(_) | :home(_)
         or not keeps_every_way(floor, floor.with_tile(square, tile))))
 
   claim if fails BadArrow.takes_way(cut_off) {
@@ -67,7 +67,7 @@ spec fn keeps_every_way(before: Floor, after: Floor) -> Bool {
 }
 
 spec fn loses_way(before: Floor, after: Floor, from: Square, goal: Square) -> Bool {
-  before.tile(goal) is :shelf(_) | :dock(_)
+  before.tile(goal) is :shelf(_) | :home(_)
     and can_reach(before, from, goal)
     and not can_reach(after, from, goal)
 }
@@ -105,7 +105,7 @@ pub fn finish(floor: Floor, orders: [List<Toy>]) -> Storeroom fails Fault {
   claim if fails fault { is_fault_of(fault, floor, orders) }
 
   for robot in 0..orders.size {
-    if floor.find(:dock(robot)) is none { fail Fault.no_home(robot) }
+    if floor.find(:home(robot)) is none { fail Fault.no_home(robot) }
   }
 
   for toys in orders {
@@ -139,7 +139,7 @@ spec fn has_tile(floor: Floor, tile: Tile) -> Bool {
 }
 
 pub spec fn is_playable(floor: Floor, orders: [List<Toy>]) -> Bool {
-  (every robot in 0..orders.size { has_tile(floor, :dock(robot)) })
+  (every robot in 0..orders.size { has_tile(floor, :home(robot)) })
     and (every toys in orders {
       every toy in toys { has_tile(floor, :shelf(toy)) }
     })
@@ -149,7 +149,7 @@ pub spec fn is_playable(floor: Floor, orders: [List<Toy>]) -> Bool {
 
 spec fn is_fault_of(fault: Fault, floor: Floor, orders: [List<Toy>]) -> Bool {
   match fault {
-    :no_home(robot) => 0 <= robot < orders.size and not has_tile(floor, :dock(robot))
+    :no_home(robot) => 0 <= robot < orders.size and not has_tile(floor, :home(robot))
     :no_shelf(toy) => not has_tile(floor, :shelf(toy)) and any toys in orders { toys.has(toy) }
     :stray_arrows(squares) => squares.size > 0
       and every square: Square { squares.has(square) == is_stray(floor, square) }

@@ -66,7 +66,7 @@ view Palette(robots: Int) {
     </div>
     <div class="kind">
       for robot in 0..robots {
-        <TileButton tile={:dock(robot)} label="{name_of(robot)}'s home"/>
+        <TileButton tile={:home(robot)} label="{name_of(robot)}'s home"/>
       }
     </div>
   </div>
@@ -86,7 +86,7 @@ fn advice(tile: Tile) -> Text {
     :arrow(_) => "Tap a square, or drag along an aisle, to make it one-way."
     :shelf(toy) =>
       "Tap beside an aisle to put the {toy.name} shelf there. Tap elsewhere to move it."
-    :dock(robot) =>
+    :home(robot) =>
       "Tap beside an aisle to put {name_of(robot)}'s home there. Tap elsewhere to move it."
   }
 }

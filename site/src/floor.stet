@@ -22,15 +22,15 @@ pub type Tile =
   | aisle
   | arrow(Direction)
   | passing_place
-  | dock(robot: Int)
+  | home(robot: Int)
 
 pub fn Tile.is_aisle(self) -> Bool { self is :aisle | :arrow(_) }
 
 // Whether a robot can stand here.
-pub fn Tile.is_open(self) -> Bool { self is :aisle | :arrow(_) | :passing_place | :dock(_) }
+pub fn Tile.is_open(self) -> Bool { self is :aisle | :arrow(_) | :passing_place | :home(_) }
 
 // Whether a robot's trip can have this as its goal.
-pub fn Tile.is_goal(self) -> Bool { self is :shelf(_) | :dock(_) }
+pub fn Tile.is_goal(self) -> Bool { self is :shelf(_) | :home(_) }
 
 // A square that has no tile is a wall.
 pub data Floor { tiles: Map<Square, Tile> }
@@ -73,7 +73,7 @@ pub fn Floor.has_room_for_passing_place(self) -> Bool {
   @tiles.any((_, tile) => tile is :crates | :passing_place)
 }
 
-// Whether every shelf and every dock is in the same place on both floors.
+// Whether every shelf and every home is in the same place on both floors.
 pub fn Floor.has_goals_of(self, other: Floor) -> Bool {
   claim result == has_same_goals(self, other)
 
@@ -85,7 +85,7 @@ pub fn Floor.has_goals_of(self, other: Floor) -> Bool {
 
 pub spec fn has_same_goals(one: Floor, other: Floor) -> Bool {
   every square: Square {
-    if one.tile(square) is :shelf(_) | :dock(_) or other.tile(square) is :shelf(_) | :dock(_) {
+    if one.tile(square) is :shelf(_) | :home(_) or other.tile(square) is :shelf(_) | :home(_) {
       one.tile(square) == other.tile(square)
     }
   }
@@ -132,15 +132,15 @@ pub fn Floor.can_drive(self, from: Square, to: Square) -> Bool {
     and @tile(to) != :arrow(backward)
 }
 
-// No route cuts through a dock, so a robot that has finished is never in anyone's way.
+// No route cuts through a home, so a robot that has finished is never in anyone's way.
 pub fn Floor.can_drive_toward(self, goal: Square, from: Square, to: Square) -> Bool {
-  claim if @tile(to) is :dock(_) and to != goal {
+  claim if @tile(to) is :home(_) and to != goal {
     not result
   } else {
     result == @can_drive(from, to)
   }
 
-  @can_drive(from, to) and (to == goal or @tile(to) is not :dock(_))
+  @can_drive(from, to) and (to == goal or @tile(to) is not :home(_))
 }
 
 // Whether a robot may leave its route for a passing place. The arrows have to allow that move, and
@@ -160,7 +160,7 @@ pub fn Floor.can_pull_in(self, from: Square, place: Square) -> Bool {
 }
 
 // Whether a trip to `goal` ends on this square. A robot stops beside a shelf, but drives into a
-// dock.
+// home.
 pub fn Floor.is_stop(self, square: Square, goal: Square) -> Bool {
   claim if @tile(goal) is :shelf(_) {
     result
@@ -168,10 +168,10 @@ pub fn Floor.is_stop(self, square: Square, goal: Square) -> Bool {
         and any direction: Direction { is_next(square, direction, goal) })
   }
 
-  claim if @tile(goal) is :dock(_) { result == (square == goal) }
+  claim if @tile(goal) is :home(_) { result == (square == goal) }
 
   // Nothing counts as reached from a square that no robot could stand on.
-  claim if result and @tile(goal) is :shelf(_) | :dock(_) { not is_solid(@tile(square)) }
+  claim if result and @tile(goal) is :shelf(_) | :home(_) { not is_solid(@tile(square)) }
 
   if @tile(goal) is :shelf(_) {
     square.is_beside(goal) and @tile(square).is_aisle()

@@ -9,7 +9,7 @@ test "a square in a corner has two neighbors" {
 test "a sketch gives each square its tile, and the rest are walls" {
   floor = floor_of(["2.<T", "xo#"])
   expect floor.tiles.values()
-    == [:dock(1), :aisle, :arrow(:left), :shelf(:teddy), :crates, :passing_place, :wall]
+    == [:home(1), :aisle, :arrow(:left), :shelf(:teddy), :crates, :passing_place, :wall]
   expect floor.tile(at("K7")) == :wall
   expect floor.find(:shelf(:teddy)) == at("D1")
   expect sketch.read(each("?", "9", "Z", "............")) is none

@@ -31,7 +31,7 @@ fn expect_good_driving(shift: Shift) {
     activity = shift.robots[number].activity
     expect floor.tile(spot.square).is_open() and floor.tile(spot.destination()).is_open()
     expect spot.is_waiting() == (shift.traffic.blocker(number) is not none)
-    if activity == :finished { expect floor.tile(spot.square) == :dock(number) }
+    if activity == :finished { expect floor.tile(spot.square) == :home(number) }
     if spot.destination().direction_to(spot.square) is some(backward) and activity != :backing_up {
       expect floor.tile(spot.square) != :arrow(backward)
       expect floor.tile(spot.destination()) != :arrow(backward)
@@ -98,7 +98,7 @@ fn random_design(edit rng: random.Rng) -> Design {
       :crates,
       :arrow(Direction.all[rng.below(4)]),
       :shelf(toy),
-      :dock(rng.below(8)),
+      :home(rng.below(8)),
     ]
     edited = match rng.below(8) {
       0 => design.with_robots(2 + rng.below(7))

@@ -48,8 +48,8 @@ pub fn explain_fault(floor: Floor, fault: Fault) -> Text {
     :out_of_reach(cut_off) => {
       goal = match floor.tile(cut_off.goal) {
         :shelf(toy) => "The {toy.name} shelf"
-        :dock(robot) => "{name_of(robot)}'s home"
-        else => panic("a goal is a shelf or a dock")
+        :home(robot) => "{name_of(robot)}'s home"
+        else => panic("a goal is a shelf or a home")
       }
 
       "{goal} is out of reach from {cut_off.stranded[0].name()}. Make a way to it from every striped square."
@@ -64,8 +64,8 @@ fn explain_cut_off(floor: Floor, arrow: Square, cut_off: CutOff) -> Text {
   match floor.tile(cut_off.goal) {
     :shelf(toy) =>
       "Not that arrow! A robot on {from.name()} could never get to the {toy.name} shelf."
-    :dock(robot) => "Not that arrow! {name_of(robot)} could never get home from {from.name()}."
-    else => panic("a goal is a shelf or a dock")
+    :home(robot) => "Not that arrow! {name_of(robot)} could never get home from {from.name()}."
+    else => panic("a goal is a shelf or a home")
   }
 }
 

@@ -6,15 +6,15 @@ import ./square { Direction, Square }
 import ./storeroom { Storeroom }
 
 // It's small and crowded, so that robots meet. Some of it may be out of reach.
-pub fn random_floor(edit rng: random.Rng, docks: Size, shelves: Size) -> Floor {
+pub fn random_floor(edit rng: random.Rng, homes: Size, shelves: Size) -> Floor {
   (width, height) = (4 + rng.below(4), 3 + rng.below(3))
   var tiles = Map<Square, Tile>()
   for row in 0..height {
     for column in 0..width { tiles[Square { column, row }] = random_tile(edit rng) }
   }
 
-  for number, square in rng.sample(tiles.keys(), docks + shelves) {
-    tiles[square] = if number < docks { :dock(number) } else { :shelf(Toy.all[number - docks]) }
+  for number, square in rng.sample(tiles.keys(), homes + shelves) {
+    tiles[square] = if number < homes { :home(number) } else { :shelf(Toy.all[number - homes]) }
   }
 
   Floor { tiles }

@@ -1,4 +1,4 @@
-// What it means for a shelf or a dock to be reachable, and the lemmas that tie the search in
+// What it means for a shelf or a home to be reachable, and the lemmas that tie the search in
 // routes.stet to that meaning. Nothing in this file runs.
 import ./floor { Floor }
 import ./square { Square, columns, rows }

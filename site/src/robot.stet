@@ -1,5 +1,5 @@
-// One robot's errands. It drives to a shelf, picks up a box, takes it home to its dock, and starts
-// on its next order. Where it stands is kept in traffic.stet.
+// One robot's errands. It drives to a shelf, picks up a box, takes it home, and starts on its
+// next order. Where it stands is kept in traffic.stet.
 import ./conduct {
   behaves, ends_trip, handles_box_fairly, is_on_errand, keeps_to_floor, may_stand_on, obeys_arrows,
 }
@@ -10,7 +10,7 @@ import ./square { Square }
 
 const names: List<Text> = ["Pip", "Bolt", "Moss", "Zizi", "Dot", "Kiki", "Tock", "Rusty"]
 
-// A sketch has only this many kinds of dock.
+// A sketch has only this many kinds of home.
 pub const max_robots = 8
 
 pub fn name_of(number: Int) -> Text {
@@ -58,7 +58,7 @@ pub fn Robot.set_off(edit self, floor: Floor, here: Square) {
     behaves(floor, here, self)
   }
 
-  claim if @delivered == @orders.size and floor.tile(here) == :dock(@number) {
+  claim if @delivered == @orders.size and floor.tile(here) == :home(@number) {
     behaves(floor, here, self)
   }
 
@@ -76,8 +76,8 @@ fn Robot.route_from(self, floor: Floor, here: Square) -> List<Square> {
   }
 
   toy = @order() else return []
-  wanted: Tile = if @has_box { :dock(@number) } else { :shelf(toy) }
-  goal = floor.find(wanted) else panic("the floor lacks a shelf or a dock")
+  wanted: Tile = if @has_box { :home(@number) } else { :shelf(toy) }
+  goal = floor.find(wanted) else panic("the floor lacks a shelf or a home")
   routes.shortest(floor, here, goal) else panic("a storeroom's goals are all in reach")
 }
 

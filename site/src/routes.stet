@@ -1,4 +1,4 @@
-// Finds the way to a shelf or a dock. A route takes no notice of other robots, which is how they
+// Finds the way to a shelf or a home. A route takes no notice of other robots, which is how they
 // get into jams.
 import ./floor { Floor }
 import ./reach {

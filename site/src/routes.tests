@@ -4,7 +4,7 @@ fn route(lines: [Str], from: Str, goal: Str) -> Text? {
   shortest(floor_of(lines), at(from), at(goal)).map(squares => names(squares))
 }
 
-test "a route stops beside a shelf, but goes right into a dock" {
+test "a route stops beside a shelf, but goes right into a home" {
   expect route(["1..T"], "A1", "D1") == "B1 C1"
   expect route(["1..T"], "C1", "A1") == "B1 A1"
   expect route(["1..T"], "C1", "D1") == ""
@@ -27,4 +27,4 @@ test "a route keeps straight on when turning wouldn't be shorter" {
   expect route([".#", "..", "..", ".1"], "A1", "B4") == "A2 A3 A4 B4"
 }
 
-test "a dock isn't a shortcut" { expect route([".1.T", "...#"], "A1", "D1") == "A2 B2 C2 C1" }
+test "a home isn't a shortcut" { expect route([".1.T", "...#"], "A1", "D1") == "A2 B2 C2 C1" }

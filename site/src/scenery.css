@@ -13,6 +13,6 @@
 .shelf .plank { fill: #f0c277; }
 .shelf text { font-size: 52px; }
 
-.dock rect { fill: color-mix(in srgb, var(--robot) 25%, white); stroke: var(--robot); stroke-width: 6; }
-.dock path { fill: var(--robot); }
-.dock text { fill: var(--ink); font-size: 19px; }
+.home rect { fill: color-mix(in srgb, var(--robot) 25%, white); stroke: var(--robot); stroke-width: 6; }
+.home path { fill: var(--robot); }
+.home text { fill: var(--ink); font-size: 19px; }

@@ -35,7 +35,7 @@ pub view TilePicture(tile: Tile) {
     :passing_place => <g class="passing-place">
       <rect x="-41" y="-41" width="82" height="82" rx="12"/><text>"P"</text>
     </g>
-    :dock(robot) => <Dock robot={robot}/>
+    :home(robot) => <Home robot={robot}/>
   }
 }
 
@@ -54,8 +54,8 @@ view Shelf(toy: Toy) {
   </g>
 }
 
-view Dock(robot: Int) {
-  <g class="dock robot-{robot}">
+view Home(robot: Int) {
+  <g class="home robot-{robot}">
     <rect x="-43" y="-43" width="86" height="86" rx="8"/>
     <path d="M -19 10 V -11 L 0 -28 L 19 -11 V 10 H 6 V -4 H -6 V 10 Z"/>
     <text y="27">{name_of(robot)}</text>

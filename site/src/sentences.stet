@@ -66,7 +66,7 @@ pub fn square_label(floor: Floor, traffic: Traffic?, square: Square) -> Text {
     :passing_place => "passing place"
     :shelf(toy) => "{toy.name} shelf"
     :arrow(direction) => "arrow {direction.name}"
-    :dock(owner) => "{name_of(owner)}'s home"
+    :home(owner) => "{name_of(owner)}'s home"
   }
 
   if traffic is some(robots) and robots.holder(square) is some(holder) {

@@ -62,11 +62,11 @@ pub fn Shift.new(storeroom: Storeroom, orders: [List<Toy>]) -> Shift {
 fn starting_traffic(floor: Floor, robot_count: Size) -> Traffic {
   claim result.spots.size == robot_count
   claim every number, spot in result.spots {
-    spot.ahead == :nothing and floor.find(:dock(number)) == spot.square
+    spot.ahead == :nothing and floor.find(:home(number)) == spot.square
   }
 
-  docks = List.filled_by(robot_count, number => dock_of(floor, number))
-  Traffic.starting_at(docks) else panic("two robots share a dock")
+  homes = List.filled_by(robot_count, number => home_of(floor, number))
+  Traffic.starting_at(homes) else panic("two robots share a home")
 }
 
 fn starting_robots(floor: Floor, orders: [List<Toy>]) -> List<Robot> {
@@ -77,19 +77,19 @@ fn starting_robots(floor: Floor, orders: [List<Toy>]) -> List<Robot> {
       and robot.delivered == 0
       and not robot.has_box
       and robot.activity != :backing_up
-      and floor.find(:dock(number)) is some(dock)
-      and behaves(floor, dock, robot)
+      and floor.find(:home(number)) is some(home)
+      and behaves(floor, home, robot)
   }
 
   List.filled_by(orders.size, number => {
     var robot = Robot { number, orders: orders[number] }
-    robot.set_off(floor, dock_of(floor, number))
+    robot.set_off(floor, home_of(floor, number))
     robot
   })
 }
 
-fn dock_of(floor: Floor, number: Int) -> Square {
-  floor.find(:dock(number)) else panic("a robot has no dock")
+fn home_of(floor: Floor, number: Int) -> Square {
+  floor.find(:home(number)) else panic("a robot has no home")
 }
 
 pub fn Shift.orders(self) -> List<List<Toy>> { @robots.map(robot => robot.orders) }
@@ -101,7 +101,7 @@ pub fn Shift.boxes_delivered(self) -> Int { @robots.sum(robot => robot.delivered
 pub fn Shift.is_finished(self) -> Bool {
   claim result == every robot in @robots { robot.delivered == robot.orders.size }
   claim if result {
-    every number, spot in @traffic.spots { @storeroom.floor.tile(spot.square) == :dock(number) }
+    every number, spot in @traffic.spots { @storeroom.floor.tile(spot.square) == :home(number) }
   }
 
   @robots.all(robot => robot.activity == :finished)

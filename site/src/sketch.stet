@@ -1,6 +1,6 @@
 // A sketch is a floor written as text, with a line for each row and a character for each square.
 //
-//     #  wall       .  aisle            > v < ^  arrows     1 to 8  the robots' docks
+//     #  wall       .  aisle            > v < ^  arrows     1 to 8  the robots' homes
 //     x  crates     o  passing place    T B R …  shelves
 import ./floor { Floor, Tile, Toy }
 import ./square { Direction, Square, columns, rows }
@@ -23,7 +23,7 @@ fn read_tile(symbol: Char) -> Tile? {
     'x' => :crates
     '.' => :aisle
     'o' => :passing_place
-    '1'..='8' => :dock(Int(try symbol.to_digit(10)) - 1)
+    '1'..='8' => :home(Int(try symbol.to_digit(10)) - 1)
     'A'..='Z' => :shelf(try Toy.all.first_where(toy => toy.symbol == symbol))
     else => :arrow(try Direction.all.first_where(direction => direction.symbol == symbol))
   }
@@ -47,7 +47,7 @@ fn symbol_of(tile: Tile) -> Char {
     :crates => 'x'
     :aisle => '.'
     :passing_place => 'o'
-    :dock(robot) => Char("12345678"[robot])
+    :home(robot) => Char("12345678"[robot])
     :shelf(toy) => toy.symbol
     :arrow(direction) => direction.symbol
   }

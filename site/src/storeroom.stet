@@ -6,7 +6,7 @@ import ./square { Direction, Square, is_next }
 
 pub type Change = paint(Direction) | add_passing_place | rub_out
 
-// A robot on any of the `stranded` squares could never get to the shelf or the dock at `goal`.
+// A robot on any of the `stranded` squares could never get to the shelf or the home at `goal`.
 pub data CutOff { goal: Square, stranded: List<Square> }
 
 pub type Refusal =
@@ -20,7 +20,7 @@ pub type Refusal =
 pub type Storeroom { pub readonly floor: Floor }
   claim is_all_reachable(@floor)
 
-// From every square that a robot can stand on, it can get to every shelf and every dock.
+// From every square that a robot can stand on, it can get to every shelf and every home.
 pub spec fn is_all_reachable(floor: Floor) -> Bool {
   every goal: Square {
     every from: Square { not is_stranded(floor, from, goal) }
@@ -28,7 +28,7 @@ pub spec fn is_all_reachable(floor: Floor) -> Bool {
 }
 
 spec fn is_stranded(floor: Floor, from: Square, goal: Square) -> Bool {
-  floor.tile(goal) is :shelf(_) | :dock(_)
+  floor.tile(goal) is :shelf(_) | :home(_)
     and not is_solid(floor.tile(from))
     and not can_reach(floor, from, goal)
 }
@@ -38,7 +38,7 @@ pub spec fn is_true_of(cut_off: CutOff, floor: Floor) -> Bool {
     and every from in cut_off.stranded { is_stranded(floor, from, cut_off.goal) }
 }
 
-// An arrow here would lie on an aisle, and point at more aisle or at a dock.
+// An arrow here would lie on an aisle, and point at more aisle or at a home.
 spec fn is_along_aisle(floor: Floor, square: Square, direction: Direction) -> Bool {
   floor.tile(square) is :aisle | :arrow(_) and leads_on(floor, square, direction)
 }
@@ -87,7 +87,7 @@ pub fn Storeroom.changed(self, square: Square, change: Change) -> Storeroom fail
     result.floor.tile(square) == :arrow(direction)
   }
 
-  // No tool makes or removes a wall, a shelf, a dock or an aisle.
+  // No tool makes or removes a wall, a shelf, a home or an aisle.
   claim if succeeds {
     match (change, @floor.tile(square)) {
       (:paint(_), :aisle | :arrow(_)) => true
@@ -126,7 +126,7 @@ pub fn points_somewhere(floor: Floor, square: Square, direction: Direction) -> B
   claim result == leads_on(floor, square, direction)
 
   ahead = square.next(direction) else return false
-  floor.tile(ahead) is :aisle | :arrow(_) | :dock(_)
+  floor.tile(ahead) is :aisle | :arrow(_) | :home(_)
 }
 
 pub fn find_cut_off(floor: Floor) -> CutOff? {
@@ -145,16 +145,16 @@ pub fn find_cut_off(floor: Floor) -> CutOff? {
   none
 }
 
-// A shelf makes a clearer reason than a dock does, so the shelves come first.
+// A shelf makes a clearer reason than a home does, so the shelves come first.
 pub fn goals_of(floor: Floor) -> List<Square> {
   claim every square: Square {
-    result.has(square) == (floor.tile(square) is :shelf(_) | :dock(_))
+    result.has(square) == (floor.tile(square) is :shelf(_) | :home(_))
   }
 
   squares = floor.tiles.keys()
   shelves = squares.filter(square => floor.tile(square) is :shelf(_))
-  docks = squares.filter(square => floor.tile(square) is :dock(_))
-  shelves + docks
+  homes = squares.filter(square => floor.tile(square) is :home(_))
+  shelves + homes
 }
 
 fn stranded_from(floor: Floor, goal: Square) -> List<Square> {

@@ -22,7 +22,7 @@ pub live draft: Design? = if game.is_editing { game.open_puzzle?.design } else {
 
 // The home in hand may be for a robot that has since been taken away.
 pub live chosen: Tile = match (@picked, @draft) {
-  (:dock(robot), some(design)) if robot >= design.orders.size => :aisle
+  (:home(robot), some(design)) if robot >= design.orders.size => :aisle
   else => @picked
 }
 
