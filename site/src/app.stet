@@ -9,7 +9,7 @@ import ./game
 import ./help { HelpButton, HelpDialog }
 import ./levels
 import ./notebook { Notebook }
-import ./place { Place }
+import ./screen { Screen }
 import ./progress
 import ./puzzle_bar { PuzzleBar }
 import ./puzzle_list { PuzzleList }
@@ -64,12 +64,12 @@ view LevelTabs() {
   <tabs.Tabs
     id="levels"
     aria-label="Levels"
-    items={List.filled_by(levels.all.size, number => Place.level(number)) + [Place.puzzle_list]}
-    selected={if game.place is :puzzle(_) { Place.puzzle_list } else { game.place }}
+    items={List.filled_by(levels.all.size, number => Screen.level(number)) + [Screen.puzzle_list]}
+    selected={if game.screen is :puzzle(_) { Screen.puzzle_list } else { game.screen }}
     on.select={game.open(value)}
   >
-    view label(place) {
-      if place is :level(number) {
+    view label(screen) {
+      if screen is :level(number) {
         <span class="sr-only">"Level "</span>"{number + 1} "
         <StarRow earned={progress.stars(levels.all[number])}/>
       } else {

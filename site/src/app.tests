@@ -78,8 +78,8 @@ test "the five buttons share a row, with their words inside them, and the counte
     tab.resize(width, height)
     buttons = tab.bounding_boxes(css(".controls > button"))
     expect buttons.size == 5 and buttons.all(button => button.y == buttons[0].y)
-    for place in 1..=5 {
-      expect not tab.overflows_horizontally(css(".controls > button:nth-child({place})"))
+    for index in 1..=5 {
+      expect not tab.overflows_horizontally(css(".controls > button:nth-child({index})"))
     }
 
     shown = tab.bounding_box(css(".counters"))

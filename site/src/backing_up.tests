@@ -1,4 +1,4 @@
-import ./helpers { names, places, play_out, shift_of, traffic_of }
+import ./helpers { names, play_out, shift_of, squares_of, traffic_of }
 import ./levels
 import ./rings
 import ./shift { Shift }
@@ -9,15 +9,15 @@ test "a robot backs into the nearest side aisle, lets the other pass, and carrie
   expect shift.back_up(0)
   expect names(shift.robots[0].route) == "C2 C3" and rings.find(shift.traffic).is_empty()
   for _ in 0..2 { shift.step() }
-  expect places(shift.traffic) == "C3 D2" and shift.robots[0].activity == :giving_way(1)
+  expect squares_of(shift.traffic) == "C3 D2" and shift.robots[0].activity == :giving_way(1)
   for _ in 0..3 { shift.step() }
-  expect places(shift.traffic) == "C2 B2"
+  expect squares_of(shift.traffic) == "C2 B2"
 }
 
 test "a robot in a dead end has no room, so the other has to back up" {
   var shift = shift_of(["#2###", "1...T"], [[:teddy], [:teddy]])
   play_out(edit shift)
-  expect places(shift.traffic) == "D2 C2"
+  expect squares_of(shift.traffic) == "D2 C2"
   expect not shift.back_up(0)
   expect shift.back_up(1) and names(shift.robots[1].route) == "B2 B1"
   play_out(edit shift)
@@ -27,7 +27,7 @@ test "a robot in a dead end has no room, so the other has to back up" {
 test "a robot can't back up through the one behind it" {
   var shift = shift_of(["#2B###T#", "1......3"], [[:teddy], [:teddy], [:ball]])
   for _ in 0..9 { shift.step() }
-  expect places(shift.traffic) == "D2 C2 E2"
+  expect squares_of(shift.traffic) == "D2 C2 E2"
   expect not shift.back_up(0)
 }
 
@@ -41,7 +41,7 @@ test "a robot that's told twice doesn't turn round and go forward" {
   var shift = shift_of(["1....T"], [[:teddy]])
   for _ in 0..3 { shift.step() }
   expect shift.back_up(0) and shift.back_up(0)
-  expect places(shift.traffic) == "C1" and names(shift.robots[0].route) == "B1"
+  expect squares_of(shift.traffic) == "C1" and names(shift.robots[0].route) == "B1"
 }
 
 test "a robot that has backed into a jam can be sent another way" {

@@ -22,7 +22,7 @@ test "a box rides on its robot from the shelf, and is ticked off when it gets ho
 test "the squares of a jam are the ones that are colored" {
   tab = open_level(1)
   play(tab)
-  expect [1, 2].map(place => drawn_on(tab, ".jammed:nth-of-type({place})")) == ["F3", "G3"]
+  expect [1, 2].map(index => drawn_on(tab, ".jammed:nth-of-type({index})")) == ["F3", "G3"]
 }
 
 test "a robot wears a badge for the arrow that it's hiding" {

@@ -29,8 +29,8 @@ pub spec fn behaves(floor: Floor, here: Square, robot: Robot) -> Bool {
 
 // A robot that had to leave a passing place the long way round would lose ground by pulling in, and
 // two of them could keep sending each other back forever.
-spec fn can_come_back(floor: Floor, here: Square, places: [Square]) -> Bool {
-  every place in places { not is_against_arrow(floor, place, here) }
+spec fn can_come_back(floor: Floor, here: Square, passing_places: [Square]) -> Bool {
+  every passing_place in passing_places { not is_against_arrow(floor, passing_place, here) }
 }
 
 // The square isn't a wall, crates, a shelf or another robot's home.

@@ -27,8 +27,8 @@ pub view Crew() {
 }
 
 view Orders(robot: Robot) {
-  for place, toy in robot.orders key place {
-    is_delivered = place < robot.delivered
+  for index, toy in robot.orders key index {
+    is_delivered = index < robot.delivered
     <span
       class="order"
       class.delivered={is_delivered}

@@ -49,7 +49,7 @@ pub fn Design.fault(self) -> Fault? {
 }
 
 pub fn Design.with_tile(self, square: Square, tile: Tile) -> Design fails BadArrow {
-  Design { ..self, sketch: sketch.write(drafting.place(@floor(), square, tile)) }
+  Design { ..self, sketch: sketch.write(drafting.put_tile(@floor(), square, tile)) }
 }
 
 // A new robot orders what Pip does first, which is likely to have a shelf.
@@ -60,10 +60,10 @@ pub fn Design.with_robots(self, count: Int) -> Design {
 }
 
 // Sets one of a robot's orders, adds one after its last, or with no toy takes one away.
-pub fn Design.with_order(self, robot: Int, place: Int, toy: Toy?) -> Design {
+pub fn Design.with_order(self, robot: Int, index: Int, toy: Toy?) -> Design {
   var orders = @orders
   edit toys = orders[robot]
-  if place < toys.size { _ = toys.remove(place) }
-  if toy is some(chosen) { toys.insert(place, chosen) }
+  if index < toys.size { _ = toys.remove(index) }
+  if toy is some(chosen) { toys.insert(index, chosen) }
   Design { ..self, orders }
 }

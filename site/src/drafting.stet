@@ -14,8 +14,8 @@ pub type Fault =
   | stray_arrows(List<Square>)
   | out_of_reach(CutOff)
 
-// A shelf or a home that's placed again moves, and leaves wall behind.
-pub fn place(floor: Floor, square: Square, tile: Tile) -> Floor fails BadArrow {
+// A shelf or a home that's put down again moves, and leaves wall behind.
+pub fn put_tile(floor: Floor, square: Square, tile: Tile) -> Floor fails BadArrow {
   claim if succeeds {
     result.tile(square) == tile and every other: Square {
       other == square
@@ -45,19 +45,19 @@ pub fn place(floor: Floor, square: Square, tile: Tile) -> Floor fails BadArrow {
     }
   }
 
-  var placed = floor
+  var changed = floor
   if tile.is_goal() {
     earlier = floor.squares_with(tile)
     for done, left in earlier {
       invariant every other: Square {
-        placed.tile(other) == if earlier[..done].has(other) { :wall } else { floor.tile(other) }
+        changed.tile(other) == if earlier[..done].has(other) { :wall } else { floor.tile(other) }
       }
 
-      placed.tiles[left] = :wall
+      changed.tiles[left] = :wall
     }
   }
 
-  placed.with_tile(square, tile)
+  changed.with_tile(square, tile)
 }
 
 spec fn keeps_every_way(before: Floor, after: Floor) -> Bool {

@@ -2,7 +2,7 @@ import test_tabs { BrowserTab, css, open_tab, wait }
 import ./helpers { at, corridor }
 import ./page_helpers {
   build_corridor, choose_level, counters, drawn_on, edit_copy_of_level, label_of, open_corridor,
-  open_level, open_puzzles, place_all, play, puzzle_stars, puzzles_key, refusal, save_of,
+  open_level, open_puzzles, use_tool_on_each, play, puzzle_stars, puzzles_key, refusal, save_of,
   stars_on_tab, start_from_wall, to_mend, tries, use_tool,
 }
 
@@ -56,7 +56,7 @@ test "an arrow that cuts off a shelf is refused, and a wall that does is kept, t
 
 test "every arrow that points nowhere is marked" {
   tab = edit_corridor()
-  place_all(tab, "Arrow up", "F3 D3")
+  use_tool_on_each(tab, "Arrow up", "F3 D3")
   expect to_mend(tab) == "The arrow on D3 has to point at an aisle or a home."
   expect tab.count(css(".stray-arrow")) == 2
   tab.click("Undo")

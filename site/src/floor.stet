@@ -73,7 +73,7 @@ pub fn Floor.has_room_for_passing_place(self) -> Bool {
   @tiles.any((_, tile) => tile is :crates | :passing_place)
 }
 
-// Whether every shelf and every home is in the same place on both floors.
+// Whether every shelf and every home is on the same square on both floors.
 pub fn Floor.has_goals_of(self, other: Floor) -> Bool {
   claim result == has_same_goals(self, other)
 
@@ -145,18 +145,16 @@ pub fn Floor.can_drive_toward(self, goal: Square, from: Square, to: Square) -> B
 
 // Whether a robot may leave its route for a passing place. The arrows have to allow that move, and
 // the one back out.
-pub fn Floor.can_pull_in(self, from: Square, place: Square) -> Bool {
+pub fn Floor.can_pull_in(self, from: Square, to: Square) -> Bool {
   claim result
-    == (from.is_beside(place)
-      and @tile(place) is :passing_place
-      and not is_against_arrow(self, from, place)
-      and not is_against_arrow(self, place, from))
+    == (from.is_beside(to)
+      and @tile(to) is :passing_place
+      and not is_against_arrow(self, from, to)
+      and not is_against_arrow(self, to, from))
 
-  inward = from.direction_to(place) else return false
-  outward = place.direction_to(from) else return false
-  @tile(place) == :passing_place
-    and @tile(from) != :arrow(outward)
-    and @tile(from) != :arrow(inward)
+  inward = from.direction_to(to) else return false
+  outward = to.direction_to(from) else return false
+  @tile(to) == :passing_place and @tile(from) != :arrow(outward) and @tile(from) != :arrow(inward)
 }
 
 // Whether a trip to `goal` ends on this square. A robot stops beside a shelf, but drives into a

@@ -6,7 +6,7 @@ import ./level { Level }
 import ./levels
 import ./my_puzzles
 import ./notice { Notice }
-import ./place { Place }
+import ./screen { Screen }
 import ./progress
 import ./puzzle { Puzzle }
 import ./rings { Ring }
@@ -23,18 +23,18 @@ pub table Speed | label: Str | picture: Str | step_ms: Int {
 }
 
 // Another tab may just have opened its link, and that puzzle mustn't seem to be this link's.
-fn first_place() -> Place {
-  last = progress.last_place()
+fn first_screen() -> Screen {
+  last = progress.last_screen()
   is_friends = last is :puzzle(id) and my_puzzles.all.get(id)?.is_maker == false
   if is_friends and not router.fragment().is_empty() { :puzzle_list } else { last }
 }
 
-pub var place = first_place()
-pub live open_puzzle: Puzzle? = if @place is :puzzle(id) { my_puzzles.all.get(id) } else { none }
+pub var screen = first_screen()
+pub live open_puzzle: Puzzle? = if @screen is :puzzle(id) { my_puzzles.all.get(id) } else { none }
 
-live saved_level: Level? = match @place {
+live saved_level: Level? = match @screen {
   :level(number) => levels.all[number]
-  else => @open_puzzle?.level(@place.id())
+  else => @open_puzzle?.level(@screen.id())
 }
 
 // The level or the puzzle that the shift is on. Where there's none to play, the last one stays.
@@ -56,7 +56,7 @@ pub var came_from: List<Square> = []
 
 var shifts_begun = 0
 
-pub live is_on_list = @place is not :level(_) and @open_puzzle is none
+pub live is_on_list = @screen is not :level(_) and @open_puzzle is none
 pub live is_editing = @open_puzzle is not none and (@wants_editor or @saved_level is none)
 pub live jams = rings.find(@shift.traffic)
 pub live changes = @level.changes_in(@shift.storeroom)
@@ -83,7 +83,7 @@ task keep_playing {
 // A floor is saved whole, so this tab has to take up another's changes before it makes its own.
 // A puzzle may also have been edited, renamed, fixed or deleted, here or there.
 task follow_saves {
-  restart on @place, @saved_level, @saved_storeroom
+  restart on @screen, @saved_level, @saved_storeroom
 
   latest = copy @saved_level else {
     edit_puzzle()
@@ -126,7 +126,7 @@ fn present_squares() -> List<Square> { @shift.traffic.spots.map(spot => spot.squ
 
 fn record(attempt: Attempt) {
   @attempts.push(attempt)
-  :puzzle(id) = @place else return progress.save_stars(@level, attempt.stars(@level))
+  :puzzle(id) = @screen else return progress.save_stars(@level, attempt.stars(@level))
   (played, ended) = (copy @level, copy @shift)
   my_puzzles.change(id, it => it.record(played, ended))
 }
@@ -179,8 +179,8 @@ pub fn deal_surprise_orders() {
 
 pub fn use_usual_orders() { begin(Shift(@shift.storeroom, @level.orders)) }
 
-pub fn open(chosen: Place) {
-  if chosen != @place { load(chosen) }
+pub fn open(chosen: Screen) {
+  if chosen != @screen { load(chosen) }
 }
 
 pub fn edit_puzzle() {
@@ -197,12 +197,12 @@ pub fn start_over() {
   load(:level(0))
 }
 
-fn load(chosen: Place) {
-  @place = chosen
+fn load(chosen: Screen) {
+  @screen = chosen
   @wants_editor = false
   if @saved_level is some(opened) { @level = copy opened }
   start_afresh()
-  progress.save_last_place(chosen)
+  progress.save_last_screen(chosen)
 }
 
 fn start_afresh() {
@@ -240,16 +240,16 @@ pub fn clear_changes() { rebuild(@level.storeroom(), drag: none) }
 fn rebuild(changed: Storeroom, drag: Int?) {
   before = copy @shift.storeroom
   clear_refusal()
-  if changed != before and move_to(changed) { @history.record(before, drag) }
+  if changed != before and change_floor(changed) { @history.record(before, drag) }
 }
 
 pub fn undo_change() {
   var earlier = copy @shift.storeroom
-  if @history.undo(edit earlier) and not move_to(earlier) { @history.redo(edit earlier) }
+  if @history.undo(edit earlier) and not change_floor(earlier) { @history.redo(edit earlier) }
 }
 
-fn move_to(changed: Storeroom) -> Bool {
-  if not @timeline.move_to(changed) {
+fn change_floor(changed: Storeroom) -> Bool {
+  if not @timeline.change_floor(changed) {
     refuse(notice.passing_place_in_use)
     return false
   }
@@ -264,7 +264,7 @@ fn move_to(changed: Storeroom) -> Bool {
 }
 
 fn save(changed: Storeroom) {
-  :puzzle(id) = @place else return progress.save_storeroom(@level, changed)
+  :puzzle(id) = @screen else return progress.save_storeroom(@level, changed)
   played = copy @level
   my_puzzles.change(id, it => it.keep_work(played, changed))
 }

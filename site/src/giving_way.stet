@@ -56,9 +56,10 @@ pub spec fn only_plans_change(before: [Robot], after: [Robot]) -> Bool {
 fn pull_in_if_needed(floor: Floor, traffic: Traffic, edit robots: List<Robot>, number: Int) {
   if first_oncoming(traffic, robots, number) is none { return }
 
-  place = free_passing_place(floor, traffic, robots, traffic.spots[number].square) else return
+  passing_place =
+    free_passing_place(floor, traffic, robots, traffic.spots[number].square) else return
   robots[number].activity = :pulling_in
-  robots[number].route = [place]
+  robots[number].route = [passing_place]
 }
 
 fn stay_aside_if_needed(traffic: Traffic, edit robots: List<Robot>, number: Int) {

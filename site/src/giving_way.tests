@@ -1,5 +1,5 @@
 import ./floor { Toy }
-import ./helpers { at, places, play_out, shift_of }
+import ./helpers { at, play_out, shift_of, squares_of }
 import ./levels
 import ./rings
 import ./shift { Shift }
@@ -14,7 +14,7 @@ test "a robot pulls in, waits for the other to go by, and drives on" {
   var story = List<Text>()
   for _ in 0..9 {
     shift.step()
-    story.push(places(shift.traffic))
+    story.push(squares_of(shift.traffic))
   }
 
   expect story == ["A2 H2", "B2 G2", "C2 F2", "C3 E2", "C3 D2", "C3 C2", "C3 B2", "C2 B2", "D2 B2"]
@@ -35,25 +35,25 @@ test "when both robots could pull in, only one does" {
 test "a passing place that's added beside a jam clears it" {
   var shift = narrow_aisle("#xxxxxx#")
   play_out(edit shift)
-  expect shift.move_to(shift.storeroom.changed(at("B3"), :add_passing_place))
+  expect shift.change_floor(shift.storeroom.changed(at("B3"), :add_passing_place))
   expect rings.find(shift.traffic) == [[0, 1]]
-  expect shift.move_to(shift.storeroom.changed(at("E3"), :add_passing_place))
+  expect shift.change_floor(shift.storeroom.changed(at("E3"), :add_passing_place))
   expect rings.find(shift.traffic).is_empty()
   shift.step()
-  expect places(shift.traffic) == "D2 E3"
+  expect squares_of(shift.traffic) == "D2 E3"
 }
 
 test "crates can't be put back while a robot is in the passing place, or on its way in" {
   var shift = narrow_aisle("##o#####")
   for _ in 0..each(3, 4) { shift.step() }
-  expect not shift.move_to(shift.storeroom.changed(at("C3"), :rub_out))
+  expect not shift.change_floor(shift.storeroom.changed(at("C3"), :rub_out))
 }
 
 test "a robot gives up a claim that a new arrow points against" {
   var shift = shift_of(["1....T", "#.##.#", "#....#"], [[:teddy]])
   for _ in 0..2 { shift.step() }
   expect shift.traffic.spots[0].ahead == :claimed(at("C1"))
-  expect shift.move_to(shift.storeroom.changed(at("C1"), :paint(:left)))
+  expect shift.change_floor(shift.storeroom.changed(at("C1"), :paint(:left)))
   expect shift.traffic.spots[0].ahead == :claimed(at("B2"))
 }
 
@@ -71,7 +71,7 @@ test "a robot doesn't pull in against the arrow that it's standing on" {
 
 test "a robot that's about to pull in drives on if a new arrow points against that" {
   var shift = at_the_corner(".")
-  expect shift.move_to(shift.storeroom.changed(at("B2"), :paint(:right)))
+  expect shift.change_floor(shift.storeroom.changed(at("B2"), :paint(:right)))
   expect shift.traffic.spots[0].ahead == :claimed(at("C2"))
 }
 

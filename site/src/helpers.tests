@@ -53,9 +53,9 @@ pub fn numbered(count: Size) -> List<Puzzle> {
 }
 
 // Corridor, with passing places on these squares as its maker's fix.
-pub fn corridor_challenge(places: [Str]) -> Challenge {
+pub fn corridor_challenge(passing_places: [Str]) -> Challenge {
   var floor = corridor().floor()
-  for place in places { floor.tiles[at(place)] = :passing_place }
+  for square in passing_places { floor.tiles[at(square)] = :passing_place }
   Challenge { title: "Corridor", design: corridor(), fix: sketch.write(floor) }
 }
 
@@ -75,7 +75,7 @@ pub fn shift_of(lines: [Str], orders: [List<Toy>]) -> Shift {
   Shift(Storeroom.of(floor_of(lines)) catch _ { panic("something is out of reach") }, orders)
 }
 
-pub fn places(traffic: Traffic) -> Text { names(traffic.spots.map(spot => spot.square)) }
+pub fn squares_of(traffic: Traffic) -> Text { names(traffic.spots.map(spot => spot.square)) }
 
 // Plays until the shift jams or finishes.
 pub fn play_out(edit shift: Shift) {

@@ -47,7 +47,7 @@ fn make_move(edit shift: Shift, move: Move) -> Bool {
     :back_up(number) => return shift.back_up(number)
     :change(square, change) => {
       changed = shift.storeroom.changed(square, change) catch _ { return false }
-      return shift.move_to(changed)
+      return shift.change_floor(changed)
     }
   }
 
@@ -157,12 +157,12 @@ fn expect_report(tab: BrowserTab, spots: [Spot]) {
   expect tab.texts(css(".report h2", showing: "jam")).join("") == heading
   expect tab.texts(css(".ring-diagram .name")) == members.map(member => names[member])
   expect tab.count(css(".ring-diagram")) == jams.size and tab.count(css(".why")) == jams.size
-  for place, ring in jams {
-    diagram = ".ring-diagram:nth-of-type({place + 1})"
+  for index, ring in jams {
+    diagram = ".ring-diagram:nth-of-type({index + 1})"
     expect tab.attribute(css(diagram), "aria-label")
       == "A ring of {ring.map(member => names[member]).join(", ")}"
     expect_arrows_go_round(tab, diagram, ring.size)
-    expect tab.texts(css(".why"))[place]
+    expect tab.texts(css(".why"))[index]
       .starts_with(if ring.size == 2 { "Neither" } else { "That makes a ring of {ring.size} " })
   }
 
@@ -192,9 +192,9 @@ fn expect_report(tab: BrowserTab, spots: [Spot]) {
 // The robots are evenly spaced, and each one's arrow ends more than halfway to the next.
 fn expect_arrows_go_round(tab: BrowserTab, diagram: Str, members: Int) {
   gap = 360.0 / F64(members)
-  for place in 0..members {
-    seat = "{diagram} > g:nth-of-type({place + 1})"
-    expect rotation(tab, seat) == 180.0 + gap * F64(place)
+  for index in 0..members {
+    seat = "{diagram} > g:nth-of-type({index + 1})"
+    expect rotation(tab, seat) == 180.0 + gap * F64(index)
     expect gap / 2.0 < rotation(tab, "{seat} .arc[transform]") < gap
   }
 }
@@ -208,8 +208,8 @@ fn expect_board(tab: BrowserTab, spots: [Spot]) {
   members = plain_rings(spots).flat_map(ring => ring).sorted()
   expect tab.texts(css(".board .mood-worried .name")) == members.map(member => names[member])
   expect tab.count(css(".jammed")) == members.size and tab.count(css(".in-ring")) == members.size
-  for place, member in members {
-    expect drawn_on(tab, ".jammed:nth-of-type({place + 1})") == label(spots[member].square)
+  for index, member in members {
+    expect drawn_on(tab, ".jammed:nth-of-type({index + 1})") == label(spots[member].square)
   }
 
   expect tab.count(css(".waiting")) == spots.count(spot => spot.is_waiting())

@@ -32,9 +32,9 @@ test "level 4's hint works in either order, whenever each of its changes is made
   moments = [each(0..=24), each(0..=24)]
   var shift = Shift(level.storeroom(), level.orders)
   for step in 0..=24 {
-    for place, (square, change) in fixes[3] {
-      if moments[place] == step {
-        expect shift.move_to(shift.storeroom.changed(at(square), change))
+    for index, (square, change) in fixes[3] {
+      if moments[index] == step {
+        expect shift.change_floor(shift.storeroom.changed(at(square), change))
       }
     }
 
@@ -53,7 +53,7 @@ test "a robot that's already in a ring doesn't pull in when a passing place come
   expect rings.find(shift.traffic).has([4, 5])
 
   // Any change gives the robots a fresh turn, however far away it is.
-  expect shift.move_to(shift.storeroom.changed(at("C3"), :add_passing_place))
+  expect shift.change_floor(shift.storeroom.changed(at("C3"), :add_passing_place))
   expect shift.traffic.spots[5].ahead == :claimed(at("G5"))
 }
 
@@ -75,8 +75,8 @@ test "a damaged floor is only restored if it has the level's own walls, shelves 
   level = all[each(0..all.size)]
   symbols = "#x.o<>^v19TZ\n"
   var saved = level.sketch.into_bytes()
-  for (place, symbol) in damage[..min(damage.size, 2)] {
-    saved[Int(place) % saved.size] = symbols[Int(symbol) % symbols.size]
+  for (index, symbol) in damage[..min(damage.size, 2)] {
+    saved[Int(index) % saved.size] = symbols[Int(symbol) % symbols.size]
   }
 
   restored = level.restore(saved.utf8_lossy()) else return

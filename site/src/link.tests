@@ -38,8 +38,8 @@ test "a good checksum doesn't let in what the editor couldn't make" {
 test "nothing in a link makes the page panic" (damage: List<(u16, u8)>) {
   symbols = "#x.o<>^v123TBR\\n\",[]"
   var body = json.encode(corridor_challenge(["F2"])).into_bytes()
-  for (place, symbol) in damage[..min(damage.size, 3)] {
-    body[Int(place) % body.size] = symbols[Int(symbol) % symbols.size]
+  for (index, symbol) in damage[..min(damage.size, 3)] {
+    body[Int(index) % body.size] = symbols[Int(symbol) % symbols.size]
   }
 
   challenge = read(sealed(body.utf8_lossy())) else return

@@ -22,7 +22,7 @@ fn meddle(edit shift: Shift, edit rng: random.Rng) {
     return
   }
 
-  _ = shift.move_to(changed)
+  _ = shift.change_floor(changed)
 }
 
 fn expect_good_driving(shift: Shift) {

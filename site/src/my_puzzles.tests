@@ -153,8 +153,8 @@ test "however their saves cross, tabs show only their own puzzles, and the list 
 
   // Two tabs open the same link, and one starts a puzzle of its own.
   var racers = List<Racer>()
-  for place, number in [some(0), some(1), some(2), some(0), none] {
-    tab = open_blank_tab(browser: "{place}")
+  for index, number in [some(0), some(1), some(2), some(0), none] {
+    tab = open_blank_tab(browser: "{index}")
     tab.store(:local, puzzles_key, saves[0])
     title = number.map(it => "Link {it}") else "Copy of Crossroads"
     racers.push(Racer { tab, title, link: number.map(link_number) })

@@ -8,9 +8,9 @@ pub view Notebook() {
   <section class="panel">
     <h2>"Your tries"</h2>
     <ol class="tries">
-      for place, attempt in game.attempts key place {
+      for index, attempt in game.attempts key index {
         <li>
-          <b>"{place + 1}"</b>
+          <b>"{index + 1}"</b>
           <span class={if attempt.is_finished { "done" } else { "stuck" }}>
             {attempt.summary()}
           </span>

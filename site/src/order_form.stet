@@ -44,13 +44,13 @@ view Orders(design: Design, robot: Int) {
 
   <div class="orders">
     <svg viewBox="-50 -50 100 100" aria-hidden="true"><RobotPicture number={robot}/></svg>
-    for place in 0..min(@toys.size + 1, max_orders) {
+    for index in 0..min(@toys.size + 1, max_orders) {
       <select
-        aria-label="{name_of(robot)}'s order {place + 1}"
-        value={@toys.get(place)?.name else ""}
-        on.change={workshop.redesign(design.with_order(robot, place, Toy.from_name(value)))}
+        aria-label="{name_of(robot)}'s order {index + 1}"
+        value={@toys.get(index)?.name else ""}
+        on.change={workshop.redesign(design.with_order(robot, index, Toy.from_name(value)))}
       >
-        if place > 0 { <option value="">"none"</option> }
+        if index > 0 { <option value="">"none"</option> }
         for toy in Toy.all {
           <option value={toy.name}>"{toy.picture} {toy.name}"</option>
         }

@@ -65,10 +65,10 @@ fn click(square: Square, event: PointerEvent) {
 }
 
 fn tap(square: Square) {
-  if game.is_editing { workshop.place(square, workshop.chosen) } else { tools.use_on(square) }
+  if game.is_editing { workshop.put_tile(square, workshop.chosen) } else { tools.use_on(square) }
 }
 
-// The button where a press began hears all of it, so the pointer's place is measured from `origin`.
+// The button where a press began hears all of it, so the pointer is measured from `origin`.
 // Near an edge, the browser may give a finger's press to the button next door.
 fn point_of(origin: Square, event: PointerEvent) -> Point? {
   Point {
@@ -112,8 +112,8 @@ fn follow_press(point: Point) {
   var held = copy @press else return
   path = held.stroke.move_to(point)
   @press = held
-  for place in 1..path.size {
-    line = squares_under(path[place - 1], path[place])
+  for index in 1..path.size {
+    line = squares_under(path[index - 1], path[index])
     if @is_filling {
       fill_line(line)
     } else if not paint_line(line) {
@@ -139,7 +139,7 @@ fn fill_line(line: [Square]) {
   @has_used_tool = true
   for square in line {
     if @floor.tile(square) != workshop.chosen {
-      workshop.place(square, workshop.chosen, drag: @presses_begun)
+      workshop.put_tile(square, workshop.chosen, drag: @presses_begun)
     }
   }
 }
@@ -148,8 +148,8 @@ fn fill_line(line: [Square]) {
 // touches it at a corner. A refusal returns false and ends the drag, so that its reason stays on
 // show.
 fn paint_line(line: [Square]) -> Bool {
-  for place in 1..line.size {
-    (here, next) = (line[place - 1], line[place])
+  for index in 1..line.size {
+    (here, next) = (line[index - 1], line[index])
     direction = here.direction_to(next) else continue
     if not @floor.tile(here).is_aisle() or not @floor.tile(next).is_aisle() { continue }
 
@@ -163,7 +163,7 @@ fn paint_line(line: [Square]) -> Bool {
 // Returns false if the arrow is refused.
 fn paint(square: Square, direction: Direction) -> Bool {
   if game.is_editing {
-    workshop.place(square, :arrow(direction), drag: @presses_begun)
+    workshop.put_tile(square, :arrow(direction), drag: @presses_begun)
     return workshop.refusal is none
   }
 

@@ -34,8 +34,8 @@ pub fn drawn_on(tab: BrowserTab, selector: Str, attribute: Str = "transform") ->
   text = tab.attribute(css(selector), attribute) else panic("it has no such attribute")
   (_, some(rest)) = text.cut_text("translate(") else panic("it isn't translated")
   numbers = rest.cut(')').0.replace("px", "").replace(",", "")
-  place = numbers.split(' ').map(word => (word.to_int() else panic("that isn't a number")) / 100)
-  "{Char("ABCDEFGHIJK"[place[0]])}{place[1] + 1}"
+  cell = numbers.split(' ').map(word => (word.to_int() else panic("that isn't a number")) / 100)
+  "{Char("ABCDEFGHIJK"[cell[0]])}{cell[1] + 1}"
 }
 
 pub fn robot_squares(tab: BrowserTab) -> Text {
@@ -126,7 +126,7 @@ pub fn start_from_wall(browser: Str = "tab") -> BrowserTab {
   tab
 }
 
-pub fn place_all(tab: BrowserTab, tool: Str, squares: Str) {
+pub fn use_tool_on_each(tab: BrowserTab, tool: Str, squares: Str) {
   tab.click(tool)
   for square in squares.split(' ') { tab.click(css("#square-{square}")) }
 }
@@ -134,12 +134,12 @@ pub fn place_all(tab: BrowserTab, tool: Str, squares: Str) {
 // Builds Corridor's floor with the tools, and leaves it in the editor.
 pub fn build_corridor() -> BrowserTab {
   tab = start_from_wall()
-  place_all(tab, "Aisle", "B3 C3 D3 E3 F3 G3 H3 I3 J3")
-  place_all(tab, "Pip's home", "A3")
-  place_all(tab, "Bolt's home", "K3")
-  place_all(tab, "The ball shelf", "B2")
-  place_all(tab, "The teddy shelf", "J2")
-  place_all(tab, "Crates", "F2 F4")
+  use_tool_on_each(tab, "Aisle", "B3 C3 D3 E3 F3 G3 H3 I3 J3")
+  use_tool_on_each(tab, "Pip's home", "A3")
+  use_tool_on_each(tab, "Bolt's home", "K3")
+  use_tool_on_each(tab, "The ball shelf", "B2")
+  use_tool_on_each(tab, "The teddy shelf", "J2")
+  use_tool_on_each(tab, "Crates", "F2 F4")
   tab
 }
 
@@ -236,7 +236,7 @@ pub fn make_nose(tab: BrowserTab) {
 pub fn make_wide(tab: BrowserTab) {
   play_copy_of_level(tab, 1)
   tab.click("Fast")
-  place_all(tab, "Passing place", "F2 F4")
+  use_tool_on_each(tab, "Passing place", "F2 F4")
   play(tab)
   expect tries(tab) == "Done in 43 steps; 2 changes" and puzzle_stars(tab) == 3
   expect tab.is_visible("The third star asks for 2 changes.")

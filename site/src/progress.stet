@@ -3,7 +3,7 @@ import json { Json }
 import storage
 import ./attempt { Stars }
 import ./level { Level }
-import ./place { Place }
+import ./screen { Screen }
 import ./sketch
 import ./storeroom { Storeroom }
 
@@ -18,7 +18,7 @@ Progress is Json
 
 live saved = storage.slot("robot-traffic-jam", Progress {})
 
-pub fn last_place() -> Place { Place.with_id(@saved.value.open_level) else :level(0) }
+pub fn last_screen() -> Screen { Screen.with_id(@saved.value.open_level) else :level(0) }
 
 pub fn stars(level: Level) -> Stars { @saved.value.stars.get(level.id) else 0 }
 
@@ -26,7 +26,7 @@ pub fn storeroom(level: Level) -> Storeroom {
   level.restore(@saved.value.sketches.get(level.id) else "") else level.storeroom()
 }
 
-pub fn save_last_place(place: Place) { @saved.change(it => it.open_level = place.id()) }
+pub fn save_last_screen(screen: Screen) { @saved.change(it => it.open_level = screen.id()) }
 
 pub fn save_stars(level: Level, earned: Stars) {
   @saved.change(it => it.stars[level.id] = max(earned, it.stars.get(level.id) else 0))

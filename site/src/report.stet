@@ -53,7 +53,7 @@ view TooLong() {
 
 view Story() {
   <h2>
-    if game.place is :level(number) {
+    if game.screen is :level(number) {
       "Level {number + 1}: {game.level.title}"
     } else if game.open_puzzle?.is_maker == false {
       "A friend's puzzle"
@@ -103,7 +103,7 @@ view Result(attempt: Attempt) {
       "Your fix works, with only {attempt.changes.with_noun("change", "changes")}. Brilliant!"
     }
   </p>
-  match game.place {
+  match game.screen {
     :level(number) if number + 1 < levels.all.size => <button
       class.primary={not attempt.was_helped}
       on.click={game.open(:level(number + 1))}

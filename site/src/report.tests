@@ -1,6 +1,7 @@
 import test_tabs { css }
 import ./page_helpers {
-  click_times, open_level, place_all, play, refusal, robot_squares, stars_on_tab, tries, use_tool,
+  click_times, open_level, use_tool_on_each, play, refusal, robot_squares, stars_on_tab, tries,
+  use_tool,
 }
 
 with test_tabs
@@ -79,7 +80,7 @@ test "in the diagram, each robot's arrow runs clockwise to just short of the nex
   tab = open_level(3)
   play(tab)
   turns = [1, 2, 3, 4].map(
-    place => tab.attribute(css(".ring-diagram > g:nth-of-type({place})"), "transform") else ""
+    index => tab.attribute(css(".ring-diagram > g:nth-of-type({index})"), "transform") else ""
   )
   expect turns == ["rotate(180)", "rotate(270)", "rotate(360)", "rotate(450)"]
   head = tab.attribute(css(".ring-diagram > g:first-of-type .arc[transform]"), "transform") else ""
@@ -126,7 +127,7 @@ test "the last level's fix earns three stars, and there's no next level" {
   set_time_limit(120s)
   tab = open_level(7)
   use_tool(tab, "Passing place", "E5")
-  place_all(tab, "Arrow right", "F2 C6")
+  use_tool_on_each(tab, "Arrow right", "F2 C6")
   use_tool(tab, "Arrow left", "D4")
   expect tab.is_visible("Press Play to test your fix.")
   play(tab)

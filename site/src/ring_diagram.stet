@@ -21,8 +21,8 @@ pub view RingDiagram(ring: Ring) {
     role="img"
     aria-label="A ring of {ring.map(name_of).join(", ")}"
   >
-    for place, member in ring key member {
-      degrees = 180.0 + 360.0 * F64(place) / F64(ring.size)
+    for index, member in ring key member {
+      degrees = 180.0 + 360.0 * F64(index) / F64(ring.size)
       <g transform="rotate({degrees})">
         <Arc radius={@radius} angle={tau / F64(ring.size)}/>
         <g transform="translate({@radius} 0) rotate({-degrees})">

@@ -69,7 +69,7 @@ fn ring_from(traffic: Traffic, first: Int) -> Ring? {
     invariant every member in chain { first <= member < traffic.spots.size }
     invariant every ring: Ring {
       if is_ring(traffic, ring) and ring[0] == first {
-        chain.size <= ring.size and every place, member in chain { ring[place] == member }
+        chain.size <= ring.size and every index, member in chain { ring[index] == member }
       }
     }
 

@@ -135,7 +135,8 @@ pub fn Robot.replan(edit self, floor: Floor, here: Square) {
     behaves(floor, here, self)
   }
 
-  if @activity == :pulling_in and @route.any(place => not floor.can_pull_in(here, place)) {
+  if @activity == :pulling_in
+      and @route.any(passing_place => not floor.can_pull_in(here, passing_place)) {
     return @set_off(floor, here)
   }
 

@@ -16,13 +16,13 @@ pub fn waiting(traffic: Traffic, number: Int) -> Text? {
 }
 
 // Every member of a ring gets a sentence that names it, the next member and that one's square.
-pub proof fn every_member_is_named(traffic: Traffic, ring: Ring, place: Int) {
-  require is_ring(traffic, ring) and 0 <= place < ring.size and traffic.spots.size <= max_robots
+pub proof fn every_member_is_named(traffic: Traffic, ring: Ring, index: Int) {
+  require is_ring(traffic, ring) and 0 <= index < ring.size and traffic.spots.size <= max_robots
 
-  spec next = ring[if place + 1 == ring.size { 0 } else { place + 1 }]
+  spec next = ring[if index + 1 == ring.size { 0 } else { index + 1 }]
   spec square = traffic.spots[next].square
-  claim waiting(traffic, ring[place])
-    == "{name_of(ring[place])} is waiting for {name_of(next)} to leave {square.name()}."
+  claim waiting(traffic, ring[index])
+    == "{name_of(ring[index])} is waiting for {name_of(next)} to leave {square.name()}."
 }
 
 pub fn why_stuck(ring: Ring) -> Text {

@@ -201,7 +201,7 @@ pub fn Shift.step(edit self) {
 
 // Goes on in a changed storeroom. This returns false, and does nothing, if the change would put
 // crates on a square that a robot is using, move a home, or move a shelf after the first step.
-pub fn Shift.move_to(edit self, storeroom: Storeroom) -> Bool {
+pub fn Shift.change_floor(edit self, storeroom: Storeroom) -> Bool {
   claim nobody_moved(old @traffic, @traffic)
   claim result or identical(self, old self)
   claim @steps == old @steps

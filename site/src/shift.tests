@@ -1,11 +1,11 @@
-import ./helpers { at, names, places, play_out, shift_of }
+import ./helpers { at, names, play_out, shift_of, squares_of }
 
 test "a robot claims, drives, loads, comes home and unloads" {
   var shift = shift_of(["1..T"], [[:teddy]])
   var story = List<Text>()
   while not shift.is_finished() {
     shift.step()
-    story.push("{places(shift.traffic)}{if shift.robots[0].has_box { "+" } else { "" }}")
+    story.push("{squares_of(shift.traffic)}{if shift.robots[0].has_box { "+" } else { "" }}")
   }
 
   expect story.join(" ") == "A1 B1 C1 C1+ B1+ A1+ A1"
@@ -32,7 +32,7 @@ test "robots that meet in a narrow aisle stay jammed" {
   play_out(edit shift)
   expect shift.steps == 3
   for _ in 0..20 { shift.step() }
-  expect places(shift.traffic) == "C2 D2" and rings.find(shift.traffic) == [[0, 1]]
+  expect squares_of(shift.traffic) == "C2 D2" and rings.find(shift.traffic) == [[0, 1]]
 }
 
 test "a robot that's already waiting gets the square before one that has just arrived" {
@@ -44,21 +44,21 @@ test "a robot that's already waiting gets the square before one that has just ar
 test "a robot takes the shorter way as soon as an arrow is rubbed out" {
   var shift = shift_of(["1.<..T", "#.##.#", "#....#"], [[:teddy]])
   expect shift.robots[0].route.size == 8
-  expect shift.move_to(shift.storeroom.changed(at("C1"), :rub_out))
+  expect shift.change_floor(shift.storeroom.changed(at("C1"), :rub_out))
   expect shift.robots[0].route.size == 4 and not shift.was_helped
 }
 
 test "a floor that would start a robot somewhere else is refused" {
   var shift = shift_of(["1..T"], [[:teddy]])
-  expect not shift.move_to(shift_of(["T..1"], [[:teddy]]).storeroom)
-  expect places(shift.traffic) == "A1"
+  expect not shift.change_floor(shift_of(["T..1"], [[:teddy]]).storeroom)
+  expect squares_of(shift.traffic) == "A1"
 }
 
 test "after the first step, a floor is refused if it moves a home or a shelf" {
   var shift = shift_of(["1..T", "...#", "..."], [[:teddy]])
   shift.step()
   moved = shift_of([each("T..1", "1..B", ".1.T"), "...#", "..."], [])
-  expect not shift.move_to(moved.storeroom)
+  expect not shift.change_floor(moved.storeroom)
 }
 
 test "a smaller floor is refused if it leaves out a square that a robot is on" {
@@ -66,14 +66,14 @@ test "a smaller floor is refused if it leaves out a square that a robot is on" {
   shift.step()
   expect shift.back_up(0)
   shift.step()
-  expect places(shift.traffic) == "A2"
-  expect not shift.move_to(shift_of(["1..T"], []).storeroom)
+  expect squares_of(shift.traffic) == "A2"
+  expect not shift.change_floor(shift_of(["1..T"], []).storeroom)
 }
 
 test "after the first step too, a robot takes a shorter way that opens, and that counts as help" {
   var shift = shift_of(["1.<..T", "#.##.#", "#....#"], [[:teddy]])
   shift.step()
-  expect shift.move_to(shift.storeroom.changed(at("C1"), :rub_out))
+  expect shift.change_floor(shift.storeroom.changed(at("C1"), :rub_out))
   expect names(shift.robots[0].route) == "B1 C1 D1 E1" and shift.was_helped
 }
 
@@ -81,7 +81,7 @@ test "after the first step, a robot keeps its route if no other is shorter" {
   var shift = shift_of(["1..#", "#..T"], [[:teddy]])
   shift.step()
   expect names(shift.robots[0].route) == "B1 C1 C2"
-  expect shift.move_to(shift.storeroom.changed(at("C1"), :paint(:left)))
-  expect shift.move_to(shift.storeroom.changed(at("C1"), :rub_out))
+  expect shift.change_floor(shift.storeroom.changed(at("C1"), :paint(:left)))
+  expect shift.change_floor(shift.storeroom.changed(at("C1"), :rub_out))
   expect names(shift.robots[0].route) == "B1 B2 C2"
 }

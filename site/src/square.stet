@@ -15,7 +15,7 @@ pub table Direction | symbol: Char | degrees: Int {
   up                | '^'          | 270
 }
 
-// This is none for a place outside the room.
+// This is none for a column or a row outside the room.
 pub fn Square.at(column: Int, row: Int) -> Square? {
   Square { column: try Column.of(column), row: try Row.of(row) }
 }

@@ -4,7 +4,7 @@ import ./square { Square }
 // It's odd, so that the very middle of a square is a point.
 pub const square_width = 101
 
-// A place on the floor or off it, measured from the top left corner of A1.
+// It may be on the floor or off it, and is measured from the top left corner of A1.
 pub data Point { x: Int, y: Int }
 
 pub fn Point.square(self) -> Square? {

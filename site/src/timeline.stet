@@ -159,7 +159,7 @@ fn gone_forward(take timeline: Timeline) -> Timeline {
 }
 
 // This and `back_up` do what a Shift's do, to the step that's on show.
-pub fn Timeline.move_to(edit self, storeroom: Storeroom) -> Bool {
+pub fn Timeline.change_floor(edit self, storeroom: Storeroom) -> Bool {
   claim result or identical(self, old self)
   claim if result {
     @now().storeroom == storeroom and @was_helped() == (@shown > 0)
@@ -168,7 +168,7 @@ pub fn Timeline.move_to(edit self, storeroom: Storeroom) -> Bool {
   claim @shown == old @shown and not (result and @is_looking_back())
 
   var changed = copy @now()
-  if not changed.move_to(storeroom) { return false }
+  if not changed.change_floor(storeroom) { return false }
   @go_on_from(changed)
   true
 }

@@ -13,7 +13,7 @@ fn level_one(steps: Int) -> Timeline {
 
 fn build(edit timeline: Timeline, square: Str, change: Change) {
   changed = timeline.now().storeroom.changed(at(square), change)
-  expect timeline.move_to(changed)
+  expect timeline.change_floor(changed)
 }
 
 test "a step back is the shift as it was, and there's none before the start" {
@@ -70,7 +70,10 @@ fn meddle(edit shift: Shift, edit timeline: Timeline, edit rng: random.Rng) -> B
   changes: List<Change> = [:add_passing_place, :rub_out, :paint(Direction.all[rng.below(4)])]
   (square, change) = (squares[rng.below(squares.size)], changes[rng.below(3)])
   changed = shift.storeroom.changed(square, change) catch _ { return false }
-  if changed != shift.storeroom { expect timeline.move_to(changed) == shift.move_to(changed) }
+  if changed != shift.storeroom {
+    expect timeline.change_floor(changed) == shift.change_floor(changed)
+  }
+
   shift != before
 }
 

@@ -26,8 +26,8 @@ pub live chosen: Tile = match (@picked, @draft) {
   else => @picked
 }
 
-task follow_place {
-  restart on game.place
+task follow_screen {
+  restart on game.screen
 
   forget()
 }
@@ -58,7 +58,7 @@ pub fn choose(tile: Tile) {
   @has_cleared = false
 }
 
-pub fn place(square: Square, tile: Tile, drag: Int? = none) {
+pub fn put_tile(square: Square, tile: Tile, drag: Int? = none) {
   design = copy @draft else return
   changed = design.with_tile(square, tile) catch reason {
     @refusal = notice.for_bad_arrow(design.floor(), square, reason)
@@ -77,7 +77,7 @@ pub fn redesign(changed: Design, drag: Int? = none) {
 }
 
 pub fn rename(typed: Str) {
-  if game.place is :puzzle(id) { my_puzzles.change(id, it => it.rename(typed)) }
+  if game.screen is :puzzle(id) { my_puzzles.change(id, it => it.rename(typed)) }
 }
 
 pub fn undo_edit() {
@@ -91,7 +91,7 @@ pub fn undo_edit() {
 // Returns the puzzle as it was, with any stars that another tab has only just won. It returns none,
 // and saves nothing, if another tab has edited the puzzle and this one hadn't heard.
 fn save(make_change: pure fn(edit Puzzle)) -> Puzzle? {
-  :puzzle(id) = game.place else return none
+  :puzzle(id) = game.screen else return none
   shown = copy try @draft
   @refusal = none
   before = try my_puzzles.change(id, it => if it.design == shown { make_change(edit it) })

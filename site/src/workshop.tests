@@ -6,8 +6,8 @@ import ./helpers { corridor, corridor_challenge }
 import ./puzzle { Puzzle }
 import ./page_helpers {
   drag_through, hint, is_on_screen, label_of, make_nose, make_wide, open_on_phone, open_puzzles,
-  place_all, play, puzzle_stars, puzzles_key, refusal, save_of, saved_puzzles, scroll_to, share,
-  tries, use_tool,
+  use_tool_on_each, play, puzzle_stars, puzzles_key, refusal, save_of, saved_puzzles, scroll_to,
+  share, tries, use_tool,
 }
 
 with test_tabs
@@ -45,7 +45,7 @@ test "undoing every edit makes it a friend's puzzle again, and keeps its new tit
   maker = open_tab("/", browser: "maker")
   make_nose(maker)
   tab = open_tab(share(maker))
-  place_all(tab, "Passing place", "F2 F4")
+  use_tool_on_each(tab, "Passing place", "F2 F4")
   play(tab)
   expect tries(tab) == "Done in 43 steps; 2 changes" and puzzle_stars(tab) == 2
 
