@@ -1,6 +1,6 @@
 // The line above the board, which says how to use the tool in hand, or what has just gone wrong.
 import browser
-import ./notice { Notice }
+import ./refusals { Refusal }
 
 // The part of the window that's on the screen after a pinch, which a style sheet can't see.
 data Zoom { left: F64 = 0.0, top: F64 = 0.0, scale: F64 = 1.0 }
@@ -21,7 +21,7 @@ fn measure(viewport: VisualViewport) {
   @zoom = if seen.scale > 1.0 { seen } else { Zoom {} }
 }
 
-pub view Advice(text: Str, refusal: Notice?, has_cleared: Bool = false) {
+pub view Advice(text: Str, refusal: Refusal?, has_cleared: Bool = false) {
   <div
     class="line"
     class.pinned={refusal is not none or has_cleared}

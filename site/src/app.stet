@@ -9,12 +9,12 @@ import ./game
 import ./help { HelpButton, HelpDialog }
 import ./levels
 import ./notebook { Notebook }
-import ./screen { Screen }
 import ./progress
 import ./puzzle_bar { PuzzleBar }
 import ./puzzle_list { PuzzleList }
 import ./report { Report }
 import ./robot_picture { RobotPicture }
+import ./screen { Screen }
 import ./sharing { LinkRefusal }
 import ./stars { StarRow }
 import ./tools { Toolbar }

@@ -4,10 +4,10 @@ import ./advice { Advice }
 import ./board { DraftBoard }
 import ./floor { Tile, Toy }
 import ./game
-import ./notice
 import ./order_form { OrderForm }
 import ./puzzle { Puzzle }
 import ./puzzle_bar { PuzzleBar }
+import ./refusals
 import ./robot { name_of }
 import ./scenery { TilePicture }
 import ./square { Direction }
@@ -26,7 +26,7 @@ pub view Editor(puzzle: Puzzle) {
       </button>
       <p class="to-mend" class.ready={@fault is none} role="status">
         if @fault is some(fault) {
-          {notice.explain_fault(@floor, fault)}
+          {refusals.explain_fault(@floor, fault)}
         } else {
           "It's ready to play!"
         }

@@ -5,11 +5,11 @@ import ./attempt { Attempt }
 import ./level { Level }
 import ./levels
 import ./my_puzzles
-import ./notice { Notice }
-import ./screen { Screen }
 import ./progress
 import ./puzzle { Puzzle }
+import ./refusals { Refusal }
 import ./rings { Ring }
+import ./screen { Screen }
 import ./shift { Shift }
 import ./square { Square }
 import ./storeroom { Change, Storeroom }
@@ -48,7 +48,7 @@ pub var is_playing = false
 pub var speed = Speed.medium
 pub var history = UndoSteps<Storeroom>.new()
 pub var attempts: List<Attempt> = []
-pub var refusal: Notice? = none
+pub var refusal: Refusal? = none
 
 // Each robot's square before the latest step, forward or back, which is where its picture slides
 // from. It's empty until the first step.
@@ -141,7 +141,7 @@ pub fn step_back() {
 
   squares = present_squares()
   @timeline.step_back() catch reason {
-    return refuse(notice.cannot_step_back(@shift.storeroom.floor, reason))
+    return refuse(refusals.cannot_step_back(@shift.storeroom.floor, reason))
   }
 
   pause()
@@ -222,14 +222,14 @@ fn begin(fresh: Shift) {
 pub fn clear_refusal() { @refusal = none }
 
 // The robots stop, so that there's time to read the reason.
-fn refuse(reason: Notice) {
+fn refuse(reason: Refusal) {
   pause()
   @refusal = reason
 }
 
 pub fn build(square: Square, change: Change, drag: Int? = none) {
   changed = @shift.storeroom.changed(square, change) catch reason {
-    return refuse(notice.for_refusal(@shift.storeroom.floor, square, change, reason))
+    return refuse(refusals.for_bad_change(@shift.storeroom.floor, square, change, reason))
   }
 
   rebuild(changed, drag)
@@ -250,7 +250,7 @@ pub fn undo_change() {
 
 fn change_floor(changed: Storeroom) -> Bool {
   if not @timeline.change_floor(changed) {
-    refuse(notice.passing_place_in_use)
+    refuse(refusals.passing_place_in_use)
     return false
   }
 
@@ -270,7 +270,7 @@ fn save(changed: Storeroom) {
 }
 
 pub fn back_up_from(square: Square) {
-  if robot_at(square) is some(number) { back_up(number) } else { refuse(notice.no_robot) }
+  if robot_at(square) is some(number) { back_up(number) } else { refuse(refusals.no_robot) }
 }
 
 // During play, a robot is still drawn on the square that it's sliding off, even if another has
@@ -281,10 +281,10 @@ fn robot_at(square: Square) -> Int? {
 }
 
 pub fn back_up(number: Int) {
-  if @is_out_of_time { return refuse(notice.out_of_time) }
+  if @is_out_of_time { return refuse(refusals.out_of_time) }
 
   known = copy @jams
-  if not @timeline.back_up(number) { return refuse(notice.cannot_back_up(@shift, number)) }
+  if not @timeline.back_up(number) { return refuse(refusals.cannot_back_up(@shift, number)) }
 
   clear_refusal()
   @is_playing = not should_stop(known)

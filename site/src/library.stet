@@ -5,7 +5,7 @@ import ./puzzle { Puzzle }
 
 pub const max_puzzles = 12
 
-pub type Refusal = flawed(Flaw) | full
+pub type NotReceived = flawed(Flaw) | full
 
 // No id is ever used twice, so a tab that was left on a deleted puzzle can't write to a new one.
 // `deleted` tells such a puzzle from one that was lost when two tabs saved at the same moment.
@@ -42,7 +42,7 @@ pub fn Library.add(edit self, puzzle: Puzzle, skip: Size = 0) -> Int? {
 }
 
 // Returns the id of the puzzle to open, which is added unless the list has it already.
-pub fn Library.receive(edit self, challenge: Challenge, skip: Size = 0) -> Int fails Refusal {
+pub fn Library.receive(edit self, challenge: Challenge, skip: Size = 0) -> Int fails NotReceived {
   spec wanted = challenge.puzzle()
   spec was_known = any _, puzzle in old @puzzles { is_same(puzzle, wanted) }
   claim succeeds == (challenge.flaw() is none and (was_known or old @puzzles.size < 12))
@@ -57,13 +57,13 @@ pub fn Library.receive(edit self, challenge: Challenge, skip: Size = 0) -> Int f
   // A link never overwrites anything.
   claim every id, puzzle in old @puzzles { @puzzles.get(id) == puzzle }
 
-  if challenge.flaw() is some(flaw) { fail Refusal.flawed(flaw) }
+  if challenge.flaw() is some(flaw) { fail NotReceived.flawed(flaw) }
   received = challenge.puzzle()
   for id, puzzle in @puzzles {
     if is_same(puzzle, received) { return id }
   }
 
-  @add(received, skip: skip) else fail Refusal.full
+  @add(received, skip: skip) else fail NotReceived.full
 }
 
 // Either may have been renamed. One with another number to match is another challenge.

@@ -29,8 +29,8 @@ test "a puzzle that's received again is opened with its work, even renamed or in
   for _ in 0..11 { _ = library.add(draft("")) }
   before = copy library
   expect library.receive(corridor_challenge([each("F2", "F4")])) == 1 and library == before
-  expect library.receive(corridor_challenge(["F2", "F4"])) fails Refusal.full
-  expect library.receive(corridor_challenge([])) fails Refusal.flawed(:no_fix)
+  expect library.receive(corridor_challenge(["F2", "F4"])) fails NotReceived.full
+  expect library.receive(corridor_challenge([])) fails NotReceived.flawed(:no_fix)
   expect library == before
 }
 

@@ -3,7 +3,7 @@
 // lock on that, so a tab that saves at the same moment may not have seen this one's new puzzle.
 import storage
 import ./challenge { Challenge }
-import ./library { Library, Refusal }
+import ./library { Library, NotReceived }
 import ./puzzle { Puzzle }
 
 live saved = storage.slot("robot-traffic-jam-puzzles", Library())
@@ -52,7 +52,7 @@ pub fn add(puzzle: Puzzle) -> Int? {
   id
 }
 
-pub fn receive(challenge: Challenge) -> Int fails Refusal {
+pub fn receive(challenge: Challenge) -> Int fails NotReceived {
   skip = ids_to_skip()
   id = @saved.change(it => it.receive(challenge, skip: skip))
   @added[id] = @all[id]

@@ -5,17 +5,17 @@ import router
 import widgets/dialog
 import ./challenge { Challenge }
 import ./game
-import ./library { Refusal }
+import ./library { NotReceived }
 import ./link
 import ./my_puzzles
-import ./notice
 import ./puzzle { Puzzle }
+import ./refusals
 
 // The puzzle comes after the #, so it's never sent to the site's host.
 const marker = "puzzle="
 
 // Why the last link didn't open.
-var refusal: Text? = none
+var message: Text? = none
 
 // The last link that opened, and its puzzle's id.
 data Opened { code: Text, id: Int }
@@ -50,7 +50,7 @@ task follow_same_link {
 task follow_full_list {
   restart on my_puzzles.all
 
-  if @refusal is not none and @deletions_when_full == my_puzzles.deletions { open_link() }
+  if @message is not none and @deletions_when_full == my_puzzles.deletions { open_link() }
 }
 
 fn open_link() {
@@ -86,10 +86,10 @@ fn receive(code: Str) {
       @deletions_when_full = my_puzzles.deletions
     }
 
-    return refuse(explain_refusal(reason))
+    return refuse(explain(reason))
   }
 
-  @refusal = none
+  @message = none
   @opened = Opened { code, id }
   game.open(:puzzle(id))
   game.play_puzzle()
@@ -103,10 +103,10 @@ fn receive(code: Str) {
 
 fn refuse(reason: Str) {
   game.pause()
-  @refusal = reason
+  @message = reason
 }
 
-table explain_refusal(reason: Refusal) -> Str {
+table explain(reason: NotReceived) -> Str {
   :flawed(:unplayable) => "Its puzzle isn't finished, so it can't be played."
   :flawed(:no_jam)     => "Its puzzle doesn't jam, so there's nothing to fix."
   :flawed(:no_fix)     => "Its puzzle doesn't come with a fix that works."
@@ -114,20 +114,20 @@ table explain_refusal(reason: Refusal) -> Str {
 }
 
 pub view LinkRefusal() {
-  reason = @refusal else return
+  reason = @message else return
 
-  <dialog.AlertDialog class="sharing" aria-label="That link didn't open" on.close={@refusal = none}>
+  <dialog.AlertDialog class="sharing" aria-label="That link didn't open" on.close={@message = none}>
     <h2>"That link didn't open"</h2>
     <p>{reason}</p>
     <footer>
       if @waiting is not none { <button on.click={open_link()}>"Try again"</button> }
-      <button class="primary" autofocus on.click={@refusal = none}>"OK"</button>
+      <button class="primary" autofocus on.click={@message = none}>"OK"</button>
     </footer>
   </dialog.AlertDialog>
 }
 
 pub view WaitingLink() {
-  if @waiting is some(title) and @refusal is none {
+  if @waiting is some(title) and @message is none {
     <div class="waiting">
       <p>"The link to “{title}” is waiting for room in your list."</p>
       <button class="primary" on.click={open_link()}>"Try again"</button>
@@ -159,7 +159,7 @@ view ShareDialog(challenge: Challenge, on.close) {
       some(:unplayable) => <p>
         "It has to be finished first. "
         if challenge.design.fault() is some(fault) {
-          {notice.explain_fault(challenge.design.floor(), fault)}
+          {refusals.explain_fault(challenge.design.floor(), fault)}
         }
       </p>
       some(:no_jam) => <p>

@@ -9,7 +9,7 @@ pub type Change = paint(Direction) | add_passing_place | rub_out
 // A robot on any of the `stranded` squares could never get to the shelf or the home at `goal`.
 pub data CutOff { goal: Square, stranded: List<Square> }
 
-pub type Refusal =
+pub type BadChange =
   | cuts_off(CutOff)
   | not_an_aisle
   | points_nowhere
@@ -51,35 +51,35 @@ pub spec fn leads_on(floor: Floor, square: Square, direction: Direction) -> Bool
   }
 }
 
-pub fn Storeroom.of(floor: Floor) -> Storeroom fails Refusal {
+pub fn Storeroom.of(floor: Floor) -> Storeroom fails BadChange {
   claim succeeds == is_all_reachable(floor)
   claim if succeeds { identical(result.floor, floor) }
 
-  if find_cut_off(floor) is some(cut_off) { fail Refusal.cuts_off(cut_off) }
+  if find_cut_off(floor) is some(cut_off) { fail BadChange.cuts_off(cut_off) }
   Storeroom { floor }
 }
 
-pub fn Storeroom.changed(self, square: Square, change: Change) -> Storeroom fails Refusal {
+pub fn Storeroom.changed(self, square: Square, change: Change) -> Storeroom fails BadChange {
   // An arrow along an aisle is refused exactly when it would put something out of reach.
   claim if change is :paint(direction) and is_along_aisle(@floor, square, direction) {
     if is_all_reachable(@floor.with_tile(square, :arrow(direction))) {
       succeeds
     } else {
-      fails Refusal.cuts_off(_)
+      fails BadChange.cuts_off(_)
     }
   }
 
   // Any other arrow is refused.
   claim if change is :paint(direction) and not is_along_aisle(@floor, square, direction) {
     if @floor.tile(square) is :aisle | :arrow(_) {
-      fails Refusal.points_nowhere
+      fails BadChange.points_nowhere
     } else {
-      fails Refusal.not_an_aisle
+      fails BadChange.not_an_aisle
     }
   }
 
   // The reason that's given for a refused arrow is true.
-  claim if change is :paint(direction) and fails Refusal.cuts_off(cut_off) {
+  claim if change is :paint(direction) and fails BadChange.cuts_off(cut_off) {
     is_true_of(cut_off, @floor.with_tile(square, :arrow(direction)))
   }
 
@@ -107,18 +107,18 @@ pub fn Storeroom.changed(self, square: Square, change: Change) -> Storeroom fail
   Storeroom.of(@floor.with_tile(square, new_tile(@floor, square, change)))
 }
 
-fn new_tile(floor: Floor, square: Square, change: Change) -> Tile fails Refusal {
+fn new_tile(floor: Floor, square: Square, change: Change) -> Tile fails BadChange {
   match (change, floor.tile(square)) {
     (:paint(direction), :aisle | :arrow(_)) => {
-      if not points_somewhere(floor, square, direction) { fail Refusal.points_nowhere }
+      if not points_somewhere(floor, square, direction) { fail BadChange.points_nowhere }
       :arrow(direction)
     }
-    (:paint(_), _) => fail Refusal.not_an_aisle
+    (:paint(_), _) => fail BadChange.not_an_aisle
     (:add_passing_place, :crates | :passing_place) => :passing_place
-    (:add_passing_place, _) => fail Refusal.not_crates
+    (:add_passing_place, _) => fail BadChange.not_crates
     (:rub_out, :arrow(_)) => :aisle
     (:rub_out, :passing_place) => :crates
-    (:rub_out, _) => fail Refusal.nothing_to_rub_out
+    (:rub_out, _) => fail BadChange.nothing_to_rub_out
   }
 }
 

@@ -7,7 +7,7 @@ import ./storeroom { Storeroom }
 import ./traffic { is_safe_move, nobody_moved }
 import ./trial { stepped }
 
-pub type Refusal = at_start | was_helped | misfit(Misfit)
+pub type BadStepBack = at_start | was_helped | misfit(Misfit)
 
 // There's a shift for each step, as the child last left it. Those after `shown` have been stepped
 // back from.
@@ -83,7 +83,7 @@ proof fn next_moves_obey_arrows(shift: Shift) {
   }
 }
 
-pub fn Timeline.step_back(edit self) fails Refusal {
+pub fn Timeline.step_back(edit self) fails BadStepBack {
   claim succeeds
     == (old @shown > 0
       and not (old @shown == 1 and old @was_helped())
@@ -102,15 +102,15 @@ pub fn Timeline.step_back(edit self) fails Refusal {
       and (steps < old @shown or identical(@shifts[steps], before))
   }
 
-  if @shown == 0 { fail Refusal.at_start }
+  if @shown == 0 { fail BadStepBack.at_start }
 
   // From step 0, Play has to go as Replay does, so it couldn't show the help again.
-  if @shown == 1 and @was_helped() { fail Refusal.was_helped }
+  if @shown == 1 and @was_helped() { fail BadStepBack.was_helped }
 
   earlier = @shown - 1
   if @shifts[earlier].storeroom != @now().storeroom {
     moved = @shifts[earlier].on_later_floor(@now().storeroom) catch found {
-      fail Refusal.misfit(found)
+      fail BadStepBack.misfit(found)
     }
 
     @shifts[earlier] = moved

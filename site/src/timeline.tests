@@ -23,7 +23,7 @@ test "a step back is the shift as it was, and there's none before the start" {
     expect timeline.now() == level_one(steps).now()
   }
 
-  expect timeline.step_back() fails Refusal.at_start
+  expect timeline.step_back() fails BadStepBack.at_start
 }
 
 test "a try with help goes back as far as step 1, and gets the same help again" {
@@ -36,7 +36,7 @@ test "a try with help goes back as far as step 1, and gets the same help again" 
 
   helped = copy timeline.now()
   for _ in 0..6 { timeline.step_back() }
-  expect timeline.step_back() fails Refusal.was_helped
+  expect timeline.step_back() fails BadStepBack.was_helped
   expect timeline.now().traffic == level_one(1).now().traffic
   for _ in 0..6 { timeline.step() }
   expect timeline.now() == helped and not timeline.is_looking_back()

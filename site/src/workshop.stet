@@ -3,14 +3,14 @@ import ./design { Design }
 import ./floor { Tile }
 import ./game
 import ./my_puzzles
-import ./notice { Notice }
 import ./puzzle { Puzzle }
+import ./refusals { Refusal }
 import ./square { Square }
 import ./undo_steps { UndoSteps }
 
 var picked = Tile.aisle
 pub var history = UndoSteps<Puzzle>.new()
-pub var refusal: Notice? = none
+pub var refusal: Refusal? = none
 
 // Whether to say that an edit has cleared changes, stars or a fix.
 pub var has_cleared = false
@@ -61,7 +61,7 @@ pub fn choose(tile: Tile) {
 pub fn put_tile(square: Square, tile: Tile, drag: Int? = none) {
   design = copy @draft else return
   changed = design.with_tile(square, tile) catch reason {
-    @refusal = notice.for_bad_arrow(design.floor(), square, reason)
+    @refusal = refusals.for_bad_arrow(design.floor(), square, reason)
     return
   }
 

@@ -4,38 +4,38 @@ import ./floor { Floor }
 import ./robot { name_of }
 import ./shift { Shift }
 import ./square { Square }
-import ./storeroom { Change, CutOff, Refusal }
-import ./timeline
+import ./storeroom { BadChange, Change, CutOff }
+import ./timeline { BadStepBack }
 
 // The board shows `cut_off` by striping the stranded squares and circling the goal.
-pub data Notice { text: Text, cut_off: CutOff? = none }
+pub data Refusal { text: Text, cut_off: CutOff? = none }
 
-pub const passing_place_in_use = Notice {
+pub const passing_place_in_use = Refusal {
   text: "A robot is using that passing place. Let it drive out, or press Rewind first.",
 }
 
-pub const no_robot = Notice { text: "There's no robot there. Tap the robot that should back up." }
+pub const no_robot = Refusal { text: "There's no robot there. Tap the robot that should back up." }
 
-pub const out_of_time = Notice { text: "This shift has stopped. Press Rewind first." }
+pub const out_of_time = Refusal { text: "This shift has stopped. Press Rewind first." }
 
-pub fn for_refusal(floor: Floor, square: Square, change: Change, refusal: Refusal) -> Notice {
-  text = match refusal {
+pub fn for_bad_change(floor: Floor, square: Square, change: Change, reason: BadChange) -> Refusal {
+  text = match reason {
     :cuts_off(_) if change == :add_passing_place =>
       "A robot couldn't get there. Tap some crates that are beside an aisle."
-    :cuts_off(cut_off) => return Notice { text: explain_cut_off(floor, square, cut_off), cut_off }
+    :cuts_off(cut_off) => return Refusal { text: explain_cut_off(floor, square, cut_off), cut_off }
     :not_an_aisle => "Arrows can only go on the aisles."
     :points_nowhere => "That arrow wouldn't lead anywhere. Pick one that points along the aisle."
     :not_crates => "There's no room there. Tap some crates to clear them away."
     :nothing_to_rub_out => "There's no arrow or passing place there to rub out."
   }
 
-  Notice { text }
+  Refusal { text }
 }
 
-pub fn for_bad_arrow(floor: Floor, square: Square, reason: BadArrow) -> Notice {
+pub fn for_bad_arrow(floor: Floor, square: Square, reason: BadArrow) -> Refusal {
   match reason {
-    :takes_way(cut_off) => Notice { text: explain_cut_off(floor, square, cut_off), cut_off }
-    :covers_goal => Notice { text: "An arrow can't go on a shelf or a home." }
+    :takes_way(cut_off) => Refusal { text: explain_cut_off(floor, square, cut_off), cut_off }
+    :covers_goal => Refusal { text: "An arrow can't go on a shelf or a home." }
   }
 }
 
@@ -69,7 +69,7 @@ fn explain_cut_off(floor: Floor, arrow: Square, cut_off: CutOff) -> Text {
   }
 }
 
-pub fn cannot_back_up(shift: Shift, number: Int) -> Notice {
+pub fn cannot_back_up(shift: Shift, number: Int) -> Refusal {
   reason = if shift.steps == 0 {
     "hasn't set off yet. Press Play first."
   } else if shift.robots[number].activity == :finished {
@@ -78,11 +78,11 @@ pub fn cannot_back_up(shift: Shift, number: Int) -> Notice {
     "has no room to back up. Try another robot."
   }
 
-  Notice { text: "{name_of(number)} {reason}" }
+  Refusal { text: "{name_of(number)} {reason}" }
 }
 
-pub fn cannot_step_back(floor: Floor, refusal: timeline.Refusal) -> Notice {
-  text = match refusal {
+pub fn cannot_step_back(floor: Floor, reason: BadStepBack) -> Refusal {
+  text = match reason {
     :at_start => "This is the start, so there's no step to go back to."
     :was_helped =>
       "You helped in this try, so it only goes back to step 1. Press Rewind for a new try."
@@ -90,5 +90,5 @@ pub fn cannot_step_back(floor: Floor, refusal: timeline.Refusal) -> Notice {
     :misfit(found) => "A step ago, {name_of(found.robot)} needed a passing place on {found.square.name()}. Put it back, or press Rewind."
   }
 
-  Notice { text }
+  Refusal { text }
 }
