@@ -116,8 +116,7 @@ pub fn finish(floor: Floor, orders: [List<Toy>]) -> Storeroom fails Fault {
 
   strays = stray_arrows(floor)
   if not strays.is_empty() { fail Fault.stray_arrows(strays) }
-  if storeroom.find_cut_off(floor) is some(cut_off) { fail Fault.out_of_reach(cut_off) }
-  Storeroom.of(floor) catch _ { panic("nothing is cut off") }
+  Storeroom.of(floor) catch cut_off { fail Fault.out_of_reach(cut_off) }
 }
 
 // The arrows that point at neither an aisle nor a home.

@@ -51,11 +51,12 @@ pub spec fn leads_on(floor: Floor, square: Square, direction: Direction) -> Bool
   }
 }
 
-pub fn Storeroom.of(floor: Floor) -> Storeroom fails BadChange {
+pub fn Storeroom.of(floor: Floor) -> Storeroom fails CutOff {
   claim succeeds == is_all_reachable(floor)
   claim if succeeds { identical(result.floor, floor) }
+  claim if fails cut_off { is_true_of(cut_off, floor) }
 
-  if find_cut_off(floor) is some(cut_off) { fail BadChange.cuts_off(cut_off) }
+  if find_cut_off(floor) is some(cut_off) { fail cut_off }
   Storeroom { floor }
 }
 
@@ -104,7 +105,8 @@ pub fn Storeroom.changed(self, square: Square, change: Change) -> Storeroom fail
     }
   }
 
-  Storeroom.of(@floor.with_tile(square, new_tile(@floor, square, change)))
+  tile = new_tile(@floor, square, change)
+  Storeroom.of(@floor.with_tile(square, tile)) catch cut_off { fail BadChange.cuts_off(cut_off) }
 }
 
 fn new_tile(floor: Floor, square: Square, change: Change) -> Tile fails BadChange {
@@ -129,7 +131,7 @@ pub fn points_somewhere(floor: Floor, square: Square, direction: Direction) -> B
   floor.tile(ahead) is :aisle | :arrow(_) | :home(_)
 }
 
-pub fn find_cut_off(floor: Floor) -> CutOff? {
+fn find_cut_off(floor: Floor) -> CutOff? {
   claim if result is some(cut_off) { is_true_of(cut_off, floor) } else { is_all_reachable(floor) }
 
   goals = goals_of(floor)
