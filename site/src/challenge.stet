@@ -3,7 +3,7 @@
 import json { Json }
 import ./design { Design }
 import ./drafting { is_playable, is_stray }
-import ./floor { Floor, Tile }
+import ./floor { Floor }
 import ./puzzle { Puzzle, Title }
 import ./shift { Shift }
 import ./sketch
@@ -65,16 +65,7 @@ pub fn Challenge.flaw(self) -> Flaw? {
 fn could_tools_make(floor: Floor, fixed: Floor) -> Bool {
   claim result == is_made_with_tools(floor, fixed)
 
-  drafting.stray_arrows(fixed).is_empty()
-    and (floor.tiles.keys() + fixed.tiles.keys()).all(
-      square => could_become(floor.tile(square), fixed.tile(square))
-    )
-}
-
-fn could_become(before: Tile, after: Tile) -> Bool {
-  before == after
-    or (before.is_aisle() and after.is_aisle())
-    or (before == :crates and after == :passing_place)
+  drafting.stray_arrows(fixed).is_empty() and floor.could_become(fixed)
 }
 
 spec fn is_made_with_tools(floor: Floor, fixed: Floor) -> Bool {

@@ -29,6 +29,12 @@ pub fn Tile.is_aisle(self) -> Bool { self is :aisle | :arrow(_) }
 // Whether a robot can stand here.
 pub fn Tile.is_open(self) -> Bool { self is :aisle | :arrow(_) | :passing_place | :home(_) }
 
+// A player may paint an arrow or rub one out, and clear crates. No level or puzzle begins with a
+// passing place.
+fn Tile.could_become(self, after: Tile) -> Bool {
+  self == after or (@is_aisle() and after.is_aisle()) or (self == :crates and after == :passing_place)
+}
+
 // Whether a robot's trip can have this as its goal.
 pub fn Tile.is_goal(self) -> Bool { self is :shelf(_) | :home(_) }
 
@@ -67,6 +73,11 @@ pub fn Floor.differences(self, other: Floor) -> List<Square> {
   }
 
   @tiles.keys().filter(square => other.tile(square) != @tile(square))
+}
+
+// Whether a level's or a puzzle's own floor differs from `changed` only in what a player may change.
+pub fn Floor.could_become(self, changed: Floor) -> Bool {
+  (@tiles.keys() + changed.tiles.keys()).all(square => @tile(square).could_become(changed.tile(square)))
 }
 
 pub fn Floor.has_room_for_passing_place(self) -> Bool {

@@ -1,7 +1,7 @@
 // A level is a storeroom and a set of orders that jam in it. A child's puzzle is played as one too,
 // though it may not jam.
 import random
-import ./floor { Tile, Toy }
+import ./floor { Toy }
 import ./shift { Shift }
 import ./sketch
 import ./storeroom { Storeroom }
@@ -52,18 +52,12 @@ pub fn Level.surprise_orders(self, edit rng: random.Rng) -> List<List<Toy>> {
 }
 
 // Reads a saved floor, which may come from another version of the page, or have been edited by
-// hand. It's none unless it keeps everything in reach, and differs from this level's own only in
-// its arrows and passing places.
+// hand. It's none unless it's whole, keeps everything in reach, and differs from this level's own
+// only in its arrows and passing places.
 pub fn Level.restore(self, saved: Str) -> Storeroom? {
   floor = try sketch.read(saved)
-  if floor.tiles.values().map(bare) != @storeroom().floor.tiles.values().map(bare) { return none }
+  own = @storeroom().floor
+  if floor.tiles.size != own.tiles.size or not own.could_become(floor) { return none }
   Storeroom.of(floor) catch _ { return none }
 }
 
-fn bare(tile: Tile) -> Tile {
-  match tile {
-    :arrow(_) => :aisle
-    :passing_place => :crates
-    else => tile
-  }
-}

@@ -69,6 +69,12 @@ test "every level fills the room, and is restored from its own saved floor but f
   expect level.restore(saved) == if level.id == other.id { some(level.storeroom()) } else { none }
 }
 
+test "a saved floor that's cut short isn't restored, even if only wall is missing" {
+  level = all[0]
+  expect level.sketch.ends_with("##")
+  expect level.restore(level.sketch[..level.sketch.size - 1]) is none
+}
+
 test "a damaged floor is only restored if it has the level's own walls, shelves and homes" (
   damage: List<(u8, u8)>,
 ) {
