@@ -24,10 +24,12 @@ fn is_layout(text: Str) -> Bool {
   lines = text.split('\n').list()
   lines.size == rows
     and lines.all(line => line.size == columns)
-    and text.bytes.all(
-      symbol => "#x.<>^v\n".bytes.has(symbol)
-        or ("12345678TBRDGJSP".bytes.has(symbol) and text.bytes.count(it => it == symbol) == 1)
-    )
+    and text.bytes.all(symbol => symbol == '\n' or may_have(text, symbol))
+}
+
+fn may_have(layout: Str, symbol: u8) -> Bool {
+  tile = sketch.read_tile(Char(symbol)) else return false
+  if tile.is_goal() { layout.bytes.count(it => it == symbol) == 1 } else { tile != :passing_place }
 }
 
 pub fn Design.solid_wall() -> Design {

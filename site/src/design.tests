@@ -103,3 +103,11 @@ test "a design that the editor couldn't make isn't read" {
   text = json.encode(corridor())
   expect text.contains(good) and json.try_decode<Design>(text.replace(good, bad)) is none
 }
+
+test "a layout may have any tile but a passing place, and only a shelf or a home just once" {
+  symbol = Char(u8(each(0..128)))
+  wall = Design.solid_wall().sketch
+  expect is_layout("{symbol}{wall[1..]}") == "#x.<>^v12345678TBRDGJSP".contains("{symbol}")
+  expect is_layout("{symbol}{symbol}{wall[2..]}") == "#x.<>^v".contains("{symbol}")
+  expect not is_layout("é{wall[2..]}")
+}

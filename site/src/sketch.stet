@@ -17,7 +17,7 @@ pub fn read(sketch: Str) -> Floor? {
   Floor { tiles }
 }
 
-fn read_tile(symbol: Char) -> Tile? {
+pub fn read_tile(symbol: Char) -> Tile? {
   match symbol {
     '#' => :wall
     'x' => :crates
