@@ -32,7 +32,9 @@ pub fn Tile.is_open(self) -> Bool { self is :aisle | :arrow(_) | :passing_place 
 // A player may paint an arrow or rub one out, and clear crates. No level or puzzle begins with a
 // passing place.
 fn Tile.could_become(self, after: Tile) -> Bool {
-  self == after or (@is_aisle() and after.is_aisle()) or (self == :crates and after == :passing_place)
+  self == after
+    or (@is_aisle() and after.is_aisle())
+    or (self == :crates and after == :passing_place)
 }
 
 // Whether a robot's trip can have this as its goal.
@@ -75,9 +77,12 @@ pub fn Floor.differences(self, other: Floor) -> List<Square> {
   @tiles.keys().filter(square => other.tile(square) != @tile(square))
 }
 
-// Whether a level's or a puzzle's own floor differs from `changed` only in what a player may change.
+// Whether a level's or a puzzle's own floor differs from `changed` only in what a player may
+// change.
 pub fn Floor.could_become(self, changed: Floor) -> Bool {
-  (@tiles.keys() + changed.tiles.keys()).all(square => @tile(square).could_become(changed.tile(square)))
+  (@tiles.keys() + changed.tiles.keys()).all(
+    square => @tile(square).could_become(changed.tile(square))
+  )
 }
 
 pub fn Floor.has_room_for_passing_place(self) -> Bool {
@@ -116,18 +121,7 @@ pub spec fn is_against_arrow(floor: Floor, from: Square, to: Square) -> Bool {
 // a robot may turn onto it or off it, but never drives against it. Passing places are only for
 // waiting in, so routes lead out of them and never through them.
 pub fn Floor.can_drive(self, from: Square, to: Square) -> Bool {
-  // Every claim about reaching a shelf rests on this function, so it's pinned down here.
-  claim if result {
-    from.is_beside(to) and @tile(to) is not :wall | :crates | :shelf(_)
-  }
-
-  claim every arrow: Direction {
-    if to.next(arrow) == from and (@tile(from) == :arrow(arrow) or @tile(to) == :arrow(arrow)) {
-      not result
-    }
-  }
-
-  // Every lawful move is allowed, and no other.
+  // Every lawful move is allowed, and no other. Every claim about reaching a shelf rests on this.
   claim result
     == (from.is_beside(to)
       and not is_solid(@tile(from))

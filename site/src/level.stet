@@ -60,4 +60,3 @@ pub fn Level.restore(self, saved: Str) -> Storeroom? {
   if floor.tiles.size != own.tiles.size or not own.could_become(floor) { return none }
   Storeroom.of(floor) catch _ { return none }
 }
-

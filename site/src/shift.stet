@@ -199,6 +199,12 @@ pub fn Shift.step(edit self) {
   }
 }
 
+pub fn Shift.stepped(take self) -> Shift {
+  var next = self
+  next.step()
+  next
+}
+
 // Goes on in a changed storeroom. This returns false, and does nothing, if the change would put
 // crates on a square that a robot is using, move a home, or move a shelf after the first step.
 pub fn Shift.change_floor(edit self, storeroom: Storeroom) -> Bool {

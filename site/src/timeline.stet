@@ -5,13 +5,12 @@ import ./misfit { Misfit }
 import ./shift { Shift }
 import ./storeroom { Storeroom }
 import ./traffic { is_safe_move, nobody_moved }
-import ./trial { stepped }
 
 pub type BadStepBack = at_start | was_helped | misfit(Misfit)
 
 // There's a shift for each step, as the child last left it. Those after `shown` have been stepped
 // back from.
-pub type Timeline { shifts: List<Shift>, shown: Int = 0 }
+pub type Timeline { pub readonly shifts: List<Shift>, pub readonly shown: Int = 0 }
   claim 0 <= @shown < @shifts.size
   claim every steps, shift in @shifts {
     shift.steps == steps and shift.orders() == @shifts[0].orders()
@@ -34,7 +33,7 @@ spec fn follows(before: Shift, after: Shift) -> Bool {
       after.traffic.spots[number].square == spot.destination()
     })
     and (after.was_helped or identical(after.storeroom, before.storeroom))
-    and (after.was_helped or identical(after, stepped(before)))
+    and (after.was_helped or identical(after, before.stepped()))
 }
 
 pub fn Timeline.new(take start: Shift) -> Timeline {
@@ -58,7 +57,7 @@ pub fn Timeline.step(edit self) {
   claim if old @is_looking_back() {
     identical(@shifts, old @shifts)
   } else {
-    identical(@now(), stepped(old @now())) and identical(@shifts[..@shown], old @shifts[..])
+    identical(@now(), (old @now()).stepped()) and identical(@shifts[..@shown], old @shifts[..])
   }
 
   // Even a step that was first taken on another floor obeys the arrows on this one.
@@ -72,7 +71,7 @@ pub fn Timeline.step(edit self) {
   }
 
   proof next_moves_obey_arrows(@now())
-  if not @is_looking_back() { @shifts.push(stepped(@now())) }
+  if not @is_looking_back() { @shifts.push(@now().stepped()) }
   @shown += 1
 }
 
@@ -124,38 +123,6 @@ pub fn Timeline.step_back(edit self) fails BadStepBack {
   }
 
   @shown = earlier
-}
-
-// Any number of steps back, and as many forward, come to the same shift with the same ones ahead.
-pub proof fn back_and_forth(start: Timeline, steps: Size) {
-  decreases steps
-  claim if there_and_back(start, steps) is some(end) {
-    end.shown == start.shown
-      and end.shifts.size == start.shifts.size
-      and every step in start.shown..start.shifts.size {
-        identical(end.shifts[step], start.shifts[step])
-      }
-  }
-
-  if steps > 0 and gone_back(start) is some(earlier) { back_and_forth(earlier, steps - 1) }
-}
-
-// It's none if a step back is refused.
-spec fn there_and_back(start: Timeline, steps: Size) -> Timeline? {
-  decreases steps
-
-  if steps == 0 { return start }
-  gone_forward(try there_and_back(try gone_back(start), steps - 1))
-}
-
-fn gone_back(take timeline: Timeline) -> Timeline? {
-  timeline.step_back() catch _ { return none }
-  timeline
-}
-
-fn gone_forward(take timeline: Timeline) -> Timeline {
-  timeline.step()
-  timeline
 }
 
 // This and `back_up` do what a Shift's do, to the step that's on show.

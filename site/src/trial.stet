@@ -18,23 +18,17 @@ pub fn run(start: Shift, limit: Size = step_limit) -> Ending {
 
     if shift.is_finished() { return :finished }
     if not rings.find(shift.traffic).is_empty() { return :jammed }
-    shift = stepped(shift)
+    shift = shift.stepped()
   }
 
   :too_long
-}
-
-pub fn stepped(take shift: Shift) -> Shift {
-  var next = shift
-  next.step()
-  next
 }
 
 // The shift as it is after that many presses of One step.
 spec fn after(start: Shift, steps: Int) -> Shift {
   decreases max(steps, 0)
 
-  if steps <= 0 { start } else { stepped(after(start, steps - 1)) }
+  if steps <= 0 { start } else { after(start, steps - 1).stepped() }
 }
 
 // There's at most one such shift, as `shift.start_alike` shows.
