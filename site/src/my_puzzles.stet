@@ -6,62 +6,59 @@ import ./challenge { Challenge }
 import ./library { Library, NotReceived }
 import ./puzzle { Puzzle }
 
-live saved = storage.slot("robot-traffic-jam-puzzles", Library())
+live slot = storage.slot("robot-traffic-jam-puzzles", Library())
 
-// The puzzles that this tab has added, as it last left them.
-var added = Map<Int, Puzzle>()
+// Spare copies of the puzzles that this tab has added, as it last left them.
+var spares = Map<Int, Puzzle>()
 
-// The page never sees a puzzle go missing that's about to be put back. If the whole save has been
-// erased, that wasn't another tab's slip, so none is.
-live mended: Library? = if @saved.found is some(found) {
-  with_put_back(found, @added)
-} else {
-  none
-}
+// This is the list that the page shows: the save, with any spares that it's missing put back. If
+// the whole save has been erased, that wasn't another tab's slip, so none is.
+live list = if @slot.found is some(saved) { with_spares(saved, @spares) } else { Library() }
 
-pub live all = (@mended else @saved.value).puzzles
-pub live is_full = (@mended else @saved.value).is_full()
-pub live deletions = @saved.value.deletions()
-pub live is_saved = not @saved.has_failed
+pub live all = @list.puzzles
+pub live is_full = @list.is_full()
+pub live deletions = @list.deletions()
+pub live is_saved = not @slot.has_failed
 
-task put_back_lost {
-  restart on @saved.found
+task save_missed_puzzles {
+  restart on @slot.found
 
-  if @mended != @saved.found {
-    kept = copy @added
-    @saved.change(it => it = with_put_back(it, kept))
+  if @slot.found is some(saved) and saved != @list {
+    kept = copy @spares
+    @slot.change(it => it = with_spares(it, kept))
   }
 
-  @added.retain((id, _) => @all.has(id))
+  @spares.retain((id, _) => @all.has(id))
 }
 
-fn with_put_back(take list: Library, kept: Map<Int, Puzzle>) -> Library {
-  for id, puzzle in kept { list.put_back(id, puzzle) }
-  list
+fn with_spares(take saved: Library, spares: Map<Int, Puzzle>) -> Library {
+  for id, puzzle in spares { saved.put_back(id, puzzle) }
+  saved
 }
 
-pub fn is_lost(id: Int) -> Bool { @mended?.has_lost(id) else false }
+// Whether another tab's save has pushed that puzzle out, so that it can't be put back.
+pub fn is_lost(id: Int) -> Bool { @slot.found is not none and @list.has_lost(id) }
 
 // Ids are far apart at random, so that two tabs that add at once don't give their puzzles the same.
 fn ids_to_skip() -> Size { Random.below(1_000_000_000) }
 
 pub fn add(puzzle: Puzzle) -> Int? {
   skip = ids_to_skip()
-  id = try @saved.change(it => it.add(puzzle, skip: skip))
-  @added[id] = puzzle
+  id = try @slot.change(it => it.add(puzzle, skip: skip))
+  @spares[id] = puzzle
   id
 }
 
 pub fn receive(challenge: Challenge) -> Int fails NotReceived {
   skip = ids_to_skip()
-  id = @saved.change(it => it.receive(challenge, skip: skip))
-  @added[id] = @all[id]
+  id = @slot.change(it => it.receive(challenge, skip: skip))
+  @spares[id] = @all[id]
   id
 }
 
 // Returns the puzzle as it was before, or none if it has been deleted.
 pub fn change(id: Int, make_change: pure fn(edit Puzzle)) -> ignorable Puzzle? {
-  earlier = @saved.change(it => {
+  earlier = @slot.change(it => {
     before = copy try it.puzzles.get(id)
     var changed = copy before
     make_change(edit changed)
@@ -69,10 +66,10 @@ pub fn change(id: Int, make_change: pure fn(edit Puzzle)) -> ignorable Puzzle? {
     some(before)
   })
 
-  if @added.has(id) and @all.get(id) is some(changed) { @added[id] = changed }
+  if @spares.has(id) and @all.get(id) is some(changed) { @spares[id] = changed }
   earlier
 }
 
-pub fn delete(id: Int) { @saved.change(it => it.remove(id)) }
+pub fn delete(id: Int) { @slot.change(it => it.remove(id)) }
 
-pub fn forget_all() { @saved.change(it => it.clear()) }
+pub fn forget_all() { @slot.change(it => it.clear()) }
