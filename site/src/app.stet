@@ -7,6 +7,7 @@ import ./crew { Crew }
 import ./editor { Editor }
 import ./game
 import ./help { HelpButton, HelpDialog }
+import ./incoming_link { LinkMessage }
 import ./levels
 import ./notebook { Notebook }
 import ./progress
@@ -15,7 +16,6 @@ import ./puzzle_list { PuzzleList }
 import ./report { Report }
 import ./robot_picture { RobotPicture }
 import ./screen { Screen }
-import ./sharing { LinkRefusal }
 import ./stars { StarRow }
 import ./tools { Toolbar }
 
@@ -41,7 +41,7 @@ view Page() {
       </tabs.Panel>
     </main>
     <HelpDialog/>
-    <LinkRefusal/>
+    <LinkMessage/>
     <tooltips.Tooltips/>
   </div>
 }

@@ -1,5 +1,5 @@
 import random
-import ./floor { Tile, Toy }
+import ./floor { Tile }
 import ./helpers { at, corridor, corridor_challenge, corridor_without_jam, fixes, play_out }
 import ./levels
 import ./square { Direction, columns, rows }

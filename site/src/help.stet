@@ -3,8 +3,8 @@ import icons { Icon }
 import widgets/dialog
 import widgets/shortcuts { Command }
 import ./game
+import ./incoming_link
 import ./ring_diagram { RingDiagram }
-import ./sharing
 import ./workshop
 
 type Shortcut = play | step | step_back | replay | undo | help
@@ -50,7 +50,7 @@ action start_over() {
     is_destructive: true,
   ) {
     game.start_over()
-    sharing.forget_link()
+    incoming_link.clear_address()
     @is_open = false
   }
 }

@@ -1,6 +1,7 @@
 import ./challenge { Challenge }
 import ./design { Design }
 import ./floor { Floor, Toy }
+import ./link
 import ./puzzle { Puzzle }
 import ./rings
 import ./shift { Shift }
@@ -58,6 +59,11 @@ pub fn corridor_challenge(passing_places: [Str]) -> Challenge {
   for square in passing_places { floor.tiles[at(square)] = :passing_place }
   Challenge { title: "Corridor", design: corridor(), fix: sketch.write(floor) }
 }
+
+// This is written out, so that a link that a child has kept goes on working.
+pub const corridor_link = "/#puzzle=9qDvQ3sidGl0bGUiOiJDb3JyaWRvciIsImRlc2lnbiI6eyJza2V0Y2giOiIjIyMjIyMjIyMjI1xuI0IjIyN4IyMjVCNcbjEuLi4uLi4uLi4yXG4jIyMjI3gjIyMjI1xuIyMjIyMjIyMjIyNcbiMjIyMjIyMjIyMjXG4jIyMjIyMjIyMjIyIsIm9yZGVycyI6W1sidGVkZHkiXSxbImJhbGwiXV19LCJmaXgiOiIjIyMjIyMjIyMjI1xuI0IjIyNvIyMjVCNcbjEuLi4uLi4uLi4yXG4jIyMjI3gjIyMjI1xuIyMjIyMjIyMjIyNcbiMjIyMjIyMjIyMjXG4jIyMjIyMjIyMjIyJ9"
+
+pub fn link_to(challenge: Challenge) -> Text { "/#puzzle={link.write(challenge)}" }
 
 pub fn names(squares: [Square]) -> Text { squares.map(square => square.name()).join(" ") }
 

@@ -1,9 +1,17 @@
-// The part of a link that holds a challenge: a checksum and then its JSON, in base64. Without the
+// A link holds a challenge as a code: a checksum and then its JSON, in base64. Without the
 // checksum, one wrong character could give another puzzle that's just as playable.
 import codec
 import crc
 import json
 import ./challenge { Challenge }
+
+const marker = "puzzle"
+
+// The code comes after the #, so it's never sent to the site's host.
+pub fn address(code: Str) -> Href { "/#{marker}={code}" }
+
+// `fragment` is what follows an address's #.
+pub fn code_in(fragment: Str) -> Str? { fragment.strip_prefix("{marker}=") }
 
 pub fn write(challenge: Challenge) -> Text {
   body = json.encode(challenge)

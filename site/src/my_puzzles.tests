@@ -3,8 +3,7 @@
 import json
 import random
 import test_tabs { BrowserTab, css, open_blank_tab, open_tab }
-import ./helpers { at, corridor, numbered }
-import ./link
+import ./helpers { at, corridor, link_to, numbered }
 import ./page_helpers {
   edit_copy_of_level, label_of, open_puzzles, puzzles_key, save_of, saved_puzzles, show_list,
   titles, use_tool,
@@ -17,7 +16,7 @@ with test_tabs
 fn link_number(number: Int) -> Text {
   design = corridor().with_tile(at("A{number + 5}"), :crates)
   fix = sketch.write(design.floor().with_tile(at("F2"), :passing_place))
-  "/#puzzle={link.write(Challenge { title: "Link {number}", design, fix })}"
+  link_to(Challenge { title: "Link {number}", design, fix })
 }
 
 fn shown_title(tab: BrowserTab) -> Text { tab.texts(css(".puzzle-bar h2")).join("") }

@@ -3,12 +3,12 @@ import icons { Icon }
 import widgets/dialog
 import ./design { Design }
 import ./game
+import ./incoming_link { WaitingLink }
 import ./levels
 import ./library { max_puzzles }
 import ./my_puzzles
 import ./puzzle { Puzzle }
 import ./scenery { Scenery }
-import ./sharing { WaitingLink }
 import ./stars { StarRow }
 
 fn start(title: Str, design: Design) {

@@ -1,4 +1,4 @@
-import test_tabs { BrowserTab, css, open_blank_tab, open_tab, wait }
+import test_tabs { css, open_blank_tab, open_tab, wait }
 import ./helpers { numbered }
 import ./page_helpers {
   choose_level, edit_copy_of_level, label_of, open_level, open_puzzles, play, play_copy_of_level,

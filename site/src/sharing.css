@@ -1,6 +1,3 @@
 .sharing { width: min(32rem, 100% - 1rem); }
 textarea { width: 100%; margin-top: .5rem; max-height: 6rem; font-size: .85rem; word-break: break-all; }
 .row { margin-top: .75rem; }
-
-.waiting { display: flex; flex-wrap: wrap; align-items: center; gap: .5rem; padding: .6rem .75rem; border-radius: 12px; background: #fff3c9; }
-.waiting p { flex: 1 1 14rem; overflow-wrap: anywhere; }
