@@ -4,11 +4,12 @@ import widgets/tooltips
 import ./board { Board }
 import ./controls { Controls }
 import ./crew { Crew }
+import ./current
 import ./editor { Editor }
-import ./game
 import ./help { HelpButton, HelpDialog }
 import ./incoming_link { LinkMessage }
 import ./levels
+import ./navigation
 import ./notebook { Notebook }
 import ./progress
 import ./puzzle_bar { PuzzleBar }
@@ -31,9 +32,9 @@ view Page() {
     </header>
     <main>
       <tabs.Panel id="levels" class="level">
-        if game.is_on_list {
+        if current.is_on_list {
           <PuzzleList/>
-        } else if game.is_editing and game.open_puzzle is some(puzzle) {
+        } else if navigation.is_editing and current.puzzle is some(puzzle) {
           <Editor puzzle={puzzle}/>
         } else {
           <ControlRoom/>
@@ -53,7 +54,7 @@ view ControlRoom() {
     <Controls/>
   </section>
   <div class="panels">
-    if game.open_puzzle is some(puzzle) { <PuzzleBar puzzle={puzzle}/> }
+    if current.puzzle is some(puzzle) { <PuzzleBar puzzle={puzzle}/> }
     <Report/>
     <Crew/>
     <Notebook/>
@@ -65,8 +66,8 @@ view LevelTabs() {
     id="levels"
     aria-label="Levels"
     items={List.filled_by(levels.all.size, number => Screen.level(number)) + [Screen.puzzle_list]}
-    selected={if game.screen is :puzzle(_) { Screen.puzzle_list } else { game.screen }}
-    on.select={game.open(value)}
+    selected={if current.screen is :puzzle(_) { Screen.puzzle_list } else { current.screen }}
+    on.select={navigation.go_to(value)}
   >
     view label(screen) {
       if screen is :level(number) {
@@ -74,7 +75,7 @@ view LevelTabs() {
         <StarRow earned={progress.stars(levels.all[number])}/>
       } else {
         // This tab stays selected while a puzzle is open, so a click on it then selects nothing.
-        <span class="my-puzzles" role="presentation" on.click={game.open(:puzzle_list)}>
+        <span class="my-puzzles" role="presentation" on.click={navigation.go_to(:puzzle_list)}>
           "My puzzles"
         </span>
       }

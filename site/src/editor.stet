@@ -3,7 +3,7 @@ import icons { Icon }
 import ./advice { Advice }
 import ./board { DraftBoard }
 import ./floor { Tile, Toy }
-import ./game
+import ./navigation
 import ./order_form { OrderForm }
 import ./puzzle { Puzzle }
 import ./puzzle_bar { PuzzleBar }
@@ -21,7 +21,7 @@ pub view Editor(puzzle: Puzzle) {
     <Palette robots={puzzle.design.orders.size}/>
     <DraftBoard floor={@floor} fault={@fault}/>
     <div class="controls">
-      <button class="primary" disabled={@fault is not none} on.click={game.play_puzzle()}>
+      <button class="primary" disabled={@fault is not none} on.click={navigation.play_puzzle()}>
         <Icon name={icons.play}/>"Try it out"
       </button>
       <p class="to-mend" class.ready={@fault is none} role="status">

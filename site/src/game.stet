@@ -1,15 +1,12 @@
-// The state of the control room: which level or puzzle is open, and how its shift is going.
+// The shift that's on show, and the buttons that play it.
 import random
-import router
 import ./attempt { Attempt }
+import ./floor { Toy }
 import ./level { Level }
 import ./levels
-import ./my_puzzles
-import ./progress
-import ./puzzle { Puzzle }
 import ./refusals { Refusal }
 import ./rings { Ring }
-import ./screen { Screen }
+import ./saves
 import ./shift { Shift }
 import ./square { Square }
 import ./storeroom { Change, Storeroom }
@@ -22,28 +19,11 @@ pub table Speed | label: Str | picture: Str | step_ms: Int {
   fast          | "Fast"     | "🐆"         | 140
 }
 
-// Another tab may just have opened its link, and that puzzle mustn't seem to be this link's.
-fn first_screen() -> Screen {
-  last = progress.last_screen()
-  is_friends = last is :puzzle(id) and my_puzzles.all.get(id)?.is_maker == false
-  if is_friends and not router.fragment().is_empty() { :puzzle_list } else { last }
-}
-
-pub var screen = first_screen()
-pub live open_puzzle: Puzzle? = if @screen is :puzzle(id) { my_puzzles.all.get(id) } else { none }
-
-live saved_level: Level? = match @screen {
-  :level(number) => levels.all[number]
-  else => @open_puzzle?.level(@screen.id())
-}
-
 // The level or the puzzle that the shift is on. Where there's none to play, the last one stays.
-pub var level = @saved_level else levels.all[0]
-live saved_storeroom = @open_puzzle?.storeroom(@level) else progress.storeroom(@level)
+pub var level = saves.latest?.level else levels.all[0]
 
-var timeline = Timeline(Shift(@saved_storeroom, @level.orders))
+var timeline = Timeline(Shift(saves.latest?.storeroom else @level.storeroom(), @level.orders))
 pub live shift = @timeline.now()
-var wants_editor = false
 pub var is_playing = false
 pub var speed = Speed.medium
 pub var history = UndoSteps<Storeroom>.new()
@@ -54,10 +34,8 @@ pub var refusal: Refusal? = none
 // from. It's empty until the first step.
 pub var came_from: List<Square> = []
 
-var shifts_begun = 0
+var shifts_started = 0
 
-pub live is_on_list = @screen is not :level(_) and @open_puzzle is none
-pub live is_editing = @open_puzzle is not none and (@wants_editor or @saved_level is none)
 pub live jams = rings.find(@shift.traffic)
 pub live changes = @level.changes_in(@shift.storeroom)
 pub live has_surprise_orders = @shift.orders() != @level.orders
@@ -70,33 +48,13 @@ pub live can_step =
 
 task keep_playing {
   run while @is_playing
-  restart on @shifts_begun
+  restart on @shifts_started
 
   // A short first wait makes Play feel quick.
   await sleep(100ms)
   loop {
     step()
     await sleep(Duration.from_ms(@speed.step_ms))
-  }
-}
-
-// A floor is saved whole, so this tab has to take up another's changes before it makes its own.
-// A puzzle may also have been edited, renamed, fixed or deleted, here or there.
-task follow_saves {
-  restart on @screen, @saved_level, @saved_storeroom
-
-  latest = copy @saved_level else {
-    edit_puzzle()
-    return start_afresh()
-  }
-
-  is_redesigned = latest.sketch != @level.sketch or latest.orders != @level.orders
-  @level = latest
-  if is_redesigned {
-    start_afresh()
-  } else if @saved_storeroom != @shift.storeroom {
-    @history.clear()
-    begin(Shift(@saved_storeroom, @shift.orders()))
   }
 }
 
@@ -126,9 +84,7 @@ fn present_squares() -> List<Square> { @shift.traffic.spots.map(spot => spot.squ
 
 fn record(attempt: Attempt) {
   @attempts.push(attempt)
-  :puzzle(id) = @screen else return progress.save_stars(@level, attempt.stars(@level))
-  (played, ended) = (copy @level, copy @shift)
-  my_puzzles.change(id, it => it.record(played, ended))
+  saves.write(copy @level, :ended(@shift, attempt))
 }
 
 pub fn step_once() {
@@ -155,7 +111,7 @@ pub fn play_or_pause() { @is_playing = @can_step and not @is_playing }
 
 pub fn set_speed(chosen: Speed) { @speed = chosen }
 
-pub fn rewind() { begin(Shift(@shift.storeroom, @shift.orders())) }
+pub fn rewind() { start_shift(@shift.storeroom, @shift.orders()) }
 
 pub fn replay() {
   rewind()
@@ -174,49 +130,24 @@ pub fn deal_surprise_orders() {
     orders = @level.surprise_orders(edit rng)
   }
 
-  begin(Shift(@shift.storeroom, orders))
+  start_shift(@shift.storeroom, orders)
 }
 
-pub fn use_usual_orders() { begin(Shift(@shift.storeroom, @level.orders)) }
+pub fn use_usual_orders() { start_shift(@shift.storeroom, @level.orders) }
 
-pub fn open(chosen: Screen) {
-  if chosen != @screen { load(chosen) }
-}
+pub fn set_level(level: Level) { @level = level }
 
-pub fn edit_puzzle() {
-  pause()
-  clear_refusal()
-  @wants_editor = true
-}
+pub fn forget_attempts() { @attempts.clear() }
 
-pub fn play_puzzle() { @wants_editor = false }
+pub fn forget_undo() { @history.clear() }
 
-pub fn start_over() {
-  progress.forget_all()
-  my_puzzles.forget_all()
-  load(:level(0))
-}
-
-fn load(chosen: Screen) {
-  @screen = chosen
-  @wants_editor = false
-  if @saved_level is some(opened) { @level = copy opened }
-  start_afresh()
-  progress.save_last_screen(chosen)
-}
-
-fn start_afresh() {
-  @history.clear()
-  @attempts.clear()
-  begin(Shift(@saved_storeroom, @level.orders))
-}
-
-fn begin(fresh: Shift) {
+pub fn start_shift(storeroom: Storeroom, orders: [List<Toy>]) {
+  fresh = Shift(storeroom, orders)
   pause()
   clear_refusal()
   @timeline = Timeline(fresh)
   @came_from.clear()
-  @shifts_begun += 1
+  @shifts_started += 1
 }
 
 pub fn clear_refusal() { @refusal = none }
@@ -256,17 +187,11 @@ fn change_floor(changed: Storeroom) -> Bool {
 
   pause()
   clear_refusal()
-  save(changed)
+  saves.write(copy @level, :changed_floor(changed))
 
   // The last result was for another floor, so it mustn't stay on show.
   if @shift.is_finished() or @is_out_of_time { rewind() }
   true
-}
-
-fn save(changed: Storeroom) {
-  :puzzle(id) = @screen else return progress.save_storeroom(@level, changed)
-  played = copy @level
-  my_puzzles.change(id, it => it.keep_work(played, changed))
 }
 
 pub fn back_up_from(square: Square) {

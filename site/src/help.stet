@@ -2,8 +2,10 @@
 import icons { Icon }
 import widgets/dialog
 import widgets/shortcuts { Command }
+import ./current
 import ./game
 import ./incoming_link
+import ./navigation
 import ./ring_diagram { RingDiagram }
 import ./workshop
 
@@ -24,8 +26,8 @@ var is_open = false
 pub fn press_shortcut(event: KeyEvent) {
   match @listener.press(event, @commands) else return {
     :help => open()
-    :undo if game.is_editing => workshop.undo_edit()
-    _ if game.is_editing or game.is_on_list => {}
+    :undo if navigation.is_editing => workshop.undo_edit()
+    _ if navigation.is_editing or current.is_on_list => {}
     :play => game.play_or_pause()
     :step => game.step_once()
     :step_back => game.step_back()
@@ -40,7 +42,7 @@ fn open() {
 }
 
 // A club's computers are shared, so the next child can start from nothing.
-action start_over() {
+action offer_new_player() {
   skip if running
 
   if await dialog.confirm(
@@ -49,7 +51,7 @@ action start_over() {
     accept: "Start over",
     is_destructive: true,
   ) {
-    game.start_over()
+    navigation.erase_for_new_player()
     incoming_link.clear_address()
     @is_open = false
   }
@@ -72,7 +74,7 @@ pub view HelpDialog() {
       <h3>"Keys"</h3>
       <p>"On the floor, the arrow keys choose a square, and Enter uses your tool."</p>
       <shortcuts.Sheet commands={@commands}/>
-      <button on.click={start_over()}>"New player…"</button>
+      <button on.click={offer_new_player()}>"New player…"</button>
     </dialog.Dialog>
   }
   <dialog.ConfirmDialog/>

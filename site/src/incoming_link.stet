@@ -6,6 +6,7 @@ import ./challenge { Flaw }
 import ./game
 import ./link
 import ./my_puzzles
+import ./navigation
 
 // What has become of the latest link. In each of the last three, it's waiting.
 type Status =
@@ -102,8 +103,8 @@ fn receive(code: Str) -> Status {
   }
 
   @last_opened = Opened { code, id }
-  game.open(:puzzle(id))
-  game.play_puzzle()
+  navigation.go_to(:puzzle(id))
+  navigation.play_puzzle()
   if my_puzzles.is_saved { :settled } else { :not_saved(challenge.puzzle().name()) }
 }
 

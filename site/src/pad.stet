@@ -2,6 +2,7 @@
 // or reached with the arrow keys.
 import browser
 import ./game
+import ./navigation
 import ./sentences
 import ./square { Direction, Square }
 import ./stroke { Point, Stroke, square_width, squares_under }
@@ -24,10 +25,10 @@ var has_used_tool = false
 var cursor = Square { column: 5, row: 3 }
 
 live floor = workshop.draft?.floor() else game.shift.storeroom.floor
-live robots: Traffic? = if game.is_editing { none } else { game.shift.traffic }
-live is_filling = game.is_editing and workshop.chosen is :wall | :aisle | :crates
+live robots: Traffic? = if navigation.is_editing { none } else { game.shift.traffic }
+live is_filling = navigation.is_editing and workshop.chosen is :wall | :aisle | :crates
 
-live is_painting = if game.is_editing {
+live is_painting = if navigation.is_editing {
   not workshop.chosen.is_goal()
 } else {
   tools.chosen is :build(:paint(_))
@@ -65,7 +66,11 @@ fn click(square: Square, event: PointerEvent) {
 }
 
 fn tap(square: Square) {
-  if game.is_editing { workshop.put_tile(square, workshop.chosen) } else { tools.use_on(square) }
+  if navigation.is_editing {
+    workshop.put_tile(square, workshop.chosen)
+  } else {
+    tools.use_on(square)
+  }
 }
 
 // The button where a press began hears all of it, so the pointer is measured from `origin`.
@@ -162,7 +167,7 @@ fn paint_line(line: [Square]) -> Bool {
 
 // Returns false if the arrow is refused.
 fn paint(square: Square, direction: Direction) -> Bool {
-  if game.is_editing {
+  if navigation.is_editing {
     workshop.put_tile(square, :arrow(direction), drag: @presses_begun)
     return workshop.refusal is none
   }

@@ -1,6 +1,6 @@
 // The open puzzle's title and stars, and what can be done with it besides playing.
 import icons { Icon }
-import ./game
+import ./navigation
 import ./puzzle { Puzzle }
 import ./sharing { ShareButton }
 import ./stars { StarRow }
@@ -12,11 +12,11 @@ pub view PuzzleBar(puzzle: Puzzle) {
       <p class="par">"The third star asks for {par.with_noun("change", "changes")}."</p>
     }
     <div class="actions">
-      <button on.click={game.open(:puzzle_list)}>
+      <button on.click={navigation.go_to(:puzzle_list)}>
         <Icon name={icons.arrow_left}/>"All puzzles"
       </button>
-      if not game.is_editing {
-        <button on.click={game.edit_puzzle()}><Icon name={icons.pencil}/>"Edit"</button>
+      if not navigation.is_editing {
+        <button on.click={navigation.edit_puzzle()}><Icon name={icons.pencil}/>"Edit"</button>
       }
       <ShareButton puzzle={puzzle}/>
     </div>

@@ -2,19 +2,19 @@
 import icons { Icon }
 import widgets/dialog
 import ./design { Design }
-import ./game
 import ./incoming_link { WaitingLink }
 import ./levels
 import ./library { max_puzzles }
 import ./my_puzzles
+import ./navigation
 import ./puzzle { Puzzle }
 import ./scenery { Scenery }
 import ./stars { StarRow }
 
 fn start(title: Str, design: Design) {
   id = my_puzzles.add(Puzzle { title, design }) else return
-  game.open(:puzzle(id))
-  game.edit_puzzle()
+  navigation.go_to(:puzzle(id))
+  navigation.edit_puzzle()
 }
 
 action delete(id: Int, name: Text) {
@@ -60,7 +60,11 @@ pub view PuzzleList() {
 
 view Card(id: Int, puzzle: Puzzle) {
   <li>
-    <button class="plain open" aria-label="Open {puzzle.name()}" on.click={game.open(:puzzle(id))}>
+    <button
+      class="plain open"
+      aria-label="Open {puzzle.name()}"
+      on.click={navigation.go_to(:puzzle(id))}
+    >
       <svg viewBox="0 0 1100 700" aria-hidden="true"><Scenery floor={puzzle.design.floor()}/></svg>
       <b>{puzzle.name()}</b>
     </button>

@@ -1,8 +1,10 @@
 // The panel that says how the shift is going, explains each jam, and says what to try next.
 import icons { Icon }
 import ./attempt { Attempt }
+import ./current
 import ./game
 import ./levels
+import ./navigation
 import ./ring_diagram { RingDiagram }
 import ./rings { Ring }
 import ./robot { name_of }
@@ -53,9 +55,9 @@ view TooLong() {
 
 view Story() {
   <h2>
-    if game.screen is :level(number) {
+    if current.screen is :level(number) {
       "Level {number + 1}: {game.level.title}"
-    } else if game.open_puzzle?.is_maker == false {
+    } else if current.puzzle?.is_maker == false {
       "A friend's puzzle"
     } else {
       "Your puzzle"
@@ -103,10 +105,10 @@ view Result(attempt: Attempt) {
       "Your fix works, with only {attempt.changes.with_noun("change", "changes")}. Brilliant!"
     }
   </p>
-  match game.screen {
+  match current.screen {
     :level(number) if number + 1 < levels.all.size => <button
       class.primary={not attempt.was_helped}
-      on.click={game.open(:level(number + 1))}
+      on.click={navigation.go_to(:level(number + 1))}
     >
       "Next level"<Icon name={icons.arrow_right}/>
     </button>

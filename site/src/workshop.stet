@@ -1,8 +1,9 @@
 // The editor's state: the tile in hand, and what can be undone. Every edit is saved at once.
+import ./current
 import ./design { Design }
 import ./floor { Tile }
-import ./game
 import ./my_puzzles
+import ./navigation
 import ./puzzle { Puzzle }
 import ./refusals { Refusal }
 import ./square { Square }
@@ -18,7 +19,7 @@ pub var has_cleared = false
 // The design that `history` leads up to.
 var latest: Design? = none
 
-pub live draft: Design? = if game.is_editing { game.open_puzzle?.design } else { none }
+pub live draft: Design? = if navigation.is_editing { current.puzzle?.design } else { none }
 
 // The home in hand may be for a robot that has since been taken away.
 pub live chosen: Tile = match (@picked, @draft) {
@@ -27,29 +28,29 @@ pub live chosen: Tile = match (@picked, @draft) {
 }
 
 task follow_screen {
-  restart on game.screen
+  restart on current.screen
 
   forget()
 }
 
 task follow_editing {
-  restart on game.is_editing
+  restart on navigation.is_editing
 
   @has_cleared = false
 }
 
 // Undo mustn't take back another tab's edits.
 task follow_other_tabs {
-  restart on game.open_puzzle?.design
+  restart on current.puzzle?.design
 
-  if game.open_puzzle?.design != @latest { forget() }
+  if current.puzzle?.design != @latest { forget() }
 }
 
 fn forget() {
   @history.clear()
   @refusal = none
   @has_cleared = false
-  @latest = game.open_puzzle?.design
+  @latest = current.puzzle?.design
 }
 
 pub fn choose(tile: Tile) {
@@ -77,11 +78,11 @@ pub fn redesign(changed: Design, drag: Int? = none) {
 }
 
 pub fn rename(typed: Str) {
-  if game.screen is :puzzle(id) { my_puzzles.change(id, it => it.rename(typed)) }
+  if current.screen is :puzzle(id) { my_puzzles.change(id, it => it.rename(typed)) }
 }
 
 pub fn undo_edit() {
-  var earlier = copy game.open_puzzle else return
+  var earlier = copy current.puzzle else return
   if not @history.undo(edit earlier) { return }
 
   _ = save(it => it.go_back_to(earlier))
@@ -91,7 +92,7 @@ pub fn undo_edit() {
 // Returns the puzzle as it was, with any stars that another tab has only just won. It returns none,
 // and saves nothing, if another tab has edited the puzzle and this one hadn't heard.
 fn save(make_change: pure fn(edit Puzzle)) -> Puzzle? {
-  :puzzle(id) = game.screen else return none
+  :puzzle(id) = current.screen else return none
   shown = copy try @draft
   @refusal = none
   before = try my_puzzles.change(id, it => if it.design == shown { make_change(edit it) })
