@@ -1,6 +1,6 @@
 // The shift that's on show, and the buttons that play it.
 import random
-import ./attempt { Attempt }
+import ./attempts
 import ./floor { Toy }
 import ./level { Level }
 import ./levels
@@ -9,9 +9,8 @@ import ./rings { Ring }
 import ./saves
 import ./shift { Shift }
 import ./square { Square }
-import ./storeroom { Change, Storeroom }
+import ./storeroom { Storeroom }
 import ./timeline { Timeline }
-import ./undo_steps { UndoSteps }
 
 pub table Speed | label: Str | picture: Str | step_ms: Int {
   slow          | "Slow"     | "🐢"         | 900
@@ -26,8 +25,6 @@ var timeline = Timeline(Shift(saves.latest?.storeroom else @level.storeroom(), @
 pub live shift = @timeline.now()
 pub var is_playing = false
 pub var speed = Speed.medium
-pub var history = UndoSteps<Storeroom>.new()
-pub var attempts: List<Attempt> = []
 pub var refusal: Refusal? = none
 
 // Each robot's square before the latest step, forward or back, which is where its picture slides
@@ -77,15 +74,10 @@ fn step() {
   if is_repeat { return }
 
   is_first_jam = known.is_empty() and not @jams.is_empty() and not @shift.was_helped
-  if is_first_jam or @shift.is_finished() or @is_out_of_time { record(Attempt.of(@level, @shift)) }
+  if is_first_jam or @shift.is_finished() or @is_out_of_time { attempts.record(@level, @shift) }
 }
 
 fn present_squares() -> List<Square> { @shift.traffic.spots.map(spot => spot.square) }
-
-fn record(attempt: Attempt) {
-  @attempts.push(attempt)
-  saves.write(copy @level, :ended(@shift, attempt))
-}
 
 pub fn step_once() {
   pause()
@@ -137,10 +129,6 @@ pub fn use_usual_orders() { start_shift(@shift.storeroom, @level.orders) }
 
 pub fn set_level(level: Level) { @level = level }
 
-pub fn forget_attempts() { @attempts.clear() }
-
-pub fn forget_undo() { @history.clear() }
-
 pub fn start_shift(storeroom: Storeroom, orders: [List<Toy>]) {
   fresh = Shift(storeroom, orders)
   pause()
@@ -153,33 +141,13 @@ pub fn start_shift(storeroom: Storeroom, orders: [List<Toy>]) {
 pub fn clear_refusal() { @refusal = none }
 
 // The robots stop, so that there's time to read the reason.
-fn refuse(reason: Refusal) {
+pub fn refuse(reason: Refusal) {
   pause()
   @refusal = reason
 }
 
-pub fn build(square: Square, change: Change, drag: Int? = none) {
-  changed = @shift.storeroom.changed(square, change) catch reason {
-    return refuse(refusals.for_bad_change(@shift.storeroom.floor, square, change, reason))
-  }
-
-  rebuild(changed, drag)
-}
-
-pub fn clear_changes() { rebuild(@level.storeroom(), drag: none) }
-
-fn rebuild(changed: Storeroom, drag: Int?) {
-  before = copy @shift.storeroom
-  clear_refusal()
-  if changed != before and change_floor(changed) { @history.record(before, drag) }
-}
-
-pub fn undo_change() {
-  var earlier = copy @shift.storeroom
-  if @history.undo(edit earlier) and not change_floor(earlier) { @history.redo(edit earlier) }
-}
-
-fn change_floor(changed: Storeroom) -> Bool {
+// Returns false if it's refused. Undo and saving are left to floor_changes.stet.
+pub fn change_floor(changed: Storeroom) -> Bool {
   if not @timeline.change_floor(changed) {
     refuse(refusals.passing_place_in_use)
     return false
@@ -187,22 +155,10 @@ fn change_floor(changed: Storeroom) -> Bool {
 
   pause()
   clear_refusal()
-  saves.write(copy @level, :changed_floor(changed))
 
   // The last result was for another floor, so it mustn't stay on show.
   if @shift.is_finished() or @is_out_of_time { rewind() }
   true
-}
-
-pub fn back_up_from(square: Square) {
-  if robot_at(square) is some(number) { back_up(number) } else { refuse(refusals.no_robot) }
-}
-
-// During play, a robot is still drawn on the square that it's sliding off, even if another has
-// claimed it. A moving robot is hard to hit, so the square that it has claimed counts too.
-fn robot_at(square: Square) -> Int? {
-  if @is_playing and @came_from.find(square) is some(number) { return number }
-  @shift.traffic.holder(square)
 }
 
 pub fn back_up(number: Int) {

@@ -3,6 +3,7 @@ import icons { Icon }
 import widgets/dialog
 import widgets/shortcuts { Command }
 import ./current
+import ./floor_changes
 import ./game
 import ./incoming_link
 import ./navigation
@@ -32,7 +33,7 @@ pub fn press_shortcut(event: KeyEvent) {
     :step => game.step_once()
     :step_back => game.step_back()
     :replay => game.replay()
-    :undo => game.undo_change()
+    :undo => floor_changes.undo_last()
   }
 }
 

@@ -1,6 +1,8 @@
 // Going from one screen to another, and between playing a puzzle and editing it. The tasks keep the
 // shift in step with the save, which the editor or another tab may change.
+import ./attempts
 import ./current
+import ./floor_changes
 import ./game
 import ./my_puzzles
 import ./progress
@@ -9,8 +11,7 @@ import ./screen { Screen }
 
 var wants_to_play = true
 
-pub live is_editing =
-  current.puzzle is not none and (not @wants_to_play or saves.latest is none)
+pub live is_editing = current.puzzle is not none and (not @wants_to_play or saves.latest is none)
 
 // A puzzle that has needed mending, or has gone from the list, isn't played again until Try it out.
 task follow_nothing_to_play {
@@ -35,7 +36,7 @@ task follow_saved_floor {
   restart on saves.latest
 
   if saves.latest is some(saved) and saved.storeroom != game.shift.storeroom {
-    game.forget_undo()
+    floor_changes.forget_undo()
     game.start_shift(saved.storeroom, game.shift.orders())
   }
 }
@@ -53,8 +54,8 @@ fn go_afresh_to(screen: Screen) {
 
 // All that isn't saved is forgotten: the tries, Undo, the shift and any surprise orders.
 fn restart_from_save() {
-  game.forget_attempts()
-  game.forget_undo()
+  attempts.forget()
+  floor_changes.forget_undo()
   saved = copy saves.latest else return game.use_usual_orders()
   game.set_level(saved.level)
   game.start_shift(saved.storeroom, saved.level.orders)

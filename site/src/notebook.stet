@@ -1,14 +1,15 @@
 // A list of the tries at this level, so that a child can see whether a fix did any better.
+import ./attempts
 import ./game
 import ./stars { StarRow }
 
 pub view Notebook() {
-  if game.attempts.is_empty() { return }
+  if attempts.all.is_empty() { return }
 
   <section class="panel">
     <h2>"Your tries"</h2>
     <ol class="tries">
-      for index, attempt in game.attempts key index {
+      for index, attempt in attempts.all key index {
         <li>
           <b>"{index + 1}"</b>
           <span class={if attempt.is_finished { "done" } else { "stuck" }}>

@@ -1,6 +1,7 @@
 // A grid of clear buttons that lies over the board, so that any square can be tapped, dragged from
 // or reached with the arrow keys.
 import browser
+import ./floor_changes
 import ./game
 import ./navigation
 import ./sentences
@@ -172,7 +173,7 @@ fn paint(square: Square, direction: Direction) -> Bool {
     return workshop.refusal is none
   }
 
-  game.build(square, :paint(direction), drag: @presses_begun)
+  floor_changes.change_square(square, :paint(direction), drag: @presses_begun)
   game.refusal is none
 }
 

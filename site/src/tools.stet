@@ -1,7 +1,9 @@
 // The tool that's in the child's hand, and the bar that it's chosen from.
 import icons { Icon }
 import ./advice { Advice }
+import ./floor_changes
 import ./game
+import ./refusals
 import ./square { Direction, Square }
 import ./storeroom { Change }
 
@@ -23,9 +25,24 @@ pub fn choose(tool: Tool) {
 
 pub fn use_on(square: Square) {
   match @chosen {
-    :build(change) => game.build(square, change)
-    :back_up => game.back_up_from(square)
+    :build(change) => floor_changes.change_square(square, change)
+    :back_up => back_up_from(square)
   }
+}
+
+fn back_up_from(square: Square) {
+  if robot_at(square) is some(number) {
+    game.back_up(number)
+  } else {
+    game.refuse(refusals.no_robot)
+  }
+}
+
+// During play, a robot is still drawn on the square that it's sliding off, even if another has
+// claimed it. A moving robot is hard to hit, so the square that it has claimed counts too.
+fn robot_at(square: Square) -> Int? {
+  if game.is_playing and game.came_from.find(square) is some(number) { return number }
+  game.shift.traffic.holder(square)
 }
 
 table advice(tool: Tool, offers_passing_place: Bool) -> Str {
@@ -62,8 +79,8 @@ pub view Toolbar() {
         class="icon"
         aria-label="Undo"
         data-tip="Undo"
-        disabled={not game.history.can_undo()}
-        on.click={game.undo_change()}
+        disabled={not floor_changes.can_undo}
+        on.click={floor_changes.undo_last()}
       >
         <Icon name={icons.undo_2}/>
       </button>
@@ -72,7 +89,7 @@ pub view Toolbar() {
         aria-label="Clear my changes"
         data-tip="Clear my changes"
         disabled={game.changes == 0}
-        on.click={game.clear_changes()}
+        on.click={floor_changes.clear_all()}
       >
         <Icon name={icons.trash_2}/>
       </button>
