@@ -27,7 +27,7 @@ pub view Board() {
       if game.refusal?.cut_off is some(cut_off) { <CutOffSquares cut_off={cut_off}/> }
       if game.shift.is_finished() { <Confetti/> }
     </svg>
-    <Pad/>
+    <Pad floor={game.shift.storeroom.floor} traffic={game.shift.traffic}/>
   </div>
 }
 
@@ -46,7 +46,7 @@ pub view DraftBoard(floor: Floor, fault: Fault?) {
         }
       }
     </svg>
-    <Pad/>
+    <Pad floor={floor}/>
   </div>
 }
 

@@ -59,14 +59,16 @@ pub fn choose(tile: Tile) {
   @has_cleared = false
 }
 
-pub fn put_tile(square: Square, tile: Tile, drag: Int? = none) {
-  design = copy @draft else return
+// Returns false if it's refused.
+pub fn put_tile(square: Square, tile: Tile, drag: Int? = none) -> ignorable Bool {
+  design = copy @draft else return false
   changed = design.with_tile(square, tile) catch reason {
     @refusal = refusals.for_bad_arrow(design.floor(), square, reason)
-    return
+    return false
   }
 
   redesign(changed, drag: drag)
+  true
 }
 
 pub fn redesign(changed: Design, drag: Int? = none) {
