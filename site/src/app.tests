@@ -1,8 +1,9 @@
-import test_tabs { css, wait }
+import test_tabs { css, open_tab, wait }
 import ./design { Design }
 import ./helpers { corridor_challenge }
 import ./page_helpers {
-  choose_level, counters, drawn_on, open_level, open_puzzles, play, robot_squares,
+  choose_level, counters, drawn_on, open_level, open_puzzles, play, robot_squares, stars_on_tab,
+  tries, use_tool,
 }
 import ./puzzle { Puzzle }
 
@@ -18,6 +19,17 @@ test "the board shows the level's homes, shelves, crates and arrows" {
     name => tab.attribute(css("[data-tile={name}] .arrow"), "transform") else ""
   )
   expect turns == ["rotate(0)", "rotate(90)", "rotate(180)", "rotate(270)"]
+}
+
+test "README.md's first game goes as it says" {
+  tab = open_tab("/")
+  play(tab)
+  expect tab.is_visible("Step 7") and tab.is_visible("Pip is waiting for Bolt to leave G3.")
+  tab.click("Rewind")
+  use_tool(tab, "Passing place", "F2")
+  play(tab)
+  expect tries(tab) == "Jammed at step 7; 0 changes; Done in 43 steps; 1 change"
+  expect stars_on_tab(tab, 1) == 3
 }
 
 test "a robot's claim is drawn one step before it moves there" {
